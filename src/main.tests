@@ -1,0 +1,62 @@
+// These tests run the real main on a simulated network and clock.
+import codec
+import json
+import server/scenarios { checkpoint, send_sigterm, write_bytes }
+
+fn with_server(scenario: fn()) {
+  scenarios.run(main, settings: ["--listen", "127.0.0.1:8090"], scenario)
+}
+
+// Sends a line on the named connection, and returns the lines that arrive within a second.
+fn send(connection: Str, line: Str) -> List<Text> {
+  write_bytes(connection, "{line}\n", 1s).bytes().utf8_lossy().lines().map(reply => copy reply)
+}
+
+fn recover(call: Int, readings: [Str]) -> Text {
+  hex = json.encode(readings.map(reading => codec.hex(reading)))
+  `{"type":"recover","call":` + "{call}" + `,"readings":` + hex + "}"
+}
+
+test "the majority recovers a tape, and a tie is marked" with scenarios {
+  with_server(() => {
+    expect send("a", recover(1, ["TAPE", "TAPD", "PAPE"]))
+      == [`{"type":"recovered","call":1,"bytes":"54415045"}`]
+    expect send("a", recover(2, ["TAPE", "TAPD"]))
+      == [`{"type":"recovered","call":2,"bytes":"544150??"}`]
+  })
+}
+
+test "a bad message is rejected, and the connection stays open" with scenarios {
+  with_server(() => {
+    for message in [
+      `{"type":"recover","call":7,"readings":["41"]}`,
+      `{"type":"recover","call":7,"readings":["41",""]}`,
+      `{"type":"recover","call":7,"readings":["41","4"]}`,
+      `{"type":"recover","call":7,"readings":["41","zz"]}`,
+      `{"type":"recover","call":7,"readings":["41","41"],"colour":1}`,
+      `{"type":"rewind","call":7}`,
+      recover(7, List.filled_by(17, _ => "A"[..])),
+    ] {
+      [reply] = send("a", message) else panic("one reply is due")
+      expect reply.starts_with(`{"type":"rejected","call":7,"reason":"bad_message","detail":`)
+    }
+  })
+}
+
+test "a line that names no call closes the connection" with scenarios {
+  with_server(() => {
+    reply = write_bytes("a", "hello\n", 1s)
+    expect reply.bytes() == `{"type":"goodbye","reason":"not_a_message"}` + "\n"
+    expect reply.is_closed()
+  })
+}
+
+test "a shutdown doesn't wait for an idle workstation" with scenarios {
+  with_server(() => {
+    _ = send("a", recover(1, ["A", "A"]))
+    since = checkpoint()
+    send_sigterm()
+    expect since.exit_codes() == [0]
+    expect checkpoint().at - since.at < 1000
+  })
+}

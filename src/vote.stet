@@ -1,0 +1,65 @@
+// The votes on one row of the tape: whether it's there at all, and which holes it has.
+
+// One of a row's eight holes. Hole n is the bit worth 2 to the n.
+pub type Hole = Int where 0 <= it < 8
+
+pub fn has_hole(row: u8, hole: Hole) -> Bool { ((row >> hole) & 1) == 1 }
+
+// What a reading saw: `row`, at position `at` in that reading.
+pub data Mark { reading: Size, at: Size, row: u8 }
+
+// The rows of several readings that line up with each other. A reading that passed this place
+// without seeing a row is in `skipped_by`.
+pub data Column { marks: List<Mark> = [], skipped_by: List<Size> = [] }
+
+pub data Tally { yes: Size, no: Size }
+
+pub fn Tally.is_won(self) -> Bool { @yes > @no }
+pub fn Tally.is_lost(self) -> Bool { @yes < @no }
+pub fn Tally.is_tied(self) -> Bool { @yes == @no }
+
+// The vote on whether the tape has a row here.
+pub fn Column.presence(self) -> Tally { Tally { yes: @marks.size, no: @skipped_by.size } }
+
+// The vote on a hole. Only the readings that saw the row take part.
+fn Column.tally(self, hole: Hole) -> Tally {
+  punched = @marks.count(mark => has_hole(mark.row, hole))
+  Tally { yes: punched, no: @marks.size - punched }
+}
+
+// How many more readings saw the hole punched than saw it blank.
+pub spec fn majority(column: Column, hole: Hole) -> Int {
+  2 * column.marks.count(mark => has_hole(mark.row, hole)) - column.marks.size
+}
+
+inline fn holes_where(is_chosen: fn(Hole) -> Bool) -> u8 {
+  var holes: u8 = 0
+  for hole in 0..8 {
+    if is_chosen(hole) { holes |= u8(1) << hole }
+  }
+
+  holes
+}
+
+pub fn Column.punched_holes(self) -> u8 {
+  claim every hole in 0..8 { has_hole(result, hole) == (majority(self, hole) > 0) }
+
+  holes_where(hole => @tally(hole).is_won())
+}
+
+pub fn Column.tied_holes(self) -> u8 {
+  claim every hole in 0..8 { has_hole(result, hole) == (majority(self, hole) == 0) }
+
+  holes_where(hole => @tally(hole).is_tied())
+}
+
+// The byte that the votes give, or none if any of them is tied.
+pub fn Column.byte(self) -> u8? {
+  claim (result is none)
+    == (@marks.size == @skipped_by.size or any hole in 0..8 { majority(self, hole) == 0 })
+  claim if result is some(byte) {
+    every hole in 0..8 { has_hole(byte, hole) == (majority(self, hole) > 0) }
+  }
+
+  if @presence().is_tied() or @tied_holes() != 0 { none } else { @punched_holes() }
+}

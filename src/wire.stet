@@ -1,0 +1,56 @@
+// The messages, each of which is one line of JSON. README.md describes them.
+import codec
+import json { Json }
+
+pub const max_readings = 16
+pub const max_rows = 150_000       // A full roll, of 1,000 feet, has 120,000.
+pub const max_line_size = 5 << 20  // This fits the largest `recover`.
+
+// The workstation numbers its calls. Any JSON library can read a number in this range.
+pub type CallId = Int where 0 <= it < 1 << 53
+
+// Rows of a tape, which are written in hex.
+pub data Rows { bytes: List<u8> }
+
+Rows is Shown {
+  fn text(self) -> Text { codec.hex(@bytes) }
+}
+
+pub Rows is FromText {
+  misfit = "must be hex, with two digits for each row"
+  fn read(text: Str) -> Rows? { Rows { bytes: try codec.from_hex(text) } }
+}
+
+pub type Reading = Rows where 1 <= it.bytes.size <= max_rows, "must have 1 to 150,000 rows"
+pub type Readings = List<Reading> where 2 <= it.size <= max_readings, "must have 2 to 16 readings"
+
+// What the workstation sends.
+pub type Incoming = recover(Recover)
+pub Incoming is Json { tag = :member("type") }
+
+pub data Recover { call: CallId, readings: Readings }
+
+// What the server sends.
+pub type Outgoing = recovered(Recovered) | rejected(Rejected) | goodbye(Goodbye)
+pub Outgoing is Json { tag = :member("type") }
+
+pub data Recovered { call: CallId, bytes: Text }
+
+pub type RejectReason = bad_message | too_long
+pub data Rejected { call: CallId?, reason: RejectReason, detail: Text? = none }
+
+pub type GoodbyeReason = not_a_message | full | idle | shutting_down
+pub data Goodbye { reason: GoodbyeReason }
+
+pub fn Outgoing.line(self) -> Text { "{json.encode(self)}\n" }
+
+pub type Unreadable = bad_message(call: CallId, detail: Text) | not_a_message
+
+data Addressed is Json { call: CallId }
+
+pub fn parse(line: [u8]) -> Incoming fails Unreadable {
+  json.decode_strict<Incoming>(line) catch e {
+    addressed = json.decode<Addressed>(line) catch _ { fail Unreadable.not_a_message }
+    fail Unreadable.bad_message(addressed.call, "{e}")
+  }
+}
