@@ -1,20 +1,72 @@
 // The readings of one tape, lined up in columns.
+import ./align
 import ./vote { Column, Mark }
 
-pub type Lineup { pub readonly columns: List<Column> }
+// The positions from `from` up to `to`, which isn't included.
+pub data Span { from: Size, to: Size } where from <= to
 
-// Lines the readings up by position.
+pub fn Span.size(self) -> Size { @to - @from }
+
+pub type Lineup {
+  pub readonly readings: Map<Size, List<u8>> = Map(),
+  pub readonly columns: List<Column> = [],
+}
+
+// Lines up full readings of a tape, which are numbered from 0.
 pub fn Lineup.of(readings: [List<u8>]) -> Lineup {
-  length = readings.map(rows => rows.size).max() else 0
-  var columns = List.filled(length, Column {})
-  for reading, rows in readings {
-    for at, edit column in columns {
-      match rows.get(at) {
-        some(row) => column.marks.push(Mark { reading, at, row })
-        none => column.skipped_by.push(reading)
-      }
-    }
+  var lineup = Lineup {}
+  for reading in typical_first(readings) {
+    rows = readings[reading]
+    whole_tape = Span { from: 0, to: lineup.columns.size }
+    lineup.add(reading, rows, Span { from: 0, to: rows.size }, whole_tape)
   }
 
-  Lineup { columns }
+  lineup
+}
+
+// Early readings shape the columns, so those of the most usual length go first. Their contents
+// settle the rest, so that the order in which they were supplied can't sway a vote.
+fn typical_first(readings: [List<u8>]) -> List<Size> {
+  lengths = readings.map(rows => rows.size).sorted()
+  usual = lengths.get(lengths.size / 2) else return []
+  List
+    .filled_by(readings.size, reading => Size(reading))
+    .sorted_by(reading => ((readings[reading].size - usual).abs(), readings[reading][..]))
+}
+
+// Gives `part` of a new reading its votes, in the columns of `place`.
+pub fn Lineup.add(edit self, reading: Size, take rows: List<u8>, part: Span, place: Span) {
+  require not @readings.has(reading), part.to <= rows.size, place.to <= @columns.size
+
+  var woven = List<Column>(), next = place.from, at = part.from
+  for step in align.steps(@columns[place.from..place.to], rows[part.from..part.to]) {
+    var column = if step is :extra {
+      Column { skipped_by: passers(@columns, next) }
+    } else {
+      next += 1
+      copy @columns[next - 1]
+    }
+
+    if step is :skipped {
+      column.skipped_by.push(reading)
+    } else {
+      column.marks.push(Mark { reading, at, row: rows[at] })
+      at += 1
+    }
+
+    woven.push(column)
+  }
+
+  @readings[reading] = rows
+  woven.append(@columns.split_off(place.to))
+  @columns.truncate(place.from)
+  @columns.append(woven)
+}
+
+// The readings that ran across the gap before `columns[next]`, and so saw no row there. At an end
+// of the tape, they're those that reached it.
+fn passers(columns: [Column], next: Size) -> List<Size> {
+  if columns.is_empty() { return [] }
+  after = columns[min(next, columns.size - 1)].voters()
+  columns[max(next - 1, 0)].voters().filter(reading => after.has(reading))
 }

@@ -12,6 +12,8 @@ pub data Mark { reading: Size, at: Size, row: u8 }
 // without seeing a row is in `skipped_by`.
 pub data Column { marks: List<Mark> = [], skipped_by: List<Size> = [] }
 
+pub fn Column.voters(self) -> List<Size> { @marks.map(mark => mark.reading) + @skipped_by }
+
 pub data Tally { yes: Size, no: Size }
 
 pub fn Tally.is_won(self) -> Bool { @yes > @no }

@@ -1,0 +1,94 @@
+// Finds the cheapest way to line a reading up with the columns of earlier ones. This is Gotoh's
+// algorithm, with each cost summed over the readings that are already in the column.
+import ./vote { Column }
+
+pub type Step =
+  | paired   // The next row goes in the next column.
+  | skipped  // The reading has nothing for the next column.
+  | extra    // The next row needs a column of its own.
+
+// A slip costs something to start as well as for each row, which keeps a long one in one piece.
+const slip_cost = 2
+const gap_cost = 3
+const unreachable = 1 << 60
+
+// Wear usually changes one hole, so a row that differs in few is likelier to be the same row.
+fn change_cost(a: u8, b: u8) -> Int {
+  if a == b { 0 } else { min(2 + (a ^ b).count_ones(), 6) }
+}
+
+fn pairing_cost(column: Column, row: u8) -> Int {
+  column.marks.sum(mark => change_cost(mark.row, row)) + gap_cost * column.skipped_by.size
+}
+
+// How the cheapest paths reach one cell of the table.
+data Choice { last: Step, continues_skip: Bool, continues_extra: Bool }
+
+pub fn steps(columns: [Column], rows: [u8]) -> List<Step> {
+  if columns.is_empty() { return List.filled(rows.size, Step.extra) }
+
+  choices = choose(columns, rows)
+  var path = List<Step>(), i = columns.size, j = rows.size
+  var slip: Step? = none
+  while i > 0 or j > 0 {
+    choice = choices[i][j]
+    step = slip else choice.last
+    path.push(step)
+    if step is not :extra { i -= 1 }
+    if step is not :skipped { j -= 1 }
+
+    continues = match step {
+      :paired => false
+      :skipped => choice.continues_skip
+      :extra => choice.continues_extra
+    }
+
+    slip = if continues { step } else { none }
+  }
+
+  path.reverse()
+  path
+}
+
+// Fills in the table, whose cell (i, j) lines up the first i columns with the first j rows.
+fn choose(columns: [Column], rows: [u8]) -> List<List<Choice>> {
+  var table = List<List<Choice>>()
+  var best = List.filled(rows.size + 1, unreachable)
+  var skipping = List.filled(rows.size + 1, unreachable)
+  for i in 0..=columns.size {
+    column = columns[max(i - 1, 0)]
+    seen = column.marks.size
+    passed = seen + column.skipped_by.size
+
+    var choices = List<Choice>()
+    var diagonal = unreachable, left = unreachable, extra = unreachable
+    for j in 0..=rows.size {
+      new_skip = best[j] + slip_cost * seen
+      new_extra = left + slip_cost * passed
+      continues_skip = skipping[j] <= new_skip
+      continues_extra = extra <= new_extra
+      skipping[j] = min(skipping[j], new_skip) + gap_cost * seen
+      extra = min(extra, new_extra) + gap_cost * passed
+      paired = if j > 0 { diagonal + pairing_cost(column, rows[j - 1]) } else { unreachable }
+
+      cheapest = min(paired, min(skipping[j], extra))
+      last: Step = if cheapest == paired {
+        :paired
+      } else if cheapest == extra {
+        :extra
+      } else {
+        :skipped
+      }
+
+      choices.push(Choice { last, continues_skip, continues_extra })
+
+      diagonal = best[j]
+      left = if i == 0 and j == 0 { 0 } else { cheapest }
+      best[j] = left
+    }
+
+    table.push(choices)
+  }
+
+  table
+}

@@ -1,0 +1,65 @@
+import random
+import ./report
+import ./worn { SmallReading, bytes, read_worn, rows_of }
+
+// The recovered text, with "?" for an uncertain row.
+fn recovered(readings: [Str]) -> Text {
+  Lineup.of(readings.map(reading => bytes(reading))).columns
+    .filter(column => not column.presence().is_lost())
+    .map(column => column.byte() else '?')
+    .utf8_lossy()
+}
+
+test "changed, dropped and repeated rows are outvoted" {
+  expect recovered(["PAPER TAPE", "PAER TAPPE", "PAPES TAPE"]) == "PAPER TAPE"
+  expect recovered(["APER TAPE", "PAPER TAP", "PPAPER TAPEE"]) == "PAPER TAPE"
+}
+
+test "a run gets the length that most readings reach" {
+  expect recovered(["A00B", "A00000B", "A000B"]) == "A000B"
+  expect recovered(["A00B", "A000B"]) == "A?00B"
+}
+
+test "a long slip stays in one piece" {
+  tape = bytes("one two three two one three four")
+  lineup = Lineup.of([tape, tape, bytes("one two four")])
+  skips = lineup.columns.map(column => column.skipped_by.size)
+  expect skips.chunks_by(count => count).size == 3
+}
+
+type SmallReadings = List<SmallReading> where 2 <= it.size <= 5
+
+test "each reading votes once in every column, with all its rows in order" (small: SmallReadings) {
+  readings = small.map(reading => rows_of(reading))
+  columns = Lineup.of(readings).columns
+  for column in columns {
+    expect column.voters().sorted() == List.filled_by(readings.size, n => Size(n))
+    expect not column.marks.is_empty()
+  }
+
+  for reading, rows in readings {
+    marks = columns.flat_map(column => column.marks.filter(mark => mark.reading == reading))
+    expect marks == List.filled_by(rows.size, at => Mark { reading, at, row: rows[at] })
+  }
+}
+
+test "the order of the readings doesn't change the result" (small: SmallReadings, seed: Int) {
+  var readings = small.map(reading => rows_of(reading)), rng = random.new(seed)
+  before = report.bytes_in_hex(Lineup.of(readings))
+  rng.shuffle(edit readings)
+  expect report.bytes_in_hex(Lineup.of(readings)) == before
+}
+
+test "lining up can't hide an even split" (first: SmallReading, second: SmallReading) {
+  copies = each(1..=3)
+  readings = List.filled(copies, rows_of(first)) + List.filled(copies, rows_of(second))
+  expect report.bytes_in_hex(Lineup.of(readings)).contains("??") == (first != second)
+}
+
+test "five worn readings recover a tape" {
+  var rng = random.new(each(0..5))
+  tape = rng.bytes(200)
+  readings = List.filled_by(5, _ => read_worn(tape, 0.03, edit rng))
+  columns = Lineup.of(readings).columns.filter(column => not column.presence().is_lost())
+  expect columns.map(column => column.byte()) == tape.map(row => some(row))
+}
