@@ -1,5 +1,7 @@
 // Finds the cheapest way to line a reading up with the columns of earlier ones. This is Gotoh's
 // algorithm, with each cost summed over the readings that are already in the column.
+import ./corridor
+import ./span { Span }
 import ./vote { Column }
 
 pub type Step =
@@ -21,48 +23,68 @@ fn pairing_cost(column: Column, row: u8) -> Int {
   column.marks.sum(mark => change_cost(mark.row, row)) + gap_cost * column.skipped_by.size
 }
 
-// How the cheapest paths reach one cell of the table.
-data Choice { last: Step, continues_skip: Bool, continues_extra: Bool }
+// How the cheapest paths reach one cell of the table. There are millions, so each is one byte.
+data Choice { bits: u8 }
+
+fn Choice.new(last: Step, continues_skip: Bool, continues_extra: Bool) -> Choice {
+  skip_bit: u8 = if continues_skip { 4 } else { 0 }
+  extra_bit: u8 = if continues_extra { 8 } else { 0 }
+  Choice { bits: u8(Int(last)) | skip_bit | extra_bit }
+}
+
+fn Choice.last(self) -> Step { Step.all[Int(@bits & 3)] }
+
+// Whether the cheapest path that ends with this step took the same step just before.
+fn Choice.continues(self, step: Step) -> Bool {
+  match step {
+    :paired => false
+    :skipped => (@bits & 4) != 0
+    :extra => (@bits & 8) != 0
+  }
+}
 
 pub fn steps(columns: [Column], rows: [u8]) -> List<Step> {
   if columns.is_empty() { return List.filled(rows.size, Step.extra) }
+  steps_within(corridor.find(columns, rows), columns, rows)
+}
 
-  choices = choose(columns, rows)
+fn steps_within(spans: [Span], columns: [Column], rows: [u8]) -> List<Step> {
+  choices = choose(spans, columns, rows)
   var path = List<Step>(), i = columns.size, j = rows.size
   var slip: Step? = none
   while i > 0 or j > 0 {
-    choice = choices[i][j]
-    step = slip else choice.last
+    choice = choices[i][j - spans[i].from]
+    step = slip else choice.last()
     path.push(step)
     if step is not :extra { i -= 1 }
     if step is not :skipped { j -= 1 }
-
-    continues = match step {
-      :paired => false
-      :skipped => choice.continues_skip
-      :extra => choice.continues_extra
-    }
-
-    slip = if continues { step } else { none }
+    slip = if choice.continues(step) { step } else { none }
   }
 
   path.reverse()
   path
 }
 
-// Fills in the table, whose cell (i, j) lines up the first i columns with the first j rows.
-fn choose(columns: [Column], rows: [u8]) -> List<List<Choice>> {
+// Fills in the corridor's part of the table, whose cell (i, j) lines up the first i columns with
+// the first j rows.
+fn choose(spans: [Span], columns: [Column], rows: [u8]) -> List<List<Choice>> {
   var table = List<List<Choice>>()
   var best = List.filled(rows.size + 1, unreachable)
   var skipping = List.filled(rows.size + 1, unreachable)
-  for i in 0..=columns.size {
+  for i, span in spans {
     column = columns[max(i - 1, 0)]
     seen = column.marks.size
     passed = seen + column.skipped_by.size
 
-    var choices = List<Choice>()
-    var diagonal = unreachable, left = unreachable, extra = unreachable
-    for j in 0..=rows.size {
+    var choices = List<Choice>(), left = unreachable, extra = unreachable
+    var diagonal = if i > 0 and span.from > spans[i - 1].from {
+      best[span.from - 1]
+    } else {
+      unreachable
+    }
+
+    choices.reserve(span.size())
+    for j in span.from..span.to {
       new_skip = best[j] + slip_cost * seen
       new_extra = left + slip_cost * passed
       continues_skip = skipping[j] <= new_skip
@@ -71,16 +93,10 @@ fn choose(columns: [Column], rows: [u8]) -> List<List<Choice>> {
       extra = min(extra, new_extra) + gap_cost * passed
       paired = if j > 0 { diagonal + pairing_cost(column, rows[j - 1]) } else { unreachable }
 
+      slipped: Step = if extra <= skipping[j] { :extra } else { :skipped }
       cheapest = min(paired, min(skipping[j], extra))
-      last: Step = if cheapest == paired {
-        :paired
-      } else if cheapest == extra {
-        :extra
-      } else {
-        :skipped
-      }
-
-      choices.push(Choice { last, continues_skip, continues_extra })
+      last: Step = if cheapest == paired { :paired } else { slipped }
+      choices.push(Choice(last, continues_skip, continues_extra))
 
       diagonal = best[j]
       left = if i == 0 and j == 0 { 0 } else { cheapest }

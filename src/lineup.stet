@@ -1,11 +1,7 @@
 // The readings of one tape, lined up in columns.
 import ./align
+import ./span { Span }
 import ./vote { Column, Mark }
-
-// The positions from `from` up to `to`, which isn't included.
-pub data Span { from: Size, to: Size } where from <= to
-
-pub fn Span.size(self) -> Size { @to - @from }
 
 pub type Lineup {
   pub readonly readings: Map<Size, List<u8>> = Map(),

@@ -1,0 +1,114 @@
+// Narrows the search for an alignment, since the whole table for a full roll has billions of cells.
+// Passages that occur once in the columns and once in the reading are landmarks. The corridor keeps
+// close to them, and widens where there are none.
+import ./span { Span }
+import ./vote { Column }
+
+const landmark_rows = 8
+const landmark_worth = 32  // The rows of slippage that it takes to outweigh one landmark.
+const lookback = 256       // How many false landmarks in a row a route can pass over.
+const min_radius = 8
+const cell_budget = 64_000_000
+
+// A cell of the table: the first `column` columns line up with the first `row` rows.
+data Point { column: Size, row: Size }
+
+fn Point.offset(self) -> Int { @column - @row }
+
+// For each count of columns, from none to all, returns the counts of rows that are worth trying.
+// Neither end of these spans ever moves back, and they hold a path from corner to corner.
+pub fn find(columns: [Column], rows: [u8]) -> List<Span> {
+  route = best_route(landmarks(columns, rows), Point { column: columns.size, row: rows.size })
+  max_radius = max(cell_budget / (2 * (columns.size + rows.size + 1)), min_radius)
+
+  // Join the landmarks with straight lines.
+  var guide = List<Int>(), radii = List<Int>()
+  for leg in 1..route.size {
+    start = route[leg - 1]
+    height = route[leg].column - start.column
+    width = route[leg].row - start.row
+    for step in 0..height {
+      guide.push(start.row + width * step / height)
+      radii.push(min(min_radius + min(height, width), max_radius))
+    }
+  }
+
+  guide.push(rows.size)
+  radii.push(radii.last() else min_radius)
+  widen(guide, radii, rows.size)
+}
+
+// Takes in every cell that's within a radius of the guide, both along the columns and the rows.
+fn widen(guide: [Int], radii: [Int], row_count: Size) -> List<Span> {
+  var spans = List<Span>(), to = 0
+  for i, radius in radii {
+    to = max(to, min(guide[min(i + radius, guide.size - 1)] + radius, row_count) + 1)
+    spans.push(Span { from: max(guide[max(i - radius, 0)] - radius, 0), to })
+  }
+
+  spans[0].from = 0  // A landmark in the first column starts the guide partway along the reading.
+  for i in reverse 1..spans.size { spans[i - 1].from = min(spans[i - 1].from, spans[i].from) }
+  spans
+}
+
+// Returns landmarks that don't overlap in the reading, in its order.
+fn landmarks(columns: [Column], rows: [u8]) -> List<Point> {
+  var draft = List<u8>(), column_of = List<Size>()
+  for at, column in columns {
+    if column.presence().is_lost() { continue }
+    draft.push(column.punched_holes())
+    column_of.push(at)
+  }
+
+  in_draft = passages(draft)
+  var found = List<Point>(), free_from = 0
+  for passage, place in passages(rows) {
+    row = place else continue
+    if row < free_from { continue }
+    at = (in_draft.get(passage) else continue) else continue
+    found.push(Point { column: column_of[at], row })
+    free_from = row + landmark_rows
+  }
+
+  found
+}
+
+// Maps each passage of eight rows to its position, or to none if it has several.
+fn passages(rows: [u8]) -> Map<u64, Size?> {
+  var places = Map<u64, Size?>()
+  for at in 0..rows.size {
+    passage = rows.be64(at) else break
+    places[passage] = if places.has(passage) { none } else { some(at) }
+  }
+
+  places
+}
+
+// Chooses landmarks to pass on the way to `end`. Slippage counts against a route, because the same
+// fault in two copies of a repeated block makes a false landmark that's far off course.
+fn best_route(candidates: [Point], end: Point) -> List<Point> {
+  points = [Point { column: 0, row: 0 }] + candidates + [end]
+  var scores = List.filled(points.size, 0), previous = List.filled(points.size, 0)
+  for at in 1..points.size {
+    point = points[at]
+    var best = -point.offset().abs()
+    for before in max(at - lookback, 1)..at {
+      if points[before].column >= point.column { continue }
+      score = scores[before] - (point.offset() - points[before].offset()).abs()
+      if score > best {
+        best = score
+        previous[at] = before
+      }
+    }
+
+    scores[at] = best + landmark_worth
+  }
+
+  var route: List<Point> = [end], at = points.size - 1
+  while at > 0 {
+    at = previous[at]
+    route.push(points[at])
+  }
+
+  route.reversed()
+}

@@ -1,0 +1,28 @@
+import random
+import ./lineup { Lineup }
+
+test "the spans join the corners, however the passages are shuffled" (seed: Int, order: List<u8>) {
+  var rng = random.new(seed)
+  pieces = List.filled_by(4, _ => rng.bytes(rng.between(1, 60)))
+  columns = Lineup.of([pieces.flat_map(piece => piece)]).columns
+  rows = order.first_items(8).flat_map(piece => pieces[piece % 4])
+
+  spans = find(columns, rows)
+  expect spans.size == columns.size + 1
+  expect spans[0].from == 0 and spans[columns.size].to == rows.size + 1
+  for i in 1..spans.size {
+    expect spans[i - 1].from <= spans[i].from < spans[i - 1].to <= spans[i].to
+  }
+}
+
+test "the corridor is narrow where there are landmarks" {
+  var rng = random.new(1)
+  tape = rng.bytes(2000)
+  expect find(Lineup.of([tape]).columns, tape).all(span => span.size() < 100)
+}
+
+test "the corridor starts in the corner when the reading has a long lead-in" {
+  var rng = random.new(1)
+  tape = rng.bytes(40)
+  expect find(Lineup.of([tape]).columns, rng.bytes(100) + tape)[0].from == 0
+}
