@@ -34,29 +34,42 @@ fn typical_first(readings: [List<u8>]) -> List<Size> {
 pub fn Lineup.add(edit self, reading: Size, take rows: List<u8>, part: Span, place: Span) {
   require not @readings.has(reading), part.to <= rows.size, place.to <= @columns.size
 
-  var woven = List<Column>(), next = place.from, at = part.from
-  for step in align.steps(@columns[place.from..place.to], rows[part.from..part.to]) {
-    var column = if step is :extra {
-      Column { skipped_by: passers(@columns, next) }
-    } else {
-      next += 1
-      copy @columns[next - 1]
-    }
+  steps = align.steps(@columns[place.from..place.to], rows[part.from..part.to])
+  make_room(edit @columns, place.from, steps)
 
+  var at = part.from
+  for offset, step in steps {
+    edit column = @columns[place.from + offset]
     if step is :skipped {
       column.skipped_by.push(reading)
     } else {
       column.marks.push(Mark { reading, at, row: rows[at] })
       at += 1
     }
-
-    woven.push(column)
   }
 
   @readings[reading] = rows
-  woven.append(@columns.split_off(place.to))
-  @columns.truncate(place.from)
-  @columns.append(woven)
+}
+
+// Inserts a column for each extra row, so that the steps match the columns from `from` one to one.
+fn make_room(edit columns: List<Column>, from: Size, steps: [align.Step]) {
+  var added = List<(Size, Column)>(), next = from
+  for step in steps {
+    if step is :extra {
+      added.push((next, Column { skipped_by: passers(columns, next) }))
+    } else {
+      next += 1
+    }
+  }
+
+  // Working from the end moves each column just once.
+  var unmoved = columns.size
+  columns.grow_by(added.size, Column {})
+  while added.pop() is some((before, column)) {
+    for at in reverse before..unmoved { columns.swap(at, at + added.size + 1) }
+    columns[before + added.size] = column
+    unmoved = before
+  }
 }
 
 // The readings that ran across the gap before `columns[next]`, and so saw no row there. At an end
