@@ -19,10 +19,21 @@ fn recover(call: Int, readings: [Str]) -> Text {
 
 test "the majority recovers a tape, and a tie is marked" with scenarios {
   with_server(() => {
-    expect send("a", recover(1, ["TAPE", "TAPD", "PAPE"]))
-      == [`{"type":"recovered","call":1,"bytes":"54415045"}`]
-    expect send("a", recover(2, ["TAPE", "TAPD"]))
-      == [`{"type":"recovered","call":2,"bytes":"544150??"}`]
+    expect send("a", recover(1, ["TAPE", "TAPD", "PAPE"])).last()
+      == `{"type":"recovered","call":1,"bytes":"54415045"}`
+    expect send("a", recover(2, ["TAPE", "TAPD"])).last()
+      == `{"type":"recovered","call":2,"bytes":"544150??"}`
+  })
+}
+
+test "each row comes with its support" with scenarios {
+  with_server(() => {
+    expect send("a", recover(1, ["AB", "AC"]))[0]
+      == `{"type":"rows","call":1,"from":0,"rows":[`
+        + `{"byte":65,"support":[{"reading":0,"at":0},{"reading":1,"at":0}],`
+        + `"dissent":[],"skipped_by":[]},`
+        + `{"uncertain":{"punched_holes":66,"tied_holes":1,"tied_presence":false},`
+        + `"support":[{"reading":0,"at":1},{"reading":1,"at":1}],"dissent":[],"skipped_by":[]}]}`
   })
 }
 

@@ -1,5 +1,48 @@
 // What the votes come to, as the workstation is told it.
 import ./lineup { Lineup }
+import ./span { Span }
+import ./vote { Column }
+
+// A position in a reading.
+pub data Source { reading: Size, at: Size }
+
+// What's known of a row that has a tied vote.
+pub data Tie { punched_holes: u8, tied_holes: u8, tied_presence: Bool }
+
+// A recovered row, which has either a `byte` or an `uncertain`.
+pub data Row {
+  byte: u8?,
+  uncertain: Tie?,
+  support: List<Source>,  // These agree with every hole that was decided.
+  dissent: List<Source>,  // These were outvoted on some hole.
+  skipped_by: List<Size>,
+}
+
+// The recovered rows among some of the columns.
+pub fn rows(lineup: Lineup, columns: Span) -> List<Row> {
+  lineup.columns[columns.from..columns.to]
+    .filter(column => not column.presence().is_lost())
+    .map(column => row_of(column))
+}
+
+fn row_of(column: Column) -> Row {
+  byte = column.byte()
+  tie = Tie {
+    punched_holes: column.punched_holes(),
+    tied_holes: column.tied_holes(),
+    tied_presence: column.presence().is_tied(),
+  }
+
+  var support = List<Source>(), dissent = List<Source>()
+  for mark in column.marks.sorted_by(mark => mark.reading) {
+    source = Source { reading: mark.reading, at: mark.at }
+    agrees = (mark.row & ~tie.tied_holes) == tie.punched_holes
+    if agrees { support.push(source) } else { dissent.push(source) }
+  }
+
+  uncertain = if byte is none { some(tie) } else { none }
+  Row { byte, uncertain, support, dissent, skipped_by: column.skipped_by.sorted() }
+}
 
 // The recovered tape in hex. An uncertain row is "??", so that it can't be decoded by accident.
 pub fn bytes_in_hex(lineup: Lineup) -> Text {

@@ -4,7 +4,10 @@ import tasks
 import server/listener
 import ./lineup { Lineup }
 import ./report
-import ./wire { Goodbye, GoodbyeReason, Outgoing, Recovered, Rejected }
+import ./span { Span }
+import ./wire { Goodbye, GoodbyeReason, Outgoing, Page, Recovered, Rejected }
+
+const page_size = 256
 
 pub const options: listener.Options = listener.Options {
   shutdown_timeout: 4s,
@@ -20,20 +23,28 @@ pub fn handle_connection(edit connection: listener.Connection) {
       continue
     }
 
-    // A client whose line names no call may be speaking some other protocol.
-    reply = answer(line) else return connection.send(goodbye(:not_a_message))
-    connection.send(reply.line())
+    :recover(request) = wire.parse(line) catch e {
+      // A client whose line names no call may be speaking some other protocol.
+      :bad_message(call, detail) = e else return connection.send(goodbye(:not_a_message))
+      connection.send(Outgoing.rejected(Rejected { call, reason: :bad_message, detail }).line())
+      continue
+    }
+
+    lineup = Lineup.of(request.readings.map(reading => reading.bytes))
+    send_result(edit connection, request.call, lineup)
   }
 }
 
-fn answer(line: [u8]) -> Outgoing? {
-  :recover(request) = wire.parse(line) catch e {
-    :bad_message(call, detail) = e else return none
-    return :rejected(Rejected { call, reason: :bad_message, detail })
+fn send_result(edit connection: listener.Connection, call: wire.CallId, lineup: Lineup) {
+  var from = 0
+  for start in 0..lineup.columns.size by page_size {
+    rows =
+      report.rows(lineup, Span { from: start, to: min(start + page_size, lineup.columns.size) })
+    connection.send(Outgoing.rows(Page { call, from, rows }).line())
+    from += rows.size
   }
 
-  lineup = Lineup.of(request.readings.map(reading => reading.bytes))
-  :recovered(Recovered { call: request.call, bytes: report.bytes_in_hex(lineup) })
+  connection.send(Outgoing.recovered(Recovered { call, bytes: report.bytes_in_hex(lineup) }).line())
 }
 
 fn goodbye(reason: GoodbyeReason) -> Text { Outgoing.goodbye(Goodbye { reason }).line() }

@@ -1,6 +1,7 @@
 // The messages, each of which is one line of JSON. README.md describes them.
 import codec
 import json { Json }
+import ./report
 
 pub const max_readings = 16
 pub const max_rows = 150_000       // A full roll, of 1,000 feet, has 120,000.
@@ -31,8 +32,11 @@ pub Incoming is Json { tag = :member("type") }
 pub data Recover { call: CallId, readings: Readings }
 
 // What the server sends.
-pub type Outgoing = recovered(Recovered) | rejected(Rejected) | goodbye(Goodbye)
+pub type Outgoing = rows(Page) | recovered(Recovered) | rejected(Rejected) | goodbye(Goodbye)
 pub Outgoing is Json { tag = :member("type") }
+
+// Some of the recovered rows. `from` is the position of the first in the recovered tape.
+pub data Page { call: CallId, from: Size, rows: List<report.Row> }
 
 pub data Recovered { call: CallId, bytes: Text }
 
