@@ -20,6 +20,13 @@ pub fn Tally.is_won(self) -> Bool { @yes > @no }
 pub fn Tally.is_lost(self) -> Bool { @yes < @no }
 pub fn Tally.is_tied(self) -> Bool { @yes == @no }
 
+// How far ahead the winner of a disputed vote has to be, for the vote to be out of doubt.
+pub type Lead = Int where 1 <= it <= 8
+
+pub fn Tally.is_in_doubt(self, lead: Lead) -> Bool {
+  @yes > 0 and @no > 0 and (@yes - @no).abs() < lead
+}
+
 // The vote on whether the tape has a row here.
 pub fn Column.presence(self) -> Tally { Tally { yes: @marks.size, no: @skipped_by.size } }
 
@@ -53,6 +60,10 @@ pub fn Column.tied_holes(self) -> u8 {
   claim every hole in 0..8 { has_hole(result, hole) == (majority(self, hole) == 0) }
 
   holes_where(hole => @tally(hole).is_tied())
+}
+
+pub fn Column.doubtful_holes(self, lead: Lead) -> u8 {
+  holes_where(hole => @tally(hole).is_in_doubt(lead))
 }
 
 // The byte that the votes give, or none if any of them is tied.

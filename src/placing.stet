@@ -1,0 +1,155 @@
+// Decides where on the tape a reread belongs, by its contents alone.
+//
+// A *fit* lays the reread along any stretch of the tape, and costs 1 for each row that's changed,
+// dropped or added. Whatever is in doubt costs nothing either way, or the very thing that's being
+// voted on would choose between two places.
+import ./span { Span }
+import ./vote { Column, Lead }
+
+// Almost any reread could pick its rows out of a longer run of optional slots than this.
+const max_optional_run = 64
+
+// A column, as a reread is matched against it.
+pub data Slot { holes: u8, doubtful_holes: u8, is_optional: Bool }
+
+fn Slot.pairing_cost(self, row: u8) -> Int {
+  if ((row ^ @holes) & ~@doubtful_holes) == 0 { 0 } else { 1 }
+}
+
+fn Slot.skipping_cost(self) -> Int {
+  if @is_optional { 0 } else { 1 }
+}
+
+pub fn slots_of(columns: [Column], lead: Lead) -> List<Slot> {
+  var slots = List<Slot>()
+  for run in columns.chunks_by(column => column.presence().is_in_doubt(lead)) {
+    is_optional = run[0].presence().is_in_doubt(lead) and run.size <= max_optional_run
+    for column in run {
+      doubtful_holes = column.doubtful_holes(lead)
+      slots.push(Slot { holes: column.punched_holes(), doubtful_holes, is_optional })
+    }
+  }
+
+  slots
+}
+
+pub type Placement =
+  | fits(part: Span, place: Span)  // This part of the reread votes, in those columns.
+  | ambiguous                      // It fits at least as well in another place.
+  | no_fit                         // Over a quarter of it differs from the stretch asked for.
+
+// Places a reread of the columns `asked`. It votes only between the first and last rows that all of
+// its best fits put in the same column. So one that stops inside a run of like rows has no say on
+// that run.
+pub fn place(slots: [Slot], asked: Span, rows: [u8]) -> Placement {
+  near = Span { from: max(asked.from - rows.size, 0), to: min(asked.to + rows.size, slots.size) }
+  fits = Fits.of(slots[near.from..near.to], rows)
+  if fits.cost > rows.size / 4 { return :no_fit }
+  if has_rival(slots, near, rows, fits.cost) { return :ambiguous }
+
+  pins = List.filled_by(rows.size, row => fits.pinned_slot(row))
+  first = pins.find_where(pin => pin is not none) else return :ambiguous
+  last = pins.find_last_where(pin => pin is not none) else first
+  var part = Span { from: first, to: last + 1 }
+  var columns = Span {
+    from: near.from + (pins[first] else panic("it's pinned")),
+    to: near.from + (pins[last] else panic("it's pinned")) + 1,
+  }
+
+  // An end of the tape is as good as a pinned row, if the reread was to be read from or to there.
+  if asked.from == 0 and fits.cost_from(0, 0) == fits.cost {
+    part.from = 0
+    columns.from = 0
+  }
+
+  if asked.to == slots.size and fits.cost_to(near.size(), rows.size) == fits.cost {
+    part.to = rows.size
+    columns.to = slots.size
+  }
+
+  :fits(part, columns)
+}
+
+// All the fits of a reread among some slots. `cost` is that of the best.
+type Fits {
+  slots: [Slot],
+  rows: [u8],
+  forward: List<List<u16>>,
+  backward: List<List<u16>>,
+  cost: Int,
+}
+
+fn Fits.of(slots: [Slot], rows: [u8]) -> Fits {
+  forward = cost_table(slots, rows)
+  cost = forward.map(costs => costs[rows.size]).min() else panic("a table is never empty")
+  Fits { slots, rows, forward, backward: cost_table(slots.reversed(), rows.reversed()), cost }
+}
+
+// The least cost of the rows before `row`, if they end just before `slot`.
+fn Fits.cost_to(self, slot: Size, row: Size) -> Int { @forward[slot][row] }
+
+// The least cost of the rows from `row` on, if they begin at `slot`.
+fn Fits.cost_from(self, slot: Size, row: Size) -> Int {
+  @backward[@slots.size - slot][@rows.size - row]
+}
+
+// The slot that every best fit puts this row in, if they agree on one.
+fn Fits.pinned_slot(self, row: Size) -> Size? {
+  var pinned: Size? = none
+  for slot in 0..=@slots.size {
+    before = @cost_to(slot, row)
+    if before + 1 + @cost_from(slot, row + 1) == @cost { return none }  // It may be an added row.
+    if slot == @slots.size { break }
+    if before + @slots[slot].pairing_cost(@rows[row]) + @cost_from(slot + 1, row + 1) == @cost {
+      if pinned is not none { return none }
+      pinned = slot
+    }
+  }
+
+  pinned
+}
+
+// Cell (i, j) is the least cost of the first j rows, if they end just before slot i.
+fn cost_table(slots: [Slot], rows: [u8]) -> List<List<u16>> {
+  var table: List<List<u16>> = [List.filled_by(rows.size + 1, count => u16(count))]
+  for i, slot in slots {
+    above = table[i]
+    var costs = List.filled(rows.size + 1, u16(0))
+    for j, row in rows {
+      slipped = min(Int(above[j + 1]) + slot.skipping_cost(), Int(costs[j]) + 1)
+      costs[j + 1] = u16(min(Int(above[j]) + slot.pairing_cost(row), slipped))
+    }
+
+    table.push(costs)
+  }
+
+  table
+}
+
+// Whether some fit that reaches outside `near` costs no more than `cost`.
+//
+// This passes over the whole tape, so it keeps one line of the table, and only as much of that as
+// is cheap enough to matter. An entry is twice a cost, plus 1 unless the fit began before `near`.
+fn has_rival(slots: [Slot], near: Span, rows: [u8], cost: Int) -> Bool {
+  limit = 2 * cost + 1
+  var line = List.filled_by(rows.size + 1, count => 2 * count + (if near.from > 0 { 0 } else { 1 }))
+  var reach = cost  // The entries after this one are over the limit.
+  for i, slot in slots {
+    var diagonal = line[0], new_reach = 0
+    line[0] = if i + 1 < near.from { 0 } else { 1 }
+    for j, row in rows {
+      if j > reach and line[j] > limit { break }
+      slipped = min(line[j + 1] + 2 * slot.skipping_cost(), line[j] + 2)
+      paired = diagonal + 2 * slot.pairing_cost(row)
+      diagonal = line[j + 1]
+      line[j + 1] = min(paired, slipped)
+      if line[j + 1] <= limit { new_reach = j + 1 }
+    }
+
+    reach = new_reach
+    whole = line[rows.size]
+    if whole < limit or (whole == limit and i >= near.to) { return true }
+  }
+
+  false
+}
