@@ -56,7 +56,9 @@ fn make_room(edit columns: List<Column>, from: Size, steps: [align.Step]) {
   var added = List<(Size, Column)>(), next = from
   for step in steps {
     if step is :extra {
-      added.push((next, Column { skipped_by: passers(columns, next) }))
+      added.push(
+        (next, Column { id: columns.size + added.size, skipped_by: passers(columns, next) })
+      )
     } else {
       next += 1
     }

@@ -9,8 +9,8 @@ pub fn has_hole(row: u8, hole: Hole) -> Bool { ((row >> hole) & 1) == 1 }
 pub data Mark { reading: Size, at: Size, row: u8 }
 
 // The rows of several readings that line up with each other. A reading that passed this place
-// without seeing a row is in `skipped_by`.
-pub data Column { marks: List<Mark> = [], skipped_by: List<Size> = [] }
+// without seeing a row is in `skipped_by`. The `id` stays the same as columns are added around it.
+pub data Column { id: Size = 0, marks: List<Mark> = [], skipped_by: List<Size> = [] }
 
 pub fn Column.voters(self) -> List<Size> { @marks.map(mark => mark.reading) + @skipped_by }
 
@@ -64,6 +64,10 @@ pub fn Column.tied_holes(self) -> u8 {
 
 pub fn Column.doubtful_holes(self, lead: Lead) -> u8 {
   holes_where(hole => @tally(hole).is_in_doubt(lead))
+}
+
+pub fn Column.is_in_doubt(self, lead: Lead) -> Bool {
+  @presence().is_in_doubt(lead) or (not @presence().is_lost() and @doubtful_holes(lead) != 0)
 }
 
 // The byte that the votes give, or none if any of them is tied.

@@ -1,0 +1,58 @@
+// Chooses the stretches to read again: the columns in doubt, with enough on each side to place
+// them.
+import ./span { Span }
+import ./vote { Column }
+
+const first_context = 12
+const max_context = 512
+const max_core = 512
+
+// A column that's in doubt. `misses` counts the rereads of it that didn't get to vote on it.
+pub data Doubt { column: Size, misses: Size }
+
+pub data Stretch { columns: Span, doubts: List<Size> }
+
+// Covers the doubts, which are in order. Those whose contexts touch share a stretch, unless that
+// would make it very long.
+pub fn covering(columns: [Column], doubts: [Doubt]) -> List<Stretch> {
+  draft = columns.map(column => column.punched_holes())
+  var stretches = List<Stretch>()
+  for doubt in doubts {
+    around = with_context(draft, doubt)
+    if edit stretches.last() is some(last)
+        and around.from <= last.columns.to
+        and doubt.column - last.doubts[0] < max_core {
+      last.columns = Span {
+        from: min(last.columns.from, around.from),
+        to: max(last.columns.to, around.to),
+      }
+
+      last.doubts.push(doubt.column)
+    } else {
+      stretches.push(Stretch { columns: around, doubts: [doubt.column] })
+    }
+  }
+
+  stretches
+}
+
+// Context is measured in changes from one row to the next, since only a reread that sees both ends
+// of a run can tell its length. Each miss doubles it, to get clear of a repeated passage.
+fn with_context(draft: [u8], doubt: Doubt) -> Span {
+  wanted = first_context << min(doubt.misses, 6)
+
+  var from = doubt.column, changes = 0
+  while from > 0 and changes < wanted and doubt.column - from < max_context {
+    from -= 1
+    if draft[from] != draft[from + 1] { changes += 1 }
+  }
+
+  var to = doubt.column + 1
+  changes = 0
+  while to < draft.size and changes < wanted and to - doubt.column <= max_context {
+    if draft[to] != draft[to - 1] { changes += 1 }
+    to += 1
+  }
+
+  Span { from, to }
+}
