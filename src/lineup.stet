@@ -30,6 +30,21 @@ fn typical_first(readings: [List<u8>]) -> List<Size> {
     .sorted_by(reading => ((readings[reading].size - usual).abs(), readings[reading][..]))
 }
 
+// Where a column is now, given where it once was. Columns only ever move toward the end.
+pub fn Lineup.find(self, id: Size, was_at: Size) -> Size {
+  was_at + (@columns[was_at..].find_where(column => column.id == id) else panic("columns are kept"))
+}
+
+// The column of each row that a reading votes with.
+pub fn Lineup.columns_of(self, reading: Size) -> List<Size> {
+  var found = List<Size>()
+  for at, column in @columns {
+    if column.marks.any(mark => mark.reading == reading) { found.push(at) }
+  }
+
+  found
+}
+
 // Gives `part` of a new reading its votes, in the columns of `place`.
 pub fn Lineup.add(edit self, reading: Size, take rows: List<u8>, part: Span, place: Span) {
   require not @readings.has(reading), part.to <= rows.size, place.to <= @columns.size

@@ -1,0 +1,106 @@
+import codec
+import random
+import ./report
+import ./worn { bytes, read_worn }
+
+const pangram = "pack my box with five dozen liquor jugs, and then quickly vex the jumping wizard"
+
+fn open(readings: [Str], lead: Lead = 2) -> Inquiry {
+  Inquiry.open(readings.map(reading => bytes(reading)), lead)
+}
+
+// Answers each request of a round with what `read` makes of its place in reading 0.
+fn Inquiry.play_round(edit self, read: fn(Place) -> List<u8>) -> List<Outcome> {
+  requests = @requests()
+  answers = Map.of(requests, request => (request.reading, Answer.reread(read(request.places[0]))))
+  @end_round(requests, answers).map(verdict => verdict.outcome)
+}
+
+fn Inquiry.reread_truly(edit self, tape: Str) -> List<Outcome> {
+  @play_round(place => bytes(tape[place.from..place.to]))
+}
+
+fn Inquiry.hex(self) -> Text { report.bytes_in_hex(@lineup) }
+
+test "readings that agree need no rereads" {
+  expect open([pangram, pangram], lead: each(1, 8)).requests().is_empty()
+}
+
+test "a request says where its stretch is in each reading" {
+  [request] = open([pangram, "##" + pangram, pangram, pangram.replace("jugs", "mugs")], lead: 3)
+      .requests()[1..]
+    else panic("one request is due after the lead-in's")
+  expect request.reading == 5
+  expect request.places.map(place => (Int(place.from), Int(place.to)))
+    == [(23, 48), (25, 50), (23, 48), (23, 48)]
+}
+
+test "rereads settle a changed, dropped or repeated row, and go on until the lead is reached" {
+  at = each(0, 1, 40, pangram.size - 1)
+  fault = each("#", "", pangram[at..at + 1].repeat(2))
+  var inquiry = open([pangram, pangram[..at] + fault + pangram[at + 1..]])
+  expect inquiry.hex().contains("??")
+
+  expect inquiry.reread_truly(pangram) == [:counted]
+  expect inquiry.hex() == codec.hex(pangram)
+  expect inquiry.reread_truly(pangram) == [:counted]
+  expect inquiry.requests().is_empty()
+}
+
+test "a reread settles the length of a run" {
+  tape = pangram[..40] + "0".repeat(200) + pangram[40..]
+  var inquiry = open([tape, tape.replace("0".repeat(200), "0".repeat(each(197, 201)))], lead: 1)
+  expect inquiry.reread_truly(tape) == [:counted]
+  expect inquiry.hex() == codec.hex(tape)
+}
+
+test "an ambiguous reread changes nothing, and more is asked for until it has one place" {
+  tape = "<" + pangram + "|" + pangram + ">"
+  var inquiry = open([tape, tape[..40] + "#" + tape[41..]], lead: 1)
+  before = copy inquiry.lineup.columns
+  expect inquiry.reread_truly(tape) == [:ambiguous]
+  expect inquiry.reread_truly(tape) == [:ambiguous]
+  expect inquiry.lineup.columns == before
+
+  expect inquiry.reread_truly(tape) == [:counted]
+  expect inquiry.hex() == codec.hex(tape)
+}
+
+test "a reread of something else changes nothing" {
+  var inquiry = open([pangram, pangram.replace("jugs", "mugs")])
+  before = copy inquiry.lineup.columns
+  expect inquiry.play_round(_ => bytes("0123456789012345678901234")) == [:no_fit]
+  expect inquiry.lineup.columns == before
+}
+
+test "a declined stretch isn't asked for again, and stays uncertain" {
+  var inquiry = open([pangram, pangram.replace("jugs", "mugs")])
+  _ = inquiry.end_round(inquiry.requests(), Map.of_pairs([(Size(2), Answer.declined)]))
+  expect inquiry.requests().is_empty() and inquiry.hex().contains("??")
+}
+
+test "overlapping rereads that see the same new row share a column for it" {
+  var inquiry = open([pangram, pangram.replace("five", "fave").replace("quickly", "quackly")])
+  longer = pangram.replace("jugs", "jugs!")
+  expect inquiry.play_round(_ => bytes(longer[5..75])) == [:counted, :counted]
+  expect inquiry.lineup.columns.size == longer.size
+  expect inquiry.lineup.columns[39].presence().is_tied()
+}
+
+test "worn rereads recover a worn tape, and no reading votes twice" {
+  var rng = random.new(each(0..6))
+  tape = rng.bytes(600)
+  var inquiry = Inquiry.open(List.filled_by(2, _ => read_worn(tape, 0.02, edit rng)), 3)
+  for _ in 0..12 {
+    // The places are in a faulty reading, so allow for its drift.
+    _ = inquiry.play_round(place => {
+      read_worn(tape[max(place.from - 6, 0)..min(place.to + 6, tape.size)], 0.02, edit rng)
+    })
+  }
+
+  expect inquiry.requests().is_empty()
+  expect inquiry.hex() == codec.hex(tape)
+  for column in inquiry.lineup.columns {
+    expect Set.of(column.voters()).size == column.voters().size
+  }
+}
