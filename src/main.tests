@@ -1,6 +1,7 @@
 // These tests run the real main on a simulated network and clock.
 import codec
 import json
+import tasks
 import server/scenarios { checkpoint, send_sigterm, write_bytes }
 
 fn with_server(scenario: fn()) {
@@ -34,6 +35,31 @@ test "each row comes with its support" with scenarios {
         + `"dissent":[],"skipped_by":[]},`
         + `{"uncertain":{"punched_holes":66,"tied_holes":1,"tied_presence":false},`
         + `"support":[{"reading":0,"at":1},{"reading":1,"at":1}],"dissent":[],"skipped_by":[]}]}`
+  })
+}
+
+test "calls on one connection, and on several, each get their own result" with scenarios {
+  with_server(() => {
+    replies = simulate(only: [], () => tasks.map_index(2, station => {
+      calls = List.filled_by(3, call => recover(call, ["{station}{call}", "{station}{call}"]))
+      send("station-{station}", calls.join("\n"))
+    }))
+
+    for station, lines in replies {
+      expect lines.filter(line => line.contains("recovered")).sorted()
+        == List.filled_by(3, call => {
+          `{"type":"recovered","call":` + "{call}" + `,"bytes":"` + "3{station}3{call}" + `"}`
+        })
+    }
+  })
+}
+
+test "a call's number is in use until its result is sent" with scenarios {
+  with_server(() => {
+    replies = send("a", recover(1, ["A", "A"]) + "\n" + recover(1, ["B", "B"]))
+    expect replies.has(`{"type":"rejected","call":1,"reason":"call_in_use"}`)
+    expect replies.last() == `{"type":"recovered","call":1,"bytes":"41"}`
+    expect send("a", recover(1, ["B", "B"])).last() == `{"type":"recovered","call":1,"bytes":"42"}`
   })
 }
 

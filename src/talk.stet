@@ -1,50 +1,74 @@
-// Handles one connection: it reads each message, and sends the reply.
+// Handles one connection: it passes each message to its call, and sends what the calls have to say.
 import net
-import tasks
-import server/listener
-import ./lineup { Lineup }
-import ./report
-import ./span { Span }
-import ./wire { Goodbye, GoodbyeReason, Outgoing, Page, Recovered, Rejected }
+import tasks { Notify }
+import server/listener { Connection }
+import ./call
+import ./switchboard { Calls, Switchboard }
+import ./wire { CallId, Goodbye, GoodbyeReason, Outgoing, RejectReason, Rejected }
 
-const page_size = 256
+// How much a workstation may send ahead while it isn't reading.
+const max_read_ahead = 2 * wire.max_line_size
 
 pub const options: listener.Options = listener.Options {
+  idle_timeout: 1h,
+  read_timeout: 60s,
   shutdown_timeout: 4s,
-  limits: tasks.Limits { cpu: :per_slice(10s), memory: 1 << 30 },
+  files_per_connection: 0,
+  memory_per_connection: 16 << 20,
 }
 
-pub fn handle_connection(edit connection: listener.Connection) {
+pub fn handle_connection(edit connection: Connection) {
+  changed = Notify.new()
+  with Calls = Switchboard(changed) {
+    tasks.cancel_when(
+      () => converse(edit connection, changed),
+      () => tasks.workers(
+        max_tasks: tasks.unlimited,
+        () => changed.wait_for_item(() => Calls.next_unstarted()),
+        request => call.run(request, changed),
+      ),
+    )
+  }
+}
+
+fn converse(edit connection: Connection, changed: Notify) {
   loop {
-    connection.mark_idle()
-    line = connection.read_line(wire.max_line_size) catch :too_long {
+    send(edit connection, Calls.take_output().join(""))
+    line = connection.read_line_or(wire.max_line_size, changed, () => Calls.has_output()) catch e {
+      if e is :closed { return finish_calls(edit connection, changed) }
+      if e is not :too_long { fail e }
       connection.skip_line()
-      connection.send(Outgoing.rejected(Rejected { call: none, reason: :too_long }).line())
+      send(edit connection, rejection(none, :too_long))
       continue
     }
 
-    :recover(request) = wire.parse(line) catch e {
+    message = wire.parse(line else continue) catch e {
       // A client whose line names no call may be speaking some other protocol.
-      :bad_message(call, detail) = e else return connection.send(goodbye(:not_a_message))
-      connection.send(Outgoing.rejected(Rejected { call, reason: :bad_message, detail }).line())
+      :bad_message(id, detail) = e else return send(edit connection, goodbye(:not_a_message))
+      send(edit connection, rejection(id, :bad_message, detail))
       continue
     }
 
-    lineup = Lineup.of(request.readings.map(reading => reading.bytes))
-    send_result(edit connection, request.call, lineup)
+    :recover(request) = take message
+    id = request.call
+    if Calls.open(request) is some(reason) { send(edit connection, rejection(id, reason)) }
   }
 }
 
-fn send_result(edit connection: listener.Connection, call: wire.CallId, lineup: Lineup) {
-  var from = 0
-  for start in 0..lineup.columns.size by page_size {
-    rows =
-      report.rows(lineup, Span { from: start, to: min(start + page_size, lineup.columns.size) })
-    connection.send(Outgoing.rows(Page { call, from, rows }).line())
-    from += rows.size
+// The workstation has stopped sending, but may still be listening for its results.
+fn finish_calls(edit connection: Connection, changed: Notify) {
+  while not Calls.is_empty() and changed.wait_until(forever, () => Calls.has_output()) {
+    send(edit connection, Calls.take_output().join(""))
   }
+}
 
-  connection.send(Outgoing.recovered(Recovered { call, bytes: report.bytes_in_hex(lineup) }).line())
+fn send(edit connection: Connection, lines: Str) {
+  if not lines.is_empty() { connection.send_while_reading(lines, max_read_ahead) }
+  connection.mark_idle()
+}
+
+fn rejection(id: CallId?, reason: RejectReason, take detail: Text? = none) -> Text {
+  Outgoing.rejected(Rejected { call: id, reason, detail }).line()
 }
 
 fn goodbye(reason: GoodbyeReason) -> Text { Outgoing.goodbye(Goodbye { reason }).line() }

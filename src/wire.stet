@@ -32,7 +32,13 @@ pub Incoming is Json { tag = :member("type") }
 pub data Recover { call: CallId, readings: Readings }
 
 // What the server sends.
-pub type Outgoing = rows(Page) | recovered(Recovered) | rejected(Rejected) | goodbye(Goodbye)
+pub type Outgoing =
+  | rows(Page)
+  | recovered(Recovered)
+  | failed(Failed)
+  | rejected(Rejected)
+  | goodbye(Goodbye)
+
 pub Outgoing is Json { tag = :member("type") }
 
 // Some of the recovered rows. `from` is the position of the first in the recovered tape.
@@ -40,7 +46,11 @@ pub data Page { call: CallId, from: Size, rows: List<report.Row> }
 
 pub data Recovered { call: CallId, bytes: Text }
 
-pub type RejectReason = bad_message | too_long
+// The call has ended with no result.
+pub data Failed { call: CallId, reason: Text }
+
+// A message was refused, and has changed nothing.
+pub type RejectReason = bad_message | too_long | call_in_use | busy
 pub data Rejected { call: CallId?, reason: RejectReason, detail: Text? = none }
 
 pub type GoodbyeReason = not_a_message | full | idle | shutting_down

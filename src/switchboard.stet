@@ -1,0 +1,76 @@
+// The calls that are open on one connection. The connection's task and each call's task meet here.
+//
+// A panic in one of these methods would end the whole server.
+must not panic
+
+import tasks { Notify }
+import ./wire { CallId, Recover, RejectReason }
+
+const max_open_calls = 64
+const max_open_rows = 5_000_000  // in the full readings of all those calls
+
+pub shared port Calls = Switchboard {
+  open,
+  next_unstarted,
+  post,
+  has_unsent,
+  has_output,
+  take_output,
+  is_empty,
+}
+
+// A call holds one piece of output at a time, so a long result can't crowd out other calls, or pile
+// up behind a slow workstation.
+type Call { rows: Int, unsent: Text? = none, is_over: Bool = false }
+
+pub type Switchboard {
+  changed: Notify,
+  calls: Map<CallId, Call> = Map(),
+  unstarted: Deque<Recover> = Deque(),
+}
+
+// `changed` is woken whenever a task that's waiting on the switchboard may be able to go on.
+pub fn Switchboard.new(changed: Notify) -> Switchboard { Switchboard { changed } }
+
+pub fn Switchboard.open(edit self, take request: Recover) -> RejectReason? {
+  if @calls.has(request.call) { return :call_in_use }
+  if @calls.size >= max_open_calls { return :busy }
+
+  rows = request.readings.sum(reading => reading.bytes.size)
+  var room = max_open_rows
+  for _, call in @calls { room -= call.rows }
+  if rows > room { return :busy }
+
+  @calls[request.call] = Call { rows }
+  @unstarted.push_back(request)
+  @changed.wake_all()
+  none
+}
+
+pub fn Switchboard.next_unstarted(edit self) -> Recover? { @unstarted.pop_front() }
+
+pub fn Switchboard.has_unsent(self, id: CallId) -> Bool { @calls.get(id)?.unsent is not none }
+
+// Hands over a call's next lines, once its earlier ones have been taken.
+pub fn Switchboard.post(edit self, id: CallId, take lines: Text, is_last: Bool) {
+  edit call = @calls.get(id) else return
+  call.unsent = lines
+  call.is_over = is_last
+  @changed.wake_all()
+}
+
+pub fn Switchboard.has_output(self) -> Bool { @calls.any((_, call) => call.unsent is not none) }
+
+// A call closes as its last line is taken, so its number is free when the workstation reads that.
+pub fn Switchboard.take_output(edit self) -> List<Text> {
+  var output = List<Text>()
+  for _, edit call in @calls {
+    if call.unsent.take() is some(lines) { output.push(lines) }
+  }
+
+  @calls.retain((_, call) => not call.is_over)
+  if not output.is_empty() { @changed.wake_all() }
+  output
+}
+
+pub fn Switchboard.is_empty(self) -> Bool { @calls.is_empty() }
