@@ -1,13 +1,15 @@
 // Runs one call, in a task of its own. Long work goes to helper threads, so other calls carry on.
 import cores
 import tasks { Notify }
+import ./inquiry { Answer, Inquiry, Request }
 import ./lineup { Lineup }
 import ./report
 import ./span { Span }
 import ./switchboard { Calls }
-import ./wire { CallId, Failed, Outgoing, Page, Recover, Recovered }
+import ./wire { CallId, Failed, Outgoing, Page, ReadAgain, Recover, Recovered, Verdict }
 
 const limits = tasks.Limits { cpu: :total(10m), memory: 2 << 30 }
+const patience = 30m
 const page_size = 256
 
 // The connection has ended, so there's nobody to tell.
@@ -30,12 +32,69 @@ pub fn run(request: Recover, changed: Notify) {
 // Returns the call's last line.
 fn recover(line: Line, request: Recover) -> Text {
   readings = request.readings.map(reading => reading.bytes)
-  lineup = cores.compute(() => Frozen.of(Lineup.of(readings))) else fail HungUp {}
-  send_rows(line, lineup.value)
+  var inquiry = cores.compute(() => Frozen.of(Inquiry.open(readings, request.lead)))
+    else fail HungUp {}
+
+  for _ in 0..request.rounds {
+    if Calls.progress(line.call).is_finishing { break }
+    requests = cores.compute(() => inquiry.requests()) else fail HungUp {}
+    if requests.is_empty() { break }
+
+    ask(line, requests, inquiry.lineup.columns.size)
+    answers = await_answers(line)
+    (next, verdicts) = cores.compute(() => {
+      var counted = copy inquiry.value
+      verdicts = counted.end_round(requests, answers)
+      (Frozen.of(counted), verdicts)
+    }) else fail HungUp {}
+
+    inquiry = next
+    line.send(
+      verdicts
+        .map(verdict => {
+          Outgoing.verdict(Verdict {
+            call: line.call,
+            reading: verdict.reading,
+            outcome: verdict.outcome,
+          }).line()
+        })
+        .join("")
+    )
+  }
+
+  send_rows(line, inquiry.lineup)
   cores.compute(() => {
-    Outgoing.recovered(Recovered { call: line.call, bytes: report.bytes_in_hex(lineup.value) })
-      .line()
+    bytes = report.bytes_in_hex(inquiry.lineup)
+    Outgoing.recovered(Recovered { call: line.call, bytes }).line()
   }) else fail HungUp {}
+}
+
+fn ask(line: Line, requests: [Request], column_count: Size) {
+  for request in requests {
+    Calls.ask(line.call, request.reading, request.max_rows())
+    line.send(
+      Outgoing.read_again(ReadAgain {
+        call: line.call,
+        reading: request.reading,
+        places: request.places,
+        from_start: request.stretch.columns.from == 0,
+        to_end: request.stretch.columns.to == column_count,
+        max_rows: request.max_rows(),
+      }).line()
+    )
+  }
+}
+
+// If the workstation goes quiet about this tape, the call finishes with the answers that it has.
+fn await_answers(line: Line) -> Map<Size, Answer> {
+  loop {
+    progress = Calls.progress(line.call)
+    if progress.awaited == 0 or progress.is_finishing { return Calls.take_answers(line.call) }
+    if not line.changed.wait_until(patience, () => Calls.progress(line.call) != progress) {
+      if tasks.is_canceled() { fail HungUp {} }
+      _ = Calls.finish(line.call)
+    }
+  }
 }
 
 fn send_rows(line: Line, lineup: Lineup) {

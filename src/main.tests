@@ -2,20 +2,43 @@
 import codec
 import json
 import tasks
-import server/scenarios { checkpoint, send_sigterm, write_bytes }
+import server/scenarios { checkpoint, close, send_sigterm, wait, write_bytes }
 
 fn with_server(scenario: fn()) {
   scenarios.run(main, settings: ["--listen", "127.0.0.1:8090"], scenario)
 }
 
 // Sends a line on the named connection, and returns the lines that arrive within a second.
-fn send(connection: Str, line: Str) -> List<Text> {
-  write_bytes(connection, "{line}\n", 1s).bytes().utf8_lossy().lines().map(reply => copy reply)
+fn send(connection: Str, line: Str) -> List<Text> { exchange(connection, "{line}\n") }
+
+fn receive(connection: Str) -> List<Text> { exchange(connection, "") }
+
+fn exchange(connection: Str, text: Str) -> List<Text> {
+  write_bytes(connection, text, 1s).bytes().utf8_lossy().lines().map(reply => copy reply)
 }
 
-fn recover(call: Int, readings: [Str]) -> Text {
+fn recover(call: Int, readings: [Str], options: Str = `"rounds":0`) -> Text {
   hex = json.encode(readings.map(reading => codec.hex(reading)))
-  `{"type":"recover","call":` + "{call}" + `,"readings":` + hex + "}"
+  `{"type":"recover","call":` + "{call}" + `,"readings":` + hex + ",{options}}"
+}
+
+fn reread(call: Int, reading: Int, rows: Str) -> Text {
+  json.object()
+    .put("type", "reread")
+    .put("call", call)
+    .put("reading", reading)
+    .put("rows", codec.hex(rows))
+    .finish()
+}
+
+// Cuts each line down to the fields that say what happened, as in "verdict 1 2 counted".
+fn gist(lines: [Text]) -> List<Text> {
+  lines.map(line => {
+    message = json.parse(line) catch e { panic("{e}") }
+    ["type", "call", "reading", "outcome", "reason", "bytes"]
+      .filter_map(name => message.at(name).as_text() else message.at(name).as_int().map(n => "{n}"))
+      .join(" ")
+  })
 }
 
 test "the majority recovers a tape, and a tie is marked" with scenarios {
@@ -63,6 +86,101 @@ test "a call's number is in use until its result is sent" with scenarios {
   })
 }
 
+test "the server calls back for a reread, which settles a tie" with scenarios {
+  with_server(() => {
+    expect send("a", recover(1, ["TAPE", "TAPD"], `"lead":1`)) == [
+      `{"type":"read_again","call":1,"reading":2,"places":[{"reading":0,"from":0,"to":4},`
+        + `{"reading":1,"from":0,"to":4}],"from_start":true,"to_end":true,"max_rows":70}`,
+    ]
+
+    replies = send("a", reread(1, 2, "TAPE"))
+    expect gist(replies) == ["verdict 1 2 counted", "rows 1", "recovered 1 54415045"]
+    expect replies[1].contains(
+      `"support":[{"reading":0,"at":3},{"reading":2,"at":3}],"dissent":[{"reading":1,"at":3}]`
+    )
+  })
+}
+
+test "other tapes proceed while one waits, and each gets its own rereads" with scenarios {
+  with_server(() => {
+    tied = recover(1, ["TAPE", "TAPD"], `"lead":1`)
+    expect gist(send("a", tied)) == ["read_again 1 2"]
+    expect gist(send("b", tied)) == ["read_again 1 2"]
+    expect gist(send("a", recover(2, ["TAPE", "TAPD"], `"lead":1`))) == ["read_again 2 2"]
+    expect gist(send("a", recover(3, ["A", "A"], `"lead":1`))) == ["rows 3", "recovered 3 41"]
+
+    replies = simulate(
+      only: [],
+      () => tasks.map(
+        [("a", reread(2, 2, "TAPD") + "\n" + reread(1, 2, "TAPE")), ("b", reread(1, 2, "TAPD"))],
+        ((station, lines)) => gist(send(station, lines)).filter(line => line.contains("recovered")),
+      ),
+    )
+    expect replies[0].sorted() == ["recovered 1 54415045", "recovered 2 54415044"]
+    expect replies[1] == ["recovered 1 54415044"]
+  })
+}
+
+test "a reread that fits in two places gets no vote, and the asking ends" with scenarios {
+  with_server(() => {
+    expect gist(send("a", recover(1, ["ABC.ABC", "ABC.ACC"], `"rounds":2`))) == ["read_again 1 2"]
+    expect gist(send("a", reread(1, 2, "ABC"))) == ["verdict 1 2 ambiguous", "read_again 1 3"]
+    expect gist(send("a", reread(1, 3, "wxyz")))
+      == ["verdict 1 3 no_fit", "rows 1", "recovered 1 4142432e41??43"]
+  })
+}
+
+test "a request takes one answer, of a sensible length" with scenarios {
+  with_server(() => {
+    _ = send("a", recover(1, ["TAPE", "TAPD"], `"lead":2`))
+    expect gist(send("a", reread(9, 2, "TAPE"))) == ["rejected 9 2 no_such_call"]
+    expect gist(send("b", reread(1, 2, "TAPE"))) == ["rejected 1 2 no_such_call"]
+    expect gist(send("a", reread(1, 3, "TAPE"))) == ["rejected 1 3 not_asked"]
+    expect gist(send("a", reread(1, 2, "E".repeat(71)))) == ["rejected 1 2 too_long"]
+    expect gist(send("a", reread(1, 2, "TAPE") + "\n" + reread(1, 2, "TAPE"))).sorted()
+      == ["read_again 1 3", "rejected 1 2 not_asked", "verdict 1 2 counted"]
+  })
+}
+
+test "declining or finishing leaves the tie marked" with scenarios {
+  with_server(() => {
+    for answer in [`{"type":"decline","call":1,"reading":2}`, `{"type":"finish","call":1}`] {
+      _ = send("a", recover(1, ["TAPE", "TAPD"], `"lead":1`))
+      expect gist(send("a", answer)) == ["rows 1", "recovered 1 544150??"]
+    }
+  })
+}
+
+test "after 30 minutes with no answer, a call ends with the rereads that it has" with scenarios {
+  with_server(() => {
+    middle = "bcdefghijklmnopqrstuvwxyz0123456789"
+    expect gist(send("a", recover(1, ["A{middle}A", "C{middle}C"], `"lead":2`)))
+      == ["read_again 1 2", "read_again 1 3"]
+    wait(20m)
+    expect send("a", reread(1, 2, "Abcdefghijklm")).is_empty()
+    wait(29m)
+    expect receive("a").is_empty()
+    wait(1m)
+    expect gist(receive("a"))
+      == ["verdict 1 2 counted", "rows 1", "recovered 1 41{codec.hex(middle)}??"]
+
+    wait(31m)
+    expect gist(receive("a")) == ["goodbye idle"]
+  })
+}
+
+test "a connection takes 64 open calls, which end when it does" with scenarios {
+  with_server(() => {
+    calls = List.filled_by(65, call => recover(call, ["A", "B"], `"lead":1`)).join("\n")
+    for _ in 0..2 {
+      replies = gist(send("a", calls))
+      expect replies.size == 65
+      expect replies.filter(line => not line.starts_with("read_again")) == ["rejected 64 busy"]
+      close("a")
+    }
+  })
+}
+
 test "a bad message is rejected, and the connection stays open" with scenarios {
   with_server(() => {
     for message in [
@@ -88,12 +206,13 @@ test "a line that names no call closes the connection" with scenarios {
   })
 }
 
-test "a shutdown doesn't wait for an idle workstation" with scenarios {
+test "a shutdown doesn't wait for a reread" with scenarios {
   with_server(() => {
-    _ = send("a", recover(1, ["A", "A"]))
+    _ = send("a", recover(1, ["A", "B"], `"lead":1`))
     since = checkpoint()
     send_sigterm()
     expect since.exit_codes() == [0]
     expect checkpoint().at - since.at < 1000
+    expect gist(receive("a")) == ["goodbye shutting_down"]
   })
 }

@@ -4,6 +4,7 @@
 must not panic
 
 import tasks { Notify }
+import ./inquiry { Answer }
 import ./wire { CallId, Recover, RejectReason }
 
 const max_open_calls = 64
@@ -12,6 +13,12 @@ const max_open_rows = 5_000_000  // in the full readings of all those calls
 pub shared port Calls = Switchboard {
   open,
   next_unstarted,
+  ask,
+  answer,
+  finish,
+  finish_all,
+  progress,
+  take_answers,
   post,
   has_unsent,
   has_output,
@@ -21,7 +28,17 @@ pub shared port Calls = Switchboard {
 
 // A call holds one piece of output at a time, so a long result can't crowd out other calls, or pile
 // up behind a slow workstation.
-type Call { rows: Int, unsent: Text? = none, is_over: Bool = false }
+type Call {
+  rows: Int,
+  awaited: Map<Size, Size> = Map(),  // the most rows that each awaited reread may have
+  answers: Map<Size, Answer> = Map(),
+  is_finishing: Bool = false,
+  unsent: Text? = none,
+  is_over: Bool = false,
+}
+
+// How far a call's round has got. A call that's finishing waits for no more answers.
+pub data Progress { awaited: Size, is_finishing: Bool }
 
 pub type Switchboard {
   changed: Notify,
@@ -48,6 +65,51 @@ pub fn Switchboard.open(edit self, take request: Recover) -> RejectReason? {
 }
 
 pub fn Switchboard.next_unstarted(edit self) -> Recover? { @unstarted.pop_front() }
+
+pub fn Switchboard.ask(edit self, id: CallId, reading: Size, max_rows: Size) {
+  if edit @calls.get(id) is some(call) { call.awaited[reading] = max_rows }
+}
+
+// Each request takes one answer, so sending a reread again can't give it a second vote.
+pub fn Switchboard.answer(
+  edit self,
+  id: CallId,
+  reading: Size,
+  take answer: Answer,
+) -> RejectReason? {
+  edit call = @calls.get(id) else return :no_such_call
+  max_rows = call.awaited.get(reading) else return :not_asked
+  if answer is :reread(rows) and rows.size > max_rows { return :too_long }
+
+  call.awaited.swap_remove(reading)
+  call.answers[reading] = answer
+  @changed.wake_all()
+  none
+}
+
+pub fn Switchboard.finish(edit self, id: CallId) -> RejectReason? {
+  edit call = @calls.get(id) else return :no_such_call
+  call.is_finishing = true
+  @changed.wake_all()
+  none
+}
+
+pub fn Switchboard.finish_all(edit self) {
+  for _, edit call in @calls { call.is_finishing = true }
+  @changed.wake_all()
+}
+
+pub fn Switchboard.progress(self, id: CallId) -> Progress {
+  call = @calls.get(id) else return Progress { awaited: 0, is_finishing: true }
+  Progress { awaited: call.awaited.size, is_finishing: call.is_finishing }
+}
+
+// Ends a round. Its requests can't be answered after this.
+pub fn Switchboard.take_answers(edit self, id: CallId) -> Map<Size, Answer> {
+  edit call = @calls.get(id) else return Map()
+  call.awaited = Map()
+  replace(edit call.answers, Map())
+}
 
 pub fn Switchboard.has_unsent(self, id: CallId) -> Bool { @calls.get(id)?.unsent is not none }
 

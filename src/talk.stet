@@ -4,7 +4,10 @@ import tasks { Notify }
 import server/listener { Connection }
 import ./call
 import ./switchboard { Calls, Switchboard }
-import ./wire { CallId, Goodbye, GoodbyeReason, Outgoing, RejectReason, Rejected }
+import ./wire {
+  CallId, Decline, Finish, Goodbye, GoodbyeReason, Incoming, Outgoing, RejectReason, Rejected,
+  Reread,
+}
 
 // How much a workstation may send ahead while it isn't reading.
 const max_read_ahead = 2 * wire.max_line_size
@@ -49,14 +52,35 @@ fn converse(edit connection: Connection, changed: Notify) {
       continue
     }
 
-    :recover(request) = take message
-    id = request.call
-    if Calls.open(request) is some(reason) { send(edit connection, rejection(id, reason)) }
+    if deliver(message) is some(rejected) {
+      send(edit connection, Outgoing.rejected(rejected).line())
+    }
+  }
+}
+
+fn deliver(take message: Incoming) -> Rejected? {
+  match take message {
+    :recover(request) => {
+      id = request.call
+      Rejected { call: id, reason: try Calls.open(request) }
+    }
+    :reread(Reread { call: id, reading, rows }) => Rejected {
+      call: id,
+      reading,
+      reason: try Calls.answer(id, reading, :reread(rows.bytes)),
+    }
+    :decline(Decline { call: id, reading }) => Rejected {
+      call: id,
+      reading,
+      reason: try Calls.answer(id, reading, :declined),
+    }
+    :finish(Finish { call: id }) => Rejected { call: id, reason: try Calls.finish(id) }
   }
 }
 
 // The workstation has stopped sending, but may still be listening for its results.
 fn finish_calls(edit connection: Connection, changed: Notify) {
+  Calls.finish_all()
   while not Calls.is_empty() and changed.wait_until(forever, () => Calls.has_output()) {
     send(edit connection, Calls.take_output().join(""))
   }

@@ -1,7 +1,9 @@
 // The messages, each of which is one line of JSON. README.md describes them.
 import codec
 import json { Json }
+import ./inquiry
 import ./report
+import ./vote { Lead }
 
 pub const max_readings = 16
 pub const max_rows = 150_000       // A full roll, of 1,000 feet, has 120,000.
@@ -26,13 +28,20 @@ pub type Reading = Rows where 1 <= it.bytes.size <= max_rows, "must have 1 to 15
 pub type Readings = List<Reading> where 2 <= it.size <= max_readings, "must have 2 to 16 readings"
 
 // What the workstation sends.
-pub type Incoming = recover(Recover)
+pub type Incoming = recover(Recover) | reread(Reread) | decline(Decline) | finish(Finish)
 pub Incoming is Json { tag = :member("type") }
 
-pub data Recover { call: CallId, readings: Readings }
+pub type Rounds = Int where 0 <= it <= 32
+
+pub data Recover { call: CallId, readings: Readings, lead: Lead = 2, rounds: Rounds = 8 }
+pub data Reread { call: CallId, reading: Size, rows: Reading }
+pub data Decline { call: CallId, reading: Size }
+pub data Finish { call: CallId }
 
 // What the server sends.
 pub type Outgoing =
+  | read_again(ReadAgain)
+  | verdict(Verdict)
   | rows(Page)
   | recovered(Recovered)
   | failed(Failed)
@@ -40,6 +49,17 @@ pub type Outgoing =
   | goodbye(Goodbye)
 
 pub Outgoing is Json { tag = :member("type") }
+
+pub data ReadAgain {
+  call: CallId,
+  reading: Size,
+  places: List<inquiry.Place>,
+  from_start: Bool,
+  to_end: Bool,
+  max_rows: Size,
+}
+
+pub data Verdict { call: CallId, reading: Size, outcome: inquiry.Outcome }
 
 // Some of the recovered rows. `from` is the position of the first in the recovered tape.
 pub data Page { call: CallId, from: Size, rows: List<report.Row> }
@@ -50,8 +70,14 @@ pub data Recovered { call: CallId, bytes: Text }
 pub data Failed { call: CallId, reason: Text }
 
 // A message was refused, and has changed nothing.
-pub type RejectReason = bad_message | too_long | call_in_use | busy
-pub data Rejected { call: CallId?, reason: RejectReason, detail: Text? = none }
+pub type RejectReason = bad_message | too_long | call_in_use | busy | no_such_call | not_asked
+
+pub data Rejected {
+  call: CallId?,
+  reading: Size? = none,
+  reason: RejectReason,
+  detail: Text? = none,
+}
 
 pub type GoodbyeReason = not_a_message | full | idle | shutting_down
 pub data Goodbye { reason: GoodbyeReason }
