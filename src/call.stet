@@ -65,7 +65,8 @@ fn recover(line: Line, request: Recover) -> Text {
   send_rows(line, inquiry.lineup)
   cores.compute(() => {
     bytes = report.bytes_in_hex(inquiry.lineup)
-    Outgoing.recovered(Recovered { call: line.call, bytes }).line()
+    doubts = report.doubts(inquiry.lineup, inquiry.lead)
+    Outgoing.recovered(Recovered { call: line.call, bytes, doubts }).line()
   }) else fail HungUp {}
 }
 

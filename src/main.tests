@@ -44,9 +44,9 @@ fn gist(lines: [Text]) -> List<Text> {
 test "the majority recovers a tape, and a tie is marked" with scenarios {
   with_server(() => {
     expect send("a", recover(1, ["TAPE", "TAPD", "PAPE"])).last()
-      == `{"type":"recovered","call":1,"bytes":"54415045"}`
+      == `{"type":"recovered","call":1,"bytes":"54415045","doubts":[{"from":0,"to":1},{"from":3,"to":4}]}`
     expect send("a", recover(2, ["TAPE", "TAPD"])).last()
-      == `{"type":"recovered","call":2,"bytes":"544150??"}`
+      == `{"type":"recovered","call":2,"bytes":"544150??","doubts":[{"from":3,"to":4}]}`
   })
 }
 
@@ -71,7 +71,11 @@ test "calls on one connection, and on several, each get their own result" with s
     for station, lines in replies {
       expect lines.filter(line => line.contains("recovered")).sorted()
         == List.filled_by(3, call => {
-          `{"type":"recovered","call":` + "{call}" + `,"bytes":"` + "3{station}3{call}" + `"}`
+          `{"type":"recovered","call":`
+            + "{call}"
+            + `,"bytes":"`
+            + "3{station}3{call}"
+            + `","doubts":[]}`
         })
     }
   })
@@ -81,8 +85,8 @@ test "a call's number is in use until its result is sent" with scenarios {
   with_server(() => {
     replies = send("a", recover(1, ["A", "A"]) + "\n" + recover(1, ["B", "B"]))
     expect replies.has(`{"type":"rejected","call":1,"reason":"call_in_use"}`)
-    expect replies.last() == `{"type":"recovered","call":1,"bytes":"41"}`
-    expect send("a", recover(1, ["B", "B"])).last() == `{"type":"recovered","call":1,"bytes":"42"}`
+    expect gist(replies).last() == "recovered 1 41"
+    expect gist(send("a", recover(1, ["B", "B"]))).last() == "recovered 1 42"
   })
 }
 

@@ -1,7 +1,7 @@
 // What the votes come to, as the workstation is told it.
 import ./lineup { Lineup }
 import ./span { Span }
-import ./vote { Column }
+import ./vote { Column, Lead }
 
 // A position in a reading.
 pub data Source { reading: Size, at: Size }
@@ -53,4 +53,24 @@ pub fn bytes_in_hex(lineup: Lineup) -> Text {
   }
 
   hex
+}
+
+// The stretches of the recovered tape that are still in doubt. An empty one is a place where a row
+// was only narrowly voted out.
+pub fn doubts(lineup: Lineup, lead: Lead) -> List<Span> {
+  var spans = List<Span>(), at = 0
+  for column in lineup.columns {
+    to = if column.presence().is_lost() { at } else { at + 1 }
+    if column.is_in_doubt(lead) {
+      if edit spans.last() is some(last) and last.to == at {
+        last.to = to
+      } else {
+        spans.push(Span { from: at, to })
+      }
+    }
+
+    at = to
+  }
+
+  spans
 }

@@ -36,3 +36,9 @@ test "the hex agrees with the rows" (small: SmallReadings) {
   expect bytes_in_hex(lineup)
     == all_rows(lineup).map(row => row.byte.map(byte => Int(byte).hex(2)) else "??").join("")
 }
+
+test "narrow votes are listed as doubts, even where the row was voted out" {
+  lineup = Lineup.of([bytes("abcdefgh"), bytes("aBCdefgh"), bytes("abcdef#gh")])
+  expect doubts(lineup, 2) == [Span { from: 1, to: 3 }, Span { from: 6, to: 6 }]
+  expect doubts(lineup, 1).is_empty()
+}

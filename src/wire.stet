@@ -3,6 +3,7 @@ import codec
 import json { Json }
 import ./inquiry
 import ./report
+import ./span { Span }
 import ./vote { Lead }
 
 pub const max_readings = 16
@@ -64,7 +65,7 @@ pub data Verdict { call: CallId, reading: Size, outcome: inquiry.Outcome }
 // Some of the recovered rows. `from` is the position of the first in the recovered tape.
 pub data Page { call: CallId, from: Size, rows: List<report.Row> }
 
-pub data Recovered { call: CallId, bytes: Text }
+pub data Recovered { call: CallId, bytes: Text, doubts: List<Span> }
 
 // The call has ended with no result.
 pub data Failed { call: CallId, reason: Text }
