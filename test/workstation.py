@@ -1,0 +1,192 @@
+#!/usr/bin/env python3
+"""Plays a workstation against the built server, with full rolls on one shared connection.
+
+It makes up tapes, reads them with faults, and answers every callback. It then recounts each row's
+votes from the readings that the row points to, and compares the result with the true tape.
+"""
+import json
+import os
+import queue
+import random
+import socket
+import subprocess
+import threading
+import time
+
+MAX_ROWS = 150_000
+PORT = int(os.environ["PORT"])
+
+
+class Tape:
+    def __init__(self, name, truth, reading_count, wear, **options):
+        self.name, self.truth, self.wear, self.options = name, truth, wear, options
+        self.random = random.Random(name)
+        passes = [self.read(0, len(truth)) for _ in range(reading_count)]
+        self.readings = {number: rows for number, (rows, _) in enumerate(passes)}
+        self.full_count = reading_count
+        self.origins = passes[0][1] + [len(truth)]  # where each row of reading 0 really is
+        self.counted, self.outcomes, self.rows_reread = set(range(reading_count)), {}, 0
+        self.last_seen, self.spelled = {}, []
+
+    def read(self, start, end):
+        rows, origins = bytearray(), []
+        for at in range(start, end):
+            row = self.truth[at]
+            seen = [row]
+            if self.random.random() < self.wear:
+                changed = [row ^ 1 << self.random.randrange(8)]
+                seen = self.random.choice([[], [row, row], changed, changed])
+            rows += bytes(seen)
+            origins += [at] * len(seen)
+        return bytes(rows), origins
+
+    def recover(self, call):
+        readings = [rows.hex() for rows in self.readings.values()]
+        return {"type": "recover", "call": call, "readings": readings, **self.options}
+
+    def reread(self, request):
+        # A volunteer starts and stops a few rows off.
+        place = request["places"][0]
+        start = self.origins[place["from"]] + self.random.randint(-5, 2)
+        end = self.origins[place["to"]] + self.random.randint(-2, 5)
+        rows, _ = self.read(
+            0 if request["from_start"] else max(start, 0),
+            len(self.truth) if request["to_end"] else min(end, len(self.truth)),
+        )
+        self.readings[request["reading"]] = rows
+        self.rows_reread += len(rows)
+        return {"type": "reread", "call": request["call"], "reading": request["reading"],
+                "rows": rows.hex()}
+
+    def check_row(self, row):
+        sources = row["support"] + row["dissent"]
+        voters = [source["reading"] for source in sources] + row["skipped_by"]
+        assert len(set(voters)) == len(voters), row
+        assert set(range(self.full_count)) <= set(voters) <= self.counted, row
+        for source in sources:
+            assert source["at"] > self.last_seen.get(source["reading"], -1), row
+            self.last_seen[source["reading"]] = source["at"]
+
+        seen = [self.readings[source["reading"]][source["at"]] for source in sources]
+        punched, tied = seen[0], 0
+        if len(set(seen)) > 1:
+            leads = [2 * sum(one >> hole & 1 for one in seen) - len(seen) for hole in range(8)]
+            punched = sum(1 << hole for hole in range(8) if leads[hole] > 0)
+            tied = sum(1 << hole for hole in range(8) if leads[hole] == 0)
+        agreeing = [one & ~tied == punched for one in seen]
+        assert agreeing == [True] * len(row["support"]) + [False] * len(row["dissent"]), row
+
+        assert len(seen) >= len(row["skipped_by"]), row
+        tied_presence = len(seen) == len(row["skipped_by"])
+        if tied or tied_presence:
+            tie = {"punched_holes": punched, "tied_holes": tied, "tied_presence": tied_presence}
+            assert "byte" not in row and row["uncertain"] == tie, row
+            self.spelled.append("??")
+        else:
+            assert "uncertain" not in row and row["byte"] == punched, row
+            self.spelled.append(f"{punched:02x}")
+
+
+def connect():
+    connection = socket.create_connection(("127.0.0.1", PORT), timeout=240)
+    return connection, connection.makefile("rb")
+
+
+def play(tapes):
+    """Recovers the tapes together, and returns their results in the order that they came."""
+    connection, lines = connect()
+    outbox = queue.Queue()
+
+    def write():
+        for message in iter(outbox.get, None):
+            connection.sendall(json.dumps(message).encode() + b"\n")
+
+    threading.Thread(target=write, daemon=True).start()
+    for call, tape in enumerate(tapes):
+        outbox.put(tape.recover(call))
+
+    results, started = [], time.monotonic()
+    while len(results) < len(tapes):
+        message = json.loads(lines.readline())
+        tape = tapes[message["call"]]
+        if message["type"] == "read_again":
+            outbox.put(tape.reread(message))
+        elif message["type"] == "verdict":
+            tape.outcomes[message["outcome"]] = tape.outcomes.get(message["outcome"], 0) + 1
+            if message["outcome"] == "counted":
+                tape.counted.add(message["reading"])
+        elif message["type"] == "rows":
+            assert message["from"] == len(tape.spelled)
+            for row in message["rows"]:
+                tape.check_row(row)
+        else:
+            assert message["type"] == "recovered", message
+            assert message["bytes"] == "".join(tape.spelled)
+            results.append((tape, message))
+            print(f"{tape.name}: {time.monotonic() - started:.1f} s, {tape.rows_reread} rows reread,"
+                  f" {tape.outcomes}, {len(message['doubts'])} doubts left", flush=True)
+
+    outbox.put(None)
+    connection.close()
+    return results
+
+
+def program_listing(size, chance):
+    """Text that's full of repeated phrases, with blank leader and runs of rubouts."""
+    words = "LOAD STORE ADD JUMP COMPARE SHIFT".split()
+    tape = bytearray(40)
+    while len(tape) < size:
+        tape += f"    {chance.choice(words)} R{chance.randrange(4)},{chance.randrange(500)}\r\n".encode()
+        if chance.random() < 0.01:
+            tape += b"\xff" * chance.randrange(60)
+    return bytes(tape[:size]) + bytes(40)
+
+
+def check_recovery():
+    chance = random.Random(1)
+    results = play([
+        Tape("the most readings", chance.randbytes(MAX_ROWS - 200), 16, 0.01),
+        Tape("a full roll", chance.randbytes(120_000), 3, 0.005, lead=3),
+        Tape("a listing", program_listing(20_000, chance), 3, 0.005, lead=3, rounds=12),
+        Tape("two readings", chance.randbytes(5_000), 2, 0.02, lead=3, rounds=12),
+        Tape("a scrap", b"HELLO", 2, 0),
+    ])
+    for tape, result in results:
+        assert result["bytes"] == tape.truth.hex() and result["doubts"] == [], tape.name
+
+    order = [tape.name for tape, _ in results]
+    assert order.index("a scrap") < order.index("the most readings"), order
+
+
+def check_limits():
+    connection, lines = connect()
+
+    def send_tape(size):
+        message = {"type": "recover", "call": 1, "readings": ["41" * size, "41"]}
+        connection.sendall(json.dumps(message).encode() + b"\n")
+
+    send_tape(MAX_ROWS + 1)
+    connection.sendall(b"x" * (6 << 20) + b"\n")
+    send_tape(MAX_ROWS)
+
+    # A workstation that stops sending still gets its results.
+    connection.shutdown(socket.SHUT_WR)
+    replies = [json.loads(line) for line in lines]
+    assert [reply.get("reason") for reply in replies[:2]] == ["bad_message", "too_long"]
+    assert replies[-1]["bytes"].count("??") == MAX_ROWS - 1
+
+
+def main():
+    command = [os.environ["PROGRAM"], "--listen", f"127.0.0.1:{PORT}"]
+    with subprocess.Popen(command, stdout=subprocess.PIPE) as server:
+        try:
+            assert server.stdout.readline().startswith(b"listening")
+            check_recovery()
+            check_limits()
+        finally:
+            server.terminate()
+    assert server.returncode == 0
+
+
+if __name__ == "__main__":
+    main()
