@@ -104,3 +104,11 @@ test "worn rereads recover a worn tape, and no reading votes twice" {
     expect Set.of(column.voters()).size == column.voters().size
   }
 }
+
+test "rows that were firmly voted out don't count against a reread" {
+  stuttering = pangram.replace("liquor", "l".repeat(each(20, 100)) + "iquor")
+  mugs = pangram.replace("jugs", "mugs")
+  var inquiry = open([pangram, stuttering, mugs, mugs])
+  expect inquiry.play_round(_ => bytes(pangram[15..50])) == [:counted]
+  expect inquiry.hex() == codec.hex(pangram)
+}

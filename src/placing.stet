@@ -9,24 +9,42 @@ import ./vote { Column, Lead }
 // Almost any reread could pick its rows out of a longer run of optional slots than this.
 const max_optional_run = 64
 
+// Whether the tape has a row in a column. It's optional while that's in doubt.
+pub type Presence = required | optional | absent
+
 // A column, as a reread is matched against it.
-pub data Slot { holes: u8, doubtful_holes: u8, is_optional: Bool }
+pub data Slot { holes: u8, doubtful_holes: u8, presence: Presence }
 
 fn Slot.pairing_cost(self, row: u8) -> Int {
-  if ((row ^ @holes) & ~@doubtful_holes) == 0 { 0 } else { 1 }
+  if ((row ^ @holes) & ~@doubtful_holes) == 0 and @presence is not :absent { 0 } else { 1 }
 }
 
 fn Slot.skipping_cost(self) -> Int {
-  if @is_optional { 0 } else { 1 }
+  if @presence is :required { 1 } else { 0 }
+}
+
+fn slot_of(column: Column, lead: Lead) -> Slot {
+  votes = column.presence()
+  presence: Presence = if votes.is_in_doubt(lead) {
+    :optional
+  } else if votes.is_lost() {
+    :absent
+  } else {
+    :required
+  }
+
+  Slot { holes: column.punched_holes(), doubtful_holes: column.doubtful_holes(lead), presence }
 }
 
 pub fn slots_of(columns: [Column], lead: Lead) -> List<Slot> {
   var slots = List<Slot>()
-  for run in columns.chunks_by(column => column.presence().is_in_doubt(lead)) {
-    is_optional = run[0].presence().is_in_doubt(lead) and run.size <= max_optional_run
-    for column in run {
-      doubtful_holes = column.doubtful_holes(lead)
-      slots.push(Slot { holes: column.punched_holes(), doubtful_holes, is_optional })
+  for run in columns
+      .map(column => slot_of(column, lead))
+      .chunks_by(slot => slot.presence is :required) {
+    is_too_long = run.count(slot => slot.presence is :optional) > max_optional_run
+    for slot in run {
+      is_required = is_too_long and slot.presence is :optional
+      slots.push(if is_required { Slot { ..slot, presence: :required } } else { slot })
     }
   }
 

@@ -42,7 +42,7 @@ test "a reread to an end of the tape votes on the rows there" {
 
 test "a reading that was cut short doesn't make the rest of the tape optional" {
   tape = "abcdefghij".repeat(10)
-  expect slots_from([tape, tape, "abc"]).all(slot => not slot.is_optional)
+  expect slots_from([tape, tape, "abc"]).all(slot => slot.presence is :required)
 }
 
 // The slow model lists every way to put the rows in slots, in order. None stands for an added row.
@@ -64,11 +64,14 @@ fn faults_in(layout: [Int?], slots: [Slot], rows: [u8]) -> Int {
   var faults = layout.size - used.size
   for at, row in rows {
     slot = slots[layout[at] else continue]
-    if (row | slot.doubtful_holes) != (slot.holes | slot.doubtful_holes) { faults += 1 }
+    if slot.presence is :absent
+        or (row | slot.doubtful_holes) != (slot.holes | slot.doubtful_holes) {
+      faults += 1
+    }
   }
 
   for at in (used.first() else 0)..(used.last() else 0) {
-    if not used.has(at) and not slots[at].is_optional { faults += 1 }
+    if not used.has(at) and slots[at].presence is :required { faults += 1 }
   }
 
   faults
@@ -95,7 +98,13 @@ fn random_slots(count: Size, edit rng: random.Rng) -> List<Slot> {
   List.filled_by(count, _ => Slot {
     holes: u8(rng.below(4)),
     doubtful_holes: if rng.chance(0.2) { 1 } else { 0 },
-    is_optional: rng.chance(0.2),
+    presence: if rng.chance(0.2) {
+      :optional
+    } else if rng.chance(0.1) {
+      :absent
+    } else {
+      :required
+    },
   })
 }
 
@@ -127,7 +136,7 @@ test "the quick search for a rival agrees with the whole table" (seed: Int) {
   near = span(rng.between(0, 15), rng.between(25, 40))
 
   // The table would count a fit that only skips this slot as a second one, which began outside.
-  if near.from > 0 { slots[near.from - 1].is_optional = false }
+  if near.from > 0 { slots[near.from - 1].presence = :required }
 
   cost = Fits.of(slots[near.from..near.to], rows).cost
   if cost == rows.size { return }  // Such a reread fits nowhere, and isn't searched for.
