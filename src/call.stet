@@ -72,6 +72,7 @@ fn recover(line: Line, request: Recover) -> Text {
 
 fn ask(line: Line, requests: [Request], column_count: Size) {
   for request in requests {
+    if Calls.progress(line.call).is_finishing { return }
     Calls.ask(line.call, request.reading, request.max_rows())
     line.send(
       Outgoing.read_again(ReadAgain {
@@ -86,7 +87,8 @@ fn ask(line: Line, requests: [Request], column_count: Size) {
   }
 }
 
-// If the workstation goes quiet about this tape, the call finishes with the answers that it has.
+// If the workstation goes quiet, the call finishes with the answers that it has. An answer for any
+// tape restarts the wait, since one reader may have to take the tapes in turn.
 fn await_answers(line: Line) -> Map<Size, Answer> {
   loop {
     progress = Calls.progress(line.call)

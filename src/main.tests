@@ -173,6 +173,16 @@ test "after 30 minutes with no answer, a call ends with the rereads that it has"
   })
 }
 
+test "a tape keeps its turn while the workstation is answering for another" with scenarios {
+  with_server(() => {
+    for call in 1..=2 { _ = send("a", recover(call, ["TAPE", "TAPD"], `"lead":1`)) }
+    for call in 1..=2 {
+      wait(20m)
+      expect gist(send("a", reread(call, 2, "TAPE"))).last() == "recovered {call} 54415045"
+    }
+  })
+}
+
 test "a connection takes 64 open calls, which end when it does" with scenarios {
   with_server(() => {
     calls = List.filled_by(65, call => recover(call, ["A", "B"], `"lead":1`)).join("\n")

@@ -38,12 +38,13 @@ type Call {
 }
 
 // How far a call's round has got. A call that's finishing waits for no more answers.
-pub data Progress { awaited: Size, is_finishing: Bool }
+pub data Progress { awaited: Size, is_finishing: Bool, last_answer: u64 }
 
 pub type Switchboard {
   changed: Notify,
   calls: Map<CallId, Call> = Map(),
   unstarted: Deque<Recover> = Deque(),
+  last_answer: u64 = 0,  // This changes with each answer, to any of the calls.
 }
 
 // `changed` is woken whenever a task that's waiting on the switchboard may be able to go on.
@@ -83,6 +84,7 @@ pub fn Switchboard.answer(
 
   call.awaited.swap_remove(reading)
   call.answers[reading] = answer
+  @last_answer = @last_answer +% 1
   @changed.wake_all()
   none
 }
@@ -100,8 +102,9 @@ pub fn Switchboard.finish_all(edit self) {
 }
 
 pub fn Switchboard.progress(self, id: CallId) -> Progress {
-  call = @calls.get(id) else return Progress { awaited: 0, is_finishing: true }
-  Progress { awaited: call.awaited.size, is_finishing: call.is_finishing }
+  last_answer = @last_answer
+  call = @calls.get(id) else return Progress { awaited: 0, is_finishing: true, last_answer }
+  Progress { awaited: call.awaited.size, is_finishing: call.is_finishing, last_answer }
 }
 
 // Ends a round. Its requests can't be answered after this.

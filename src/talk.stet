@@ -15,6 +15,7 @@ const max_read_ahead = 2 * wire.max_line_size
 pub const options: listener.Options = listener.Options {
   idle_timeout: 1h,
   read_timeout: 60s,
+  write_timeout: 10m,  // A workstation may not read while a volunteer is winding a tape.
   shutdown_timeout: 4s,
   files_per_connection: 0,
   memory_per_connection: 16 << 20,
