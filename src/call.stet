@@ -22,7 +22,7 @@ pub fn run(request: Recover, changed: Notify) {
   {
     last = tasks.isolated(limits, () => recover(line, request)) catch tasks.StopReport(stop) {
       Log.line("call {request.call} failed: {stop}")
-      Outgoing.failed(Failed { call: request.call, reason: "{stop.reason}" }).line()
+      Outgoing.failed(Failed { call: request.call, detail: "{stop.reason}" }).line()
     }
 
     line.send(last, is_last: true)
@@ -32,42 +32,42 @@ pub fn run(request: Recover, changed: Notify) {
 // Returns the call's last line.
 fn recover(line: Line, request: Recover) -> Text {
   readings = request.readings.map(reading => reading.bytes)
-  var inquiry = cores.compute(() => Frozen.of(Inquiry.open(readings, request.lead)))
+  var tape = cores.compute(() => Frozen.of(Inquiry.open(readings, request.lead)))
     else fail HungUp {}
 
   for _ in 0..request.rounds {
     if Calls.progress(line.call).is_finishing { break }
-    requests = cores.compute(() => inquiry.requests()) else fail HungUp {}
+    requests = cores.compute(() => tape.requests()) else fail HungUp {}
     if requests.is_empty() { break }
 
-    ask(line, requests, inquiry.lineup.columns.size)
+    ask(line, requests, tape.lineup.columns.size)
     answers = await_answers(line)
-    (next, verdicts) = cores.compute(() => {
-      var counted = copy inquiry.value
-      verdicts = counted.end_round(requests, answers)
-      (Frozen.of(counted), verdicts)
-    }) else fail HungUp {}
-
-    inquiry = next
-    line.send(
-      verdicts
-        .map(verdict => {
-          Outgoing.verdict(Verdict {
-            call: line.call,
-            reading: verdict.reading,
-            outcome: verdict.outcome,
-          }).line()
-        })
-        .join("")
-    )
+    (next, verdicts) = cores.compute(() => after_round(tape.value, requests, answers))
+      else fail HungUp {}
+    tape = next
+    for verdict in verdicts {
+      message = Verdict { call: line.call, reading: verdict.reading, outcome: verdict.outcome }
+      line.send(Outgoing.verdict(message).line())
+    }
   }
 
-  send_rows(line, inquiry.lineup)
+  send_rows(line, tape.lineup)
   cores.compute(() => {
-    bytes = report.bytes_in_hex(inquiry.lineup)
-    doubts = report.doubts(inquiry.lineup, inquiry.lead)
+    bytes = report.bytes_in_hex(tape.lineup)
+    doubts = report.doubts(tape.lineup, tape.lead)
     Outgoing.recovered(Recovered { call: line.call, bytes, doubts }).line()
   }) else fail HungUp {}
+}
+
+// A helper thread can't edit the call's own values, so this works on a copy.
+fn after_round(
+  before: Inquiry,
+  requests: [Request],
+  answers: Map<Size, Answer>,
+) -> (Frozen<Inquiry>, List<inquiry.Verdict>) {
+  var after = copy before
+  verdicts = after.end_round(requests, answers)
+  (Frozen.of(after), verdicts)
 }
 
 fn ask(line: Line, requests: [Request], column_count: Size) {

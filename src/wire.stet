@@ -68,7 +68,7 @@ pub data Page { call: CallId, from: Size, rows: List<report.Row> }
 pub data Recovered { call: CallId, bytes: Text, doubts: List<Span> }
 
 // The call has ended with no result.
-pub data Failed { call: CallId, reason: Text }
+pub data Failed { call: CallId, detail: Text }
 
 // A message was refused, and has changed nothing.
 pub type RejectReason = bad_message | too_long | call_in_use | busy | no_such_call | not_asked

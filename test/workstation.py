@@ -4,6 +4,7 @@
 It makes up tapes, reads them with faults, and answers every callback. It then recounts each row's
 votes from the readings that the row points to, and compares the result with the true tape.
 """
+import contextlib
 import json
 import os
 import queue
@@ -176,17 +177,35 @@ def check_limits():
     assert replies[-1]["bytes"].count("??") == MAX_ROWS - 1
 
 
-def main():
+def check_running_out_of_memory():
+    connection, lines = connect()
+
+    def exchange(**message):
+        connection.sendall(json.dumps(message).encode() + b"\n")
+        return json.loads(lines.readline())
+
+    chance = random.Random(2)
+    noise = [chance.randbytes(MAX_ROWS).hex() for _ in range(16)]
+    assert exchange(type="recover", call=1, readings=["41", "43"])["type"] == "read_again"
+    assert exchange(type="recover", call=2, readings=noise)["type"] == "failed"
+    assert exchange(type="reread", call=1, reading=2, rows="41")["outcome"] == "counted"
+
+
+@contextlib.contextmanager
+def running_server(**settings):
     command = [os.environ["PROGRAM"], "--listen", f"127.0.0.1:{PORT}"]
-    with subprocess.Popen(command, stdout=subprocess.PIPE) as server:
+    with subprocess.Popen(command, stdout=subprocess.PIPE, env=os.environ | settings) as server:
         try:
             assert server.stdout.readline().startswith(b"listening")
-            check_recovery()
-            check_limits()
+            yield
         finally:
             server.terminate()
     assert server.returncode == 0
 
 
 if __name__ == "__main__":
-    main()
+    with running_server():
+        check_recovery()
+        check_limits()
+    with running_server(STET_MEMORY="128M"):
+        check_running_out_of_memory()
