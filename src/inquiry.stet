@@ -103,6 +103,9 @@ fn count(
   rows: [u8],
   placement: Placement,
 ) -> Outcome {
+  claim (result is :counted) == (placement is :fits(_, _))
+  claim if result is not :counted { identical(lineup, old lineup) }
+
   match placement {
     :ambiguous => :ambiguous
     :no_fit => :no_fit

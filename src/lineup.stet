@@ -7,6 +7,23 @@ pub type Lineup {
   pub readonly readings: Map<Size, List<u8>> = Map(),
   pub readonly columns: List<Column> = [],
 }
+  claim every column in @columns { is_sound(column, @readings) }
+
+pub spec fn has_row(readings: Map<Size, List<u8>>, mark: Mark) -> Bool {
+  readings.get(mark.reading) is some(rows) and mark.at < rows.size and rows[mark.at] == mark.row
+}
+
+spec fn votes_of(column: Column, reading: Size) -> Int {
+  column.marks.count(mark => mark.reading == reading)
+    + column.skipped_by.count(other => other == reading)
+}
+
+// Each mark is really in its reading. A reading has one vote at most, and none until it's added.
+pub spec fn is_sound(column: Column, readings: Map<Size, List<u8>>) -> Bool {
+  (every mark in column.marks { has_row(readings, mark) }) and every reading: Size {
+    votes_of(column, reading) <= if readings.has(reading) { 1 } else { 0 }
+  }
+}
 
 // Lines up full readings of a tape, which are numbered from 0.
 pub fn Lineup.of(readings: [List<u8>]) -> Lineup {
@@ -50,10 +67,16 @@ pub fn Lineup.add(edit self, reading: Size, take rows: List<u8>, part: Span, pla
   require not @readings.has(reading), part.to <= rows.size, place.to <= @columns.size
 
   steps = align.steps(@columns[place.from..place.to], rows[part.from..part.to])
-  make_room(edit @columns, place.from, steps)
+  make_room(edit @columns, place.from, steps, proof_only(@readings))
+  @readings[reading] = rows
 
   var at = part.from
   for offset, step in steps {
+    invariant every column in @columns { is_sound(column, @readings) }
+    invariant every later in place.from + offset..@columns.size {
+      votes_of(@columns[later], reading) == 0
+    }
+
     edit column = @columns[place.from + offset]
     if step is :skipped {
       column.skipped_by.push(reading)
@@ -62,14 +85,22 @@ pub fn Lineup.add(edit self, reading: Size, take rows: List<u8>, part: Span, pla
       at += 1
     }
   }
-
-  @readings[reading] = rows
 }
 
 // Inserts a column for each extra row, so that the steps match the columns from `from` one to one.
-fn make_room(edit columns: List<Column>, from: Size, steps: [align.Step]) {
+fn make_room(
+  edit columns: List<Column>,
+  from: Size,
+  steps: [align.Step],
+  readings: ProofOnly<Map<Size, List<u8>>>,
+) {
+  proved require every column in columns { is_sound(column, readings) }
+  claim every column in columns { is_sound(column, readings) }
+
   var added = List<(Size, Column)>(), next = from
   for step in steps {
+    invariant every entry in added { is_sound(entry.1, readings) }
+
     if step is :extra {
       added.push(
         (next, Column { id: columns.size + added.size, skipped_by: passers(columns, next) })
@@ -83,7 +114,15 @@ fn make_room(edit columns: List<Column>, from: Size, steps: [align.Step]) {
   var unmoved = columns.size
   columns.grow_by(added.size, Column {})
   while added.pop() is some((before, column)) {
-    for at in reverse before..unmoved { columns.swap(at, at + added.size + 1) }
+    invariant every entry in added { is_sound(entry.1, readings) }
+    invariant every kept in columns { is_sound(kept, readings) }
+
+    for at in reverse before..unmoved {
+      invariant every kept in columns { is_sound(kept, readings) }
+
+      columns.swap(at, at + added.size + 1)
+    }
+
     columns[before + added.size] = column
     unmoved = before
   }
@@ -92,6 +131,14 @@ fn make_room(edit columns: List<Column>, from: Size, steps: [align.Step]) {
 // The readings that ran across the gap before `columns[next]`, and so saw no row there. At an end
 // of the tape, they're those that reached it.
 fn passers(columns: [Column], next: Size) -> List<Size> {
+  claim if columns.is_empty() {
+    result.is_empty()
+  } else {
+    every reading: Size {
+      result.count(other => other == reading) <= votes_of(columns[max(next - 1, 0)], reading)
+    }
+  }
+
   if columns.is_empty() { return [] }
   after = columns[min(next, columns.size - 1)].voters()
   columns[max(next - 1, 0)].voters().filter(reading => after.has(reading))

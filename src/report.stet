@@ -18,14 +18,51 @@ pub data Row {
   skipped_by: List<Size>,
 }
 
-// The recovered rows among some of the columns.
-pub fn rows(lineup: Lineup, columns: Span) -> List<Row> {
-  lineup.columns[columns.from..columns.to]
-    .filter(column => not column.presence().is_lost())
-    .map(column => row_of(column))
+spec fn row_at(lineup: Lineup, source: Source) -> u8? {
+  (try lineup.readings.get(source.reading)).get(source.at)
 }
 
-fn row_of(column: Column) -> Row {
+spec fn supports(source: Source, byte: u8?, lineup: Lineup) -> Bool {
+  row_at(lineup, source) is some(seen) and (byte is none or byte == seen)
+}
+
+spec fn dissents(source: Source, byte: u8?, lineup: Lineup) -> Bool {
+  row_at(lineup, source) is some(seen) and byte != seen
+}
+
+// Whatever a row points to is really there. Its support is its byte, and its dissent isn't.
+spec fn points_truly(row: Row, lineup: Lineup) -> Bool {
+  (every source in row.support { supports(source, row.byte, lineup) })
+    and every source in row.dissent { dissents(source, row.byte, lineup) }
+}
+
+// The recovered rows among some of the columns.
+pub fn rows(lineup: Lineup, columns: Span) -> List<Row> {
+  require columns.to <= lineup.columns.size
+  claim every row in result { points_truly(row, lineup) }
+  claim result.map(row => row.byte)
+    == lineup.columns[columns.from..columns.to]
+      .filter(column => column.marks.size >= column.skipped_by.size)
+      .map(column => column.byte())
+
+  var found = List<Row>()
+  for at in columns.from..columns.to {
+    invariant every row in found { points_truly(row, lineup) }
+
+    if not lineup.columns[at].presence().is_lost() { found.push(row_of(lineup, at)) }
+  }
+
+  found
+}
+
+fn row_of(lineup: Lineup, at: Size) -> Row {
+  require at < lineup.columns.size
+  claim points_truly(result, lineup)
+  claim result.byte == lineup.columns[at].byte()
+  claim (result.uncertain is none) == (result.byte is not none)
+  claim result.support.size + result.dissent.size == lineup.columns[at].marks.size
+
+  column = lineup.columns[at]
   byte = column.byte()
   tie = Tie {
     punched_holes: column.punched_holes(),
@@ -35,7 +72,12 @@ fn row_of(column: Column) -> Row {
 
   var support = List<Source>(), dissent = List<Source>()
   for mark in column.marks.sorted_by(mark => mark.reading) {
+    invariant every earlier in support { supports(earlier, byte, lineup) }
+    invariant every earlier in dissent { dissents(earlier, byte, lineup) }
+
     source = Source { reading: mark.reading, at: mark.at }
+    prove column.marks.has(mark)
+    prove row_at(lineup, source) == mark.row
     agrees = (mark.row & ~tie.tied_holes) == tie.punched_holes
     if agrees { support.push(source) } else { dissent.push(source) }
   }

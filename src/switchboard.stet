@@ -1,7 +1,7 @@
 // The calls that are open on one connection. The connection's task and each call's task meet here.
 //
 // A panic in one of these methods would end the whole server.
-must not panic
+must only panic explicitly
 
 import tasks { Notify }
 import ./inquiry { Answer }
@@ -29,7 +29,7 @@ pub shared port Calls = Switchboard {
 // A call holds one piece of output at a time, so a long result can't crowd out other calls, or pile
 // up behind a slow workstation.
 type Call {
-  rows: Int,
+  rows: u32,
   awaited: Map<Size, Size> = Map(),  // the most rows that each awaited reread may have
   answers: Map<Size, Answer> = Map(),
   is_finishing: Bool = false,
@@ -55,11 +55,11 @@ pub fn Switchboard.open(edit self, take request: Recover) -> RejectReason? {
   if @calls.size >= max_open_calls { return :busy }
 
   rows = request.readings.sum(reading => reading.bytes.size)
-  var room = max_open_rows
-  for _, call in @calls { room -= call.rows }
-  if rows > room { return :busy }
+  if rows + @calls.map((_, call) => call.rows).sum(open => Int(open)) > max_open_rows {
+    return :busy
+  }
 
-  @calls[request.call] = Call { rows }
+  @calls[request.call] = Call { rows: u32(rows) }
   @unstarted.push_back(request)
   @changed.wake_all()
   none

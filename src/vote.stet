@@ -72,6 +72,7 @@ pub fn Column.is_in_doubt(self, lead: Lead) -> Bool {
 
 // The byte that the votes give, or none if any of them is tied.
 pub fn Column.byte(self) -> u8? {
+  claim if result is some(byte) { byte == @punched_holes() and @tied_holes() == 0 }
   claim (result is none)
     == (@marks.size == @skipped_by.size or any hole in 0..8 { majority(self, hole) == 0 })
   claim if result is some(byte) {
