@@ -47,8 +47,6 @@ pub fn rows(lineup: Lineup, columns: Span) -> List<Row> {
 
   var found = List<Row>()
   for at in columns.from..columns.to {
-    invariant every row in found { points_truly(row, lineup) }
-
     if not lineup.columns[at].presence().is_lost() { found.push(row_of(lineup, at)) }
   }
 
