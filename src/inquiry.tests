@@ -26,6 +26,24 @@ test "readings that agree need no rereads" {
   expect open([pangram, pangram], lead: each(1, 8)).requests().is_empty()
 }
 
+test "every tie is asked about, and every row that's asked for is near a dispute" (seed: Int) {
+  var rng = random.new(seed)
+  tape = List.filled_by(150, at => u8(at))
+  readings = List.filled_by(rng.between(2, 4), _ => read_worn(tape, 0.01, edit rng))
+  inquiry = Inquiry.open(readings, rng.between(1, 3))
+  asked = inquiry.requests().map(request => request.stretch.columns)
+  columns = inquiry.lineup.columns
+  for at, column in columns {
+    is_asked = asked.any(span => span.from <= at < span.to)
+    if column.byte() is none and not column.presence().is_lost() { expect is_asked }
+    if is_asked {
+      expect columns[max(at - 20, 0)..min(at + 20, columns.size)].any(near => {
+        not near.skipped_by.is_empty() or near.marks.any(mark => mark.row != near.marks[0].row)
+      })
+    }
+  }
+}
+
 test "a request says where its stretch is in each reading" {
   [request] = open([pangram, "##" + pangram, pangram, pangram.replace("jugs", "mugs")], lead: 3)
       .requests()[1..]
