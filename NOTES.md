@@ -21,3 +21,20 @@ SPEC.md is a brief, so these were decided without the owner.
 5. A reread that fits equally well in two places doesn't get a vote.
 6. I'm only asked to reread stretches that are still in doubt, and the asking comes to an end.
 7. A tape that's waiting for me never holds up another, and never gets another's rereads.
+
+## Other rules
+- Only the readings that saw a row vote on its holes. All that passed its place vote on whether it
+  exists.
+- The order in which the full readings are supplied doesn't change the bytes.
+- A full reading that was cut short counts as having skipped the rest of the tape.
+- A stretch has 12 changes of row on each side of its doubts, so it reaches past a run of like rows.
+  That doubles after each reread that didn't get to vote on the doubt, up to 512 rows a side. So
+  deep inside a block that's punched twice, every reread is ambiguous, and the doubt stays.
+- When a reread is placed, the holes and rows that are in doubt count neither for nor against a
+  place. But more than 64 doubtful rows together are taken to exist, so rereads can't vote out a
+  repeat that long. It stays in doubt.
+- A counted reread votes only between the first and last rows that all its best fits agree on, or
+  out to an end of the tape if it was asked to reach one. So it has no say on a run that it stops
+  inside.
+- A request takes one answer. A reread that's rejected as too long leaves its request open.
+- A shutdown doesn't wait for open calls.

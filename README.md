@@ -1,3 +1,84 @@
 # Worn paper tape recovery
 
-A server that recovers a punched tape from several faulty readings. SPEC.md has the brief.
+A TCP server that recovers a punched tape from several faulty readings. It lines the readings up,
+votes on each hole, calls back for rereads of the stretches in doubt, and returns the bytes with the
+support for each. Many tapes can share one connection.
+
+    stet build
+    tmp/main --listen 127.0.0.1:7800
+
+There's no sign-in or encryption, so listen only where you trust the callers. Nothing is saved. If a
+connection ends, open its calls again.
+
+## A first call
+In bash, with the server running:
+
+    exec 3<>/dev/tcp/127.0.0.1/7800
+    echo '{"type":"recover","call":1,"readings":["4849","484b"],"lead":1}' >&3
+    head -n 1 <&3
+    echo '{"type":"reread","call":1,"reading":2,"rows":"4849"}' >&3
+    head -n 3 <&3
+
+The two readings tie on a hole of the second row, so the server asks for a third, which settles it:
+
+    {"type":"read_again","call":1,"reading":2,"places":[{"reading":0,"from":0,"to":2},{"reading":1,"from":0,"to":2}],"from_start":true,"to_end":true,"max_rows":67}
+    {"type":"verdict","call":1,"reading":2,"outcome":"counted"}
+    {"type":"rows","call":1,"from":0,"rows":[…,{"byte":73,"support":[{"reading":0,"at":1},{"reading":2,"at":1}],"dissent":[{"reading":1,"at":1}],"skipped_by":[]}]}
+    {"type":"recovered","call":1,"bytes":"4849","doubts":[]}
+
+test/workstation.py is a whole client.
+
+## The protocol
+Each message is one line of JSON, with a `type` and the `call` that it's about. The workstation
+numbers its calls, from 0 up to 2^53, and may use a number again once that call has ended. Messages
+of different calls interleave, so keep reading while you write.
+
+A row is a byte, with a bit for each hole, and rows are sent as hex. Positions count from 0, and a
+`to` isn't included. The full readings are numbered from 0, and rereads take the numbers after them.
+
+| The workstation sends | Fields | |
+|-|-|-|
+| `recover` | `readings`, `lead`, `rounds` | Opens a call with 2 to 16 full readings. A disputed vote is in doubt until its winner is `lead` votes ahead (1 to 8, by default 2). The server asks for at most `rounds` rounds of rereads (0 to 32, by default 8). |
+| `reread` | `reading`, `rows` | Answers a `read_again`. It may start and stop a little off, since it's placed by its contents. |
+| `decline` | `reading` | Answers a `read_again` that can't be done. Those doubts aren't asked about again. |
+| `finish` | | Asks for the result now, with the rereads so far. Closing the sending side does that for every call. |
+
+| The server sends | Fields | |
+|-|-|-|
+| `read_again` | `reading`, `places`, `from_start`, `to_end`, `max_rows` | Asks for a stretch. `places` says where it lies in each full reading. With `from_start` or `to_end`, read from the tape's very first row, or to its very last. A round's requests come together, in the tape's order, and may be answered in any order. |
+| `verdict` | `reading`, `outcome` | Comes for each reread, once its whole round is answered. It was `counted`, or it got no vote: `ambiguous` if it fits as well or better in another place, and `no_fit` if over a quarter of it differs from the stretch. |
+| `rows` | `from`, `rows` | The next recovered rows, starting at position `from`. |
+| `recovered` | `bytes`, `doubts` | Ends the call. `bytes` is hex, with `??` for each uncertain row. `doubts` lists the stretches still in doubt. An empty stretch is where a row was only narrowly voted out. |
+| `failed` | `detail` | Ends a call that was stopped, as when memory ran out. Other calls go on. |
+| `rejected` | `reason`, and maybe `reading` or `detail` | A message was refused, and changed nothing: `bad_message`, `too_long`, `call_in_use`, `busy`, `no_such_call` or `not_asked`. For a line that's too long, there's no `call`. |
+| `goodbye` | `reason`, and no `call` | The connection is closing: `not_a_message` after a line that names no call, `full`, `idle` or `shutting_down`. |
+
+Each recovered row has:
+- `byte`, or else `uncertain` if any of its votes is tied. That holds the `punched_holes` that won,
+  the `tied_holes`, and `tied_presence`, which is true if the tie is on whether the row exists.
+- `support`: the reading and position of each row that agrees with every hole that was decided.
+- `dissent`: the same for each row that was outvoted on some hole.
+- `skipped_by`: the readings that passed this place and saw no row.
+
+**Limits.** A reading has up to 150,000 rows, which is more than a 1,000-foot roll, and a line up to
+5 MiB. A connection may have 64 calls open, with 5 million rows in their full readings. A call may
+use 2 GiB and 10 minutes of processor time. After 30 minutes with no answer on its connection, a
+waiting call finishes with what it has. A connection that's silent for an hour is closed.
+
+## What's proved, and what's tested
+Proved, for whichever rows have been lined up together:
+- A row has no byte exactly when the vote on a hole, or on whether the row exists, is tied.
+  Otherwise each hole goes to the majority. A row is left out only if more readings skipped it than
+  saw it.
+- Every position in `support` or `dissent` exists in that reading. If the row has a byte, its
+  support has that very byte there, and its dissent doesn't.
+- No reading has two votes on one row.
+- A reread that's been judged `ambiguous` or `no_fit` changes no vote. The judging is only tested.
+
+Only tested:
+- Lining readings up, and that no row of a full reading is lost or reordered. It's a heuristic, and
+  like any vote it can be wrong where most readings have the same fault.
+- Judging where a reread fits, against a search of every way to lay it on a small tape.
+- Which stretches are asked for, the `bytes` and `doubts` of a result, and the JSON.
+- That calls run side by side and get their own rereads, and the timeouts and quotas. A script runs
+  full rolls through the built server, and recounts every row's votes from the readings.
