@@ -1,7 +1,7 @@
 import codec
 import random
 import ./report
-import ./worn { bytes, read_worn }
+import ./worn { SmallReading, bytes, read_worn, rows_of }
 
 const pangram = "pack my box with five dozen liquor jugs, and then quickly vex the jumping wizard"
 
@@ -129,4 +129,22 @@ test "rows that were firmly voted out don't count against a reread" {
   var inquiry = open([pangram, stuttering, mugs, mugs])
   expect inquiry.play_round(_ => bytes(pangram[15..50])) == [:counted]
   expect inquiry.hex() == codec.hex(pangram)
+}
+
+test "whatever is reread, the full readings keep every row, in order" (
+  first: SmallReading,
+  second: SmallReading,
+  rereads: List<SmallReading>,
+  lead: Lead,
+) {
+  readings = [rows_of(first), rows_of(second)]
+  var inquiry = Inquiry.open(readings, lead)
+  for reread in rereads.first_items(6) { _ = inquiry.play_round(_ => rows_of(reread)) }
+
+  columns = inquiry.lineup.columns
+  for reading, rows in readings {
+    expect columns.all(column => column.voters().has(reading))
+    marks = columns.flat_map(column => column.marks.filter(mark => mark.reading == reading))
+    expect marks.map(mark => Int(mark.at)) == List.filled_by(rows.size, at => at)
+  }
 }
