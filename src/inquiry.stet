@@ -1,6 +1,6 @@
 // The recovery of one tape, in rounds. Each round asks for the stretches in doubt, so that it takes
 // one pass over the tape, and then counts the rereads that came back.
-import ./lineup { Lineup }
+import ./lineup { Extent, Lineup }
 import ./placing { Placement }
 import ./span { Span }
 import ./stretches { Doubt, Stretch }
@@ -81,7 +81,7 @@ pub fn Inquiry.end_round(
       :declined => for column in request.stretch.doubts { @declined.add(ids[column]) }
       :reread(rows) => {
         placement = placing.place(slots, request.stretch.columns, rows)
-        outcome = count(edit @lineup, ids, request.reading, rows, placement)
+        outcome = count(edit @lineup, ids, request, rows, placement)
         verdicts.push(Verdict { reading: request.reading, outcome })
         for column in request.stretch.doubts {
           has_voted = placement is :fits(_, place) and place.from <= column < place.to
@@ -99,7 +99,7 @@ pub fn Inquiry.end_round(
 fn count(
   edit lineup: Lineup,
   ids: [Size],
-  reading: Size,
+  request: Request,
   rows: [u8],
   placement: Placement,
 ) -> Outcome {
@@ -110,14 +110,22 @@ fn count(
     :ambiguous => :ambiguous
     :no_fit => :no_fit
     :fits(part, place) => {
-      from = if place.from == 0 { 0 } else { lineup.find(ids[place.from], place.from) }
-      to = if place.to == ids.size {
+      asked = request.stretch.columns
+      from_start = asked.from == 0 and place.from == 0
+      to_end = asked.to == ids.size and place.to == ids.size
+      from = if from_start { 0 } else { lineup.find(ids[place.from], place.from) }
+      to = if to_end {
         lineup.columns.size
       } else {
         lineup.find(ids[place.to - 1], place.to - 1) + 1
       }
 
-      lineup.add(reading, copy rows, part, Span { from, to })
+      lineup.add(request.reading, copy rows, part, Extent {
+        columns: Span { from, to },
+        from_start,
+        to_end,
+      })
+
       :counted
     }
   }

@@ -148,3 +148,33 @@ test "whatever is reread, the full readings keep every row, in order" (
     expect marks.map(mark => Int(mark.at)) == List.filled_by(rows.size, at => at)
   }
 }
+
+// Answers the requests of a round in their order. Those that are left over get no answer.
+fn Inquiry.answer_with(edit self, rereads: [Text]) -> List<Outcome> {
+  requests = @requests()
+  var answers = Map<Size, Answer>()
+  for at, reread in rereads { answers[requests[at].reading] = :reread(bytes(reread)) }
+  @end_round(requests, answers).map(verdict => verdict.outcome)
+}
+
+test "a reread that only strays to the last row has no say on a row beyond it" {
+  var inquiry = open([pangram, pangram.replace("then", "than").replace("wizard", "wizarf")])
+  strays = pangram[40..] + each("", "!")
+  if each(false, true) { expect inquiry.answer_with([strays]) == [:counted] }
+  expect inquiry.answer_with([strays, pangram[65..] + "!"]) == [:counted, :counted]
+  expect inquiry.lineup.columns[pangram.size].skipped_by.sorted() == [0, 1]
+}
+
+test "a reread that only strays to the first row has no say on a row before it" {
+  var inquiry = open([pangram, pangram.replace("pack", "peck").replace("jugs", "mugs")])
+  strays = each("", "!") + pangram[..50]
+  expect inquiry.answer_with(["!" + pangram[..15], strays]) == [:counted, :counted]
+  expect inquiry.lineup.columns[0].skipped_by.sorted() == [0, 1]
+}
+
+test "a reread that was asked to reach an end votes on a row that's found there later" {
+  var inquiry = open(["TAPE", "TAPD"], lead: 3)
+  expect inquiry.answer_with(["TAPE"]) == [:counted]
+  expect inquiry.answer_with([each("!TAPE", "TAPE!")]) == [:counted]
+  expect inquiry.lineup.columns.flat_map(column => column.skipped_by.sorted()) == [0, 1, 2]
+}

@@ -1,4 +1,6 @@
 // The readings of one tape, lined up in columns.
+part proofs/lineup
+
 import ./align
 import ./span { Span }
 import ./vote { Column, Mark }
@@ -6,8 +8,17 @@ import ./vote { Column, Mark }
 pub type Lineup {
   pub readonly readings: Map<Size, List<u8>> = Map(),
   pub readonly columns: List<Column> = [],
+  ends: Ends = Ends {},
 }
   claim every column in @columns { is_sound(column, @readings) }
+  claim is_sound(@ends.start, @readings) and is_sound(@ends.end, @readings)
+
+// The places just beyond the tape. Those that read from or to its very end are in `skipped_by`.
+data Ends { start: Column = Column {}, end: Column = Column {} }
+
+// Where a reading votes. It has a say beyond the first or the last column only if it was read from
+// or to that end, since one that just stopped there might have gone on.
+pub data Extent { columns: Span, from_start: Bool, to_end: Bool }
 
 pub spec fn has_row(readings: Map<Size, List<u8>>, mark: Mark) -> Bool {
   readings.get(mark.reading) is some(rows) and mark.at < rows.size and rows[mark.at] == mark.row
@@ -30,7 +41,8 @@ pub fn Lineup.of(readings: [List<u8>]) -> Lineup {
   var lineup = Lineup {}
   for reading in typical_first(readings) {
     rows = readings[reading]
-    whole_tape = Span { from: 0, to: lineup.columns.size }
+    columns = Span { from: 0, to: lineup.columns.size }
+    whole_tape = Extent { columns, from_start: true, to_end: true }
     lineup.add(reading, rows, Span { from: 0, to: rows.size }, whole_tape)
   }
 
@@ -62,13 +74,16 @@ pub fn Lineup.columns_of(self, reading: Size) -> List<Size> {
   found
 }
 
-// Gives `part` of a new reading its votes, in the columns of `place`.
-pub fn Lineup.add(edit self, reading: Size, take rows: List<u8>, part: Span, place: Span) {
-  require not @readings.has(reading), part.to <= rows.size, place.to <= @columns.size
+// Gives `part` of a new reading its votes, in the columns of `extent`.
+pub fn Lineup.add(edit self, reading: Size, take rows: List<u8>, part: Span, extent: Extent) {
+  require not @readings.has(reading), part.to <= rows.size, extent.columns.to <= @columns.size
 
+  place = extent.columns
   steps = align.steps(@columns[place.from..place.to], rows[part.from..part.to])
-  make_room(edit @columns, place.from, steps, proof_only(@readings))
+  make_room(edit @columns, place.from, steps, @ends, proof_only(@readings))
   @readings[reading] = rows
+  if extent.from_start { @ends.start.skipped_by.push(reading) }
+  if extent.to_end { @ends.end.skipped_by.push(reading) }
 
   var at = part.from
   for offset, step in steps {
@@ -92,9 +107,11 @@ fn make_room(
   edit columns: List<Column>,
   from: Size,
   steps: [align.Step],
+  ends: Ends,
   readings: ProofOnly<Map<Size, List<u8>>>,
 ) {
   proved require every column in columns { is_sound(column, readings) }
+  proved require is_sound(ends.start, readings) and is_sound(ends.end, readings)
   claim every column in columns { is_sound(column, readings) }
 
   var added = List<(Size, Column)>(), next = from
@@ -102,8 +119,10 @@ fn make_room(
     invariant every entry in added { is_sound(entry.1, readings) }
 
     if step is :extra {
+      before = if next == 0 { ends.start } else { columns[next - 1] }
+      after = if next == columns.size { ends.end } else { columns[next] }
       added.push(
-        (next, Column { id: columns.size + added.size, skipped_by: passers(columns, next) })
+        (next, Column { id: columns.size + added.size, skipped_by: passers(before, after) })
       )
     } else {
       next += 1
@@ -128,18 +147,24 @@ fn make_room(
   }
 }
 
-// The readings that ran across the gap before `columns[next]`, and so saw no row there. At an end
-// of the tape, they're those that reached it.
-fn passers(columns: [Column], next: Size) -> List<Size> {
-  claim if columns.is_empty() {
-    result.is_empty()
-  } else {
-    every reading: Size {
-      result.count(other => other == reading) <= votes_of(columns[max(next - 1, 0)], reading)
-    }
+// The readings that ran across the gap between two columns, and so saw no row there.
+fn passers(before: Column, after: Column) -> List<Size> {
+  claim every reading: Size {
+    result.count(other => other == reading)
+      == if votes_of(after, reading) > 0 { votes_of(before, reading) } else { 0 }
   }
 
-  if columns.is_empty() { return [] }
-  after = columns[min(next, columns.size - 1)].voters()
-  columns[max(next - 1, 0)].voters().filter(reading => after.has(reading))
+  earlier = before.voters()
+  later = after.voters()
+  common = earlier.filter(reading => later.has(reading))
+  prove every reading: Size {
+    common.count(other => other == reading)
+      == if votes_of(after, reading) > 0 { votes_of(before, reading) } else { 0 }
+  } by {
+    voters_are_counted(before, earlier, reading)
+    voters_are_counted(after, later, reading)
+    common_are_counted(earlier, later, reading)
+  }
+
+  common
 }
