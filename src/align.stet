@@ -43,16 +43,28 @@ fn Choice.continues(self, step: Step) -> Bool {
   }
 }
 
+// The steps take up just so many columns and rows.
+pub spec fn uses_up(steps: [Step], columns: Int, rows: Int) -> Bool {
+  steps.count(step => step is not :extra) == columns
+    and steps.count(step => step is not :skipped) == rows
+}
+
 pub fn steps(columns: [Column], rows: [u8]) -> List<Step> {
+  claim uses_up(result, columns.size, rows.size)
+
   if columns.is_empty() { return List.filled(rows.size, Step.extra) }
   steps_within(corridor.find(columns, rows), columns, rows)
 }
 
 fn steps_within(spans: [Span], columns: [Column], rows: [u8]) -> List<Step> {
+  claim uses_up(result, columns.size, rows.size)
+
   choices = choose(spans, columns, rows)
-  var path = List<Step>(), i = columns.size, j = rows.size
+  var path = List<Step>(), i: Size = columns.size, j: Size = rows.size
   var slip: Step? = none
   while i > 0 or j > 0 {
+    invariant uses_up(path, columns.size - i, rows.size - j)
+
     choice = choices[i][j - spans[i].from]
     step = slip else choice.last()
     path.push(step)

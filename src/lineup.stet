@@ -11,6 +11,7 @@ pub type Lineup {
   ends: Ends = Ends {},
 }
   claim every column in @columns { is_sound(column, @readings) }
+  claim every column in @columns { not column.marks.is_empty() }
   claim is_sound(@ends.start, @readings) and is_sound(@ends.end, @readings)
 
 // The places just beyond the tape. Those that read from or to its very end are in `skipped_by`.
@@ -36,10 +37,44 @@ pub spec fn is_sound(column: Column, readings: Map<Size, List<u8>>) -> Bool {
   }
 }
 
+spec fn positions_in(column: Column, reading: Size) -> [Int] {
+  column.marks.filter(mark => mark.reading == reading).map(mark => Int(mark.at))
+}
+
+// The positions in a reading of the rows that it votes with, in the order of the tape.
+pub spec fn positions(columns: [Column], reading: Size) -> [Int] {
+  columns.flat_map(column => positions_in(column, reading))
+}
+
+spec fn votes_throughout(columns: [Column], ends: Ends, reading: Size) -> Bool {
+  (every column in columns { votes_of(column, reading) == 1 })
+    and votes_of(ends.start, reading) == 1
+    and votes_of(ends.end, reading) == 1
+}
+
+// The reading votes in every column, and each of its rows is there once, in order.
+pub spec fn Lineup.has_whole(self, reading: Size) -> Bool {
+  @readings.get(reading) is some(rows)
+    and positions(@columns, reading) == range_list(0, rows.size)
+    and votes_throughout(@columns, @ends, reading)
+}
+
 // Lines up full readings of a tape, which are numbered from 0.
 pub fn Lineup.of(readings: [List<u8>]) -> Lineup {
+  claim every reading: Size { result.readings.get(reading) == readings.get(reading) }
+  claim every reading in 0..readings.size { result.has_whole(reading) }
+
   var lineup = Lineup {}
-  for reading in typical_first(readings) {
+  order = typical_first(readings)
+  for done, reading in order {
+    invariant every other: Size {
+      if order[..done].has(other) {
+        lineup.readings.get(other) == readings.get(other) and lineup.has_whole(other)
+      } else {
+        not lineup.readings.has(other)
+      }
+    }
+
     rows = readings[reading]
     columns = Span { from: 0, to: lineup.columns.size }
     whole_tape = Extent { columns, from_start: true, to_end: true }
@@ -52,6 +87,8 @@ pub fn Lineup.of(readings: [List<u8>]) -> Lineup {
 // Early readings shape the columns, so those of the most usual length go first. Their contents
 // settle the rest, so that the order in which they were supplied can't sway a vote.
 fn typical_first(readings: [List<u8>]) -> List<Size> {
+  claim every reading: Size { result.has(reading) == (reading < readings.size) }
+
   lengths = readings.map(rows => rows.size).sorted()
   usual = lengths.get(lengths.size / 2) else return []
   List
@@ -77,22 +114,63 @@ pub fn Lineup.columns_of(self, reading: Size) -> List<Size> {
 // Gives `part` of a new reading its votes, in the columns of `extent`.
 pub fn Lineup.add(edit self, reading: Size, take rows: List<u8>, part: Span, extent: Extent) {
   require not @readings.has(reading), part.to <= rows.size, extent.columns.to <= @columns.size
+  claim @readings.get(reading) == old rows
+  claim positions(@columns, reading) == range_list(part.from, part.to)
+  claim if extent.from_start and extent.to_end and extent.columns.size() == old @columns.size {
+    votes_throughout(@columns, @ends, reading)
+  }
+
+  // The earlier readings keep their rows, and a full one votes in any new column too.
+  claim every other: Size {
+    other == reading
+      or (@readings.get(other) == (old @readings).get(other)
+        and positions(@columns, other) == positions(old @columns, other))
+  }
+
+  claim every other: Size {
+    if (old self).has_whole(other) { @has_whole(other) }
+  }
 
   place = extent.columns
   steps = align.steps(@columns[place.from..place.to], rows[part.from..part.to])
   make_room(edit @columns, place.from, steps, @ends, proof_only(@readings))
+
+  spec roomy = @columns
+  spec earlier = @readings
+  cast_votes(edit @columns, place.from, steps, reading, rows, part.from)
   @readings[reading] = rows
+  proof votes_are_added(roomy, @columns, place.from, steps, reading, part.from)
+  proof votes_are_sound(roomy, @columns, place.from, steps, reading, part.from, earlier, @readings)
   if extent.from_start { @ends.start.skipped_by.push(reading) }
   if extent.to_end { @ends.end.skipped_by.push(reading) }
+}
 
-  var at = part.from
+// Gives a reading a vote for each step, in the columns from `from`. Its first mark is row `first`.
+fn cast_votes(
+  edit columns: List<Column>,
+  from: Size,
+  steps: [align.Step],
+  reading: Size,
+  rows: [u8],
+  first: Size,
+) {
+  proved require from + steps.size <= columns.size
+  claim has_cast(old columns, columns, from, steps, reading, first)
+  claim every offset, step in steps {
+    step is :skipped
+      or (columns[from + offset].marks.last() is some(mark) and rows.get(mark.at) == mark.row)
+  }
+
+  var at = first
   for offset, step in steps {
-    invariant every column in @columns { is_sound(column, @readings) }
-    invariant every later in place.from + offset..@columns.size {
-      votes_of(@columns[later], reading) == 0
+    invariant at == first + rows_in(steps[..offset])
+    invariant has_cast(old columns, columns, from, steps[..offset], reading, first)
+    invariant every done in 0..offset {
+      steps[done] is :skipped
+        or (columns[from + done].marks.last() is some(mark) and rows.get(mark.at) == mark.row)
     }
 
-    edit column = @columns[place.from + offset]
+    edit column = columns[from + offset]
     if step is :skipped {
       column.skipped_by.push(reading)
     } else {
@@ -110,13 +188,41 @@ fn make_room(
   ends: Ends,
   readings: ProofOnly<Map<Size, List<u8>>>,
 ) {
-  proved require every column in columns { is_sound(column, readings) }
+  proved require every column in columns {
+    is_sound(column, readings) and not column.marks.is_empty()
+  }
+
   proved require is_sound(ends.start, readings) and is_sound(ends.end, readings)
+  proved require from + columns_in(steps) <= columns.size
+  claim columns.size == old columns.size + steps.size - columns_in(steps)
   claim every column in columns { is_sound(column, readings) }
+  claim every at, column in columns {
+    not column.marks.is_empty() or steps.get(at - from) is some(:extra)
+  }
+
+  claim every reading: Size {
+    positions(columns, reading) == positions(old columns, reading)
+  }
+
+  claim every reading: Size {
+    if votes_throughout(old columns, ends, reading) { votes_throughout(columns, ends, reading) }
+  }
 
   var added = List<(Size, Column)>(), next = from
-  for step in steps {
-    invariant every entry in added { is_sound(entry.1, readings) }
+  for offset, step in steps {
+    invariant next == from + columns_in(steps[..offset]) and next + added.size == from + offset
+    invariant are_in_order(added, next)
+    invariant every n, entry in added {
+      is_sound(entry.1, readings)
+        and entry.1.marks.is_empty()
+        and steps.get(entry.0 + n - from) is some(:extra)
+    }
+
+    invariant every reading: Size {
+      if votes_throughout(columns, ends, reading) {
+        every entry in added { votes_of(entry.1, reading) == 1 }
+      }
+    }
 
     if step is :extra {
       before = if next == 0 { ends.start } else { columns[next - 1] }
@@ -129,20 +235,41 @@ fn make_room(
     }
   }
 
+  proof weaving_keeps_columns(columns, added)
+  proof weaving_keeps_positions(columns, added)
+  weave(edit columns, added)
+}
+
+// Puts each added column in front of the one that was at its position.
+fn weave(edit columns: List<Column>, take added: List<(Size, Column)>) {
+  proved require are_in_order(added, columns.size)
+  claim columns == woven(old columns, old added)
+
   // Working from the end moves each column just once.
   var unmoved = columns.size
   columns.grow_by(added.size, Column {})
   while added.pop() is some((before, column)) {
-    invariant every entry in added { is_sound(entry.1, readings) }
-    invariant every kept in columns { is_sound(kept, readings) }
+    invariant are_in_order(added, unmoved) and unmoved + added.size <= columns.size
+    invariant woven(columns[..unmoved], added) + columns[unmoved + added.size..]
+      == woven(old columns, old added)
 
+    spec start = columns
     for at in reverse before..unmoved {
-      invariant every kept in columns { is_sound(kept, readings) }
+      invariant columns.size == start.size
+      invariant every i in 0..at { columns[i] == start[i] }
+      invariant every i in at + added.size + 1..columns.size {
+        columns[i] == if i <= unmoved + added.size { start[i - added.size - 1] } else { start[i] }
+      }
 
       columns.swap(at, at + added.size + 1)
     }
 
     columns[before + added.size] = column
+    prove columns[..before] == start[..unmoved][..before]
+    prove columns[before + added.size..]
+      == [columns[before + added.size]]
+        + start[..unmoved][before..]
+        + start[unmoved + added.size + 1..]
     unmoved = before
   }
 }
