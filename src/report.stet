@@ -1,7 +1,7 @@
 // What the votes come to, as the workstation is told it.
 import ./lineup { Lineup }
 import ./span { Span }
-import ./vote { Column, Lead }
+import ./vote { Column, Lead, Mark, has_hole, has_tie, majority }
 
 // A position in a reading.
 pub data Source { reading: Size, at: Size }
@@ -36,6 +36,43 @@ spec fn points_truly(row: Row, lineup: Lineup) -> Bool {
     and every source in row.dissent { dissents(source, row.byte, lineup) }
 }
 
+// The columns that make up the recovered tape, which are all but those that most readings skipped.
+spec fn recovered(columns: [Column]) -> [Column] {
+  columns.filter(column => column.marks.size >= column.skipped_by.size)
+}
+
+// A row is uncertain just if a vote is tied, and then says which votes, and how the others went.
+spec fn names_its_ties(row: Row, column: Column) -> Bool {
+  tie = row.uncertain else return not has_tie(column)
+  has_tie(column)
+    and tie.tied_presence == (column.marks.size == column.skipped_by.size)
+    and (every hole in 0..8 {
+      has_hole(tie.tied_holes, hole) == (majority(column, hole) == 0)
+    })
+    and every hole in 0..8 {
+      has_hole(tie.punched_holes, hole) == (majority(column, hole) > 0)
+    }
+}
+
+spec fn is_outvoted(seen: u8, column: Column) -> Bool {
+  any hole in 0..8 {
+    if has_hole(seen, hole) { majority(column, hole) < 0 } else { majority(column, hole) > 0 }
+  }
+}
+
+spec fn sources(marks: [Mark], column: Column, outvoted: Bool) -> [Source] {
+  marks
+    .filter(mark => is_outvoted(mark.row, column) == outvoted)
+    .map(mark => Source { reading: mark.reading, at: mark.at })
+}
+
+// A row lists each of its votes once, on the right side, and lists nothing else.
+spec fn lists_its_votes(row: Row, column: Column) -> Bool {
+  is_permutation(row.support, sources(column.marks, column, outvoted: false))
+    and is_permutation(row.dissent, sources(column.marks, column, outvoted: true))
+    and is_permutation(row.skipped_by, column.skipped_by)
+}
+
 // The recovered rows among some of the columns.
 pub fn rows(lineup: Lineup, columns: Span) -> List<Row> {
   require columns.to <= lineup.columns.size
@@ -45,8 +82,21 @@ pub fn rows(lineup: Lineup, columns: Span) -> List<Row> {
       .filter(column => column.marks.size >= column.skipped_by.size)
       .map(column => column.byte())
 
+  spec kept = recovered(lineup.columns[columns.from..columns.to])
+  claim result.size == kept.size
+  claim every at, row in result {
+    names_its_ties(row, kept[at]) and lists_its_votes(row, kept[at])
+  }
+
   var found = List<Row>()
   for at in columns.from..columns.to {
+    spec done = recovered(lineup.columns[columns.from..at])
+
+    invariant found.size == done.size
+    invariant every n, row in found {
+      names_its_ties(row, done[n]) and lists_its_votes(row, done[n])
+    }
+
     if not lineup.columns[at].presence().is_lost() { found.push(row_of(lineup, at)) }
   }
 
@@ -59,6 +109,8 @@ fn row_of(lineup: Lineup, at: Size) -> Row {
   claim result.byte == lineup.columns[at].byte()
   claim (result.uncertain is none) == (result.byte is not none)
   claim result.support.size + result.dissent.size == lineup.columns[at].marks.size
+  claim names_its_ties(result, lineup.columns[at])
+  claim lists_its_votes(result, lineup.columns[at])
 
   column = lineup.columns[at]
   byte = column.byte()
@@ -69,7 +121,10 @@ fn row_of(lineup: Lineup, at: Size) -> Row {
   }
 
   var support = List<Source>(), dissent = List<Source>()
-  for mark in column.marks.sorted_by(mark => mark.reading) {
+  marks = column.marks.sorted_by(mark => mark.reading)
+  for done, mark in marks {
+    invariant support == sources(marks[..done], column, outvoted: false)
+    invariant dissent == sources(marks[..done], column, outvoted: true)
     invariant every earlier in support { supports(earlier, byte, lineup) }
     invariant every earlier in dissent { dissents(earlier, byte, lineup) }
 
@@ -77,11 +132,26 @@ fn row_of(lineup: Lineup, at: Size) -> Row {
     prove column.marks.has(mark)
     prove row_at(lineup, source) == mark.row
     agrees = (mark.row & ~tie.tied_holes) == tie.punched_holes
+    prove agrees == not is_outvoted(mark.row, column)
     if agrees { support.push(source) } else { dissent.push(source) }
   }
 
+  proof sorting_keeps_sources(marks, column, false)
+  proof sorting_keeps_sources(marks, column, true)
   uncertain = if byte is none { some(tie) } else { none }
   Row { byte, uncertain, support, dissent, skipped_by: column.skipped_by.sorted() }
+}
+
+proof fn sorting_keeps_sources(marks: [Mark], column: Column, outvoted: Bool) {
+  require is_permutation(marks, column.marks)
+  claim is_permutation(sources(marks, column, outvoted), sources(column.marks, column, outvoted))
+
+  permutation_filter(marks, column.marks, mark => is_outvoted(mark.row, column) == outvoted)
+  permutation_map(
+    marks.filter(mark => is_outvoted(mark.row, column) == outvoted),
+    column.marks.filter(mark => is_outvoted(mark.row, column) == outvoted),
+    mark => Source { reading: mark.reading, at: mark.at },
+  )
 }
 
 // The recovered tape in hex. An uncertain row is "??", so that it can't be decoded by accident.

@@ -41,6 +41,11 @@ pub spec fn majority(column: Column, hole: Hole) -> Int {
   2 * column.marks.count(mark => has_hole(mark.row, hole)) - column.marks.size
 }
 
+// Some vote is tied: on whether the row is there, or on one of its holes.
+pub spec fn has_tie(column: Column) -> Bool {
+  column.marks.size == column.skipped_by.size or any hole in 0..8 { majority(column, hole) == 0 }
+}
+
 inline fn holes_where(is_chosen: fn(Hole) -> Bool) -> u8 {
   var holes: u8 = 0
   for hole in 0..8 {
@@ -73,8 +78,7 @@ pub fn Column.is_in_doubt(self, lead: Lead) -> Bool {
 // The byte that the votes give, or none if any of them is tied.
 pub fn Column.byte(self) -> u8? {
   claim if result is some(byte) { byte == @punched_holes() and @tied_holes() == 0 }
-  claim (result is none)
-    == (@marks.size == @skipped_by.size or any hole in 0..8 { majority(self, hole) == 0 })
+  claim (result is none) == has_tie(self)
   claim if result is some(byte) {
     every hole in 0..8 { has_hole(byte, hole) == (majority(self, hole) > 0) }
   }
