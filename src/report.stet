@@ -1,7 +1,10 @@
 // What the votes come to, as the workstation is told it.
+part proofs/report
+
+import codec
 import ./lineup { Lineup }
 import ./span { Span }
-import ./vote { Column, Lead, Mark, has_hole, has_tie, majority }
+import ./vote { Column, Lead, Mark, has_hole, has_tie, is_close, majority }
 
 // A position in a reading.
 pub data Source { reading: Size, at: Size }
@@ -142,45 +145,98 @@ fn row_of(lineup: Lineup, at: Size) -> Row {
   Row { byte, uncertain, support, dissent, skipped_by: column.skipped_by.sorted() }
 }
 
-proof fn sorting_keeps_sources(marks: [Mark], column: Column, outvoted: Bool) {
-  require is_permutation(marks, column.marks)
-  claim is_permutation(sources(marks, column, outvoted), sources(column.marks, column, outvoted))
+// Two characters give a row: "??" if a vote is tied, and otherwise the majority's holes in hex.
+spec fn spells(pair: [u8], column: Column) -> Bool {
+  if has_tie(column) { return pair == "??" }
+  codec.hex_decoded(pair) is some([byte])
+    and every hole in 0..8 { has_hole(byte, hole) == (majority(column, hole) > 0) }
+}
 
-  permutation_filter(marks, column.marks, mark => is_outvoted(mark.row, column) == outvoted)
-  permutation_map(
-    marks.filter(mark => is_outvoted(mark.row, column) == outvoted),
-    column.marks.filter(mark => is_outvoted(mark.row, column) == outvoted),
-    mark => Source { reading: mark.reading, at: mark.at },
-  )
+spec fn spells_all(hex: [u8], columns: [Column]) -> Bool {
+  hex.size == 2 * columns.size
+    and every at, column in columns { spells(hex[2 * at..2 * at + 2], column) }
 }
 
 // The recovered tape in hex. An uncertain row is "??", so that it can't be decoded by accident.
 pub fn bytes_in_hex(lineup: Lineup) -> Text {
+  claim spells_all(result, recovered(lineup.columns))
+
   var hex = ""
-  for column in lineup.columns {
+  for at, column in lineup.columns {
+    invariant spells_all(hex, recovered(lineup.columns[..at]))
+
     if column.presence().is_lost() { continue }
-    hex.add(if column.byte() is some(byte) { Int(byte).hex(2) } else { "??" })
+    pair = pair_for(column)
+    proof spelling_goes_on(hex, recovered(lineup.columns[..at]), pair, column)
+    hex.add(pair)
   }
 
   hex
 }
 
+fn pair_for(column: Column) -> Text {
+  claim result.size == 2 and spells(result, column)
+
+  if column.byte() is some(byte) { codec.hex([byte]) } else { "??" }
+}
+
+spec fn covers(spans: [Span], at: Int) -> Bool {
+  any span in spans { span.from <= at < span.to }
+}
+
+spec fn touches(spans: [Span], at: Int) -> Bool {
+  any span in spans { span.from <= at <= span.to }
+}
+
+// The spans cover just the recovered rows that are in doubt.
+spec fn covers_close_rows(spans: [Span], columns: [Column], lead: Lead) -> Bool {
+  kept = recovered(columns)
+  (every span in spans { span.to <= kept.size })
+    and every at, column in kept { covers(spans, at) == is_close(column, lead) }
+}
+
+// The spans reach each place where a vote was close, even if its row was voted out.
+spec fn touches_close_places(spans: [Span], columns: [Column], lead: Lead) -> Bool {
+  every at, column in columns {
+    if is_close(column, lead) { touches(spans, recovered(columns[..at]).size) }
+  }
+}
+
 // The stretches of the recovered tape that are still in doubt. An empty one is a place where a row
 // was only narrowly voted out.
 pub fn doubts(lineup: Lineup, lead: Lead) -> List<Span> {
-  var spans = List<Span>(), at = 0
-  for column in lineup.columns {
-    to = if column.presence().is_lost() { at } else { at + 1 }
-    if column.is_in_doubt(lead) {
-      if edit spans.last() is some(last) and last.to == at {
-        last.to = to
-      } else {
-        spans.push(Span { from: at, to })
-      }
-    }
+  claim covers_close_rows(result, lineup.columns, lead)
+  claim touches_close_places(result, lineup.columns, lead)
 
+  // No lead is so small that a tie goes unlisted.
+  claim every at, column in recovered(lineup.columns) {
+    if has_tie(column) { covers(result, at) }
+  }
+
+  var spans = List<Span>(), at = 0
+  for done, column in lineup.columns {
+    invariant at == recovered(lineup.columns[..done]).size
+    invariant covers_close_rows(spans, lineup.columns[..done], lead)
+    invariant touches_close_places(spans, lineup.columns[..done], lead)
+
+    to = if column.presence().is_lost() { at } else { at + 1 }
+    spec earlier = spans
+    if column.is_in_doubt(lead) { cover(edit spans, Span { from: at, to }) }
+    proof doubts_go_on(earlier, spans, lineup.columns, done, lead)
     at = to
   }
 
   spans
+}
+
+// Adds a span, or joins it to the last one if they meet.
+fn cover(edit spans: List<Span>, span: Span) {
+  proved require every earlier in spans { earlier.to <= span.from }
+  claim has_joined(old spans, spans, span.from, span.to)
+
+  if edit spans.last() is some(last) and last.to == span.from {
+    last.to = span.to
+  } else {
+    spans.push(span)
+  }
 }

@@ -67,11 +67,27 @@ pub fn Column.tied_holes(self) -> u8 {
   holes_where(hole => @tally(hole).is_tied())
 }
 
+// Some reading dissents on the hole, and the winner is less than `lead` ahead.
+pub spec fn is_hole_close(column: Column, hole: Hole, lead: Lead) -> Bool {
+  majority(column, hole).abs() < min(lead, column.marks.size)
+}
+
+// The vote on whether the row is there is close, or it's there and the vote on a hole is.
+pub spec fn is_close(column: Column, lead: Lead) -> Bool {
+  margin = column.marks.size - column.skipped_by.size
+  margin.abs() < min(lead, column.marks.size + column.skipped_by.size)
+    or (margin >= 0 and any hole in 0..8 { is_hole_close(column, hole, lead) })
+}
+
 pub fn Column.doubtful_holes(self, lead: Lead) -> u8 {
+  claim every hole in 0..8 { has_hole(result, hole) == is_hole_close(self, hole, lead) }
+
   holes_where(hole => @tally(hole).is_in_doubt(lead))
 }
 
 pub fn Column.is_in_doubt(self, lead: Lead) -> Bool {
+  claim result == is_close(self, lead)
+
   @presence().is_in_doubt(lead) or (not @presence().is_lost() and @doubtful_holes(lead) != 0)
 }
 
