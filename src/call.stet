@@ -37,7 +37,7 @@ fn recover(line: Line, request: Recover) -> Text {
 
   for _ in 0..request.rounds {
     if Calls.progress(line.call).is_finishing { break }
-    requests = cores.compute(() => tape.requests()) else fail HungUp {}
+    requests = next_requests(tape)
     if requests.is_empty() { break }
 
     ask(line, requests, tape.lineup.columns.size)
@@ -59,12 +59,20 @@ fn recover(line: Line, request: Recover) -> Text {
   }) else fail HungUp {}
 }
 
+fn next_requests(tape: Inquiry) -> List<Request> {
+  claim if succeeds { tape.is_next_round(result) }
+
+  cores.compute(() => tape.requests()) else fail HungUp {}
+}
+
 // A helper thread can't edit the call's own values, so this works on a copy.
 fn after_round(
   before: Inquiry,
   requests: [Request],
   answers: Map<Size, Answer>,
 ) -> (Frozen<Inquiry>, List<inquiry.Verdict>) {
+  proved require before.is_next_round(requests)
+
   var after = copy before
   verdicts = after.end_round(requests, answers)
   (Frozen.of(after), verdicts)

@@ -24,13 +24,26 @@ pub data Verdict { reading: Size, outcome: Outcome }
 pub type Inquiry {
   pub readonly lineup: Lineup,
   pub readonly lead: Lead,
-  full_readings: Size,
+  pub readonly full_readings: Size,
   next_reading: Size,
   misses: Map<Size, Size> = Map(),  // by column id
   declined: Set<Size> = Set(),      // column ids
 }
+  // Whatever is reread, no row of a full reading is lost or reordered.
+  claim every reading in 0..@full_readings { @lineup.has_whole(reading) }
+  claim every reading: Size {
+    if @lineup.readings.has(reading) { reading < @next_reading }
+  }
+
+// Each request has a number of its own, which no earlier reading has had.
+pub spec fn Inquiry.is_next_round(self, requests: [Request]) -> Bool {
+  every at, request in requests { request.reading == @next_reading + at }
+}
 
 pub fn Inquiry.open(readings: [List<u8>], lead: Lead) -> Inquiry {
+  claim every reading: Size { result.lineup.readings.get(reading) == readings.get(reading) }
+  claim result.full_readings == readings.size and result.lead == lead
+
   Inquiry {
     lineup: Lineup.of(readings),
     lead,
@@ -41,6 +54,8 @@ pub fn Inquiry.open(readings: [List<u8>], lead: Lead) -> Inquiry {
 
 // The next round's requests, in the order of the tape.
 pub fn Inquiry.requests(self) -> List<Request> {
+  claim @is_next_round(result)
+
   var doubts = List<Doubt>()
   for at, column in @lineup.columns {
     if column.is_in_doubt(@lead) and not @declined.has(column.id) {
@@ -51,6 +66,8 @@ pub fn Inquiry.requests(self) -> List<Request> {
   columns_by_reading = List.filled_by(@full_readings, reading => @lineup.columns_of(reading))
   var requests = List<Request>()
   for stretch in stretches.covering(@lineup.columns, doubts) {
+    invariant @is_next_round(requests)
+
     places = List.filled_by(@full_readings, reading => Place {
       reading,
       from: columns_by_reading[reading].partition_point(column => column < stretch.columns.from),
@@ -63,12 +80,41 @@ pub fn Inquiry.requests(self) -> List<Request> {
   requests
 }
 
+// The earlier readings are as they were. Any other is just what was sent under its number.
+pub spec fn only_adds(before: Lineup, after: Lineup, answers: Map<Size, Answer>) -> Bool {
+  every reading: Size {
+    after.readings.get(reading) == before.readings.get(reading)
+      or (not before.readings.has(reading)
+        and answers.get(reading) is some(:reread(rows))
+        and after.readings.get(reading) == rows)
+  }
+}
+
 // Ends the round that asked for `requests`. The answers are keyed by the requests' readings.
 pub fn Inquiry.end_round(
   edit self,
   requests: [Request],
   answers: Map<Size, Answer>,
 ) -> List<Verdict> {
+  proved require @is_next_round(requests)
+  claim only_adds(old @lineup, @lineup, answers)
+  claim @full_readings == old @full_readings and @lead == old @lead
+
+  // Each reread gets a verdict, and has joined the lineup just if that's `counted`.
+  claim every request in requests {
+    if answers.get(request.reading) is some(:reread(_)) {
+      any verdict in result { verdict.reading == request.reading }
+    }
+  }
+
+  claim every verdict in result {
+    (verdict.outcome is :counted) == @lineup.readings.has(verdict.reading)
+  }
+
+  claim if result.all(verdict => verdict.outcome is not :counted) {
+    identical(@lineup, old @lineup)
+  }
+
   // Every reread is placed on the tape as it stood when it was asked for. Columns move as rereads
   // add rows, so they're found again by their ids.
   slots = placing.slots_of(@lineup.columns, @lead)
@@ -76,7 +122,29 @@ pub fn Inquiry.end_round(
 
   // Working backward, few of the columns that are still to be found have moved.
   var verdicts = List<Verdict>()
-  for request in reverse requests {
+  for at, request in reverse requests {
+    invariant every reading in 0..@full_readings { @lineup.has_whole(reading) }
+    invariant only_adds(old @lineup, @lineup, answers)
+    invariant every reading: Size {
+      if @lineup.readings.has(reading) {
+        reading < @next_reading or @next_reading + at <= reading < @next_reading + requests.size
+      }
+    }
+
+    invariant every done in at..requests.size {
+      if answers.get(requests[done].reading) is some(:reread(_)) {
+        any verdict in verdicts { verdict.reading == requests[done].reading }
+      }
+    }
+
+    invariant every verdict in verdicts {
+      verdict.reading >= @next_reading + at
+        and (verdict.outcome is :counted) == @lineup.readings.has(verdict.reading)
+    }
+
+    invariant identical(@lineup, old @lineup)
+      or any verdict in verdicts { verdict.outcome is :counted }
+
     match answers.get(request.reading) else continue {
       :declined => for column in request.stretch.doubts { @declined.add(ids[column]) }
       :reread(rows) => {
@@ -105,6 +173,17 @@ fn count(
 ) -> Outcome {
   claim (result is :counted) == (placement is :fits(_, _))
   claim if result is not :counted { identical(lineup, old lineup) }
+  claim if result is :counted {
+    lineup.readings.get(request.reading) is some(kept) and kept == rows
+  }
+
+  claim every other: Size {
+    other == request.reading or lineup.readings.get(other) == (old lineup).readings.get(other)
+  }
+
+  claim every other: Size {
+    if (old lineup).has_whole(other) { lineup.has_whole(other) }
+  }
 
   match placement {
     :ambiguous => :ambiguous
