@@ -1,26 +1,31 @@
-// Decides where on the tape a reread belongs, by its contents alone.
-//
-// A *fit* lays the reread along any stretch of the tape, and costs 1 for each row that's changed,
-// dropped or added. Whatever is in doubt costs nothing either way, or the very thing that's being
-// voted on would choose between two places.
+// Decides where on the tape a reread belongs, by its contents alone. fit.stet says what a fit is.
+// A fit's cost is its number of faults.
+part proofs/placing
+
+import ./fit {
+  Fit, Point, Presence, Slot, fits_in_two_places, is_best, is_fit, is_path, is_pinned, is_step,
+  pairing_faults, skipping_faults,
+}
 import ./span { Span }
 import ./vote { Column, Lead }
 
 // Almost any reread could pick its rows out of a longer run of optional slots than this.
 const max_optional_run = 64
 
-// Whether the tape has a row in a column. It's optional while that's in doubt.
-pub type Presence = required | optional | absent
+fn pairing_cost(slot: Slot, row: u8) -> Int {
+  claim result == pairing_faults(slot, row)
 
-// A column, as a reread is matched against it.
-pub data Slot { holes: u8, doubtful_holes: u8, presence: Presence }
-
-fn Slot.pairing_cost(self, row: u8) -> Int {
-  if ((row ^ @holes) & ~@doubtful_holes) == 0 and @presence is not :absent { 0 } else { 1 }
+  if ((row ^ slot.holes) & ~slot.doubtful_holes) == 0 and slot.presence is not :absent {
+    0
+  } else {
+    1
+  }
 }
 
-fn Slot.skipping_cost(self) -> Int {
-  if @presence is :required { 1 } else { 0 }
+fn skipping_cost(slot: Slot) -> Int {
+  claim result == skipping_faults(slot)
+
+  if slot.presence is :required { 1 } else { 0 }
 }
 
 fn slot_of(column: Column, lead: Lead) -> Slot {
@@ -60,6 +65,13 @@ pub type Placement =
 // its best fits put in the same column. So one that stops inside a run of like rows has no say on
 // that run.
 pub fn place(slots: [Slot], asked: Span, rows: [u8]) -> Placement {
+  claim if fits_in_two_places(slots, rows) { result is not :fits(_, _) }
+  claim if result is :fits(part, columns) {
+    (is_pinned(slots, rows, part.from, columns.from) or (asked.from == 0 and columns.from == 0))
+      and (is_pinned(slots, rows, part.to - 1, columns.to - 1)
+        or (asked.to == slots.size and columns.to == slots.size))
+  }
+
   near = Span { from: max(asked.from - rows.size, 0), to: min(asked.to + rows.size, slots.size) }
   fits = Fits.of(slots[near.from..near.to], rows)
   if fits.cost > rows.size / 4 { return :no_fit }
@@ -73,6 +85,10 @@ pub fn place(slots: [Slot], asked: Span, rows: [u8]) -> Placement {
     from: near.from + (pins[first] else panic("it's pinned")),
     to: near.from + (pins[last] else panic("it's pinned")) + 1,
   }
+
+  proof pin_holds(slots, near, fits, first, columns.from - near.from)
+  proof pin_holds(slots, near, fits, last, columns.to - 1 - near.from)
+  proof pin_rules_out_two_places(slots, rows, first, columns.from)
 
   // An end of the tape is as good as a pinned row, if the reread was to be read from or to there.
   if asked.from == 0 and fits.cost_from(0, 0) == fits.cost {
@@ -96,8 +112,13 @@ type Fits {
   backward: List<List<u16>>,
   cost: Int,
 }
+  claim is_table(@forward, @slots, @rows)
+    and is_table(@backward, @slots.reversed(), @rows.reversed())
+  claim any costs in @forward { costs.last() is some(last) and last == @cost }
 
 fn Fits.of(slots: [Slot], rows: [u8]) -> Fits {
+  claim result.slots == slots and result.rows == rows
+
   forward = cost_table(slots, rows)
   cost = forward.map(costs => costs[rows.size]).min() else panic("a table is never empty")
   Fits { slots, rows, forward, backward: cost_table(slots.reversed(), rows.reversed()), cost }
@@ -113,12 +134,16 @@ fn Fits.cost_from(self, slot: Size, row: Size) -> Int {
 
 // The slot that every best fit puts this row in, if they agree on one.
 fn Fits.pinned_slot(self, row: Size) -> Size? {
+  claim if result is some(pin) { has_one_way(@slots, @rows, @cost, row, pin, @slots.size + 1) }
+
   var pinned: Size? = none
-  for slot in 0..=@slots.size {
+  for slot in 0..@slots.size + 1 {
+    invariant has_one_way(@slots, @rows, @cost, row, pinned.map(pin => Int(pin)) else -1, slot)
+
     before = @cost_to(slot, row)
-    if before + 1 + @cost_from(slot, row + 1) == @cost { return none }  // It may be an added row.
+    if before + 1 + @cost_from(slot, row + 1) <= @cost { return none }  // It may be an added row.
     if slot == @slots.size { break }
-    if before + @slots[slot].pairing_cost(@rows[row]) + @cost_from(slot + 1, row + 1) == @cost {
+    if before + pairing_cost(@slots[slot], @rows[row]) + @cost_from(slot + 1, row + 1) <= @cost {
       if pinned is not none { return none }
       pinned = slot
     }
@@ -129,13 +154,20 @@ fn Fits.pinned_slot(self, row: Size) -> Size? {
 
 // Cell (i, j) is the least cost of the first j rows, if they end just before slot i.
 fn cost_table(slots: [Slot], rows: [u8]) -> List<List<u16>> {
+  claim is_table(result, slots, rows)
+
   var table: List<List<u16>> = [List.filled_by(rows.size + 1, count => u16(count))]
   for i, slot in slots {
+    invariant table.size == i + 1 and every done, line in table { is_line(line, slots, rows, done) }
+
     above = table[i]
     var costs = List.filled(rows.size + 1, u16(0))
     for j, row in rows {
-      slipped = min(Int(above[j + 1]) + slot.skipping_cost(), Int(costs[j]) + 1)
-      costs[j + 1] = u16(min(Int(above[j]) + slot.pairing_cost(row), slipped))
+      invariant costs.size == rows.size + 1
+      invariant every done in 0..j + 1 { costs[done] == least(slots, rows, i + 1, done) }
+
+      slipped = min(Int(above[j + 1]) + skipping_cost(slot), Int(costs[j]) + 1)
+      costs[j + 1] = u16(min(Int(above[j]) + pairing_cost(slot, row), slipped))
     }
 
     table.push(costs)
@@ -149,16 +181,42 @@ fn cost_table(slots: [Slot], rows: [u8]) -> List<List<u16>> {
 // This passes over the whole tape, so it keeps one line of the table, and only as much of that as
 // is cheap enough to matter. An entry is twice a cost, plus 1 unless the fit began before `near`.
 fn has_rival(slots: [Slot], near: Span, rows: [u8], cost: Int) -> Bool {
+  proved require cost >= 0
+  claim if not result and cost < rows.size { has_no_rival(slots, near, rows, cost) }
+
   limit = 2 * cost + 1
   var line = List.filled_by(rows.size + 1, count => 2 * count + (if near.from > 0 { 0 } else { 1 }))
   var reach = cost  // The entries after this one are over the limit.
   for i, slot in slots {
+    invariant line.size == rows.size + 1 and reach >= 0
+    invariant every j, kept in line {
+      keeps(kept, j, reach, entry(slots, near.from, rows, i, j), limit)
+    }
+
+    invariant ends_have_no_rival(slots, near, rows, limit, i)
+
     var diagonal = line[0], new_reach = 0
     line[0] = if i + 1 < near.from { 0 } else { 1 }
     for j, row in rows {
-      if j > reach and line[j] > limit { break }
-      slipped = min(line[j + 1] + 2 * slot.skipping_cost(), line[j] + 2)
-      paired = diagonal + 2 * slot.pairing_cost(row)
+      invariant line.size == rows.size + 1 and new_reach >= 0
+      invariant keeps(diagonal, j, reach, entry(slots, near.from, rows, i, j), limit)
+      invariant every done in 0..j + 1 {
+        keeps(line[done], done, new_reach, entry(slots, near.from, rows, i + 1, done), limit)
+      }
+
+      invariant every later in j + 1..line.size {
+        keeps(line[later], later, reach, entry(slots, near.from, rows, i, later), limit)
+      }
+
+      invariant new_reach <= j
+
+      if j > reach and line[j] > limit {
+        proof rest_of_line_is_over(slots, near.from, rows, i, j, limit)
+        break
+      }
+
+      slipped = min(line[j + 1] + 2 * skipping_cost(slot), line[j] + 2)
+      paired = diagonal + 2 * pairing_cost(slot, row)
       diagonal = line[j + 1]
       line[j + 1] = min(paired, slipped)
       if line[j + 1] <= limit { new_reach = j + 1 }
@@ -169,5 +227,6 @@ fn has_rival(slots: [Slot], near: Span, rows: [u8], cost: Int) -> Bool {
     if whole < limit or (whole == limit and i >= near.to) { return true }
   }
 
+  proof no_rival_was_missed(slots, near, rows, cost)
   false
 }
