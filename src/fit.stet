@@ -3,13 +3,24 @@
 // A *fit* lays the reread along any stretch of the tape, with a fault for each row that's changed,
 // dropped or added. Whatever is in doubt is no fault either way, or the very thing that's being
 // voted on would choose between two places.
-import ./vote { has_hole }
+import ./vote { Column, Lead, has_hole, is_hole_close, is_presence_close, majority }
 
 // Whether the tape has a row in a column. It's optional while that's in doubt.
 pub type Presence = required | optional | absent
 
 // A column, as a reread is matched against it.
 pub data Slot { holes: u8, doubtful_holes: u8, presence: Presence }
+
+// A slot has its column's votes. A row that's in doubt is optional, or in a long run, required.
+pub spec fn stands_for(slot: Slot, column: Column, lead: Lead) -> Bool {
+  (every hole in 0..8 { has_hole(slot.holes, hole) == (majority(column, hole) > 0) })
+    and (every hole in 0..8 {
+      has_hole(slot.doubtful_holes, hole) == is_hole_close(column, hole, lead)
+    })
+    and (slot.presence is :absent)
+      == (column.marks.size < column.skipped_by.size and not is_presence_close(column, lead))
+    and (slot.presence is not :optional or is_presence_close(column, lead))
+}
 
 pub spec fn matches(slot: Slot, row: u8) -> Bool {
   slot.presence is not :absent and every hole in 0..8 {

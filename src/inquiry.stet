@@ -1,6 +1,7 @@
 // The recovery of one tape, in rounds. Each round asks for the stretches in doubt, so that it takes
 // one pass over the tape, and then counts the rereads that came back.
-import ./lineup { Extent, Lineup }
+import ./fit { fits_in_two_places }
+import ./lineup { Extent, Lineup, votes_of }
 import ./placing { Placement }
 import ./span { Span }
 import ./stretches { Doubt, Stretch }
@@ -100,6 +101,16 @@ pub fn Inquiry.end_round(
   claim only_adds(old @lineup, @lineup, answers)
   claim @full_readings == old @full_readings and @lead == old @lead
 
+  // A reread that fits equally well in two places, anywhere on the tape, has no vote in any column.
+  claim every reading: Size {
+    if answers.get(reading) is some(:reread(rows))
+        and not (old @lineup).readings.has(reading)
+        and fits_in_two_places(placing.slots_of((old @lineup).columns, old @lead), rows) {
+      not @lineup.readings.has(reading)
+        and every column in @lineup.columns { votes_of(column, reading) == 0 }
+    }
+  }
+
   // Each reread gets a verdict, and has joined the lineup just if that's `counted`.
   claim every request in requests {
     if answers.get(request.reading) is some(:reread(_)) {
@@ -128,6 +139,12 @@ pub fn Inquiry.end_round(
     invariant every reading: Size {
       if @lineup.readings.has(reading) {
         reading < @next_reading or @next_reading + at <= reading < @next_reading + requests.size
+      }
+    }
+
+    invariant every reading: Size {
+      if answers.get(reading) is some(:reread(rows)) and fits_in_two_places(slots, rows) {
+        @lineup.readings.has(reading) == (old @lineup).readings.has(reading)
       }
     }
 

@@ -25,7 +25,7 @@ pub spec fn has_row(readings: Map<Size, List<u8>>, mark: Mark) -> Bool {
   readings.get(mark.reading) is some(rows) and mark.at < rows.size and rows[mark.at] == mark.row
 }
 
-spec fn votes_of(column: Column, reading: Size) -> Int {
+pub spec fn votes_of(column: Column, reading: Size) -> Int {
   column.marks.count(mark => mark.reading == reading)
     + column.skipped_by.count(other => other == reading)
 }

@@ -4,7 +4,7 @@ part proofs/placing
 
 import ./fit {
   Fit, Point, Presence, Slot, fits_in_two_places, is_best, is_fit, is_path, is_pinned, is_step,
-  pairing_faults, skipping_faults,
+  pairing_faults, skipping_faults, stands_for,
 }
 import ./span { Span }
 import ./vote { Column, Lead }
@@ -29,6 +29,8 @@ fn skipping_cost(slot: Slot) -> Int {
 }
 
 fn slot_of(column: Column, lead: Lead) -> Slot {
+  claim stands_for(result, column, lead)
+
   votes = column.presence()
   presence: Presence = if votes.is_in_doubt(lead) {
     :optional
@@ -42,12 +44,25 @@ fn slot_of(column: Column, lead: Lead) -> Slot {
 }
 
 pub fn slots_of(columns: [Column], lead: Lead) -> List<Slot> {
+  claim result.size == columns.size
+  claim every at, slot in result { stands_for(slot, columns[at], lead) }
+
+  plain = columns.map(column => slot_of(column, lead))
+  runs = plain.chunks_by(slot => slot.presence is :required)
   var slots = List<Slot>()
-  for run in columns
-      .map(column => slot_of(column, lead))
-      .chunks_by(slot => slot.presence is :required) {
+  for done, run in runs {
+    invariant slots.size <= plain.size
+      and plain[slots.size..] == runs[done..].flat_map(rest => rest)
+    invariant every at, slot in slots { stands_for(slot, columns[at], lead) }
+
+    spec start = slots.size
+    prove plain[start..] == run + runs[done + 1..].flat_map(rest => rest)
     is_too_long = run.count(slot => slot.presence is :optional) > max_optional_run
-    for slot in run {
+    for offset, slot in run {
+      invariant slots.size == start + offset
+      invariant every at, earlier in slots { stands_for(earlier, columns[at], lead) }
+
+      prove slot == plain[start + offset]
       is_required = is_too_long and slot.presence is :optional
       slots.push(if is_required { Slot { ..slot, presence: :required } } else { slot })
     }

@@ -72,11 +72,17 @@ pub spec fn is_hole_close(column: Column, hole: Hole, lead: Lead) -> Bool {
   majority(column, hole).abs() < min(lead, column.marks.size)
 }
 
-// The vote on whether the row is there is close, or it's there and the vote on a hole is.
+// The same, of the vote on whether the row is there.
+pub spec fn is_presence_close(column: Column, lead: Lead) -> Bool {
+  (column.marks.size - column.skipped_by.size).abs()
+    < min(lead, column.marks.size + column.skipped_by.size)
+}
+
+// The holes of a row that was voted out don't matter.
 pub spec fn is_close(column: Column, lead: Lead) -> Bool {
-  margin = column.marks.size - column.skipped_by.size
-  margin.abs() < min(lead, column.marks.size + column.skipped_by.size)
-    or (margin >= 0 and any hole in 0..8 { is_hole_close(column, hole, lead) })
+  is_presence_close(column, lead)
+    or (column.marks.size >= column.skipped_by.size
+      and any hole in 0..8 { is_hole_close(column, hole, lead) })
 }
 
 pub fn Column.doubtful_holes(self, lead: Lead) -> u8 {
