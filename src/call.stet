@@ -29,21 +29,54 @@ pub fn run(request: Recover, changed: Notify) {
   } catch HungUp {} {}
 }
 
+// The full readings are those of the request, with every row in order.
+spec fn has_full_readings(lineup: Lineup, request: Recover) -> Bool {
+  every number, reading in request.readings {
+    lineup.readings.get(number) == reading.bytes and lineup.has_whole(number)
+  }
+}
+
+// Any other reading is a reread that this call was given under that number.
+spec fn has_own_rereads(lineup: Lineup, request: Recover, id: CallId) -> Bool {
+  every number: Size {
+    if number >= request.readings.size and lineup.readings.get(number) is some(rows) {
+      any Calls.take_answers(taker) returned answers {
+        taker == id and answers.get(number) is some(:reread(sent)) and sent == rows
+      }
+    }
+  }
+}
+
+spec fn is_as_sent(lineup: Lineup, request: Recover, id: CallId) -> Bool {
+  has_full_readings(lineup, request) and has_own_rereads(lineup, request, id)
+}
+
 // Returns the call's last line.
 fn recover(line: Line, request: Recover) -> Text {
+  claim before report.rows(lineup, _) { is_as_sent(lineup, request, line.call) }
+  claim before report.bytes_in_hex(lineup) { is_as_sent(lineup, request, line.call) }
+  claim before report.doubts(lineup, lead) {
+    is_as_sent(lineup, request, line.call) and lead == request.lead
+  }
+
+  claim ask.calls.size <= request.rounds
+
   readings = request.readings.map(reading => reading.bytes)
   var tape = cores.compute(() => Frozen.of(Inquiry.open(readings, request.lead)))
     else fail HungUp {}
 
-  for _ in 0..request.rounds {
+  for round in 0..request.rounds {
+    invariant tape.full_readings == request.readings.size and tape.lead == request.lead
+    invariant is_as_sent(tape.lineup, request, line.call)
+    invariant ask.calls.size <= round
+
     if Calls.progress(line.call).is_finishing { break }
     requests = next_requests(tape)
     if requests.is_empty() { break }
 
     ask(line, requests, tape.lineup.columns.size)
     answers = await_answers(line)
-    (next, verdicts) = cores.compute(() => after_round(tape.value, requests, answers))
-      else fail HungUp {}
+    (next, verdicts) = end_round(tape, requests, answers)
     tape = next
     for verdict in verdicts {
       message = Verdict { call: line.call, reading: verdict.reading, outcome: verdict.outcome }
@@ -63,6 +96,21 @@ fn next_requests(tape: Inquiry) -> List<Request> {
   claim if succeeds { tape.is_next_round(result) }
 
   cores.compute(() => tape.requests()) else fail HungUp {}
+}
+
+fn end_round(
+  before: Inquiry,
+  requests: [Request],
+  answers: Map<Size, Answer>,
+) -> (Frozen<Inquiry>, List<inquiry.Verdict>) {
+  proved require before.is_next_round(requests)
+  claim if succeeds {
+    inquiry.only_adds(before.lineup, result.0.lineup, answers)
+      and result.0.full_readings == before.full_readings
+      and result.0.lead == before.lead
+  }
+
+  cores.compute(() => after_round(before, requests, answers)) else fail HungUp {}
 }
 
 // A helper thread can't edit the call's own values, so this works on a copy.
@@ -98,6 +146,12 @@ fn ask(line: Line, requests: [Request], column_count: Size) {
 // If the workstation goes quiet, the call finishes with the answers that it has. An answer for any
 // tape restarts the wait, since one reader may have to take the tapes in turn.
 fn await_answers(line: Line) -> Map<Size, Answer> {
+  claim if succeeds {
+    any Calls.take_answers(taker) returned answers {
+      taker == line.call and identical(answers, result)
+    }
+  }
+
   loop {
     progress = Calls.progress(line.call)
     if progress.awaited == 0 or progress.is_finishing { return Calls.take_answers(line.call) }
