@@ -18,6 +18,8 @@ data HungUp {}
 type Line { call: CallId, changed: Notify }
 
 pub fn run(request: Recover, changed: Notify) {
+  claim before recover(line, _) { line.call == request.call }
+
   line = Line { call: request.call, changed }
   {
     last = tasks.isolated(limits, () => recover(line, request)) catch tasks.StopReport(stop) {

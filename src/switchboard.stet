@@ -46,6 +46,28 @@ pub type Switchboard {
   unstarted: Deque<Recover> = Deque(),
   last_answer: u64 = 0,  // This changes with each answer, to any of the calls.
 }
+  // There's no other way for a call to come by an answer.
+  claim every method except [answer] {
+    every id: CallId {
+      every reading: Size {
+        @held(id, reading) is none or @held(id, reading) == (old self).held(id, reading)
+      }
+    }
+  }
+
+spec fn Switchboard.held(self, id: CallId, reading: Size) -> Answer? {
+  (try @calls.get(id)).answers.get(reading)
+}
+
+spec fn Switchboard.room(self, id: CallId, reading: Size) -> Size? {
+  (try @calls.get(id)).awaited.get(reading)
+}
+
+spec fn changes_only(id: CallId, before: Switchboard, after: Switchboard) -> Bool {
+  every other: CallId {
+    other == id or identical(after.calls.get(other), before.calls.get(other))
+  }
+}
 
 // `changed` is woken whenever a task that's waiting on the switchboard may be able to go on.
 pub fn Switchboard.new(changed: Notify) -> Switchboard { Switchboard { changed } }
@@ -78,6 +100,21 @@ pub fn Switchboard.answer(
   reading: Size,
   take answer: Answer,
 ) -> RejectReason? {
+  claim (result is none)
+    == ((old self).room(id, reading) is some(most)
+      and (old answer is not :reread(rows) or rows.size <= most))
+  claim if result is none {
+    @held(id, reading) == old answer and @room(id, reading) is none
+  } else {
+    identical(@calls, old @calls)
+  }
+
+  claim every other: Size {
+    other == reading or @held(id, other) == (old self).held(id, other)
+  }
+
+  claim changes_only(id, old self, self)
+
   edit call = @calls.get(id) else return :no_such_call
   max_rows = call.awaited.get(reading) else return :not_asked
   if answer is :reread(rows) and rows.size > max_rows { return :too_long }
@@ -109,6 +146,14 @@ pub fn Switchboard.progress(self, id: CallId) -> Progress {
 
 // Ends a round. Its requests can't be answered after this.
 pub fn Switchboard.take_answers(edit self, id: CallId) -> Map<Size, Answer> {
+  claim every reading: Size {
+    result.get(reading) == (old self).held(id, reading)
+      and @held(id, reading) is none
+      and @room(id, reading) is none
+  }
+
+  claim changes_only(id, old self, self)
+
   edit call = @calls.get(id) else return Map()
   call.awaited = Map()
   replace(edit call.answers, Map())

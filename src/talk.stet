@@ -60,6 +60,16 @@ fn converse(edit connection: Connection, changed: Notify) {
 }
 
 fn deliver(take message: Incoming) -> Rejected? {
+  claim before Calls.answer(id, reading, answer) {
+    match answer {
+      :reread(rows) => message is :reread(sent)
+        and sent.call == id
+        and sent.reading == reading
+        and sent.rows.bytes == rows
+      :declined => message is :decline(sent) and sent.call == id and sent.reading == reading
+    }
+  }
+
   match take message {
     :recover(request) => {
       id = request.call
