@@ -5,7 +5,7 @@ import ./lineup { Extent, Lineup, votes_of }
 import ./placing { Placement }
 import ./span { Span }
 import ./stretches { Doubt, Stretch }
-import ./vote { Lead }
+import ./vote { Lead, is_close }
 
 // Where a stretch lies in one of the full readings.
 pub data Place { reading: Size, from: Size, to: Size }
@@ -53,12 +53,35 @@ pub fn Inquiry.open(readings: [List<u8>], lead: Lead) -> Inquiry {
   }
 }
 
+// The vote in this column is still in doubt, and the workstation hasn't declined to reread it.
+spec fn Inquiry.is_open(self, at: Size) -> Bool {
+  @lineup.columns.get(at) is some(column)
+    and is_close(column, @lead)
+    and not @declined.has(column.id)
+}
+
 // The next round's requests, in the order of the tape.
 pub fn Inquiry.requests(self) -> List<Request> {
   claim @is_next_round(result)
+  claim every request in result {
+    any at: Size { request.stretch.has(at) and @is_open(at) }
+  }
+
+  claim every at: Size {
+    if @is_open(at) {
+      any request in result { request.stretch.has(at) }
+    }
+  }
 
   var doubts = List<Doubt>()
   for at, column in @lineup.columns {
+    invariant every doubt in doubts { @is_open(doubt.column) }
+    invariant every done in 0..at {
+      if @is_open(done) {
+        any doubt in doubts { doubt.column == done }
+      }
+    }
+
     if column.is_in_doubt(@lead) and not @declined.has(column.id) {
       doubts.push(Doubt { column: at, misses: @misses.get(column.id) else 0 })
     }
@@ -66,8 +89,11 @@ pub fn Inquiry.requests(self) -> List<Request> {
 
   columns_by_reading = List.filled_by(@full_readings, reading => @lineup.columns_of(reading))
   var requests = List<Request>()
-  for stretch in stretches.covering(@lineup.columns, doubts) {
+  chosen = stretches.covering(@lineup.columns, doubts)
+  for done, stretch in chosen {
     invariant @is_next_round(requests)
+    invariant requests.size == done
+      and every at, request in requests { request.stretch == chosen[at] }
 
     places = List.filled_by(@full_readings, reading => Place {
       reading,

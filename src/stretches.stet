@@ -12,12 +12,28 @@ pub data Doubt { column: Size, misses: Size }
 
 pub data Stretch { columns: Span, doubts: List<Size> }
 
+pub spec fn Stretch.has(self, column: Int) -> Bool { @columns.from <= column < @columns.to }
+
+spec fn has_a_doubt(stretch: Stretch, doubts: [Doubt]) -> Bool {
+  any doubt in doubts { stretch.has(doubt.column) }
+}
+
+spec fn is_covered(doubt: Doubt, stretches: [Stretch]) -> Bool {
+  any stretch in stretches { stretch.has(doubt.column) }
+}
+
 // Covers the doubts, which are in order. Those whose contexts touch share a stretch, unless that
 // would make it very long.
 pub fn covering(columns: [Column], doubts: [Doubt]) -> List<Stretch> {
+  claim every stretch in result { has_a_doubt(stretch, doubts) }
+  claim every doubt in doubts { is_covered(doubt, result) }
+
   draft = columns.map(column => column.punched_holes())
   var stretches = List<Stretch>()
-  for doubt in doubts {
+  for done, doubt in doubts {
+    invariant every stretch in stretches { has_a_doubt(stretch, doubts) }
+    invariant every earlier in doubts[..done] { is_covered(earlier, stretches) }
+
     around = with_context(draft, doubt)
     if edit stretches.last() is some(last)
         and around.from <= last.columns.to
@@ -39,6 +55,8 @@ pub fn covering(columns: [Column], doubts: [Doubt]) -> List<Stretch> {
 // Context is measured in changes from one row to the next, since only a reread that sees both ends
 // of a run can tell its length. Each miss doubles it, to get clear of a repeated passage.
 fn with_context(draft: [u8], doubt: Doubt) -> Span {
+  claim result.from <= doubt.column < result.to
+
   wanted = first_context << min(doubt.misses, 6)
 
   var from = doubt.column, changes = 0
