@@ -77,21 +77,102 @@ fn faults_in(layout: [Int?], slots: [Slot], rows: [u8]) -> Int {
   faults
 }
 
-// What `place` should say of a reread, if the tape's ends don't come into it.
-fn model(slots: [Slot], rows: [u8]) -> Placement {
+// What `place` should say of a reread, if the whole tape is near the stretch that was asked for.
+fn model(slots: [Slot], asked: Span, rows: [u8]) -> Placement {
   layouts = every_layout(rows.size, 0, slots.size)
   fewest = layouts.map(layout => faults_in(layout, slots, rows)).min() else panic("there's one")
   if fewest * 4 > rows.size { return :no_fit }
 
   best = layouts.filter(layout => faults_in(layout, slots, rows) == fewest)
-  var agreed = List<(Int, Int)>()
-  for row, slot in best[0] {
-    if slot is some(at) and best.all(layout => layout[row] == slot) { agreed.push((row, at)) }
+  agreed = List.filled_by(rows.size, row => {
+    if best.all(layout => layout[row] == best[0][row]) { best[0][row] } else { none }
+  })
+
+  used = best.map(layout => layout.filter_map(slot => slot))
+  from_start = asked.from == 0 and used.any(taken => may_be_empty(slots[..taken[0]]))
+  to_end =
+    asked.to == slots.size and used.any(taken => may_be_empty(slots[taken[taken.size - 1] + 1..]))
+  placement_of(agreed, slots.size, from_start, to_end)
+}
+
+fn may_be_empty(slots: [Slot]) -> Bool { slots.all(slot => slot.presence is not :required) }
+
+// `agreed` has the slot of each row that all the best layouts agree on.
+fn placement_of(agreed: [Int?], slot_count: Size, from_start: Bool, to_end: Bool) -> Placement {
+  var pins = List<(Int, Int)>()
+  for row, slot in agreed {
+    if slot is some(at) { pins.push((row, at)) }
   }
 
-  first = agreed.first() else return :ambiguous
-  last = agreed[agreed.size - 1]
+  if pins.is_empty() { return :ambiguous }
+  first = if from_start { (0, 0) } else { pins[0] }
+  last = if to_end { (agreed.size - 1, slot_count - 1) } else { pins[pins.size - 1] }
   :fits(span(first.0, last.0 + 1), span(first.1, last.1 + 1))
+}
+
+// The model for long tapes carries all the best layouts along the whole tape, merged into one.
+data Layouts { faults: Int, agreed: List<Int?>, first_start: Size }
+
+fn Layouts.then(self, faults: Int, slots: [Int?]) -> Layouts {
+  Layouts { faults: @faults + faults, agreed: @agreed + slots, first_start: @first_start }
+}
+
+fn merged(choices: [Layouts]) -> Layouts {
+  faults = choices.map(choice => choice.faults).min() else panic("there's a choice")
+  best = choices.filter(choice => choice.faults == faults)
+  Layouts {
+    faults,
+    agreed: List.filled_by(best[0].agreed.size, row => {
+      if best.all(choice => choice.agreed[row] == best[0].agreed[row]) {
+        best[0].agreed[row]
+      } else {
+        none
+      }
+    }),
+    first_start: best.map(choice => choice.first_start).min() else panic("there's a best"),
+  }
+}
+
+// The best layouts of all the rows that end just before each slot, and at the end of the tape.
+fn layouts_by_end(slots: [Slot], rows: [u8]) -> List<Layouts> {
+  var by_end = List<Layouts>(), above = List<Layouts>()
+  for end in 0..=slots.size {
+    var line: List<Layouts> = [Layouts { faults: 0, agreed: [], first_start: end }]
+    for at, row in rows {
+      var choices: List<Layouts> = [line[at].then(1, [none])]
+      if end > 0 {
+        slot = slots[end - 1]
+        choices.push(above[at].then(faults_in([some(0)], [slot], [row]), [some(end - 1)]))
+        choices.push(above[at + 1].then(Int(slot.presence is :required), []))
+      }
+
+      line.push(merged(choices))
+    }
+
+    by_end.push(line[rows.size])
+    above = line
+  }
+
+  by_end
+}
+
+fn long_model(slots: [Slot], asked: Span, rows: [u8]) -> Placement {
+  from = max(asked.from - rows.size, 0)
+  to = min(asked.to + rows.size, slots.size)
+  if merged(layouts_by_end(slots[from..to], rows)).faults * 4 > rows.size { return :no_fit }
+
+  by_end = layouts_by_end(slots, rows)
+  best = merged(by_end)
+  last_end = by_end.find_last_where(layouts => layouts.faults == best.faults) else panic("it ends")
+  if best.first_start < from or last_end > to { return :ambiguous }
+
+  from_start = asked.from == 0 and may_be_empty(slots[..best.first_start])
+  placement_of(
+    best.agreed,
+    slots.size,
+    from_start,
+    asked.to == slots.size and last_end == slots.size,
+  )
 }
 
 fn random_slots(count: Size, edit rng: random.Rng) -> List<Slot> {
@@ -112,7 +193,71 @@ test "a reread is placed as a search of every layout would place it" (seed: Int)
   var rng = random.new(seed)
   slots = random_slots(rng.between(5, 8), edit rng)
   rows = List.filled_by(rng.between(3, 5), _ => u8(rng.below(4)))
-  expect place(slots, span(1, slots.size - 1), rows) == model(slots, rows)
+  for (from, short_by) in [(1, 1), (0, 1), (1, 0), (0, 0)] {
+    asked = span(from, slots.size - short_by)
+    expected = model(slots, asked, rows)
+    expect place(slots, asked, rows) == expected
+    expect long_model(slots, asked, rows) == expected
+  }
+}
+
+// Returns a stretch of a tape, and a worn reread of it that starts and stops a little off. The
+// stretch may be at an end of the tape, and may have a copy or a near copy elsewhere.
+fn long_case(edit rng: random.Rng) -> (List<Slot>, Span, List<u8>) {
+  var slots = random_slots(rng.between(60, 160), edit rng)
+  size = rng.between(8, 40)
+  from = [0, slots.size - size, rng.below(slots.size - size)][rng.below(3)]
+  if rng.chance(0.5) {
+    again = rng.below(slots.size - size + 1)
+    for offset in 0..size { slots[again + offset] = slots[from + offset] }
+    if rng.chance(0.5) { slots[again + rng.below(size)].holes ^= 2 }
+  }
+
+  start = max(from + rng.between(-2, 2), 0)
+  end = min(from + size + rng.between(-2, 2), slots.size)
+  seen = slots[start..end].filter(slot => slot.presence is not :absent).map(slot => slot.holes)
+  (slots, span(from, from + size), read_worn(seen, [0.0, 0.1, 0.5][rng.below(3)], edit rng))
+}
+
+test "a long reread is placed as the model for long tapes places it" (seed: Int) {
+  var rng = random.new(seed)
+  (slots, asked, rows) = long_case(edit rng)
+  expect place(slots, asked, rows) == long_model(slots, asked, rows)
+}
+
+test "the long cases come to every outcome, at the ends of the tape and between them" {
+  var rng = random.new(1), seen = Set<(Text, Bool, Bool)>()
+  for _ in 0..300 {
+    (slots, asked, rows) = long_case(edit rng)
+    outcome = match place(slots, asked, rows) {
+      :fits(_, _) => "fits"
+      :ambiguous => "ambiguous"
+      :no_fit => "no fit"
+    }
+
+    seen.add((copy outcome, asked.from == 0, asked.to == slots.size))
+  }
+
+  expect seen.size == 9
+}
+
+test "the longest stretch is placed, unless it has an exact copy far away" {
+  var rng = random.new(1)
+  stretch = rng.bytes(1536)
+  var twin = copy stretch
+  is_exact = each(true, false)
+  if not is_exact { twin[700] ^= 1 }
+
+  tape = rng.bytes(100) + stretch + rng.bytes(3000) + twin
+  slots = tape.map(holes => Slot { holes, doubtful_holes: 0, presence: :required })
+  expect place(slots, span(100, 1636), stretch)
+    == if is_exact { :ambiguous } else { :fits(span(0, 1536), span(100, 1636)) }
+}
+
+test "a run of over 64 doubtful rows is taken to exist" {
+  extra = each(64, 65)
+  slots = slots_from(["<>", "<" + "0".repeat(extra) + ">"])
+  expect slots.count(slot => slot.presence is :optional) == if extra == 64 { 64 } else { 0 }
 }
 
 test "a reread that votes would vote the same way if the whole tape were near" (seed: Int) {
