@@ -178,3 +178,70 @@ test "a reread that was asked to reach an end votes on a row that's found there 
   expect inquiry.answer_with([each("!TAPE", "TAPE!")]) == [:counted]
   expect inquiry.lineup.columns.flat_map(column => column.skipped_by.sorted()) == [0, 1, 2]
 }
+
+test "in one round, a reread with two places gets no vote while its neighbors do" {
+  tape = pangram + "|" + pangram.upper_ascii() + "|" + pangram.upper_ascii() + "|" + "0123456789"
+  worn = tape.replace("box", "bax").replace("345", "3#5")
+  var inquiry = open([tape, worn[..120] + "#" + worn[121..]], lead: 1)
+  expect inquiry.reread_truly(tape) == [:counted, :ambiguous, :counted]
+  expect inquiry.lineup.columns.all(column => not column.voters().has(3))
+  expect inquiry.hex() == codec.hex(tape[..120]) + "??" + codec.hex(tape[121..])
+}
+
+// Where a counted reread was placed, among the columns that there were then.
+data Placed { reading: Size, ids: List<Size>, place: Span, from_start: Bool, to_end: Bool }
+
+fn Inquiry.expect_votes_as_placed(self, placed: Placed) {
+  columns = @lineup.columns
+  first = columns.find_where(column => column.voters().has(placed.reading)) else panic("it votes")
+  last = columns.find_last_where(column => column.voters().has(placed.reading)) else first
+  voted = columns[first..last + 1]
+  expect voted.all(column => column.voters().has(placed.reading))
+
+  ids = placed.ids[placed.place.from..placed.place.to]
+  expect voted.map(column => column.id).filter(id => placed.ids.has(id)) == ids
+
+  // Beyond those columns it has only its own rows, unless it reached an end of the tape.
+  for (at, id, has_reached, end) in [
+    (first, ids[0], placed.from_start, 0),
+    (last, ids[ids.size - 1], placed.to_end, columns.size - 1),
+  ] {
+    if has_reached {
+      expect at == end
+    } else {
+      expect columns[at].id == id or not columns[at].skipped_by.has(placed.reading)
+    }
+  }
+}
+
+test "a counted reread votes just where it was placed, however rows are added later" (seed: Int) {
+  var rng = random.new(seed)
+  tape = rng.bytes(100)
+  var inquiry = Inquiry.open(List.filled_by(2, _ => read_worn(tape[2..98], 0.02, edit rng)), 4)
+  var counted = List<Placed>()
+  for _ in 0..3 {
+    requests = inquiry.requests()
+    slots = placing.slots_of(inquiry.lineup.columns, 4)
+    var answers = Map<Size, Answer>()
+    for request in requests {
+      asked = request.stretch.columns
+      early = if rng.chance(0.3) { 60 } else { 5 }
+      from = max(asked.from + rng.between(-early, 2), 0)
+      rows = read_worn(tape[from..min(asked.to + rng.between(2, 15), 100)], 0.05, edit rng)
+      answers[request.reading] = :reread(rows)
+      :fits(_, place) = placing.place(slots, asked, rows) else continue
+      counted.push(Placed {
+        reading: request.reading,
+        ids: inquiry.lineup.columns.map(column => column.id),
+        place,
+        from_start: asked.from == 0 and place.from == 0,
+        to_end: asked.to == slots.size and place.to == slots.size,
+      })
+    }
+
+    _ = inquiry.end_round(requests, answers)
+  }
+
+  expect inquiry.lineup.readings.size == 2 + counted.size
+  for placed in counted { inquiry.expect_votes_as_placed(placed) }
+}
