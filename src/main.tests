@@ -1,8 +1,11 @@
 // These tests run the real main on a simulated network and clock.
 import codec
 import json
+import random
 import tasks
 import server/scenarios { checkpoint, close, send_sigterm, wait, write_bytes }
+import ./wire { Outgoing }
+import ./worn { read_worn }
 
 fn with_server(scenario: fn()) {
   scenarios.run(main, settings: ["--listen", "127.0.0.1:8090"], scenario)
@@ -22,7 +25,7 @@ fn recover(call: Int, readings: [Str], options: Str = `"rounds":0`) -> Text {
   `{"type":"recover","call":` + "{call}" + `,"readings":` + hex + ",{options}}"
 }
 
-fn reread(call: Int, reading: Int, rows: Str) -> Text {
+fn reread(call: Int, reading: Int, rows: [u8]) -> Text {
   json.object()
     .put("type", "reread")
     .put("call", call)
@@ -228,5 +231,96 @@ test "a shutdown doesn't wait for a reread" with scenarios {
     expect since.exit_codes() == [0]
     expect checkpoint().at - since.at < 1000
     expect gist(receive("a")) == ["goodbye shutting_down"]
+  })
+}
+
+// What a workstation has sent for one tape, and has been told.
+data Job {
+  tape: List<u8>,
+  sent: Map<Size, List<u8>> = Map(),  // A reread is dropped from this if it gets no vote.
+  pairs: List<Text> = [],
+  next_at: Map<Size, Int> = Map(),
+  is_over: Bool = false,
+}
+
+// Checks a page of rows against the readings that were really sent.
+fn Job.check_page(edit self, page: wire.Page) {
+  expect page.from == @pairs.size
+  for row in page.rows {
+    sources = row.support + row.dissent
+    voters = sources.map(source => source.reading) + row.skipped_by
+    expect voters.has(0) and voters.has(1) and voters.all(reading => @sent.has(reading))
+    expect sources.size >= row.skipped_by.size
+
+    seen = sources.map(source => @sent[source.reading][source.at])
+    is_tied = sources.size == row.skipped_by.size
+      or 8.any_below(hole => 2 * seen.count(one => ((one >> hole) & 1) == 1) == seen.size)
+    expect (row.uncertain is not none) == is_tied and (row.byte is none) == is_tied
+    if row.byte is some(byte) { expect seen.count(one => one == byte) == row.support.size }
+    @pairs.push(row.byte.map(byte => Int(byte).hex(2)) else "??")
+
+    for source in sources {
+      expect source.at >= (@next_at.get(source.reading) else 0)
+      @next_at[source.reading] = source.at + 1
+    }
+  }
+}
+
+// Recovers three tapes on one connection. It answers in any order, and declines some requests.
+fn play_workstation(name: Str, seed: Int) -> List<Job> {
+  var rng = random.new(seed), jobs = List<Job>(), lines = List<Text>()
+  for call in 0..3 {
+    tape = rng.bytes(300)  // This takes two pages.
+    readings = List.filled_by(2, _ => read_worn(tape, 0.01, edit rng))
+    jobs.push(Job { tape, sent: Map.of_pairs([(Size(0), readings[0]), (Size(1), readings[1])]) })
+    hex = json.encode(readings.map(rows => codec.hex(rows)))
+    lines.push(`{"type":"recover","rounds":2,"call":` + "{call}" + `,"readings":` + hex + "}")
+  }
+
+  while not lines.is_empty() {
+    rng.shuffle(edit lines)
+    for reply in send(name, replace(edit lines, []).join("\n")) {
+      match json.decode<Outgoing>(reply) catch e { panic("{e}") } {
+        :read_again(asked) => if rng.chance(0.3) {
+          lines.push(json.encode(wire.Incoming.decline(wire.Decline {
+            call: asked.call,
+            reading: asked.reading,
+          })))
+        } else {
+          edit job = jobs[asked.call]
+          place = asked.places[0]
+          rows = read_worn(job.tape[min(place.from, 295)..min(place.to, 300)], 0.05, edit rng)
+          lines.push(reread(asked.call, asked.reading, rows))
+          job.sent[asked.reading] = rows
+        }
+        :verdict(verdict) => if verdict.outcome is not :counted {
+          jobs[verdict.call].sent.swap_remove(verdict.reading)
+        }
+        :rows(page) => jobs[page.call].check_page(page)
+        :recovered(result) => {
+          edit job = jobs[result.call]
+          expect result.bytes == job.pairs.join("")
+          for at, pair in job.pairs {
+            if pair == "??" { expect result.doubts.any(span => span.from <= at < span.to) }
+          }
+
+          job.is_over = true
+        }
+        else => panic("{reply} isn't due")
+      }
+    }
+  }
+
+  jobs
+}
+
+test "busy workstations each get rows that agree with what they sent" with scenarios {
+  with_server(() => {
+    jobs = simulate(
+      only: [],
+      () => tasks.map_index(2, station => play_workstation("station-{station}", station)),
+    ).flat_map(own => own)
+    expect jobs.all(job => job.is_over and job.pairs.size > 256)
+    expect jobs.any(job => job.pairs.has("??")) and jobs.any(job => job.next_at.size > 2)
   })
 }
