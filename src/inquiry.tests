@@ -245,3 +245,11 @@ test "a counted reread votes just where it was placed, however rows are added la
   expect inquiry.lineup.readings.size == 2 + counted.size
   for placed in counted { inquiry.expect_votes_as_placed(placed) }
 }
+
+test "a reread keeps its place when another in its round adds a row before it" {
+  var inquiry = open([pangram, pangram.replace("five", "fave").replace("quickly", "quackly")])
+  expect inquiry.answer_with([pangram[10..30], pangram.replace("pack", "pa!ck")[..70]])
+    == [:counted, :counted]
+  expect inquiry.lineup.columns_of(2) == List.filled_by(20, at => Size(11 + at))
+  expect inquiry.lineup.columns.all(column => not column.skipped_by.has(2))
+}
