@@ -84,6 +84,17 @@ test "an ambiguous reread changes nothing, and more is asked for until it has on
   expect inquiry.hex() == codec.hex(tape)
 }
 
+test "a miss or a decline is remembered by a column that has moved" {
+  mugs = pangram.replace("jugs", "mugs")
+  var inquiry = open([pangram, pangram, mugs, "##" + mugs], lead: 1)
+  expect inquiry.requests().map(request => Int(request.stretch.columns.size())) == [25]
+  expect inquiry.answer_with(["0123456789"]) == [:no_fit]
+  expect inquiry.requests().map(request => Int(request.stretch.columns.size())) == [49]
+
+  _ = inquiry.end_round(inquiry.requests(), Map.of_pairs([(Size(5), Answer.declined)]))
+  expect inquiry.requests().is_empty()
+}
+
 test "a reread of something else changes nothing" {
   var inquiry = open([pangram, pangram.replace("jugs", "mugs")])
   before = copy inquiry.lineup.columns

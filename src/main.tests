@@ -108,6 +108,16 @@ test "the server calls back for a reread, which settles a tie" with scenarios {
   })
 }
 
+test "a request is from the start, or to the end, only if its stretch is" with scenarios {
+  with_server(() => {
+    middle = "bcdefghijklmnopqrstuvwxyz0123456789"
+    [first, last] = send("a", recover(1, ["A{middle}A", "C{middle}C"], `"lead":1`))
+      else panic("two requests are due")
+    expect first.contains(`"from_start":true,"to_end":false`)
+    expect last.contains(`"from_start":false,"to_end":true`)
+  })
+}
+
 test "other tapes proceed while one waits, and each gets its own rereads" with scenarios {
   with_server(() => {
     tied = recover(1, ["TAPE", "TAPD"], `"lead":1`)

@@ -42,3 +42,8 @@ test "narrow votes are listed as doubts, even where the row was voted out" {
   expect doubts(lineup, 2) == [Span { from: 1, to: 3 }, Span { from: 6, to: 6 }]
   expect doubts(lineup, 1).is_empty()
 }
+
+test "a row that was narrowly voted out joins the doubt that it touches" {
+  lineup = Lineup.of([bytes("abcdef"), bytes("abCdef"), bytes("abc#def")])
+  expect doubts(lineup, 2) == [Span { from: 2, to: 3 }]
+}
