@@ -125,7 +125,6 @@ pub proof fn two_copies_are_two_places(slots: [Slot], rows: [u8], one: Int, othe
 
   copy_is_best(slots, rows, one)
   copy_is_best(slots, rows, other)
-  prove are_apart(straight(one, rows.size), straight(other, rows.size))
 }
 
 spec fn straight(start: Int, row_count: Int) -> Fit {

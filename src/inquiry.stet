@@ -91,7 +91,6 @@ pub fn Inquiry.requests(self) -> List<Request> {
   var requests = List<Request>()
   chosen = stretches.covering(@lineup.columns, doubts)
   for done, stretch in chosen {
-    invariant @is_next_round(requests)
     invariant requests.size == done
       and every at, request in requests { request.stretch == chosen[at] }
 
@@ -160,8 +159,6 @@ pub fn Inquiry.end_round(
   // Working backward, few of the columns that are still to be found have moved.
   var verdicts = List<Verdict>()
   for at, request in reverse requests {
-    invariant every reading in 0..@full_readings { @lineup.has_whole(reading) }
-    invariant only_adds(old @lineup, @lineup, answers)
     invariant every reading: Size {
       if @lineup.readings.has(reading) {
         reading < @next_reading or @next_reading + at <= reading < @next_reading + requests.size

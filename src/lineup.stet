@@ -164,11 +164,6 @@ fn cast_votes(
   var at = first
   for offset, step in steps {
     invariant at == first + rows_in(steps[..offset])
-    invariant has_cast(old columns, columns, from, steps[..offset], reading, first)
-    invariant every done in 0..offset {
-      steps[done] is :skipped
-        or (columns[from + done].marks.last() is some(mark) and rows.get(mark.at) == mark.row)
-    }
 
     edit column = columns[from + offset]
     if step is :skipped {
@@ -255,7 +250,6 @@ fn weave(edit columns: List<Column>, take added: List<(Size, Column)>) {
 
     spec start = columns
     for at in reverse before..unmoved {
-      invariant columns.size == start.size
       invariant every i in 0..at { columns[i] == start[i] }
       invariant every i in at + added.size + 1..columns.size {
         columns[i] == if i <= unmoved + added.size { start[i - added.size - 1] } else { start[i] }
@@ -265,11 +259,6 @@ fn weave(edit columns: List<Column>, take added: List<(Size, Column)>) {
     }
 
     columns[before + added.size] = column
-    prove columns[..before] == start[..unmoved][..before]
-    prove columns[before + added.size..]
-      == [columns[before + added.size]]
-        + start[..unmoved][before..]
-        + start[unmoved + added.size + 1..]
     unmoved = before
   }
 }
@@ -290,7 +279,6 @@ fn passers(before: Column, after: Column) -> List<Size> {
   } by {
     voters_are_counted(before, earlier, reading)
     voters_are_counted(after, later, reading)
-    common_are_counted(earlier, later, reading)
   }
 
   common

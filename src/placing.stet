@@ -53,7 +53,6 @@ pub fn slots_of(columns: [Column], lead: Lead) -> List<Slot> {
   for done, run in runs {
     invariant slots.size <= plain.size
       and plain[slots.size..] == runs[done..].flat_map(rest => rest)
-    invariant every at, slot in slots { stands_for(slot, columns[at], lead) }
 
     spec start = slots.size
     prove plain[start..] == run + runs[done + 1..].flat_map(rest => rest)
@@ -62,7 +61,6 @@ pub fn slots_of(columns: [Column], lead: Lead) -> List<Slot> {
       invariant slots.size == start + offset
       invariant every at, earlier in slots { stands_for(earlier, columns[at], lead) }
 
-      prove slot == plain[start + offset]
       is_required = is_too_long and slot.presence is :optional
       slots.push(if is_required { Slot { ..slot, presence: :required } } else { slot })
     }
@@ -103,7 +101,6 @@ pub fn place(slots: [Slot], asked: Span, rows: [u8]) -> Placement {
 
   proof pin_holds(slots, near, fits, first, columns.from - near.from)
   proof pin_holds(slots, near, fits, last, columns.to - 1 - near.from)
-  proof pin_rules_out_two_places(slots, rows, first, columns.from)
 
   // An end of the tape is as good as a pinned row, if the reread was to be read from or to there.
   if asked.from == 0 and fits.cost_from(0, 0) == fits.cost {
@@ -178,7 +175,6 @@ fn cost_table(slots: [Slot], rows: [u8]) -> List<List<u16>> {
     above = table[i]
     var costs = List.filled(rows.size + 1, u16(0))
     for j, row in rows {
-      invariant costs.size == rows.size + 1
       invariant every done in 0..j + 1 { costs[done] == least(slots, rows, i + 1, done) }
 
       slipped = min(Int(above[j + 1]) + skipping_cost(slot), Int(costs[j]) + 1)
@@ -203,17 +199,14 @@ fn has_rival(slots: [Slot], near: Span, rows: [u8], cost: Int) -> Bool {
   var line = List.filled_by(rows.size + 1, count => 2 * count + (if near.from > 0 { 0 } else { 1 }))
   var reach = cost  // The entries after this one are over the limit.
   for i, slot in slots {
-    invariant line.size == rows.size + 1 and reach >= 0
+    // Whatever has been passed over was too costly to be part of a rival.
     invariant every j, kept in line {
       keeps(kept, j, reach, entry(slots, near.from, rows, i, j), limit)
     }
 
-    invariant ends_have_no_rival(slots, near, rows, limit, i)
-
     var diagonal = line[0], new_reach = 0
     line[0] = if i + 1 < near.from { 0 } else { 1 }
     for j, row in rows {
-      invariant line.size == rows.size + 1 and new_reach >= 0
       invariant keeps(diagonal, j, reach, entry(slots, near.from, rows, i, j), limit)
       invariant every done in 0..j + 1 {
         keeps(line[done], done, new_reach, entry(slots, near.from, rows, i + 1, done), limit)
@@ -222,8 +215,6 @@ fn has_rival(slots: [Slot], near: Span, rows: [u8], cost: Int) -> Bool {
       invariant every later in j + 1..line.size {
         keeps(line[later], later, reach, entry(slots, near.from, rows, i, later), limit)
       }
-
-      invariant new_reach <= j
 
       if j > reach and line[j] > limit {
         proof rest_of_line_is_over(slots, near.from, rows, i, j, limit)

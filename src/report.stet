@@ -162,13 +162,9 @@ pub fn bytes_in_hex(lineup: Lineup) -> Text {
   claim spells_all(result, recovered(lineup.columns))
 
   var hex = ""
-  for at, column in lineup.columns {
-    invariant spells_all(hex, recovered(lineup.columns[..at]))
-
+  for column in lineup.columns {
     if column.presence().is_lost() { continue }
-    pair = pair_for(column)
-    proof spelling_goes_on(hex, recovered(lineup.columns[..at]), pair, column)
-    hex.add(pair)
+    hex.add(pair_for(column))
   }
 
   hex
@@ -216,13 +212,9 @@ pub fn doubts(lineup: Lineup, lead: Lead) -> List<Span> {
   var spans = List<Span>(), at = 0
   for done, column in lineup.columns {
     invariant at == recovered(lineup.columns[..done]).size
-    invariant covers_close_rows(spans, lineup.columns[..done], lead)
-    invariant touches_close_places(spans, lineup.columns[..done], lead)
 
     to = if column.presence().is_lost() { at } else { at + 1 }
-    spec earlier = spans
     if column.is_in_doubt(lead) { cover(edit spans, Span { from: at, to }) }
-    proof doubts_go_on(earlier, spans, lineup.columns, done, lead)
     at = to
   }
 

@@ -30,10 +30,7 @@ pub fn covering(columns: [Column], doubts: [Doubt]) -> List<Stretch> {
 
   draft = columns.map(column => column.punched_holes())
   var stretches = List<Stretch>()
-  for done, doubt in doubts {
-    invariant every stretch in stretches { has_a_doubt(stretch, doubts) }
-    invariant every earlier in doubts[..done] { is_covered(earlier, stretches) }
-
+  for doubt in doubts {
     around = with_context(draft, doubt)
     if edit stretches.last() is some(last)
         and around.from <= last.columns.to

@@ -5,13 +5,6 @@ proof fn voters_are_counted(column: Column, voters: [Size], reading: Size) {
   require voters == column.marks.map(mark => mark.reading) + column.skipped_by
   claim voters.count(other => other == reading) == votes_of(column, reading)
   claim voters.has(reading) == (votes_of(column, reading) > 0)
-
-  count_range(voters, other => other == reading)
-}
-
-proof fn common_are_counted(some_readings: [Size], others: [Size], reading: Size) {
-  claim some_readings.filter(one => others.has(one)).count(one => one == reading)
-    == if others.has(reading) { some_readings.count(one => one == reading) } else { 0 }
 }
 
 spec fn columns_in(steps: [align.Step]) -> Int { steps.count(step => step is not :extra) }
@@ -50,22 +43,8 @@ proof fn weaving_keeps_positions(columns: [Column], added: [(Size, Column)]) {
 
   if added.last() is some(last) {
     before = min(last.0, columns.size)
-    front = woven(columns[..before], added[..added.size - 1])
     weaving_keeps_positions(columns[..before], added[..added.size - 1])
-    prove every reading: Size {
-      positions(woven(columns, added), reading) == positions(columns, reading)
-    } by {
-      positions_join(front, [last.1], reading)
-      positions_join(front + [last.1], columns[before..], reading)
-      positions_join(columns[..before], columns[before..], reading)
-    }
   }
-}
-
-proof fn positions_join(front: [Column], back: [Column], reading: Size) {
-  claim positions(front + back, reading) == positions(front, reading) + positions(back, reading)
-
-  flat_map_join(front, back, column => positions_in(column, reading))
 }
 
 // `after` is `before` with one more vote. If that's a mark, it's the reading's row `at`.
@@ -207,7 +186,6 @@ proof fn positions_follow_steps(
 
   if count > 0 {
     positions_follow_steps(columns, count - 1, from, steps, reading, first)
-    positions_join(columns[..count - 1], [columns[count - 1]], reading)
   }
 }
 
@@ -235,6 +213,4 @@ proof fn votes_are_sound(
   }
 
   claim every column in after { is_sound(column, readings) }
-
-  votes_are_added(before, after, from, steps, reading, first)
 }

@@ -75,27 +75,6 @@ spec fn stays_within(fit: Fit, from: Int, to: Int) -> Bool {
   every point in fit.points { from <= point.slot <= to }
 }
 
-proof fn fit_goes_forward(slots: [Slot], rows: [u8], fit: Fit) {
-  require is_fit(slots, rows, fit)
-  claim every point in fit.points {
-    fit.points[0].slot <= point.slot <= fit.points[fit.points.size - 1].slot
-      and point.slot <= slots.size
-      and 0 <= point.row <= rows.size
-  }
-
-  prove every at in 0..fit.points.size { fit.points[0].slot <= fit.points[at].slot }
-  prove every back in 0..fit.points.size {
-    fit.points[fit.points.size - 1 - back].slot <= fit.points[fit.points.size - 1].slot
-  }
-
-  prove every at in 0..fit.points.size {
-    fit.points[at].slot <= fit.points[fit.points.size - 1].slot
-  } by {
-    prove fit.points[fit.points.size - 1 - (fit.points.size - 1 - at)].slot
-      <= fit.points[fit.points.size - 1].slot
-  }
-}
-
 proof fn start_costs_no_less(
   slots: [Slot],
   window: [Slot],
@@ -137,10 +116,7 @@ proof fn rest_costs_no_less(
       rows.size - point.row,
     ) <= fit.faults() - point.faults
 
-  if at + 1 < fit.points.size {
-    rest_costs_no_less(slots, window, rows, offset, fit, at + 1)
-    prove is_step(slots, rows, fit.points[at], fit.points[at + 1])
-  }
+  if at + 1 < fit.points.size { rest_costs_no_less(slots, window, rows, offset, fit, at + 1) }
 }
 
 // The first point of a fit that has this row down.
@@ -156,11 +132,8 @@ proof fn fit_passes_pin(slots: [Slot], offset: Int, fits: Fits, fit: Fit, row: I
   claim fit.puts(row, offset + slot)
 
   at = point_after(fit, row)
-  prove 0 < at < fit.points.size and fit.points[at - 1].row <= row < fit.points[at].row
-  prove is_step(slots, fits.rows, fit.points[at - 1], fit.points[at])
   start_costs_no_less(slots, fits.slots, fits.rows, offset, fit, at - 1)
   rest_costs_no_less(slots, fits.slots, fits.rows, offset, fit, at)
-  prove is_ruled_out(fits.slots, fits.rows, fits.cost, row, slot, fit.points[at - 1].slot - offset)
 }
 
 // It costs over `cost` to add the row before `slot`, or to put it in there unless that's `pin`.
@@ -196,20 +169,18 @@ proof fn pin_holds(slots: [Slot], near: Span, fits: Fits, row: Int, slot: Int) {
   claim is_pinned(slots, fits.rows, row, near.from + slot)
 
   end = fits.forward.find_where(costs => costs.last() is some(last) and last == fits.cost) else 0
-  prove least(fits.slots, fits.rows, end, fits.rows.size) == fits.cost
   table_is_reached(slots, fits.slots, fits.rows, near.from, end, fits.rows.size)
-  cheapest = Fit { points: traced(fits.slots, fits.rows, near.from, end, fits.rows.size) }
-  prove is_fit(slots, fits.rows, cheapest) and cheapest.faults() == fits.cost
+
+  // Some fit really has this cost, so no best fit costs more.
+  prove is_fit(slots, fits.rows, Fit {
+    points: traced(fits.slots, fits.rows, near.from, end, fits.rows.size),
+  })
+
   prove every fit: Fit {
     if is_best(slots, fits.rows, fit) { fit.puts(row, near.from + slot) }
   } by {
     fit_passes_pin(slots, near.from, fits, fit, row, slot)
   }
-}
-
-proof fn pin_rules_out_two_places(slots: [Slot], rows: [u8], row: Int, slot: Int) {
-  require is_pinned(slots, rows, row, slot)
-  claim not fits_in_two_places(slots, rows)
 }
 
 // What an entry of `has_rival`'s line would hold, if none were passed over.
@@ -241,8 +212,6 @@ proof fn rest_of_line_is_over(
   require entry(slots, from, rows, slot + 1, row) > limit
   require every later in row..rows.size + 1 { entry(slots, from, rows, slot, later) > limit }
   claim every later in row..rows.size + 1 { entry(slots, from, rows, slot + 1, later) > limit }
-
-  prove every later in row..rows.size + 1 { entry(slots, from, rows, slot + 1, later) > limit }
 }
 
 proof fn entry_is_no_higher(slots: [Slot], from: Int, rows: [u8], fit: Fit, at: Int) {
@@ -273,7 +242,6 @@ proof fn no_rival_was_missed(slots: [Slot], near: Span, rows: [u8], cost: Int) {
       if is_fit(slots, rows, fit) and fit.faults() <= cost { stays_within(fit, near.from, near.to) }
     } by {
       entry_is_no_higher(slots, near.from, rows, fit, fit.points.size - 1)
-      fit_goes_forward(slots, rows, fit)
     }
   }
 }
