@@ -61,6 +61,21 @@ fn recover(line: Line, request: Recover) -> Text {
     is_as_sent(lineup, request, line.call) and lead == request.lead
   }
 
+  // What's reported is sent on as it is.
+  claim before Outgoing.line(message) {
+    if message is :rows(page) {
+      page.call == line.call and any report.rows(_, _) returned rows { rows == page.rows }
+    }
+  }
+
+  claim before Outgoing.line(message) {
+    if message is :recovered(last_word) {
+      last_word.call == line.call
+        and (any report.bytes_in_hex(_) returned bytes { bytes == last_word.bytes })
+        and any report.doubts(_, _) returned doubts { doubts == last_word.doubts }
+    }
+  }
+
   claim ask.calls.size <= request.rounds
 
   readings = request.readings.map(reading => reading.bytes)

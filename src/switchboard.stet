@@ -73,6 +73,10 @@ spec fn changes_only(id: CallId, before: Switchboard, after: Switchboard) -> Boo
 pub fn Switchboard.new(changed: Notify) -> Switchboard { Switchboard { changed } }
 
 pub fn Switchboard.open(edit self, take request: Recover) -> RejectReason? {
+  claim @unstarted.items()
+    == (old @unstarted).items() + if result is none { [old request] } else { [] }
+  claim changes_only((old request).call, old self, self)
+
   if @calls.has(request.call) { return :call_in_use }
   if @calls.size >= max_open_calls { return :busy }
 
@@ -87,7 +91,11 @@ pub fn Switchboard.open(edit self, take request: Recover) -> RejectReason? {
   none
 }
 
-pub fn Switchboard.next_unstarted(edit self) -> Recover? { @unstarted.pop_front() }
+pub fn Switchboard.next_unstarted(edit self) -> Recover? {
+  claim result == (old @unstarted).items().first()
+
+  @unstarted.pop_front()
+}
 
 pub fn Switchboard.ask(edit self, id: CallId, reading: Size, max_rows: Size) {
   if edit @calls.get(id) is some(call) { call.awaited[reading] = max_rows }

@@ -60,6 +60,7 @@ fn converse(edit connection: Connection, changed: Notify) {
 }
 
 fn deliver(take message: Incoming) -> Rejected? {
+  claim before Calls.open(request) { message is :recover(sent) and sent == request }
   claim before Calls.answer(id, reading, answer) {
     match answer {
       :reread(rows) => message is :reread(sent)
