@@ -35,6 +35,6 @@ SPEC.md is a brief, so these were decided without the owner.
   repeat that long. It stays in doubt.
 - A counted reread votes only between the first and last rows that all its best fits agree on, or
   out to an end of the tape if it was asked to reach one. So it has no say on a run that it stops
-  inside.
+  inside, or on a row beyond an end that it only strayed to.
 - A request takes one answer. A reread that's rejected as too long leaves its request open.
 - A shutdown doesn't wait for open calls.

@@ -66,19 +66,55 @@ use 2 GiB and 10 minutes of processor time. After 30 minutes with no answer on i
 waiting call finishes with what it has. A connection that's silent for an hour is closed.
 
 ## What's proved, and what's tested
-Proved, for whichever rows have been lined up together:
-- A row has no byte exactly when the vote on a hole, or on whether the row exists, is tied.
-  Otherwise each hole goes to the majority. A row is left out only if more readings skipped it than
+The proofs hold for whichever rows have been lined up together. They start at a message that's been
+parsed, and stop at the values that are put in a reply. They say nothing of a call that ends as
+`failed`.
+
+**Ties and majorities**
+- A row has `uncertain`, and no byte, exactly when the vote on a hole, or on whether the row exists,
+  is tied. `uncertain` names just the tied votes, and the holes that won.
+- Otherwise each hole goes to the majority. A row is left out just if more readings skipped it than
   saw it.
+- `bytes` has two characters for each recovered row, in order: `??` if it has a tied vote, and
+  otherwise the majority's byte in hex.
+- `doubts` covers just the rows that are in doubt, which include every tied one, whatever the lead.
+  It also reaches each place where a row was narrowly voted out. That it has no needless empty
+  stretch is only tested.
+
+**Support**
+- A row lists every vote that was cast on it, once, and nothing else: in `dissent` if it was
+  outvoted on a hole, in `skipped_by` if it saw no row, and otherwise in `support`.
 - Every position in `support` or `dissent` exists in that reading. If the row has a byte, its
   support has that very byte there, and its dissent doesn't.
+- The readings that a result is worked out from are the call's own: the full readings of its
+  `recover`, in their order, and rereads that were handed to that call under those numbers. A reread
+  is handed only to the call and number that it names, and a request takes one answer.
 - No reading has two votes on one row.
-- A reread that's been judged `ambiguous` or `no_fit` changes no vote. The judging is only tested.
+- Every full reading votes on every row, and each of its own rows is lined up once, in order,
+  whatever is reread. A row that's voted out isn't sent, so the positions in a result can have gaps.
 
-Only tested:
-- Lining readings up, and that no row of a full reading is lost or reordered. It's a heuristic, and
-  like any vote it can be wrong where most readings have the same fault.
-- Judging where a reread fits, against a search of every way to lay it on a small tape.
-- Which stretches are asked for, the `bytes` and `doubts` of a result, and the JSON.
-- That calls run side by side and get their own rereads, and the timeouts and quotas. A script runs
-  full rolls through the built server, and recounts every row's votes from the readings.
+**Rereads**
+- A round gives no vote to a reread that fits equally well in two places, anywhere on the tape as it
+  stood when the round began. That means that two of its best fits put no row in the same place, as
+  when it matches row for row from two starts. src/fit.stet defines a fit. When a row that's in
+  doubt may be left out of a fit for free is only tested.
+- Each reread that a round takes gets a verdict. One that isn't `counted` has no vote, and a round
+  that counts none changes no vote.
+- Each stretch that's asked for holds a doubt that hasn't been declined, and a round's requests
+  cover every such doubt. A call asks for at most `rounds` rounds.
+
+**Checked on every call**
+- That the alignment's search stays inside its table, and that a reread's columns are found again
+  after they've moved. A fault there would end the call as `failed`.
+
+**Only tested**
+- Which rows are lined up together. It's a heuristic, and like any vote it can be wrong where most
+  readings have the same fault.
+- That a reread with one good place is counted, and whether one that isn't is `ambiguous` or
+  `no_fit`. That's tested against a search of every layout on tapes of up to 8 rows, and a plain
+  model on tapes of up to 160, both at the tape's ends and between them.
+- That a counted reread votes on all the rows where it was placed, and no others.
+- How wide a stretch is, where it lies in each reading, and which doubts a `decline` covers.
+- Reading and writing the JSON, and cutting the rows into pages.
+- That calls run side by side, and the timeouts and quotas. A script runs full rolls through the
+  built server, and recounts every row's votes from the readings.
