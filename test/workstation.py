@@ -177,6 +177,17 @@ def check_limits():
     assert replies[-1]["bytes"].count("??") == MAX_ROWS - 1
 
 
+def check_hanging_up():
+    """A workstation that stops sending partway through a line gets its open call's result."""
+    connection, lines = connect()
+    connection.sendall(b'{"type":"recover","call":1,"readings":["4142","4143"]}\n')
+    assert json.loads(lines.readline())["type"] == "read_again"
+    connection.sendall(b"x" * (6 << 20))
+    connection.shutdown(socket.SHUT_WR)
+    results = [reply for reply in map(json.loads, lines) if reply["type"] == "recovered"]
+    assert [(result["call"], result["bytes"]) for result in results] == [(1, "41??")], results
+
+
 def check_running_out_of_memory():
     connection, lines = connect()
 
@@ -207,5 +218,6 @@ if __name__ == "__main__":
     with running_server():
         check_recovery()
         check_limits()
+        check_hanging_up()
     with running_server(STET_MEMORY="128M"):
         check_running_out_of_memory()
