@@ -178,14 +178,23 @@ def check_limits():
 
 
 def check_hanging_up():
-    """A workstation that stops sending partway through a line gets its open call's result."""
-    connection, lines = connect()
-    connection.sendall(b'{"type":"recover","call":1,"readings":["4142","4143"]}\n')
-    assert json.loads(lines.readline())["type"] == "read_again"
-    connection.sendall(b"x" * (6 << 20))
-    connection.shutdown(socket.SHUT_WR)
-    results = [reply for reply in map(json.loads, lines) if reply["type"] == "recovered"]
-    assert [(result["call"], result["bytes"]) for result in results] == [(1, "41??")], results
+    """Wherever a workstation stops sending, it gets its open call's result."""
+    for line in [
+        b'{"type":"decline","call":1,"reading":2}\r\n',
+        b'{"type":"finish","call":9}\n',
+        b'{"type":"rewind","call":1}\n',
+        b'{"type":"reread","call":1,"reading":2,"rows":"' + b"41" * MAX_ROWS + b'"}\n',
+        b"x" * (6 << 20) + b"\n",
+    ]:
+        for cut in [0, 1, len(line) // 2, len(line) - 1, len(line)]:
+            connection, lines = connect()
+            connection.sendall(b'{"type":"recover","call":1,"readings":["4142","4143"]}\n')
+            assert json.loads(lines.readline())["type"] == "read_again"
+            connection.sendall(line[:cut])
+            connection.shutdown(socket.SHUT_WR)
+            results = [(reply["call"], reply["bytes"]) for reply in map(json.loads, lines)
+                       if reply["type"] == "recovered"]
+            assert results == [(1, "41??")], (line[:40], cut, results)
 
 
 def check_running_out_of_memory():
