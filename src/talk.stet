@@ -36,17 +36,23 @@ pub fn handle_connection(edit connection: Connection) {
 }
 
 fn converse(edit connection: Connection, changed: Notify) {
+  var is_overlong = false  // The line that's arriving has been rejected.
   loop {
     send(edit connection, Calls.take_output().join(""))
     line = connection.read_line_or(wire.max_line_size, changed, () => Calls.has_output()) catch e {
       if e is :closed { return finish_calls(edit connection, changed) }
       if e is not :too_long { fail e }
-      connection.skip_line()
-      send(edit connection, rejection(none, :too_long))
+
+      // `skip_line` would reset the connection if the workstation stopped sending partway.
+      connection.skip(wire.max_line_size)
+      if not is_overlong { send(edit connection, rejection(none, :too_long)) }
+      is_overlong = true
       continue
     }
 
-    message = wire.parse(line else continue) catch e {
+    text = line else continue
+    if replace(edit is_overlong, false) { continue }
+    message = wire.parse(text) catch e {
       // A client whose line names no call may be speaking some other protocol.
       :bad_message(id, detail) = e else return send(edit connection, goodbye(:not_a_message))
       send(edit connection, rejection(id, :bad_message, detail))

@@ -167,13 +167,15 @@ def check_limits():
         connection.sendall(json.dumps(message).encode() + b"\n")
 
     send_tape(MAX_ROWS + 1)
-    connection.sendall(b"x" * (6 << 20) + b"\n")
+    for size in [(5 << 20) + 1, 6 << 20, 16 << 20]:
+        connection.sendall(b"x" * size + b"\n")
     send_tape(MAX_ROWS)
 
     # A workstation that stops sending still gets its results.
     connection.shutdown(socket.SHUT_WR)
     replies = [json.loads(line) for line in lines]
-    assert [reply.get("reason") for reply in replies[:2]] == ["bad_message", "too_long"]
+    reasons = [reply["reason"] for reply in replies if "reason" in reply]
+    assert reasons == ["bad_message"] + ["too_long"] * 3, reasons
     assert replies[-1]["bytes"].count("??") == MAX_ROWS - 1
 
 
