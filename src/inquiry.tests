@@ -142,6 +142,14 @@ test "rows that were firmly voted out don't count against a reread" {
   expect inquiry.hex() == codec.hex(pangram)
 }
 
+test "a reread has its one place, however many rows were firmly voted out beside its doubt" {
+  stuttering = pangram.replace("jugs", "jugs" + ",".repeat(each(100, 1500)))
+  mugs = pangram.replace("jugs", "mugs")
+  var inquiry = open([pangram, stuttering, mugs, mugs])
+  expect inquiry.answer_with([pangram[23..each(39, 45)]]) == [:counted]
+  expect inquiry.hex() == codec.hex(pangram)
+}
+
 test "whatever is reread, the full readings keep every row, in order" (
   first: SmallReading,
   second: SmallReading,
