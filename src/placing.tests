@@ -225,6 +225,24 @@ test "a long reread is placed as the model for long tapes places it" (seed: Int)
   expect place(slots, asked, rows) == long_model(slots, asked, rows)
 }
 
+test "rows that were firmly voted out make no difference to where a reread is placed" (seed: Int) {
+  var rng = random.new(seed)
+  (slots, asked, rows) = long_case(edit rng)
+  at = rng.between(asked.from - 5, asked.to + 5).clamp(1, slots.size - 1)
+  junk = List.filled(rng.between(1, 200), Slot { holes: 0, doubtful_holes: 0, presence: :absent })
+  expect place(slots[..at] + junk + slots[at..], asked.moved(at, junk.size), rows)
+    == match place(slots, asked, rows) {
+      :fits(part, columns) => Placement.fits(part, columns.moved(at, junk.size))
+      :ambiguous => :ambiguous
+      :no_fit => :no_fit
+    }
+}
+
+// Where the span is, once `count` slots have been put in before slot `at`.
+fn Span.moved(self, at: Size, count: Size) -> Span {
+  span(if @from >= at { @from + count } else { @from }, if @to > at { @to + count } else { @to })
+}
+
 test "the long cases come to every outcome, at the ends of the tape and between them" {
   var rng = random.new(1), seen = Set<(Text, Bool, Bool)>()
   for _ in 0..300 {
