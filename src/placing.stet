@@ -12,6 +12,9 @@ import ./vote { Column, Lead }
 // Almost any reread could pick its rows out of a longer run of optional slots than this.
 const max_optional_run = 64
 
+// How much of a table may be spent on each side of the stretch that was asked for.
+const max_margin_cells = 8_000_000
+
 fn pairing_cost(slot: Slot, row: u8) -> Int {
   claim result == pairing_faults(slot, row)
 
@@ -85,7 +88,7 @@ pub fn place(slots: [Slot], asked: Span, rows: [u8]) -> Placement {
         or (asked.to == slots.size and columns.to == slots.size))
   }
 
-  near = Span { from: max(asked.from - rows.size, 0), to: min(asked.to + rows.size, slots.size) }
+  near = near_to(slots, asked, rows.size)
   fits = Fits.of(slots[near.from..near.to], rows)
   if fits.cost > rows.size / 4 { return :no_fit }
   if has_rival(slots, near, rows, fits.cost) { return :ambiguous }
@@ -114,6 +117,27 @@ pub fn place(slots: [Slot], asked: Span, rows: [u8]) -> Placement {
   }
 
   :fits(part, columns)
+}
+
+// The slots that a reread of `asked` may lie in. It can be off by its own length, which is measured
+// in required slots, since it passes any number of the others for free.
+fn near_to(slots: [Slot], asked: Span, row_count: Size) -> Span {
+  max_margin = max_margin_cells / (row_count + 1)
+
+  var from = asked.from, passed = 0
+  while from > 0 and passed < row_count and asked.from - from < max_margin {
+    from -= 1
+    passed += skipping_cost(slots[from])
+  }
+
+  var to = asked.to
+  passed = 0
+  while to < slots.size and passed < row_count and to - asked.to < max_margin {
+    passed += skipping_cost(slots[to])
+    to += 1
+  }
+
+  Span { from, to }
 }
 
 // All the fits of a reread among some slots. `cost` is that of the best.

@@ -157,8 +157,9 @@ fn layouts_by_end(slots: [Slot], rows: [u8]) -> List<Layouts> {
 }
 
 fn long_model(slots: [Slot], asked: Span, rows: [u8]) -> Placement {
-  from = max(asked.from - rows.size, 0)
-  to = min(asked.to + rows.size, slots.size)
+  required = List.filled_by(slots.size, at => at).filter(at => slots[at].presence is :required)
+  from = required.filter(at => at < asked.from).reversed().get(rows.size - 1) else 0
+  to = (required.filter(at => at >= asked.to).get(rows.size - 1) else (slots.size - 1)) + 1
   if merged(layouts_by_end(slots[from..to], rows)).faults * 4 > rows.size { return :no_fit }
 
   by_end = layouts_by_end(slots, rows)
