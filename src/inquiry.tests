@@ -272,3 +272,19 @@ test "a reread keeps its place when another in its round adds a row before it" {
   expect inquiry.lineup.columns_of(2) == List.filled_by(20, at => Size(11 + at))
   expect inquiry.lineup.columns.all(column => not column.skipped_by.has(2))
 }
+
+test "true rereads vote out a long repeat, and a long leader or trailer" {
+  tape = "0".repeat(30) + pangram + "0".repeat(100)
+  faulty =
+    each(tape.replace(pangram, pangram + pangram), tape + "0".repeat(65), "0".repeat(65) + tape)
+  var inquiry = open([tape, faulty])
+  for _ in 0..8 { _ = inquiry.reread_truly(tape) }
+  expect inquiry.hex() == codec.hex(tape)
+}
+
+test "a long stutter in one reading doesn't hide a reread's second place" {
+  tape = "<" + pangram + "|" + pangram + ">"
+  stuttering = tape[..120] + "#".repeat(each(64, 65)) + tape[120..]
+  var inquiry = open([tape, tape[..40] + "#" + tape[41..], stuttering])
+  expect inquiry.answer_with([tape[28..53]]) == [:ambiguous]
+}
