@@ -288,3 +288,109 @@ test "a long stutter in one reading doesn't hide a reread's second place" {
   var inquiry = open([tape, tape[..40] + "#" + tape[41..], stuttering])
   expect inquiry.answer_with([tape[28..53]]) == [:ambiguous]
 }
+
+// A reading, as the position on the tape of each row that it saw.
+fn whole(tape: [u8]) -> List<Int> { List.filled_by(tape.size, at => at) }
+
+type Slip = drop | repeat | stutter
+
+fn slipped(seen: [Int], slip: Slip, at: Size, count: Size) -> List<Int> {
+  to = min(at + count, seen.size - 1)
+  match slip {
+    :drop => seen[..at] + seen[to..]
+    :repeat => seen[..to] + seen[at..]
+    :stutter => seen[..at] + List.filled(count, seen[at]) + seen[at..]
+  }
+}
+
+fn tape_with_blanks(edit rng: random.Rng) -> List<u8> {
+  var tape = List<u8>()
+  for _ in 0..2 {
+    tape.grow_by(rng.below(120), 0)
+    tape.append(rng.bytes(rng.between(20, 150)))
+  }
+
+  tape + List.filled(rng.below(120), u8(0))
+}
+
+// Whether settling the doubts one way or another could still give the tape.
+fn Inquiry.could_be(self, tape: [u8]) -> Bool {
+  var reached: List<Int> = [0]
+  for column in @lineup.columns {
+    is_optional = column.presence().is_in_doubt(@lead)
+    if column.presence().is_lost() and not is_optional { continue }
+    (holes, doubtful) = (column.punched_holes(), column.doubtful_holes(@lead))
+    taken = reached
+      .filter(at => at < tape.size and ((tape[at] ^ holes) & ~doubtful) == 0)
+      .map(at => at + 1)
+    reached = if is_optional { Set.of(reached + taken).keys() } else { taken }
+  }
+
+  reached.has(tape.size)
+}
+
+// Answers with faultless rereads that start and stop a little off, going by reading 0.
+fn expect_no_false_settling(tape: [u8], readings: [List<Int>], edit rng: random.Rng) {
+  lead = rng.between(1, 2)
+  var inquiry = Inquiry.open(readings.map(seen => seen.map(at => tape[at])), lead)
+  if not inquiry.could_be(tape) { return }  // Most of the readings have the same fault.
+
+  for _ in 0..5 {
+    requests = inquiry.requests()
+    if requests.is_empty() { break }
+
+    var answers = Map<Size, Answer>()
+    for request in requests {
+      asked = request.stretch.columns
+      place = request.places[0]
+      start = if asked.from == 0 { 0 } else { readings[0].get(place.from) else tape.size }
+      end = if asked.to == inquiry.lineup.columns.size {
+        tape.size
+      } else {
+        readings[0].get(place.to) else tape.size
+      }
+
+      from = max(start - rng.below(5), 0)
+      to = min(max(start, end) + rng.below(5), tape.size)
+      if from < to { answers[request.reading] = :reread(copy tape[from..to]) }
+    }
+
+    _ = inquiry.end_round(requests, answers)
+    expect inquiry.could_be(tape)
+  }
+}
+
+test "faultless rereads never settle a slip the wrong way, however long it is" (seed: Int) {
+  var rng = random.new(seed)
+  tape = tape_with_blanks(edit rng)
+  for slip in Slip.all {
+    for count in [rng.between(1, 64), rng.between(65, 150)] {
+      faulty = slipped(whole(tape), slip, rng.below(max(tape.size - count, 1)), count)
+      var readings = List.filled(rng.between(1, 2), whole(tape)) + [faulty]
+      rng.shuffle(edit readings)
+      expect_no_false_settling(tape, readings, edit rng)
+    }
+  }
+}
+
+test "a reread that the recovered tape holds twice gets no vote, whatever slipped" (seed: Int) {
+  var rng = random.new(seed)
+  block = rng.bytes(60)
+  tape = rng.bytes(40) + block + rng.bytes(40) + block + rng.bytes(100)
+  var worn = copy tape
+  worn[70] ^= 1
+
+  // The third reading slips in the second copy, and a fifth may stop short of it.
+  for slip in Slip.all {
+    for count in [rng.between(1, 64), rng.between(65, 100)] {
+      faulty = slipped(whole(tape), slip, rng.between(158, 182), count).map(at => tape[at])
+      all: List<List<u8>> = [tape, worn, faulty, tape, copy tape[..130]]
+      for reading_count in [Size(3), Size(5)] {
+        var inquiry = Inquiry.open(all[..reading_count], 4)
+        expect inquiry.hex().count(codec.hex(block)) == 2
+        answers = Map.of_pairs([(reading_count, Answer.reread(copy block[15..45]))])
+        expect inquiry.end_round(inquiry.requests(), answers)[0].outcome is :ambiguous
+      }
+    }
+  }
+}
