@@ -31,8 +31,8 @@ SPEC.md is a brief, so these were decided without the owner.
   That doubles after each reread that didn't get to vote on the doubt, up to 512 rows a side. So
   deep inside a block that's punched twice, every reread is ambiguous, and the doubt stays.
 - When a reread is placed, the holes and rows that are in doubt count neither for nor against a
-  place. But more than 64 doubtful rows together are taken to exist, so rereads can't vote out a
-  repeat that long. It stays in doubt.
+  place. But a reread can't pick and choose among more than 64 doubtful rows together. Such runs are
+  tried three ways: all there, none there, and as the votes stand.
 - A counted reread votes only between the first and last rows that all its best fits agree on, or
   out to an end of the tape if it was asked to reach one. So it has no say on a run that it stops
   inside, or on a row beyond an end that it only strayed to.

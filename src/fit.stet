@@ -3,6 +3,9 @@
 // A *fit* lays the reread along any stretch of the tape, with a fault for each row that's changed,
 // dropped or added. Whatever is in doubt is no fault either way, or the very thing that's being
 // voted on would choose between two places.
+//
+// But almost any reread could pick its rows out of a long run of doubtful ones. So the tape has a
+// *version* for each guess about such runs, and a fit may be to any version.
 import ./vote { Column, Lead, has_hole, is_hole_close, is_presence_close, majority }
 
 // Whether the tape has a row in a column. It's optional while that's in doubt.
@@ -11,15 +14,30 @@ pub type Presence = required | optional | absent
 // A column, as a reread is matched against it.
 pub data Slot { holes: u8, doubtful_holes: u8, presence: Presence }
 
-// A slot has its column's votes. A row that's in doubt is optional, or in a long run, required.
-pub spec fn stands_for(slot: Slot, column: Column, lead: Lead) -> Bool {
+// Which rows of the long doubtful runs are there.
+pub type Guess = all_of_them | as_voted | none_of_them
+
+pub spec fn is_there(column: Column, guess: Guess) -> Bool {
+  guess is :all_of_them or (guess is :as_voted and column.marks.size >= column.skipped_by.size)
+}
+
+// A slot has its column's votes. A row that's in doubt is optional, or else goes by the guess.
+pub spec fn stands_for(slot: Slot, column: Column, lead: Lead, guess: Guess) -> Bool {
+  is_in_doubt = is_presence_close(column, lead)
   (every hole in 0..8 { has_hole(slot.holes, hole) == (majority(column, hole) > 0) })
     and (every hole in 0..8 {
       has_hole(slot.doubtful_holes, hole) == is_hole_close(column, hole, lead)
     })
-    and (slot.presence is :absent)
-      == (column.marks.size < column.skipped_by.size and not is_presence_close(column, lead))
-    and (slot.presence is not :optional or is_presence_close(column, lead))
+    and if slot.presence is :optional {
+      is_in_doubt
+    } else {
+      (slot.presence is :required) == is_there(column, if is_in_doubt { guess } else { :as_voted })
+    }
+}
+
+pub spec fn is_version(slots: [Slot], columns: [Column], lead: Lead, guess: Guess) -> Bool {
+  slots.size == columns.size
+    and every at, slot in slots { stands_for(slot, columns[at], lead, guess) }
 }
 
 pub spec fn matches(slot: Slot, row: u8) -> Bool {
@@ -74,10 +92,14 @@ pub spec fn is_fit(slots: [Slot], rows: [u8], fit: Fit) -> Bool {
   is_path(slots, rows, fit.points, rows.size)
 }
 
-// No fit anywhere on the tape has fewer faults.
-pub spec fn is_best(slots: [Slot], rows: [u8], fit: Fit) -> Bool {
-  is_fit(slots, rows, fit) and every rival: Fit {
-    if is_fit(slots, rows, rival) { fit.faults() <= rival.faults() }
+pub spec fn fits_a_version(versions: [List<Slot>], rows: [u8], fit: Fit) -> Bool {
+  any slots in versions { is_fit(slots, rows, fit) }
+}
+
+// No fit anywhere on any version of the tape has fewer faults.
+pub spec fn is_best(versions: [List<Slot>], rows: [u8], fit: Fit) -> Bool {
+  fits_a_version(versions, rows, fit) and every rival: Fit {
+    if fits_a_version(versions, rows, rival) { fit.faults() <= rival.faults() }
   }
 }
 
@@ -91,9 +113,9 @@ pub spec fn Fit.puts(self, row: Int, slot: Int) -> Bool {
 }
 
 // Every best fit puts this row in this slot.
-pub spec fn is_pinned(slots: [Slot], rows: [u8], row: Int, slot: Int) -> Bool {
+pub spec fn is_pinned(versions: [List<Slot>], rows: [u8], row: Int, slot: Int) -> Bool {
   every fit: Fit {
-    if is_best(slots, rows, fit) { fit.puts(row, slot) }
+    if is_best(versions, rows, fit) { fit.puts(row, slot) }
   }
 }
 
@@ -104,27 +126,29 @@ pub spec fn are_apart(one: Fit, other: Fit) -> Bool {
 }
 
 // Two of the best fits put no row in the same slot. Their stretches of the tape may overlap.
-pub spec fn fits_in_two_places(slots: [Slot], rows: [u8]) -> Bool {
+pub spec fn fits_in_two_places(versions: [List<Slot>], rows: [u8]) -> Bool {
   any one: Fit {
     any other: Fit {
-      is_best(slots, rows, one) and is_best(slots, rows, other) and are_apart(one, other)
+      is_best(versions, rows, one) and is_best(versions, rows, other) and are_apart(one, other)
     }
   }
 }
 
-spec fn is_copy_at(slots: [Slot], rows: [u8], start: Int) -> Bool {
-  0 <= start
-    and start + rows.size <= slots.size
-    and every at, row in rows { matches(slots[start + at], row) }
+spec fn is_copy_at(versions: [List<Slot>], rows: [u8], start: Int) -> Bool {
+  any slots in versions {
+    0 <= start
+      and start + rows.size <= slots.size
+      and every at, row in rows { matches(slots[start + at], row) }
+  }
 }
 
 // The plainest case of two places: the reread matches the tape row for row, from two starts.
-pub proof fn two_copies_are_two_places(slots: [Slot], rows: [u8], one: Int, other: Int) {
-  require one != other, is_copy_at(slots, rows, one), is_copy_at(slots, rows, other)
-  claim fits_in_two_places(slots, rows)
+pub proof fn two_copies_are_two_places(versions: [List<Slot>], rows: [u8], one: Int, other: Int) {
+  require one != other, is_copy_at(versions, rows, one), is_copy_at(versions, rows, other)
+  claim fits_in_two_places(versions, rows)
 
-  copy_is_best(slots, rows, one)
-  copy_is_best(slots, rows, other)
+  copy_is_best(versions, rows, one)
+  copy_is_best(versions, rows, other)
 }
 
 spec fn straight(start: Int, row_count: Int) -> Fit {
@@ -133,12 +157,12 @@ spec fn straight(start: Int, row_count: Int) -> Fit {
   }
 }
 
-proof fn copy_is_best(slots: [Slot], rows: [u8], start: Int) {
-  require is_copy_at(slots, rows, start)
-  claim is_best(slots, rows, straight(start, rows.size))
+proof fn copy_is_best(versions: [List<Slot>], rows: [u8], start: Int) {
+  require is_copy_at(versions, rows, start)
+  claim is_best(versions, rows, straight(start, rows.size))
 
   prove every rival: Fit {
-    if is_fit(slots, rows, rival) { rival.faults() >= 0 }
+    if fits_a_version(versions, rows, rival) { rival.faults() >= 0 }
   } by {
     prove every at in 0..rival.points.size { rival.points[at].faults >= 0 }
   }

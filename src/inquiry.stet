@@ -130,7 +130,7 @@ pub fn Inquiry.end_round(
   claim every reading: Size {
     if answers.get(reading) is some(:reread(rows))
         and not (old @lineup).readings.has(reading)
-        and fits_in_two_places(placing.slots_of((old @lineup).columns, old @lead), rows) {
+        and fits_in_two_places(placing.versions_of((old @lineup).columns, old @lead), rows) {
       not @lineup.readings.has(reading)
         and every column in @lineup.columns { votes_of(column, reading) == 0 }
     }
@@ -153,7 +153,7 @@ pub fn Inquiry.end_round(
 
   // Every reread is placed on the tape as it stood when it was asked for. Columns move as rereads
   // add rows, so they're found again by their ids.
-  slots = placing.slots_of(@lineup.columns, @lead)
+  versions = placing.versions_of(@lineup.columns, @lead)
   ids = @lineup.columns.map(column => column.id)
 
   // Working backward, few of the columns that are still to be found have moved.
@@ -166,7 +166,7 @@ pub fn Inquiry.end_round(
     }
 
     invariant every reading: Size {
-      if answers.get(reading) is some(:reread(rows)) and fits_in_two_places(slots, rows) {
+      if answers.get(reading) is some(:reread(rows)) and fits_in_two_places(versions, rows) {
         @lineup.readings.has(reading) == (old @lineup).readings.has(reading)
       }
     }
@@ -188,7 +188,7 @@ pub fn Inquiry.end_round(
     match answers.get(request.reading) else continue {
       :declined => for column in request.stretch.doubts { @declined.add(ids[column]) }
       :reread(rows) => {
-        placement = placing.place(slots, request.stretch.columns, rows)
+        placement = placing.place(versions, request.stretch.columns, rows)
         outcome = count(edit @lineup, ids, request, rows, placement)
         verdicts.push(Verdict { reading: request.reading, outcome })
         for column in request.stretch.doubts {

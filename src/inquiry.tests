@@ -240,7 +240,7 @@ test "a counted reread votes just where it was placed, however rows are added la
   var counted = List<Placed>()
   for _ in 0..3 {
     requests = inquiry.requests()
-    slots = placing.slots_of(inquiry.lineup.columns, 4)
+    versions = placing.versions_of(inquiry.lineup.columns, 4)
     var answers = Map<Size, Answer>()
     for request in requests {
       asked = request.stretch.columns
@@ -248,13 +248,13 @@ test "a counted reread votes just where it was placed, however rows are added la
       from = max(asked.from + rng.between(-early, 2), 0)
       rows = read_worn(tape[from..min(asked.to + rng.between(2, 15), 100)], 0.05, edit rng)
       answers[request.reading] = :reread(rows)
-      :fits(_, place) = placing.place(slots, asked, rows) else continue
+      :fits(_, place) = placing.place(versions, asked, rows) else continue
       counted.push(Placed {
         reading: request.reading,
         ids: inquiry.lineup.columns.map(column => column.id),
         place,
         from_start: asked.from == 0 and place.from == 0,
-        to_end: asked.to == slots.size and place.to == slots.size,
+        to_end: asked.to == versions[0].size and place.to == asked.to,
       })
     }
 

@@ -3,8 +3,8 @@
 part proofs/placing
 
 import ./fit {
-  Fit, Point, Presence, Slot, fits_in_two_places, is_best, is_fit, is_path, is_pinned, is_step,
-  pairing_faults, skipping_faults, stands_for,
+  Fit, Guess, Point, Presence, Slot, fits_in_two_places, is_best, is_fit, is_path, is_pinned,
+  is_step, is_version, pairing_faults, skipping_faults, stands_for,
 }
 import ./span { Span }
 import ./vote { Column, Lead }
@@ -32,7 +32,7 @@ fn skipping_cost(slot: Slot) -> Int {
 }
 
 fn slot_of(column: Column, lead: Lead) -> Slot {
-  claim stands_for(result, column, lead)
+  claim every guess: Guess { stands_for(result, column, lead, guess) }
 
   votes = column.presence()
   presence: Presence = if votes.is_in_doubt(lead) {
@@ -46,11 +46,31 @@ fn slot_of(column: Column, lead: Lead) -> Slot {
   Slot { holes: column.punched_holes(), doubtful_holes: column.doubtful_holes(lead), presence }
 }
 
-pub fn slots_of(columns: [Column], lead: Lead) -> List<Slot> {
-  claim result.size == columns.size
-  claim every at, slot in result { stands_for(slot, columns[at], lead) }
+// The versions of the tape. There's just one, unless some long run is in doubt.
+pub fn versions_of(columns: [Column], lead: Lead) -> List<List<Slot>> {
+  claim every slots in result {
+    any guess: Guess { is_version(slots, columns, lead, guess) }
+  }
+
+  claim every guess: Guess {
+    any slots in result { is_version(slots, columns, lead, guess) }
+  }
 
   plain = columns.map(column => slot_of(column, lead))
+  var versions = List<List<Slot>>()
+  for guess in Guess.all { versions.push_unique(guessed(plain, columns, guess)) }
+  versions
+}
+
+// Settles the optional slots of each long run by the guess.
+fn guessed(plain: [Slot], columns: [Column], guess: Guess) -> List<Slot> {
+  proved require plain.size == columns.size
+  claim result.size == plain.size
+  claim every at, slot in result {
+    slot == plain[at]
+      or (plain[at].presence is :optional and slot == settled(plain[at], columns[at], guess))
+  }
+
   runs = plain.chunks_by(slot => slot.presence is :required)
   var slots = List<Slot>()
   for done, run in runs {
@@ -62,14 +82,23 @@ pub fn slots_of(columns: [Column], lead: Lead) -> List<Slot> {
     is_too_long = run.count(slot => slot.presence is :optional) > max_optional_run
     for offset, slot in run {
       invariant slots.size == start + offset
-      invariant every at, earlier in slots { stands_for(earlier, columns[at], lead) }
 
-      is_required = is_too_long and slot.presence is :optional
-      slots.push(if is_required { Slot { ..slot, presence: :required } } else { slot })
+      is_guessed = is_too_long and slot.presence is :optional
+      slots.push(if is_guessed { settled(slot, columns[slots.size], guess) } else { slot })
     }
   }
 
   slots
+}
+
+fn settled(slot: Slot, column: Column, guess: Guess) -> Slot {
+  is_there = match guess {
+    :all_of_them => true
+    :as_voted => not column.presence().is_lost()
+    :none_of_them => false
+  }
+
+  Slot { ..slot, presence: if is_there { :required } else { :absent } }
 }
 
 pub type Placement =
@@ -80,20 +109,22 @@ pub type Placement =
 // Places a reread of the columns `asked`. It votes only between the first and last rows that all of
 // its best fits put in the same column. So one that stops inside a run of like rows has no say on
 // that run.
-pub fn place(slots: [Slot], asked: Span, rows: [u8]) -> Placement {
-  claim if fits_in_two_places(slots, rows) { result is not :fits(_, _) }
+pub fn place(versions: [List<Slot>], asked: Span, rows: [u8]) -> Placement {
+  require versions.size > 0, every slots in versions { slots.size == versions[0].size }
+  claim if fits_in_two_places(versions, rows) { result is not :fits(_, _) }
   claim if result is :fits(part, columns) {
-    (is_pinned(slots, rows, part.from, columns.from) or (asked.from == 0 and columns.from == 0))
-      and (is_pinned(slots, rows, part.to - 1, columns.to - 1)
-        or (asked.to == slots.size and columns.to == slots.size))
+    (is_pinned(versions, rows, part.from, columns.from) or (asked.from == 0 and columns.from == 0))
+      and (is_pinned(versions, rows, part.to - 1, columns.to - 1)
+        or (asked.to == versions[0].size and columns.to == asked.to))
   }
 
-  near = near_to(slots, asked, rows.size)
-  fits = Fits.of(slots[near.from..near.to], rows)
-  if fits.cost > rows.size / 4 { return :no_fit }
-  if has_rival(slots, near, rows, fits.cost) { return :ambiguous }
+  near = near_to(versions[0], asked, rows.size)
+  all = versions.map(slots => Fits.of(slots[near.from..near.to], rows))
+  cost = all.map(fits => fits.cost).min() else panic("there's a version")
+  if cost > rows.size / 4 { return :no_fit }
+  if versions.any(slots => has_rival(slots, near, rows, cost)) { return :ambiguous }
 
-  pins = List.filled_by(rows.size, row => fits.pinned_slot(row))
+  pins = List.filled_by(rows.size, row => pinned_slot(all, cost, row))
   first = pins.find_where(pin => pin is not none) else return :ambiguous
   last = pins.find_last_where(pin => pin is not none) else first
   var part = Span { from: first, to: last + 1 }
@@ -102,18 +133,19 @@ pub fn place(slots: [Slot], asked: Span, rows: [u8]) -> Placement {
     to: near.from + (pins[last] else panic("it's pinned")) + 1,
   }
 
-  proof pin_holds(slots, near, fits, first, columns.from - near.from)
-  proof pin_holds(slots, near, fits, last, columns.to - 1 - near.from)
+  proof pin_holds(versions, near, rows, all, cost, first, columns.from - near.from)
+  proof pin_holds(versions, near, rows, all, cost, last, columns.to - 1 - near.from)
 
   // An end of the tape is as good as a pinned row, if the reread was to be read from or to there.
-  if asked.from == 0 and fits.cost_from(0, 0) == fits.cost {
+  if asked.from == 0 and all.any(fits => fits.cost_from(0, 0) == cost) {
     part.from = 0
     columns.from = 0
   }
 
-  if asked.to == slots.size and fits.cost_to(near.size(), rows.size) == fits.cost {
+  if asked.to == versions[0].size
+      and all.any(fits => fits.cost_to(near.size(), rows.size) == cost) {
     part.to = rows.size
-    columns.to = slots.size
+    columns.to = asked.to
   }
 
   :fits(part, columns)
@@ -168,20 +200,36 @@ fn Fits.cost_from(self, slot: Size, row: Size) -> Int {
   @backward[@slots.size - slot][@rows.size - row]
 }
 
-// The slot that every best fit puts this row in, if they agree on one.
-fn Fits.pinned_slot(self, row: Size) -> Size? {
-  claim if result is some(pin) { has_one_way(@slots, @rows, @cost, row, pin, @slots.size + 1) }
+// The slot that every fit of this cost puts the row in, if they agree on one.
+fn pinned_slot(all: [Fits], cost: Int, row: Size) -> Size? {
+  claim if result is some(pin) {
+    every fits in all {
+      has_one_way(fits.slots, fits.rows, cost, row, pin, fits.slots.size + 1)
+    }
+  }
 
   var pinned: Size? = none
-  for slot in 0..@slots.size + 1 {
-    invariant has_one_way(@slots, @rows, @cost, row, pinned.map(pin => Int(pin)) else -1, slot)
+  for done, fits in all {
+    invariant every earlier in all[..done] {
+      has_one_way(earlier.slots, earlier.rows, cost, row, pin_of(pinned), earlier.slots.size + 1)
+    }
 
-    before = @cost_to(slot, row)
-    if before + 1 + @cost_from(slot, row + 1) <= @cost { return none }  // It may be an added row.
-    if slot == @slots.size { break }
-    if before + pairing_cost(@slots[slot], @rows[row]) + @cost_from(slot + 1, row + 1) <= @cost {
-      if pinned is not none { return none }
-      pinned = slot
+    for slot in 0..fits.slots.size + 1 {
+      invariant has_one_way(fits.slots, fits.rows, cost, row, pin_of(pinned), slot)
+      invariant every earlier in all[..done] {
+        has_one_way(earlier.slots, earlier.rows, cost, row, pin_of(pinned), earlier.slots.size + 1)
+      }
+
+      before = fits.cost_to(slot, row)
+      may_be_added = before + 1 + fits.cost_from(slot, row + 1) <= cost
+      if may_be_added { return none }
+      if slot == fits.slots.size { break }
+
+      paired = before + pairing_cost(fits.slots[slot], fits.rows[row])
+      if paired + fits.cost_from(slot + 1, row + 1) <= cost {
+        if pinned is some(other) and other != slot { return none }
+        pinned = slot
+      }
     }
   }
 

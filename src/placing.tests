@@ -4,45 +4,47 @@ import ./worn { bytes, read_worn }
 
 fn span(from: Size, to: Size) -> Span { Span { from, to } }
 
-fn slots_from(readings: [Str]) -> List<Slot> {
-  slots_of(Lineup.of(readings.map(reading => bytes(reading))).columns, 2)
+fn versions_from(readings: [Str]) -> List<List<Slot>> {
+  versions_of(Lineup.of(readings.map(reading => bytes(reading))).columns, 2)
 }
 
 test "a reread is found by its contents, a little off from where it was asked for" {
-  slots = slots_from(["the quick brown fox", "the quick crown fox"])
-  expect place(slots, span(8, 13), "k brown f") == :fits(span(0, 9), span(8, 17))
-  expect place(slots, span(8, 13), "lazy dogs") == :no_fit
+  versions = versions_from(["the quick brown fox", "the quick crown fox"])
+  expect place(versions, span(8, 13), "k brown f") == :fits(span(0, 9), span(8, 17))
+  expect place(versions, span(8, 13), "lazy dogs") == :no_fit
 }
 
 test "a second copy anywhere on the tape makes a reread ambiguous" {
   filler = "0123456789".repeat(each(0, 100))
-  slots = slots_from(["<brown fox>{filler}[brown fox]", "<crown fox>{filler}[brown fox]"])
-  expect place(slots, span(1, 10), "brown fox") == :ambiguous
-  expect place(slots, span(filler.size + 12, filler.size + 21), "brown fox") == :ambiguous
-  expect place(slots, span(1, 10), "<brown fox") == :fits(span(0, 10), span(0, 10))
+  versions = versions_from(["<brown fox>{filler}[brown fox]", "<crown fox>{filler}[brown fox]"])
+  expect place(versions, span(1, 10), "brown fox") == :ambiguous
+  expect place(versions, span(filler.size + 12, filler.size + 21), "brown fox") == :ambiguous
+  expect place(versions, span(1, 10), "<brown fox") == :fits(span(0, 10), span(0, 10))
 }
 
 test "a narrow majority can't break the tie between two places" {
-  slots = slots_from(["<crown>[brown]", "<crown>[brown]", "<brown>[brown]"])
-  expect place(slots, span(8, 13), "brown") == :ambiguous
+  versions = versions_from(["<crown>[brown]", "<crown>[brown]", "<brown>[brown]"])
+  expect place(versions, span(8, 13), "brown") == :ambiguous
 }
 
 test "a reread has no say on a run that it doesn't see both ends of" {
-  slots = slots_from(["abc00000000def", "abc000000000def"])
-  expect place(slots, span(1, 14), "0000") == :ambiguous
-  expect place(slots, span(1, 14), "bc0000") == :fits(span(0, 2), span(1, 3))
-  expect place(slots, span(1, 14), "bc00000000de") == :fits(span(0, 12), span(1, 14))
+  versions = versions_from(["abc00000000def", "abc000000000def"])
+  expect place(versions, span(1, 14), "0000") == :ambiguous
+  expect place(versions, span(1, 14), "bc0000") == :fits(span(0, 2), span(1, 3))
+  expect place(versions, span(1, 14), "bc00000000de") == :fits(span(0, 12), span(1, 14))
 }
 
 test "a reread to an end of the tape votes on the rows there" {
-  slots = slots_from(["0abcdef", "00abcdefg"])
-  expect place(slots, span(0, 9), "0abcdef") == :fits(span(0, 7), span(0, 9))
-  expect place(slots, span(1, 8), "0abcdef") == :fits(span(0, 7), span(1, 8))
+  versions = versions_from(["0abcdef", "00abcdefg"])
+  expect place(versions, span(0, 9), "0abcdef") == :fits(span(0, 7), span(0, 9))
+  expect place(versions, span(1, 8), "0abcdef") == :fits(span(0, 7), span(1, 8))
 }
 
 test "a reading that was cut short doesn't make the rest of the tape optional" {
   tape = "abcdefghij".repeat(10)
-  expect slots_from([tape, tape, "abc"]).all(slot => slot.presence is :required)
+  versions = versions_from([tape, tape, "abc"])
+  expect versions[0].all(slot => slot.presence is :required)
+  expect versions.all(slots => slots.all(slot => slot.presence is not :optional))
 }
 
 // The slow model lists every way to put the rows in slots, in order. None stands for an added row.
@@ -197,7 +199,7 @@ test "a reread is placed as a search of every layout would place it" (seed: Int)
   for (from, short_by) in [(1, 1), (0, 1), (1, 0), (0, 0)] {
     asked = span(from, slots.size - short_by)
     expected = model(slots, asked, rows)
-    expect place(slots, asked, rows) == expected
+    expect place([slots], asked, rows) == expected
     expect long_model(slots, asked, rows) == expected
   }
 }
@@ -223,7 +225,7 @@ fn long_case(edit rng: random.Rng) -> (List<Slot>, Span, List<u8>) {
 test "a long reread is placed as the model for long tapes places it" (seed: Int) {
   var rng = random.new(seed)
   (slots, asked, rows) = long_case(edit rng)
-  expect place(slots, asked, rows) == long_model(slots, asked, rows)
+  expect place([slots], asked, rows) == long_model(slots, asked, rows)
 }
 
 test "rows that were firmly voted out make no difference to where a reread is placed" (seed: Int) {
@@ -231,8 +233,8 @@ test "rows that were firmly voted out make no difference to where a reread is pl
   (slots, asked, rows) = long_case(edit rng)
   at = rng.between(asked.from - 5, asked.to + 5).clamp(1, slots.size - 1)
   junk = List.filled(rng.between(1, 200), Slot { holes: 0, doubtful_holes: 0, presence: :absent })
-  expect place(slots[..at] + junk + slots[at..], asked.moved(at, junk.size), rows)
-    == match place(slots, asked, rows) {
+  expect place([slots[..at] + junk + slots[at..]], asked.moved(at, junk.size), rows)
+    == match place([slots], asked, rows) {
       :fits(part, columns) => Placement.fits(part, columns.moved(at, junk.size))
       :ambiguous => :ambiguous
       :no_fit => :no_fit
@@ -248,7 +250,7 @@ test "the long cases come to every outcome, at the ends of the tape and between 
   var rng = random.new(1), seen = Set<(Text, Bool, Bool)>()
   for _ in 0..300 {
     (slots, asked, rows) = long_case(edit rng)
-    outcome = match place(slots, asked, rows) {
+    outcome = match place([slots], asked, rows) {
       :fits(_, _) => "fits"
       :ambiguous => "ambiguous"
       :no_fit => "no fit"
@@ -269,14 +271,16 @@ test "the longest stretch is placed, unless it has an exact copy far away" {
 
   tape = rng.bytes(100) + stretch + rng.bytes(3000) + twin
   slots = tape.map(holes => Slot { holes, doubtful_holes: 0, presence: :required })
-  expect place(slots, span(100, 1636), stretch)
+  expect place([slots], span(100, 1636), stretch)
     == if is_exact { :ambiguous } else { :fits(span(0, 1536), span(100, 1636)) }
 }
 
-test "a run of over 64 doubtful rows is taken to exist" {
+test "a run of over 64 doubtful rows is either there or not, as a whole" {
   extra = each(64, 65)
-  slots = slots_from(["<>", "<" + "0".repeat(extra) + ">"])
-  expect slots.count(slot => slot.presence is :optional) == if extra == 64 { 64 } else { 0 }
+  runs = versions_from(["<>", "<" + "0".repeat(extra) + ">"])
+    .map(slots => slots[1..extra + 1].map(slot => slot.presence))
+  expected: List<Presence> = if extra == 64 { [:optional] } else { [:required, :absent] }
+  expect runs == expected.map(presence => List.filled(extra, presence))
 }
 
 test "a reread that votes would vote the same way if the whole tape were near" (seed: Int) {
@@ -288,8 +292,8 @@ test "a reread that votes would vote the same way if the whole tape were near" (
     rows = read_worn(slots[asked.from..asked.to].map(slot => slot.holes), 0.15, edit rng)
     if rows.is_empty() { continue }
 
-    placement = place(slots, asked, rows)
-    if placement is :fits(_, _) { expect placement == place(slots, span(1, 59), rows) }
+    placement = place([slots], asked, rows)
+    if placement is :fits(_, _) { expect placement == place([slots], span(1, 59), rows) }
   }
 }
 

@@ -124,11 +124,19 @@ spec fn point_after(fit: Fit, row: Int) -> Int {
   fit.points.find_where(point => point.row > row) else 0
 }
 
-proof fn fit_passes_pin(slots: [Slot], offset: Int, fits: Fits, fit: Fit, row: Int, slot: Int) {
+proof fn fit_passes_pin(
+  slots: [Slot],
+  offset: Int,
+  fits: Fits,
+  cost: Int,
+  fit: Fit,
+  row: Int,
+  slot: Int,
+) {
   require is_window(fits.slots, slots, offset), is_fit(slots, fits.rows, fit)
-  require stays_within(fit, offset, offset + fits.slots.size), fit.faults() <= fits.cost
+  require stays_within(fit, offset, offset + fits.slots.size), fit.faults() <= cost
   require 0 <= row < fits.rows.size,
-    has_one_way(fits.slots, fits.rows, fits.cost, row, slot, fits.slots.size + 1)
+    has_one_way(fits.slots, fits.rows, cost, row, slot, fits.slots.size + 1)
   claim fit.puts(row, offset + slot)
 
   at = point_after(fit, row)
@@ -150,6 +158,8 @@ spec fn is_ruled_out(slots: [Slot], rows: [u8], cost: Int, row: Int, pin: Int, s
         > cost)
 }
 
+spec fn pin_of(pinned: Size?) -> Int { pinned.map(pin => Int(pin)) else -1 }
+
 spec fn has_one_way(slots: [Slot], rows: [u8], cost: Int, row: Int, pin: Int, tried: Int) -> Bool {
   every slot in 0..tried { is_ruled_out(slots, rows, cost, row, pin, slot) }
 }
@@ -161,25 +171,41 @@ spec fn has_no_rival(slots: [Slot], near: Span, rows: [u8], cost: Int) -> Bool {
   }
 }
 
-proof fn pin_holds(slots: [Slot], near: Span, fits: Fits, row: Int, slot: Int) {
-  require near.to <= slots.size, fits.slots == slots[near.from..near.to]
-  require has_no_rival(slots, near, fits.rows, fits.cost)
-  require 0 <= row < fits.rows.size,
-    has_one_way(fits.slots, fits.rows, fits.cost, row, slot, fits.slots.size + 1)
-  claim is_pinned(slots, fits.rows, row, near.from + slot)
+proof fn pin_holds(
+  versions: [List<Slot>],
+  near: Span,
+  rows: [u8],
+  all: [Fits],
+  cost: Int,
+  row: Int,
+  slot: Int,
+) {
+  require all.size == versions.size, 0 <= row < rows.size
+  require any fits in all { fits.cost == cost }
+  require every n, slots in versions {
+    near.to <= slots.size
+      and all[n].slots == slots[near.from..near.to]
+      and all[n].rows == rows
+      and has_no_rival(slots, near, rows, cost)
+      and has_one_way(all[n].slots, rows, cost, row, slot, all[n].slots.size + 1)
+  }
 
-  end = fits.forward.find_where(costs => costs.last() is some(last) and last == fits.cost) else 0
-  table_is_reached(slots, fits.slots, fits.rows, near.from, end, fits.rows.size)
+  claim is_pinned(versions, rows, row, near.from + slot)
+
+  best = all.find_where(fits => fits.cost == cost) else 0
+  end = all[best].forward.find_where(costs => costs.last() is some(last) and last == cost) else 0
+  table_is_reached(versions[best], all[best].slots, rows, near.from, end, rows.size)
 
   // Some fit really has this cost, so no best fit costs more.
-  prove is_fit(slots, fits.rows, Fit {
-    points: traced(fits.slots, fits.rows, near.from, end, fits.rows.size),
+  prove is_fit(versions[best], rows, Fit {
+    points: traced(all[best].slots, rows, near.from, end, rows.size),
   })
 
   prove every fit: Fit {
-    if is_best(slots, fits.rows, fit) { fit.puts(row, near.from + slot) }
+    if is_best(versions, rows, fit) { fit.puts(row, near.from + slot) }
   } by {
-    fit_passes_pin(slots, near.from, fits, fit, row, slot)
+    n = versions.find_where(slots => is_fit(slots, rows, fit)) else 0
+    fit_passes_pin(versions[n], near.from, all[n], cost, fit, row, slot)
   }
 }
 
