@@ -282,6 +282,13 @@ test "true rereads vote out a long repeat, and a long leader or trailer" {
   expect inquiry.hex() == codec.hex(tape)
 }
 
+test "a reread that stops inside a long repeat doesn't vote for it, though one row there is real" {
+  tape = "ABCDEFGHIJKLMNOPQRST" + pangram + "0123456789"
+  var inquiry = open([tape.replace("box", "bx"), tape.replace(pangram, pangram + pangram)], lead: 1)
+  _ = inquiry.answer_with([tape[16..50]])
+  expect inquiry.hex().count(codec.hex(" with five")) == 1
+}
+
 test "a long stutter in one reading doesn't hide a reread's second place" {
   tape = "<" + pangram + "|" + pangram + ">"
   stuttering = tape[..120] + "#".repeat(each(64, 65)) + tape[120..]
