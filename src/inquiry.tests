@@ -380,6 +380,30 @@ test "faultless rereads never settle a slip the wrong way, however long it is" (
   }
 }
 
+test "faultless rereads never settle two readings' slips the wrong way, where they overlap" (
+  seed: Int,
+) {
+  var rng = random.new(seed)
+  tape = rng.bytes(300)
+  for slip in Slip.all {
+    at = rng.between(60, 120)
+    count = rng.between(1, 150)
+    within = at + rng.below(count)
+    for other in [
+      slipped(whole(tape), :drop, within, rng.between(1, 5)),
+      slipped(whole(tape), :repeat, within, rng.between(1, 5)),
+      whole(tape[..rng.between(20, 60)]),
+    ] {
+      readings = [slipped(whole(tape), slip, at, count), other]
+      expect_no_false_settling(
+        tape,
+        if rng.chance(0.5) { readings } else { readings.reversed() },
+        edit rng,
+      )
+    }
+  }
+}
+
 test "a reread that the recovered tape holds twice gets no vote, whatever slipped" (seed: Int) {
   var rng = random.new(seed)
   block = rng.bytes(60)
