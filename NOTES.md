@@ -34,7 +34,9 @@ SPEC.md is a brief, so these were decided without the owner.
   place. But a reread can't pick and choose among more than 64 doubtful rows together. Such runs are
   tried three ways: all there, none there, and as the votes stand.
 - A counted reread votes only between the first and last rows that all its best fits agree on, or
-  out to an end of the tape if it was asked to reach one. So it has no say on a run that it stops
-  inside, or on a row beyond an end that it only strayed to.
+  out to an end of the tape if it was asked to reach one. So it has no say on the doubtful length of
+  a run that it stops inside, or on a row beyond an end that it only strayed to.
+- A reread that would vote on over 64 doubtful rows together loses its votes at each end, back to
+  where that end has one place by itself. If that leaves nothing, it's `ambiguous`.
 - A request takes one answer. A reread that's rejected as too long leaves its request open.
 - A shutdown doesn't wait for open calls.

@@ -289,6 +289,17 @@ test "a reread that stops inside a long repeat doesn't vote for it, though one r
   expect inquiry.hex().count(codec.hex(" with five")) == 1
 }
 
+test "true rereads confirm the rest of a tape that only one reading reached" {
+  var rng = random.new(1)
+  tape = rng.bytes(600) + List.filled(60, u8(0)) + rng.bytes(700)
+  var inquiry = Inquiry.open([tape, copy tape[..100]], 1)
+  for _ in 0..3 {
+    _ = inquiry.play_round(place => copy tape[place.from..place.to])
+  }
+
+  expect inquiry.hex() == codec.hex(tape)
+}
+
 test "a long stutter in one reading doesn't hide a reread's second place" {
   tape = "<" + pangram + "|" + pangram + ">"
   stuttering = tape[..120] + "#".repeat(each(64, 65)) + tape[120..]

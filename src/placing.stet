@@ -12,6 +12,9 @@ import ./vote { Column, Lead }
 // Almost any reread could pick its rows out of a longer run of optional slots than this.
 const max_optional_run = 64
 
+// The shortest end of a reread that's tried by itself.
+const min_anchor_rows = 4
+
 // How much of a table may be spent on each side of the stretch that was asked for.
 const max_margin_cells = 8_000_000
 
@@ -103,12 +106,12 @@ fn settled(slot: Slot, column: Column, guess: Guess) -> Slot {
 
 pub type Placement =
   | fits(part: Span, place: Span)  // This part of the reread votes, in those columns.
-  | ambiguous                      // It fits at least as well in another place.
+  | ambiguous                      // It, or an end of it, fits at least as well in another place.
   | no_fit                         // Over a quarter of it differs from the stretch asked for.
 
 // Places a reread of the columns `asked`. It votes only between the first and last rows that all of
 // its best fits put in the same column. So one that stops inside a run of like rows has no say on
-// that run.
+// a length that's in doubt.
 pub fn place(versions: [List<Slot>], asked: Span, rows: [u8]) -> Placement {
   require versions.size > 0, every slots in versions { slots.size == versions[0].size }
   claim if fits_in_two_places(versions, rows) { result is not :fits(_, _) }
@@ -119,36 +122,112 @@ pub fn place(versions: [List<Slot>], asked: Span, rows: [u8]) -> Placement {
   }
 
   near = near_to(versions[0], asked, rows.size)
-  all = versions.map(slots => Fits.of(slots[near.from..near.to], rows))
-  cost = all.map(fits => fits.cost).min() else panic("there's a version")
-  if cost > rows.size / 4 { return :no_fit }
-  if versions.any(slots => has_rival(slots, near, rows, cost)) { return :ambiguous }
-
-  pins = List.filled_by(rows.size, row => pinned_slot(all, cost, row))
-  first = pins.find_where(pin => pin is not none) else return :ambiguous
-  last = pins.find_last_where(pin => pin is not none) else first
-  var part = Span { from: first, to: last + 1 }
-  var columns = Span {
-    from: near.from + (pins[first] else panic("it's pinned")),
-    to: near.from + (pins[last] else panic("it's pinned")) + 1,
+  agreed = agreement(versions, near, rows) catch e {
+    return if e is :no_fit { :no_fit } else { :ambiguous }
   }
 
-  proof pin_holds(versions, near, rows, all, cost, first, columns.from - near.from)
-  proof pin_holds(versions, near, rows, all, cost, last, columns.to - 1 - near.from)
+  pins = agreed.pins
+  var first = pins.find_where(pin => pin is not none) else return :ambiguous
+  var last = pins.find_last_where(pin => pin is not none) else first
 
   // An end of the tape is as good as a pinned row, if the reread was to be read from or to there.
-  if asked.from == 0 and all.any(fits => fits.cost_from(0, 0) == cost) {
-    part.from = 0
-    columns.from = 0
+  start: Size? = if asked.from == 0 and agreed.reaches_from { 0 } else { none }
+  end: Size? = if asked.to == versions[0].size and agreed.reaches_to { asked.to } else { none }
+
+  // A long doubtful run may be only partly there, which no version allows for. So an end of the
+  // reread could be pinned in a false copy of its passage, and has to have one place by itself.
+  if has_guesses(versions, start else agreed.slot(first), end else agreed.slot(last) + 1) {
+    if start is none {
+      first = first_anchor(versions, near, rows, pins) else return :ambiguous
+    }
+
+    if end is none {
+      last = last_anchor(versions, near, rows, pins) else return :ambiguous
+    }
+
+    if start is none and end is none and first > last { return :ambiguous }
   }
 
-  if asked.to == versions[0].size
-      and all.any(fits => fits.cost_to(near.size(), rows.size) == cost) {
-    part.to = rows.size
-    columns.to = asked.to
+  :fits(
+    Span {
+      from: if start is none { first } else { 0 },
+      to: if end is none { last + 1 } else { rows.size },
+    },
+    Span { from: start else agreed.slot(first), to: end else agreed.slot(last) + 1 },
+  )
+}
+
+// What a reread's best fits come to: the slot of each row that they all agree on, and whether one
+// of them reaches each end of the slots that are near.
+data Agreement { pins: List<Size?>, reaches_from: Bool, reaches_to: Bool }
+
+type Misfit = has_rival | no_fit
+
+fn Agreement.slot(self, row: Size) -> Size { @pins[row] else panic("it's pinned") }
+
+fn agreement(versions: [List<Slot>], near: Span, rows: [u8]) -> Agreement fails Misfit {
+  claim if succeeds {
+    result.pins.size == rows.size and every row, pin in result.pins {
+      if pin is some(slot) { is_pinned(versions, rows, row, slot) }
+    }
   }
 
-  :fits(part, columns)
+  all = versions.map(slots => Fits.of(slots[near.from..near.to], rows))
+  cost = all.map(fits => fits.cost).min() else panic("there's a version")
+  if cost > rows.size / 4 { fail Misfit.no_fit }
+  if versions.any(slots => has_rival(slots, near, rows, cost)) { fail Misfit.has_rival }
+
+  var pins = List<Size?>()
+  for row in 0..rows.size {
+    invariant pins.size == row and every done, pin in pins {
+      if pin is some(slot) { is_pinned(versions, rows, done, slot) }
+    }
+
+    if pinned_slot(all, cost, row) is some(slot) {
+      proof pin_holds(versions, near, rows, all, cost, row, slot)
+      pins.push(near.from + slot)
+    } else {
+      pins.push(none)
+    }
+  }
+
+  Agreement {
+    pins,
+    reaches_from: all.any(fits => fits.cost_from(0, 0) == cost),
+    reaches_to: all.any(fits => fits.cost_to(near.size(), rows.size) == cost),
+  }
+}
+
+// Whether some of these slots belong to a long doubtful run.
+fn has_guesses(versions: [List<Slot>], from: Size, to: Size) -> Bool {
+  versions.any(slots => slots[from..to] != versions[0][from..to])
+}
+
+// An early row that the rows up to it would pin by themselves, just as the whole reread does.
+fn first_anchor(versions: [List<Slot>], near: Span, rows: [u8], pins: [Size?]) -> Size? {
+  var size = min_anchor_rows
+  while size < rows.size {
+    if pins_alone(versions, near, rows[..size], size - 1, pins[size - 1]) { return size - 1 }
+    size += size / 2
+  }
+
+  none
+}
+
+// The same for a late row, and the rows from there on.
+fn last_anchor(versions: [List<Slot>], near: Span, rows: [u8], pins: [Size?]) -> Size? {
+  var size = min_anchor_rows
+  while size < rows.size {
+    row = rows.size - size
+    if pins_alone(versions, near, rows[row..], 0, pins[row]) { return row }
+    size += size / 2
+  }
+
+  none
+}
+
+fn pins_alone(versions: [List<Slot>], near: Span, piece: [u8], row: Size, pin: Size?) -> Bool {
+  pin is not none and (agreement(versions, near, piece) catch _ { return false }).pins[row] == pin
 }
 
 // The slots that a reread of `asked` may lie in. It can be off by its own length, which is measured
