@@ -63,3 +63,10 @@ test "five worn readings recover a tape" {
   columns = Lineup.of(readings).columns.filter(column => not column.presence().is_lost())
   expect columns.map(column => column.byte()) == tape.map(row => some(row))
 }
+
+test "a long slip on a tape that's punched twice leaves only the slipped rows uncertain" {
+  var rng = random.new(1)
+  block = rng.bytes(20_000)
+  tape = block + block
+  expect report.bytes_in_hex(Lineup.of([tape, tape[..500] + tape[1500..]])).count("??") == 1000
+}
