@@ -26,3 +26,23 @@ test "the corridor starts in the corner when the reading has a long lead-in" {
   tape = rng.bytes(40)
   expect find(Lineup.of([tape]).columns, rng.bytes(100) + tape)[0].from == 0
 }
+
+test "the corridor follows any slip on a full roll, however often its block is punched" (
+  seed: Int,
+) {
+  var rng = random.new(seed)
+  block = rng.bytes(120_000 / rng.between(1, 10))
+  tape = List.filled(120_000 / block.size, block).flat_map(rows => rows)
+  count = rng.between(1, 5000)
+  at = [0, tape.size - count, rng.below(tape.size - count)][rng.below(3)]
+  shorter = tape[..at] + tape[at + count..]
+
+  // Either reading may be the one that's lined up first.
+  in_shorter = find(Lineup.of([tape]).columns, shorter)
+  in_tape = find(Lineup.of([shorter]).columns, tape)
+  for row in 0..shorter.size by 50 {
+    origin = if row < at { row } else { row + count }
+    expect in_shorter[origin].from <= row < in_shorter[origin].to
+    expect in_tape[row].from <= origin < in_tape[row].to
+  }
+}
