@@ -1,12 +1,15 @@
 // Narrows the search for an alignment, since the whole table for a full roll has billions of cells.
-// Passages that occur once in the columns and once in the reading are landmarks. The corridor keeps
-// close to them, and widens where there are none.
+// A passage is a landmark if it occurs as often in the columns as in the reading: usually once, but
+// a tape may be punched several times over. The corridor keeps close to the landmarks, and widens
+// where there are none.
 import ./span { Span }
 import ./vote { Column }
 
 const landmark_rows = 8
 const landmark_worth = 32  // The rows of slippage that it takes to outweigh one landmark.
 const lookback = 256       // How many false landmarks in a row a route can pass over.
+const min_spacing = 256    // A passage that recurs sooner may be part of a run.
+const max_copies = 10      // Among more, wear would often pair a copy with the wrong one.
 const min_radius = 8
 const cell_budget = 64_000_000
 
@@ -61,11 +64,16 @@ fn landmarks(columns: [Column], rows: [u8]) -> List<Point> {
   }
 
   in_draft = passages(draft)
+  in_reading = passages(rows)
   var found = List<Point>(), free_from = 0
-  for passage, place in passages(rows) {
-    row = place else continue
+  for row in 0..rows.size {
     if row < free_from { continue }
-    at = (in_draft.get(passage) else continue) else continue
+    passage = rows.be64(row) else break
+    copies = in_reading.get(passage) else continue
+    originals = in_draft.get(passage) else continue
+    if copies.size != originals.size { continue }
+
+    at = originals[copies.partition_point(earlier => earlier < row)]
     found.push(Point { column: column_of[at], row })
     free_from = row + landmark_rows
   }
@@ -73,14 +81,14 @@ fn landmarks(columns: [Column], rows: [u8]) -> List<Point> {
   found
 }
 
-// Maps each passage of eight rows to its position, or to none if it has several.
-fn passages(rows: [u8]) -> Map<u64, Size?> {
-  var places = Map<u64, Size?>()
-  for at in 0..rows.size {
-    passage = rows.be64(at) else break
-    places[passage] = if places.has(passage) { none } else { some(at) }
-  }
-
+// Maps each passage of eight rows to its positions, if those are few and well apart.
+fn passages(rows: [u8]) -> Map<u64, List<Size>> {
+  var places = Map<u64, List<Size>>()
+  for at in 0..rows.size { places.get_or_insert(rows.be64(at) else break, []).push(at) }
+  places.retain(
+    (_, at) => at.size <= max_copies
+      and (at.size - 1).all_below(n => at[n + 1] - at[n] >= min_spacing)
+  )
   places
 }
 
