@@ -76,6 +76,16 @@ fn recover(line: Line, request: Recover) -> Text {
     }
   }
 
+  claim before Outgoing.line(message) {
+    if message is :verdict(sent) {
+      sent.call == line.call and any end_round(_, _, _) returned ended {
+        any verdict in ended.1 {
+          verdict.reading == sent.reading and verdict.outcome == sent.outcome
+        }
+      }
+    }
+  }
+
   claim ask.calls.size <= request.rounds
 
   readings = request.readings.map(reading => reading.bytes)
@@ -144,6 +154,12 @@ fn after_round(
 }
 
 fn ask(line: Line, requests: [Request], column_count: Size) {
+  claim before Outgoing.line(message) {
+    message is :read_again(sent) and sent.call == line.call and any request in requests {
+      request.reading == sent.reading and request.places == sent.places
+    }
+  }
+
   for request in requests {
     if Calls.progress(line.call).is_finishing { return }
     Calls.ask(line.call, request.reading, request.max_rows())
