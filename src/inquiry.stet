@@ -165,12 +165,14 @@ pub fn Inquiry.end_round(
       }
     }
 
+    // No reread with two places has joined the lineup.
     invariant every reading: Size {
       if answers.get(reading) is some(:reread(rows)) and fits_in_two_places(versions, rows) {
         @lineup.readings.has(reading) == (old @lineup).readings.has(reading)
       }
     }
 
+    // Each reread so far has its verdict.
     invariant every done in at..requests.size {
       if answers.get(requests[done].reading) is some(:reread(_)) {
         any verdict in verdicts { verdict.reading == requests[done].reading }

@@ -295,9 +295,6 @@ fn pinned_slot(all: [Fits], cost: Int, row: Size) -> Size? {
 
     for slot in 0..fits.slots.size + 1 {
       invariant has_one_way(fits.slots, fits.rows, cost, row, pin_of(pinned), slot)
-      invariant every earlier in all[..done] {
-        has_one_way(earlier.slots, earlier.rows, cost, row, pin_of(pinned), earlier.slots.size + 1)
-      }
 
       before = fits.cost_to(slot, row)
       may_be_added = before + 1 + fits.cost_from(slot, row + 1) <= cost
@@ -363,6 +360,7 @@ fn has_rival(slots: [Slot], near: Span, rows: [u8], cost: Int) -> Bool {
         keeps(line[done], done, new_reach, entry(slots, near.from, rows, i + 1, done), limit)
       }
 
+      // The rest of the line still holds the entries for the slot before.
       invariant every later in j + 1..line.size {
         keeps(line[later], later, reach, entry(slots, near.from, rows, i, later), limit)
       }
