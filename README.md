@@ -46,7 +46,7 @@ A row is a byte, with a bit for each hole, and rows are sent as hex. Positions c
 | The server sends | Fields | |
 |-|-|-|
 | `read_again` | `reading`, `places`, `from_start`, `to_end`, `max_rows` | Asks for a stretch. `places` says where it lies in each full reading. With `from_start` or `to_end`, read from the tape's very first row, or to its very last. A round's requests come together, in the tape's order, and may be answered in any order. |
-| `verdict` | `reading`, `outcome` | Comes for each reread, once its whole round is answered. It was `counted`, or it got no vote: `ambiguous` if it fits as well or better in another place, and `no_fit` if over a quarter of it differs from the stretch. |
+| `verdict` | `reading`, `outcome` | Comes for each reread, once its whole round is answered. It was `counted`, or it got no vote: `ambiguous` if it fits as well or better in another place (NOTES.md has one more case), and `no_fit` if over a quarter of it differs from the stretch. |
 | `rows` | `from`, `rows` | The next recovered rows, starting at position `from`. |
 | `recovered` | `bytes`, `doubts` | Ends the call. `bytes` is hex, with `??` for each uncertain row. `doubts` lists the stretches still in doubt. An empty stretch is where a row was only narrowly voted out. |
 | `failed` | `detail` | Ends a call that was stopped, as when memory ran out. Other calls go on. |
@@ -63,7 +63,8 @@ Each recovered row has:
 **Limits.** A reading has up to 150,000 rows, which is more than a 1,000-foot roll, and a line up to
 5 MiB. A connection may have 64 calls open, with 5 million rows in their full readings. A call may
 use 2 GiB and 10 minutes of processor time. After 30 minutes with no answer on its connection, a
-waiting call finishes with what it has. A connection that's silent for an hour is closed.
+waiting call finishes with what it has. A connection is closed if it's silent for an hour, or for a
+minute partway through a line, or if it reads none of its replies for 10 minutes.
 
 ## What's proved, and what's tested
 The proofs hold for whichever rows have been lined up together. They start at a message that's been
@@ -96,12 +97,16 @@ parsed, and stop at the values that are put in a reply. They say nothing of a ca
 **Rereads**
 - A round gives no vote to a reread that fits equally well in two places, anywhere on the tape as it
   stood when the round began. That means that two of its best fits put no row in the same place, as
-  when it matches row for row from two starts. src/fit.stet defines a fit. When a row that's in
-  doubt may be left out of a fit for free is only tested.
-- Each reread that a round takes gets a verdict. One that isn't `counted` has no vote, and a round
+  when it matches row for row from two starts. src/fit.stet defines a fit. The rows of a long
+  doubtful run are tried three ways: all there, none there, and as the votes stand. A second place
+  that needs some other mix of them isn't covered. That a run of up to 64 may be left out in any
+  mix is only tested.
+- Each reread that a round takes is given a verdict. One that isn't `counted` has no vote, and a round
   that counts none changes no vote.
 - Each stretch that's asked for holds a doubt that hasn't been declined, and a round's requests
   cover every such doubt. A call asks for at most `rounds` rounds.
+- A verdict or a request that's sent is one that the call worked out. That all of them are sent is
+  only tested.
 
 **Checked on every call**
 - That the alignment's search stays inside its table, and that a reread's columns are found again
@@ -109,11 +114,15 @@ parsed, and stop at the values that are put in a reply. They say nothing of a ca
 
 **Only tested**
 - Which rows are lined up together. It's a heuristic, and like any vote it can be wrong where most
-  readings have the same fault.
+  readings have the same fault. It can also take two readings' drops of neighboring rows for changed
+  holes. Of three readings, that leaves the rows in doubt at the default lead, but not at a lead of 1.
 - That a reread with one good place is counted, and whether one that isn't is `ambiguous` or
   `no_fit`. That's tested against a search of every layout on tapes of up to 8 rows, and a plain
-  model on tapes of up to 160, both at the tape's ends and between them.
+  model on tapes of up to 160, both at the tape's ends and between them. Where a long run is in
+  doubt, it's tested only by examples.
 - That a counted reread votes on all the rows where it was placed, and no others.
+- That faultless rereads don't settle a doubt the wrong way. That's tested on drops, repeats and
+  stutters of up to 150 rows, alone and overlapping.
 - How wide a stretch is, where it lies in each reading, and which doubts a `decline` covers.
 - Reading and writing the JSON, and cutting the rows into pages.
 - That calls run side by side, and the timeouts and quotas. A script runs full rolls through the
