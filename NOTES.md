@@ -11,10 +11,10 @@ SPEC.md is a brief, so these were decided without the owner.
   can happen. Its `support` is then empty, and `dissent` points to the rows that it was built from.
 - **Is blank leader part of the tape?** Yes. It's voted on like any other rows, so a workstation
   should start and stop every full reading at the same marks.
-- **Is `lead: 1` safe to offer?** It's allowed, and trusts any majority. But if two of three readings
-  drop neighboring stretches of the same length, the two are lined up as changed holes, and real rows
-  can be voted out with no doubt listed. The default lead finds them. The alternatives are to refuse
-  a lead of 1, or to line each reading up a second time, which would double the work.
+- **Is `lead: 1` safe to offer?** It's allowed, and trusts any majority. But if two of three
+  readings drop neighboring stretches of the same length, the two are lined up as changed holes, and
+  real rows can be voted out with no doubt listed. The default lead finds them. The alternatives are
+  to refuse a lead of 1, or to line each reading up a second time, which would double the work.
 - **Must a very long repeat be settled?** One of more than about 500 rows stays in doubt, as no
   stretch reaches past both copies. Settling it would take rereads of any length.
 - **Should a reread to an end of the tape be believed if it's a row short or long?** It has no say

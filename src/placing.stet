@@ -61,7 +61,17 @@ pub fn versions_of(columns: [Column], lead: Lead) -> List<List<Slot>> {
 
   plain = columns.map(column => slot_of(column, lead))
   var versions = List<List<Slot>>()
-  for guess in Guess.all { versions.push_unique(guessed(plain, columns, guess)) }
+  for done, guess in Guess.all {
+    // Each guess so far has its version, which may be shared with another guess.
+    invariant every tried in Guess.all[..done] {
+      any slots in versions { is_version(slots, columns, lead, tried) }
+    }
+
+    version = guessed(plain, columns, guess)
+    prove is_version(version, columns, lead, guess)
+    versions.push_unique(version)
+  }
+
   versions
 }
 
