@@ -108,6 +108,38 @@ test "the server calls back for a reread, which settles a tie" with scenarios {
   })
 }
 
+test "at a lead of 1, rereads restore rows where two readings dropped neighbors" with scenarios {
+  with_server(() => {
+    tape = "TAD K7\r\nDCA PTR\r\n"
+    readings: List<Str> = [tape, "TAD K7\r\nPTR\r\n", "TAD K7\r\nDCA \n"]
+    var replies = send("a", recover(1, readings, `"lead":1`)), reading = 3
+    while gist(replies).last() == "read_again 1 {reading}" {
+      replies = send("a", reread(1, reading, tape))
+      reading += 1
+    }
+
+    expect replies.last()
+      == `{"type":"recovered","call":1,"bytes":"544144204b370d0a444341205054520d0a","doubts":[]}`
+  })
+}
+
+test "at a lead of 1, a row that's kept or left out by one vote is in doubt" with scenarios {
+  with_server(() => {
+    expect send("a", recover(1, ["ABC", "ABC", "AC"], `"lead":1,"rounds":0`)).last()
+      == `{"type":"recovered","call":1,"bytes":"414243","doubts":[{"from":1,"to":2}]}`
+    expect send("a", recover(2, ["AC", "AC", "ABC"], `"lead":1,"rounds":0`)).last()
+      == `{"type":"recovered","call":2,"bytes":"4143","doubts":[{"from":1,"to":1}]}`
+  })
+}
+
+test "at a lead of 1, one vote settles a hole" with scenarios {
+  with_server(() => {
+    replies = send("a", recover(1, ["HI", "HI", "HK"], `"lead":1`))
+    expect gist(replies) == ["rows 1", "recovered 1 4849"]
+    expect replies[1].contains(`"doubts":[]`)
+  })
+}
+
 test "a request is from the start, or to the end, only if its stretch is" with scenarios {
   with_server(() => {
     middle = "bcdefghijklmnopqrstuvwxyz0123456789"
