@@ -415,6 +415,28 @@ test "faultless rereads never settle two readings' slips the wrong way, where th
   }
 }
 
+test "where two of three readings drop neighboring rows, true rereads restore them at any lead" (
+  seed: Int,
+) {
+  var rng = random.new(seed)
+  tape = List.filled_by(120, at => u8(at))
+  count = rng.between(1, 20)
+  at = rng.between(20, 60)
+  readings: List<List<u8>> = [
+    tape,
+    tape[..at] + tape[at + count..],
+    tape[..at + count] + tape[at + 2 * count..],
+  ]
+  for lead in [Lead(1), Lead(rng.between(2, 8))] {
+    var inquiry = Inquiry.open(readings, lead)
+    for _ in 0..4 {
+      _ = inquiry.play_round(place => copy tape[place.from..place.to])
+    }
+
+    expect inquiry.hex() == codec.hex(tape)
+  }
+}
+
 test "a reread that the recovered tape holds twice gets no vote, whatever slipped" (seed: Int) {
   var rng = random.new(seed)
   block = rng.bytes(60)

@@ -4,7 +4,7 @@ part proofs/report
 import codec
 import ./lineup { Lineup }
 import ./span { Span }
-import ./vote { Column, Lead, Mark, has_hole, has_tie, is_close, majority }
+import ./vote { Column, Lead, Mark, hangs_on_one_vote, has_hole, has_tie, is_close, majority }
 
 // A position in a reading.
 pub data Source { reading: Size, at: Size }
@@ -207,6 +207,15 @@ pub fn doubts(lineup: Lineup, lead: Lead) -> List<Span> {
   // No lead is so small that a tie goes unlisted.
   claim every at, column in recovered(lineup.columns) {
     if has_tie(column) { covers(result, at) }
+  }
+
+  // Nor is a disputed row ever kept or left out by a single vote, without being listed.
+  claim every at, column in recovered(lineup.columns) {
+    if hangs_on_one_vote(column) { covers(result, at) }
+  }
+
+  claim every at, column in lineup.columns {
+    if hangs_on_one_vote(column) { touches(result, recovered(lineup.columns[..at]).size) }
   }
 
   var spans = List<Span>(), at = 0

@@ -78,6 +78,14 @@ pub spec fn is_presence_close(column: Column, lead: Lead) -> Bool {
     < min(lead, column.marks.size + column.skipped_by.size)
 }
 
+// The readings disagree on whether the row is there, and one vote at most keeps it or leaves it
+// out.
+pub spec fn hangs_on_one_vote(column: Column) -> Bool {
+  not column.marks.is_empty()
+    and not column.skipped_by.is_empty()
+    and -1 <= column.marks.size - column.skipped_by.size <= 1
+}
+
 // The holes of a row that was voted out don't matter.
 pub spec fn is_close(column: Column, lead: Lead) -> Bool {
   is_presence_close(column, lead)
