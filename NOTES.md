@@ -1,27 +1,7 @@
 # Notes
 
 ## Open questions
-SPEC.md is a brief, so these were decided without the owner.
-
-- **Is a narrow win "in doubt"?** Yes. A vote is in doubt while some reading dissents and the winner
-  leads by fewer than 2 votes. A call can set another lead. Only a tie makes a row *uncertain*.
-- **Where are a reread's "two places" looked for?** On the whole tape, and not just near the stretch
-  that was asked for, since the volunteer may have wound to the wrong copy of a repeated passage.
-- **What supports a row that no reading got wholly right?** Holes are voted on one by one, so this
-  can happen. Its `support` is then empty, and `dissent` points to the rows that it was built from.
-- **Is blank leader part of the tape?** Yes. It's voted on like any other rows, so a workstation
-  should start and stop every full reading at the same marks.
-- **Is `lead: 1` safe to offer?** It's allowed, and trusts any majority. But if two of three
-  readings drop neighboring stretches of the same length, the two are lined up as changed holes, and
-  real rows can be voted out with no doubt listed. The default lead finds them. The alternatives are
-  to refuse a lead of 1, or to line each reading up a second time, which would double the work.
-- **Must a very long repeat be settled?** One of more than about 500 rows stays in doubt, as no
-  stretch reaches past both copies. Settling it would take rereads of any length.
-- **Should a reread to an end of the tape be believed if it's a row short or long?** It has no say
-  on that end, since the volunteer may have stopped early. So where full readings differ by over 64
-  rows of leader, only rereads that match one of their lengths count, and a leader that was misread
-  by a row can win.
-- **Who may call?** Anyone who can reach the port. There's no sign-in, and nothing is saved.
+None.
 
 ## Rules that must always hold
 1. A tied vote is always marked uncertain. It's never passed off as a byte.
@@ -31,10 +11,14 @@ SPEC.md is a brief, so these were decided without the owner.
 5. A reread that fits equally well in two places doesn't get a vote.
 6. I'm only asked to reread stretches that are still in doubt, and the asking comes to an end.
 7. A tape that's waiting for me never holds up another, and never gets another's rereads.
+8. Whatever the lead, a disputed row is never kept or left out by a single vote without my being told
+   that it's in doubt.
 
 ## Other rules
 - Only the readings that saw a row vote on its holes. All that passed its place vote on whether it
   exists.
+- Holes are voted on one by one, so a row may have no reading that got it wholly right. Its `support`
+  is then empty, and `dissent` points to the rows that it was built from.
 - The order in which the full readings are supplied doesn't change the bytes.
 - A full reading that was cut short counts as having skipped the rest of the tape.
 - A stretch has 12 changes of row on each side of its doubts, so it reaches past a run of like rows.
@@ -43,6 +27,9 @@ SPEC.md is a brief, so these were decided without the owner.
 - When a reread is placed, the holes and rows that are in doubt count neither for nor against a
   place. But a reread can't pick and choose among more than 64 doubtful rows together. Such runs are
   tried three ways: all there, none there, and as the votes stand.
+- A reread to an end of the tape that's a row short or long has no say on that end, since the
+  volunteer may have stopped early.
+- A repeat of more than about 500 rows stays in doubt, as no stretch reaches past both copies.
 - A counted reread votes only between the first and last rows that all its best fits agree on, or
   out to an end of the tape if it was asked to reach one. So it has no say on the doubtful length of
   a run that it stops inside, or on a row beyond an end that it only strayed to.

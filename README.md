@@ -38,7 +38,7 @@ A row is a byte, with a bit for each hole, and rows are sent as hex. Positions c
 
 | The workstation sends | Fields | |
 |-|-|-|
-| `recover` | `readings`, `lead`, `rounds` | Opens a call with 2 to 16 full readings. A disputed vote is in doubt until its winner is `lead` votes ahead (1 to 8, by default 2). The server asks for at most `rounds` rounds of rereads (0 to 32, by default 8). |
+| `recover` | `readings`, `lead`, `rounds` | Opens a call with 2 to 16 full readings. A disputed vote on a hole is in doubt until its winner is `lead` votes ahead (1 to 8, by default 2). One on whether a row exists needs a lead of 2, or `lead` if that's more. The server asks for at most `rounds` rounds of rereads (0 to 32, by default 8). |
 | `reread` | `reading`, `rows` | Answers a `read_again`. It may start and stop a little off, since it's placed by its contents. |
 | `decline` | `reading` | Answers a `read_again` that can't be done. Those doubts aren't asked about again. |
 | `finish` | | Asks for the result now, with the rereads so far. Closing the sending side does that for every call. |
@@ -66,6 +66,9 @@ use 2 GiB and 10 minutes of processor time. After 30 minutes with no answer on i
 waiting call finishes with what it has. A connection is closed if it's silent for an hour, or for a
 minute partway through a line, or if it reads none of its replies for 10 minutes.
 
+Blank leader is voted on like any other rows, so start and stop every full reading at the same
+marks. Where the readings started far apart, by over 64 rows, the leader's length may be a row off.
+
 ## What's proved, and what's tested
 The proofs hold for whichever rows have been lined up together. They start at a message that's been
 parsed, and stop at the values that are put in a reply. They say nothing of a call that ends as
@@ -81,6 +84,7 @@ parsed, and stop at the values that are put in a reply. They say nothing of a ca
 - `doubts` covers just the rows that are in doubt, which include every tied one, whatever the lead.
   It also reaches each place where a row was narrowly voted out. That it has no needless empty
   stretch is only tested.
+- Whatever the lead, `doubts` lists each disputed row that's kept or left out by a single vote.
 
 **Support**
 - A row lists every vote that was cast on it, once, and nothing else: in `dissent` if it was
@@ -115,7 +119,7 @@ parsed, and stop at the values that are put in a reply. They say nothing of a ca
 **Only tested**
 - Which rows are lined up together. It's a heuristic, and like any vote it can be wrong where most
   readings have the same fault. It can also take two readings' drops of neighboring rows for changed
-  holes. Of three readings, that leaves the rows in doubt at the default lead, but not at a lead of 1.
+  holes. Of three readings, that leaves the rows in doubt, and rereads restore them.
 - That a reread with one good place is counted, and whether one that isn't is `ambiguous` or
   `no_fit`. That's tested against a search of every layout on tapes of up to 8 rows, and a plain
   model on tapes of up to 160, both at the tape's ends and between them. Where a long run is in

@@ -335,7 +335,7 @@ fn tape_with_blanks(edit rng: random.Rng) -> List<u8> {
 fn Inquiry.could_be(self, tape: [u8]) -> Bool {
   var reached: List<Int> = [0]
   for column in @lineup.columns {
-    is_optional = column.presence().is_in_doubt(@lead)
+    is_optional = column.is_presence_in_doubt(@lead)
     if column.presence().is_lost() and not is_optional { continue }
     (holes, doubtful) = (column.punched_holes(), column.doubtful_holes(@lead))
     taken = reached

@@ -37,10 +37,9 @@ fn skipping_cost(slot: Slot) -> Int {
 fn slot_of(column: Column, lead: Lead) -> Slot {
   claim every guess: Guess { stands_for(result, column, lead, guess) }
 
-  votes = column.presence()
-  presence: Presence = if votes.is_in_doubt(lead) {
+  presence: Presence = if column.is_presence_in_doubt(lead) {
     :optional
-  } else if votes.is_lost() {
+  } else if column.presence().is_lost() {
     :absent
   } else {
     :required

@@ -27,6 +27,13 @@ test "a narrow majority can't break the tie between two places" {
   expect place(versions, span(8, 13), "brown") == :ambiguous
 }
 
+test "even at a lead of 1, one vote on whether a row exists can't choose between two places" {
+  readings = ["<brown>[brown]", "<brown>[bro!wn]", each("<brown>[brown]", "<brown>[bro!wn]")]
+  versions = versions_of(Lineup.of(readings.map(reading => bytes(reading))).columns, 1)
+  expect place(versions, span(1, 6), "brown") == :ambiguous
+  expect place(versions, span(8, 14), "bro!wn") == :fits(span(0, 6), span(8, 14))
+}
+
 test "a reread has no say on a run that it doesn't see both ends of" {
   versions = versions_from(["abc00000000def", "abc000000000def"])
   expect place(versions, span(1, 14), "0000") == :ambiguous

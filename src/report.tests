@@ -40,7 +40,7 @@ test "the hex agrees with the rows" (small: SmallReadings) {
 test "narrow votes are listed as doubts, even where the row was voted out" {
   lineup = Lineup.of([bytes("abcdefgh"), bytes("aBCdefgh"), bytes("abcdef#gh")])
   expect doubts(lineup, 2) == [Span { from: 1, to: 3 }, Span { from: 6, to: 6 }]
-  expect doubts(lineup, 1).is_empty()
+  expect doubts(lineup, 1) == [Span { from: 6, to: 6 }]
 }
 
 test "a row that was narrowly voted out joins the doubt that it touches" {

@@ -23,12 +23,18 @@ pub fn Tally.is_tied(self) -> Bool { @yes == @no }
 // How far ahead the winner of a disputed vote has to be, for the vote to be out of doubt.
 pub type Lead = Int where 1 <= it <= 8
 
-pub fn Tally.is_in_doubt(self, lead: Lead) -> Bool {
+fn Tally.is_in_doubt(self, lead: Lead) -> Bool {
   @yes > 0 and @no > 0 and (@yes - @no).abs() < lead
 }
 
 // The vote on whether the tape has a row here.
 pub fn Column.presence(self) -> Tally { Tally { yes: @marks.size, no: @skipped_by.size } }
+
+// One vote is never enough to settle that. Two readings that dropped different rows can be lined up
+// as if they had dropped the same ones.
+pub fn Column.is_presence_in_doubt(self, lead: Lead) -> Bool {
+  @presence().is_in_doubt(max(lead, 2))
+}
 
 // The vote on a hole. Only the readings that saw the row take part.
 fn Column.tally(self, hole: Hole) -> Tally {
@@ -72,10 +78,10 @@ pub spec fn is_hole_close(column: Column, hole: Hole, lead: Lead) -> Bool {
   majority(column, hole).abs() < min(lead, column.marks.size)
 }
 
-// The same, of the vote on whether the row is there.
+// The same, of the vote on whether the row is there, whose winner also has to be 2 ahead.
 pub spec fn is_presence_close(column: Column, lead: Lead) -> Bool {
   (column.marks.size - column.skipped_by.size).abs()
-    < min(lead, column.marks.size + column.skipped_by.size)
+    < min(max(lead, 2), column.marks.size + column.skipped_by.size)
 }
 
 // The readings disagree on whether the row is there, and one vote at most keeps it or leaves it
@@ -102,7 +108,7 @@ pub fn Column.doubtful_holes(self, lead: Lead) -> u8 {
 pub fn Column.is_in_doubt(self, lead: Lead) -> Bool {
   claim result == is_close(self, lead)
 
-  @presence().is_in_doubt(lead) or (not @presence().is_lost() and @doubtful_holes(lead) != 0)
+  @is_presence_in_doubt(lead) or (not @presence().is_lost() and @doubtful_holes(lead) != 0)
 }
 
 // The byte that the votes give, or none if any of them is tied.
