@@ -1,6 +1,7 @@
+import codec
 import random
 import ./report
-import ./worn { SmallReading, bytes, read_worn, rows_of }
+import ./worn { SmallReading, bytes, numbered_lines, read_worn, rows_of }
 
 // The recovered text, with "?" for an uncertain row.
 fn recovered(readings: [Str]) -> Text {
@@ -69,4 +70,47 @@ test "a long slip on a tape that's punched twice leaves only the slipped rows un
   block = rng.bytes(20_000)
   tape = block + block
   expect report.bytes_in_hex(Lineup.of([tape, tape[..500] + tape[1500..]])).count("??") == 1000
+}
+
+fn Lineup.doubts(self) -> List<(Int, Int)> {
+  report.doubts(self, 2).map(span => (Int(span.from), Int(span.to)))
+}
+
+// The position at which a reading supports each recovered row, if it does.
+fn Lineup.support_from(self, reading: Size) -> List<Int?> {
+  report.rows(self, Span { from: 0, to: @columns.size })
+    .map(row => row.support.first_where(source => source.reading == reading).map(it => Int(it.at)))
+}
+
+// What `support_from` should give for a reading of just the first `count` rows.
+fn first_rows(count: Size, tape: [u8]) -> List<Int?> {
+  List.filled_by(tape.size, at => if at < count { some(at) } else { none })
+}
+
+test "a reading that jams on a tape that's punched twice lines up with the rows that it read" {
+  tape = numbered_lines(3000, copies: 2)
+  (whole, jammed) = each((Size(0), Size(1)), (Size(1), Size(0)))
+  var readings = List.filled(2, tape)
+  readings[jammed].truncate(12_001)
+  lineup = Lineup.of(readings)
+  expect lineup.doubts() == [(12_001, 36_000)]
+  expect report.bytes_in_hex(lineup) == codec.hex(tape[..12_001]) + "??".repeat(23_999)
+  expect lineup.support_from(whole) == first_rows(36_000, tape)
+  expect lineup.support_from(jammed) == first_rows(12_001, tape)
+}
+
+test "a reading that drops a row and then jams doesn't skip ahead to the next copy" {
+  tape = numbered_lines(3000, copies: 2)
+  lineup = Lineup.of([tape, tape[..6001] + tape[6002..12_001]])
+  expect lineup.doubts() == [(6001, 6002), (12_001, 36_000)]
+  expect report.bytes_in_hex(lineup).count("??") == 24_000
+}
+
+test "a reading that jams on a tape of twelve copies lines up with the rows that it read" {
+  tape = numbered_lines(1500, copies: 12)
+  lineup = Lineup.of([tape, tape, copy tape[..30_001]])
+  expect lineup.doubts() == [(30_001, 108_000)]
+  expect report.bytes_in_hex(lineup) == codec.hex(tape)
+  expect report.rows(lineup, Span { from: 0, to: tape.size }).all(row => row.dissent.is_empty())
+  expect lineup.support_from(2) == first_rows(30_001, tape)
 }
