@@ -1,7 +1,7 @@
 import codec
 import random
 import ./report
-import ./worn { SmallReading, bytes, numbered_lines, read_worn, rows_of }
+import ./worn { Seen, SmallReading, bytes, numbered_lines, read_worn, rows_of, trace_worn }
 
 // The recovered text, with "?" for an uncertain row.
 fn recovered(readings: [Str]) -> Text {
@@ -113,4 +113,69 @@ test "a reading that jams on a tape of twelve copies lines up with the rows that
   expect report.bytes_in_hex(lineup) == codec.hex(tape)
   expect report.rows(lineup, Span { from: 0, to: tape.size }).all(row => row.dissent.is_empty())
   expect lineup.support_from(2) == first_rows(30_001, tape)
+}
+
+// Lines up faultless readings that stop after so many rows each.
+fn expect_true_places(tape: [u8], sizes: [Size]) {
+  lineup = Lineup.of(sizes.map(size => copy tape[..size]))
+  expect lineup.columns.size == sizes.max()
+  expect lineup.columns.map(column => column.marks.map(mark => Int(mark.at)))
+    == List.filled_by(lineup.columns.size, at => List.filled(sizes.count(size => at < size), at))
+}
+
+test "wherever a reading of any short tape of two rows is cut, each row is in its true place" {
+  size = each(2..=9)
+  for bits in 0..1 << size {
+    tape = List.filled_by(size, at => u8((bits >> at) & 1))
+    for cut in 1..size {
+      expect_true_places(tape, [size, cut])
+      expect_true_places(tape, [cut, size, cut])
+    }
+  }
+}
+
+// A block of noise or of numbered lines, punched up to 40 times, with or without leader and
+// trailer.
+fn repeated_tape(min_block: Size, edit rng: random.Rng) -> List<u8> {
+  size = rng.between(min_block, [min_block + 10, 300, 1500][rng.below(3)])
+  block = if rng.chance(0.5) { rng.bytes(size) } else { numbered_lines(size.ceil_div(6), 1) }
+  copies = rng.between(1, min(40, 4000 / size))
+  blank = List.filled(if rng.chance(0.5) { 0 } else { rng.below(30) }, u8(0))
+  blank + List.filled(copies, block).flat_map(rows => rows) + blank
+}
+
+test "however many faultless readings are cut short, each row is in its true place" (seed: Int) {
+  var rng = random.new(seed)
+  tape = repeated_tape(1, edit rng)
+  var sizes = List.filled(rng.between(1, 2), Size(tape.size))
+  for _ in 0..rng.between(1, 4) { sizes.push(rng.between(1, tape.size)) }
+  rng.shuffle(edit sizes)
+  expect_true_places(tape, sizes)
+}
+
+// Reading 0 reached the end. Wear can blur which neighbor a row is, but no more than that.
+fn expect_near_true_places(readings: [List<Seen>]) {
+  var origin = 0
+  for column in Lineup.of(readings.map(rows => rows.map(seen => seen.row))).columns {
+    if column.marks.first_where(mark => mark.reading == 0) is some(mark) {
+      origin = readings[0][mark.at].origin
+    }
+
+    for mark in column.marks {
+      expect (readings[mark.reading][mark.at].origin - origin).abs() <= 8
+    }
+  }
+}
+
+test "worn readings that jam line up with the rows that they read, on any number of copies" (
+  seed: Int,
+) {
+  var rng = random.new(seed)
+  tape = repeated_tape(30, edit rng)
+  var readings = List.filled_by(rng.between(1, 2), _ => trace_worn(tape, 0.01, edit rng))
+  for _ in 0..rng.between(1, 2) {
+    readings.push(trace_worn(tape[..rng.between(20, tape.size)], 0.01, edit rng))
+  }
+
+  expect_near_true_places(readings)
 }

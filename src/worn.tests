@@ -14,19 +14,27 @@ pub fn numbered_lines(count: Size, copies: Size) -> List<u8> {
   bytes(List.filled_by(count, line => "{line.zero_pad(5)}\n").join("").repeat(copies))
 }
 
+// A row of a reading, and where on the tape it came from.
+pub data Seen { row: u8, origin: Size }
+
 // Reads `tape`. Each row has a `wear` chance of being changed, dropped or repeated.
 pub fn read_worn(tape: [u8], wear: F64, edit rng: Rng) -> List<u8> {
-  var rows = List<u8>()
-  for row in tape {
+  trace_worn(tape, wear, edit rng).map(seen => seen.row)
+}
+
+pub fn trace_worn(tape: [u8], wear: F64, edit rng: Rng) -> List<Seen> {
+  var rows = List<Seen>()
+  for origin, row in tape {
+    seen = Seen { row, origin }
     if not rng.chance(wear) {
-      rows.push(row)
+      rows.push(seen)
       continue
     }
 
     match rng.below(4) {
       0 => {}
-      1 => rows.extend([row, row])
-      else => rows.push(row ^ (u8(1) << rng.below(8)))
+      1 => rows.extend([seen, seen])
+      else => rows.push(Seen { row: row ^ (u8(1) << rng.below(8)), origin })
     }
   }
 
