@@ -13,6 +13,8 @@ None.
 7. A tape that's waiting for me never holds up another, and never gets another's rereads.
 8. Whatever the lead, a disputed row is never kept or left out by a single vote without my being told
    that it's in doubt.
+9. Beside faultless full readings, one that was only cut short supports each row that it read, in
+   its true place.
 
 ## Other rules
 - Only the readings that saw a row vote on its holes. All that passed its place vote on whether it
@@ -20,7 +22,12 @@ None.
 - Holes are voted on one by one, so a row may have no reading that got it wholly right. Its `support`
   is then empty, and `dissent` points to the rows that it was built from.
 - The order in which the full readings are supplied doesn't change the bytes.
-- A full reading that was cut short counts as having skipped the rest of the tape.
+- A full reading that was cut short counts as having skipped the rest of the tape. Where its later
+  rows would fit just as well in a later copy, they belong in the earliest. Wear that happens to favor
+  a later copy doesn't move them.
+- So a row that's missing from the tape's last run is missing from the run's end, not its start.
+- A reading whose last rows clearly fit the end of the tape better is taken to have slipped, and not
+  to have been cut short. A single row isn't enough to show a slip of over 16 rows.
 - A stretch has 12 changes of row on each side of its doubts, so it reaches past a run of like rows.
   That doubles after each reread that didn't get to vote on the doubt, up to 512 rows a side. So
   deep inside a block that's punched twice, every reread is ambiguous, and the doubt stays.

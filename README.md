@@ -69,6 +69,11 @@ minute partway through a line, or if it reads none of its replies for 10 minutes
 Blank leader is voted on like any other rows, so start and stop every full reading at the same
 marks. Where the readings started far apart, by over 64 rows, the leader's length may be a row off.
 
+A full reading that was cut short lines up with the rows that it read, however many copies the tape
+has, and counts as having skipped the rest. But a slip of many hundreds of rows, on a tape of more
+than ten copies, may leave too many rows in doubt. So may a slip that's taken for a jam, as it can
+be among records that differ in very few rows.
+
 ## What's proved, and what's tested
 The proofs hold for whichever rows have been lined up together. They start at a message that's been
 parsed, and stop at the values that are put in a reply. They say nothing of a call that ends as
@@ -120,6 +125,9 @@ parsed, and stop at the values that are put in a reply. They say nothing of a ca
 - Which rows are lined up together. It's a heuristic, and like any vote it can be wrong where most
   readings have the same fault. It can also take two readings' drops of neighboring rows for changed
   holes. Of three readings, that leaves the rows in doubt, and rereads restore them.
+- That a reading that was cut short supports each row in its true place. That's tested on every cut
+  of every tape of up to 9 rows of two values, and on drawn tapes of up to 40 copies, with and without
+  wear.
 - That a reread with one good place is counted, and whether one that isn't is `ambiguous` or
   `no_fit`. That's tested against a search of every layout on tapes of up to 8 rows, and a plain
   model on tapes of up to 160, both at the tape's ends and between them. Where a long run is in

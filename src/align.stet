@@ -1,6 +1,7 @@
 // Finds the cheapest way to line a reading up with the columns of earlier ones. This is Gotoh's
 // algorithm, with each cost summed over the readings that are already in the column.
 import ./corridor
+import ./jam
 import ./span { Span }
 import ./vote { Column }
 
@@ -49,17 +50,33 @@ pub spec fn uses_up(steps: [Step], columns: Int, rows: Int) -> Bool {
     and steps.count(step => step is not :skipped) == rows
 }
 
-pub fn steps(columns: [Column], rows: [u8]) -> List<Step> {
+// A full reading may have been cut short, or may go on where the earlier ones were.
+pub fn steps_of_full(columns: [Column], rows: [u8]) -> List<Step> {
+  claim uses_up(result, columns.size, rows.size)
+
+  shared = jam.shared_part(columns, rows)
+  steps(columns[..shared.column], rows[..shared.row], may_stop: true)
+    + List.filled(columns.size - shared.column, Step.skipped)
+    + List.filled(rows.size - shared.row, Step.extra)
+}
+
+// With `may_stop`, a tie between stopping early and slipping further back goes to stopping.
+pub fn steps(columns: [Column], rows: [u8], may_stop: Bool = false) -> List<Step> {
   claim uses_up(result, columns.size, rows.size)
 
   if columns.is_empty() { return List.filled(rows.size, Step.extra) }
-  steps_within(corridor.find(columns, rows), columns, rows)
+  steps_within(corridor.find(columns, rows), columns, rows, may_stop)
 }
 
-fn steps_within(spans: [Span], columns: [Column], rows: [u8]) -> List<Step> {
+fn steps_within(
+  spans: [Span],
+  columns: [Column],
+  rows: [u8],
+  may_stop: Bool = false,
+) -> List<Step> {
   claim uses_up(result, columns.size, rows.size)
 
-  choices = choose(spans, columns, rows)
+  choices = choose(spans, columns, rows, may_stop)
   var path = List<Step>(), i: Size = columns.size, j: Size = rows.size
   var slip: Step? = none
   while i > 0 or j > 0 {
@@ -79,7 +96,7 @@ fn steps_within(spans: [Span], columns: [Column], rows: [u8]) -> List<Step> {
 
 // Fills in the corridor's part of the table, whose cell (i, j) lines up the first i columns with
 // the first j rows.
-fn choose(spans: [Span], columns: [Column], rows: [u8]) -> List<List<Choice>> {
+fn choose(spans: [Span], columns: [Column], rows: [u8], may_stop: Bool) -> List<List<Choice>> {
   var table = List<List<Choice>>()
   var best = List.filled(rows.size + 1, unreachable)
   var skipping = List.filled(rows.size + 1, unreachable)
@@ -97,8 +114,8 @@ fn choose(spans: [Span], columns: [Column], rows: [u8]) -> List<List<Choice>> {
 
     choices.reserve(span.size())
     for j in span.from..span.to {
-      new_skip = best[j] + slip_cost * seen
-      new_extra = left + slip_cost * passed
+      new_skip = best[j] + slip_cost * seen - Int(may_stop and j == rows.size)
+      new_extra = left + slip_cost * passed - Int(may_stop and i == columns.size)
       continues_skip = skipping[j] <= new_skip
       continues_extra = extra <= new_extra
       skipping[j] = min(skipping[j], new_skip) + gap_cost * seen

@@ -10,18 +10,32 @@ const landmark_worth = 32  // The rows of slippage that it takes to outweigh one
 const lookback = 256       // How many false landmarks in a row a route can pass over.
 const min_spacing = 256    // A passage that recurs sooner may be part of a run.
 const max_copies = 10      // Among more, wear would often pair a copy with the wrong one.
+const sure_after = 8       // A landmark is sure once its route goes on through this many more.
 const min_radius = 8
 const cell_budget = 64_000_000
 
 // A cell of the table: the first `column` columns line up with the first `row` rows.
-data Point { column: Size, row: Size }
+pub data Point { column: Size, row: Size }
 
-fn Point.offset(self) -> Int { @column - @row }
+pub fn Point.offset(self) -> Int { @column - @row }
+
+pub fn Point.plus(self, other: Point) -> Point {
+  Point { column: @column + other.column, row: @row + other.row }
+}
 
 // For each count of columns, from none to all, returns the counts of rows that are worth trying.
 // Neither end of these spans ever moves back, and they hold a path from corner to corner.
 pub fn find(columns: [Column], rows: [u8]) -> List<Span> {
-  route = best_route(landmarks(columns, rows), Point { column: columns.size, row: rows.size })
+  var draft = List<u8>(), column_of = List<Size>()
+  for at, column in columns {
+    if column.presence().is_lost() { continue }
+    draft.push(column.punched_holes())
+    column_of.push(at)
+  }
+
+  found = landmarks(draft, rows, max_copies)
+    .map(point => Point { ..point, column: column_of[point.column] })
+  route = best_route(found, Point { column: columns.size, row: rows.size })
   max_radius = max(cell_budget / (2 * (columns.size + rows.size + 1)), min_radius)
 
   // Join the landmarks with straight lines.
@@ -41,6 +55,13 @@ pub fn find(columns: [Column], rows: [u8]) -> List<Span> {
   widen(guide, radii, rows.size)
 }
 
+// How far the landmarks lead, if either side may stop anywhere. With none, that's the start. Only
+// passages that occur once will do, since a side that stops early has fewer copies of the others.
+pub fn last_sure_landmark(draft: [u8], rows: [u8]) -> Point {
+  route = best_route(landmarks(draft, rows, copy_limit: 1), none)
+  route[max(route.size - 1 - sure_after, 0)]
+}
+
 // Takes in every cell that's within a radius of the guide, both along the columns and the rows.
 fn widen(guide: [Int], radii: [Int], row_count: Size) -> List<Span> {
   var spans = List<Span>(), to = 0
@@ -55,14 +76,7 @@ fn widen(guide: [Int], radii: [Int], row_count: Size) -> List<Span> {
 }
 
 // Returns landmarks that don't overlap in the reading, in its order.
-fn landmarks(columns: [Column], rows: [u8]) -> List<Point> {
-  var draft = List<u8>(), column_of = List<Size>()
-  for at, column in columns {
-    if column.presence().is_lost() { continue }
-    draft.push(column.punched_holes())
-    column_of.push(at)
-  }
-
+fn landmarks(draft: [u8], rows: [u8], copy_limit: Size) -> List<Point> {
   in_draft = passages(draft)
   in_reading = passages(rows)
   var found = List<Point>(), free_from = 0
@@ -71,10 +85,9 @@ fn landmarks(columns: [Column], rows: [u8]) -> List<Point> {
     passage = rows.be64(row) else break
     copies = in_reading.get(passage) else continue
     originals = in_draft.get(passage) else continue
-    if copies.size != originals.size { continue }
+    if copies.size != originals.size or copies.size > copy_limit { continue }
 
-    at = originals[copies.partition_point(earlier => earlier < row)]
-    found.push(Point { column: column_of[at], row })
+    found.push(Point { column: originals[copies.partition_point(earlier => earlier < row)], row })
     free_from = row + landmark_rows
   }
 
@@ -85,17 +98,16 @@ fn landmarks(columns: [Column], rows: [u8]) -> List<Point> {
 fn passages(rows: [u8]) -> Map<u64, List<Size>> {
   var places = Map<u64, List<Size>>()
   for at in 0..rows.size { places.get_or_insert(rows.be64(at) else break, []).push(at) }
-  places.retain(
-    (_, at) => at.size <= max_copies
-      and (at.size - 1).all_below(n => at[n + 1] - at[n] >= min_spacing)
-  )
+  places.retain((_, at) => (at.size - 1).all_below(n => at[n + 1] - at[n] >= min_spacing))
   places
 }
 
-// Chooses landmarks to pass on the way to `end`. Slippage counts against a route, because the same
-// fault in two copies of a repeated block makes a false landmark that's far off course.
-fn best_route(candidates: [Point], end: Point) -> List<Point> {
-  points = [Point { column: 0, row: 0 }] + candidates + [end]
+// Chooses landmarks to pass on the way to `end`, if there is one. Slippage counts against a route,
+// because the same fault in two copies of a repeated block makes a false landmark that's far off
+// course.
+fn best_route(candidates: [Point], end: Point?) -> List<Point> {
+  var points = [Point { column: 0, row: 0 }] + candidates
+  if end is some(corner) { points.push(corner) }
   var scores = List.filled(points.size, 0), previous = List.filled(points.size, 0)
   for at in 1..points.size {
     point = points[at]
@@ -112,7 +124,8 @@ fn best_route(candidates: [Point], end: Point) -> List<Point> {
     scores[at] = best + landmark_worth
   }
 
-  var route: List<Point> = [end], at = points.size - 1
+  var at = if end is none { scores.find_max_by(score => score) else 0 } else { points.size - 1 }
+  var route: List<Point> = [points[at]]
   while at > 0 {
     at = previous[at]
     route.push(points[at])

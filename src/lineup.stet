@@ -78,7 +78,7 @@ pub fn Lineup.of(readings: [List<u8>]) -> Lineup {
     rows = readings[reading]
     columns = Span { from: 0, to: lineup.columns.size }
     whole_tape = Extent { columns, from_start: true, to_end: true }
-    lineup.add(reading, rows, Span { from: 0, to: rows.size }, whole_tape)
+    lineup.add(reading, rows, Span { from: 0, to: rows.size }, whole_tape, is_full: true)
   }
 
   lineup
@@ -112,7 +112,14 @@ pub fn Lineup.columns_of(self, reading: Size) -> List<Size> {
 }
 
 // Gives `part` of a new reading its votes, in the columns of `extent`.
-pub fn Lineup.add(edit self, reading: Size, take rows: List<u8>, part: Span, extent: Extent) {
+pub fn Lineup.add(
+  edit self,
+  reading: Size,
+  take rows: List<u8>,
+  part: Span,
+  extent: Extent,
+  is_full: Bool = false,
+) {
   require not @readings.has(reading), part.to <= rows.size, extent.columns.to <= @columns.size
   claim @readings.get(reading) == old rows
   claim positions(@columns, reading) == range_list(part.from, part.to)
@@ -132,7 +139,12 @@ pub fn Lineup.add(edit self, reading: Size, take rows: List<u8>, part: Span, ext
   }
 
   place = extent.columns
-  steps = align.steps(@columns[place.from..place.to], rows[part.from..part.to])
+  steps = if is_full {
+    align.steps_of_full(@columns[place.from..place.to], rows[part.from..part.to])
+  } else {
+    align.steps(@columns[place.from..place.to], rows[part.from..part.to])
+  }
+
   make_room(edit @columns, place.from, steps, @ends, proof_only(@readings))
 
   spec roomy = @columns
