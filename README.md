@@ -127,7 +127,7 @@ parsed, and stop at the values that are put in a reply. They say nothing of a ca
   holes. Of three readings, that leaves the rows in doubt, and rereads restore them.
 - That a reading that was cut short supports each row in its true place. That's tested on every cut
   of every tape of up to 9 rows of two values, and on drawn tapes of up to 40 copies, with and without
-  wear.
+  wear. A script does it on full rolls.
 - That a reread with one good place is counted, and whether one that isn't is `ambiguous` or
   `no_fit`. That's tested against a search of every layout on tapes of up to 8 rows, and a plain
   model on tapes of up to 160, both at the tape's ends and between them. Where a long run is in

@@ -19,12 +19,14 @@ PORT = int(os.environ["PORT"])
 
 
 class Tape:
-    def __init__(self, name, truth, reading_count, wear, **options):
+    def __init__(self, name, truth, reading_count, wear, jams=(), **options):
         self.name, self.truth, self.wear, self.options = name, truth, wear, options
         self.random = random.Random(name)
-        passes = [self.read(0, len(truth)) for _ in range(reading_count)]
+        ends = [len(truth)] * (reading_count - len(jams)) + list(jams)
+        passes = [self.read(0, end) for end in ends]
+        self.seen_at = [origins for _, origins in passes]
         self.readings = {number: rows for number, (rows, _) in enumerate(passes)}
-        self.full_count = reading_count
+        self.full_count, self.has_jam = reading_count, bool(jams)
         self.origins = passes[0][1] + [len(truth)]  # where each row of reading 0 really is
         self.counted, self.outcomes, self.rows_reread = set(range(reading_count)), {}, 0
         self.last_seen, self.spelled = {}, []
@@ -67,6 +69,10 @@ class Tape:
         for source in sources:
             assert source["at"] > self.last_seen.get(source["reading"], -1), row
             self.last_seen[source["reading"]] = source["at"]
+
+        if self.has_jam:
+            origins = [self.seen_at[source["reading"]][source["at"]] for source in sources]
+            assert max(origins) - min(origins) <= 8, row
 
         seen = [self.readings[source["reading"]][source["at"]] for source in sources]
         punched, tied = seen[0], 0
@@ -159,6 +165,21 @@ def check_recovery():
     assert order.index("a scrap") < order.index("the most readings"), order
 
 
+def check_jams():
+    """On full rolls of repeated lines, each row is lined up with rows from the same place."""
+    def lines(count, copies):
+        return b"".join(b"%05d\n" % line for line in range(count)) * copies
+
+    results = play([
+        Tape("two copies", lines(12_500, 2), 3, 0, jams=[50_001], rounds=0),
+        Tape("twelve worn copies", lines(2_070, 12), 3, 0.01, jams=[140_000], rounds=0),
+        Tape("many worn copies", lines(100, 248), 4, 0.01, jams=[60_000, 100_003], rounds=0),
+    ])
+    result = next(result for tape, result in results if tape.name == "two copies")
+    assert result["bytes"] == lines(12_500, 2).hex()
+    assert result["doubts"] == [{"from": 50_001, "to": MAX_ROWS}], result["doubts"]
+
+
 def check_limits():
     connection, lines = connect()
 
@@ -228,6 +249,7 @@ def running_server(**settings):
 if __name__ == "__main__":
     with running_server():
         check_recovery()
+        check_jams()
         check_limits()
         check_hanging_up()
     with running_server(STET_MEMORY="128M"):
