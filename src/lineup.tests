@@ -179,3 +179,9 @@ test "worn readings that jam line up with the rows that they read, on any number
 
   expect_near_true_places(readings)
 }
+
+test "a worn reading that jams in the last of twelve short copies keeps to its own copies" {
+  var rng = random.new(68)
+  tape = List.filled(12, rng.bytes(300)).flat_map(rows => rows)
+  expect_near_true_places([tape.size, 3500].map(size => trace_worn(tape[..size], 0.01, edit rng)))
+}
