@@ -1,5 +1,6 @@
 import random
 import ./lineup { Lineup }
+import ./worn { trace_worn }
 
 test "the spans join the corners, however the passages are shuffled" (seed: Int, order: List<u8>) {
   var rng = random.new(seed)
@@ -44,5 +45,20 @@ test "the corridor follows any slip on a full roll, however often its block is p
     origin = if row < at { row } else { row + count }
     expect in_shorter[origin].from <= row < in_shorter[origin].to
     expect in_tape[row].from <= origin < in_tape[row].to
+  }
+}
+
+test "the corridor keeps to the right copy when wear hides some copies of each passage" (
+  seed: Int,
+) {
+  var rng = random.new(seed)
+  for copies in 9..=14 {
+    tape = List.filled(copies, rng.bytes(300)).flat_map(rows => rows)
+    [first, second] = List.filled_by(2, _ => trace_worn(tape, 0.02, edit rng)) else panic("two")
+    spans = find(Lineup.of([first.map(seen => seen.row)]).columns, second.map(seen => seen.row))
+    for column in 0..first.size by 50 {
+      row = second.partition_point(seen => seen.origin < first[column].origin)
+      expect spans[column].from - 8 <= row < spans[column].to + 8
+    }
   }
 }
