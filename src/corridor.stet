@@ -10,6 +10,7 @@ const landmark_worth = 32  // The rows of slippage that it takes to outweigh one
 const lookback = 256       // How many false landmarks in a row a route can pass over.
 const min_spacing = 256    // A passage that recurs sooner may be part of a run.
 const max_copies = 10      // Among more, wear would often pair a copy with the wrong one.
+const few_copies = 6       // More may be just what wear has left of over `max_copies`.
 const sure_after = 8       // A landmark is sure once its route goes on through this many more.
 const min_radius = 8
 const cell_budget = 64_000_000
@@ -23,6 +24,14 @@ pub fn Point.plus(self, other: Point) -> Point {
   Point { column: @column + other.column, row: @row + other.row }
 }
 
+data Landmark { point: Point, copies: Size = 1 }
+
+// If wear hid different copies on the two sides, the rest pair up wrongly, and all those false
+// landmarks agree with each other. So they count for less where that's likely.
+fn Landmark.worth(self) -> Int {
+  if @copies <= few_copies { landmark_worth } else { landmark_worth / 3 }
+}
+
 // For each count of columns, from none to all, returns the counts of rows that are worth trying.
 // Neither end of these spans ever moves back, and they hold a path from corner to corner.
 pub fn find(columns: [Column], rows: [u8]) -> List<Span> {
@@ -33,8 +42,8 @@ pub fn find(columns: [Column], rows: [u8]) -> List<Span> {
     column_of.push(at)
   }
 
-  found = landmarks(draft, rows, max_copies)
-    .map(point => Point { ..point, column: column_of[point.column] })
+  var found = landmarks(draft, rows)
+  for edit landmark in found { landmark.point.column = column_of[landmark.point.column] }
   route = best_route(found, Point { column: columns.size, row: rows.size })
   max_radius = max(cell_budget / (2 * (columns.size + rows.size + 1)), min_radius)
 
@@ -58,7 +67,7 @@ pub fn find(columns: [Column], rows: [u8]) -> List<Span> {
 // How far the landmarks lead, if either side may stop anywhere. With none, that's the start. Only
 // passages that occur once will do, since a side that stops early has fewer copies of the others.
 pub fn last_sure_landmark(draft: [u8], rows: [u8]) -> Point {
-  route = best_route(landmarks(draft, rows, copy_limit: 1), none)
+  route = best_route(landmarks(draft, rows).filter(landmark => landmark.copies == 1), none)
   route[max(route.size - 1 - sure_after, 0)]
 }
 
@@ -76,18 +85,19 @@ fn widen(guide: [Int], radii: [Int], row_count: Size) -> List<Span> {
 }
 
 // Returns landmarks that don't overlap in the reading, in its order.
-fn landmarks(draft: [u8], rows: [u8], copy_limit: Size) -> List<Point> {
+fn landmarks(draft: [u8], rows: [u8]) -> List<Landmark> {
   in_draft = passages(draft)
   in_reading = passages(rows)
-  var found = List<Point>(), free_from = 0
+  var found = List<Landmark>(), free_from = 0
   for row in 0..rows.size {
     if row < free_from { continue }
     passage = rows.be64(row) else break
     copies = in_reading.get(passage) else continue
     originals = in_draft.get(passage) else continue
-    if copies.size != originals.size or copies.size > copy_limit { continue }
+    if copies.size != originals.size { continue }
 
-    found.push(Point { column: originals[copies.partition_point(earlier => earlier < row)], row })
+    column = originals[copies.partition_point(earlier => earlier < row)]
+    found.push(Landmark { point: Point { column, row }, copies: copies.size })
     free_from = row + landmark_rows
   }
 
@@ -98,15 +108,18 @@ fn landmarks(draft: [u8], rows: [u8], copy_limit: Size) -> List<Point> {
 fn passages(rows: [u8]) -> Map<u64, List<Size>> {
   var places = Map<u64, List<Size>>()
   for at in 0..rows.size { places.get_or_insert(rows.be64(at) else break, []).push(at) }
-  places.retain((_, at) => (at.size - 1).all_below(n => at[n + 1] - at[n] >= min_spacing))
+  places.retain(
+    (_, at) => at.size <= max_copies
+      and (at.size - 1).all_below(n => at[n + 1] - at[n] >= min_spacing)
+  )
   places
 }
 
 // Chooses landmarks to pass on the way to `end`, if there is one. Slippage counts against a route,
 // because the same fault in two copies of a repeated block makes a false landmark that's far off
 // course.
-fn best_route(candidates: [Point], end: Point?) -> List<Point> {
-  var points = [Point { column: 0, row: 0 }] + candidates
+fn best_route(candidates: [Landmark], end: Point?) -> List<Point> {
+  var points = [Point { column: 0, row: 0 }] + candidates.map(landmark => landmark.point)
   if end is some(corner) { points.push(corner) }
   var scores = List.filled(points.size, 0), previous = List.filled(points.size, 0)
   for at in 1..points.size {
@@ -121,7 +134,7 @@ fn best_route(candidates: [Point], end: Point?) -> List<Point> {
       }
     }
 
-    scores[at] = best + landmark_worth
+    scores[at] = best + (candidates.get(at - 1)?.worth() else 0)
   }
 
   var at = if end is none { scores.find_max_by(score => score) else 0 } else { points.size - 1 }
