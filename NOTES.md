@@ -23,9 +23,9 @@ None.
   is then empty, and `dissent` points to the rows that it was built from.
 - The order in which the full readings are supplied doesn't change the bytes.
 - A full reading that was cut short counts as having skipped the rest of the tape. Where its later
-  rows would fit just as well in a later copy, they belong in the earliest. Wear that happens to favor
-  a later copy doesn't move them.
-- So a row that's missing from the tape's last run is missing from the run's end, not its start.
+  rows would fit just as well in a later copy, they belong in the earliest. Ordinary wear that happens
+  to favor a later copy doesn't move them.
+- A reading that's a row short in the tape's last run, such as its trailer, skipped the run's last row.
 - A reading whose last rows clearly fit the end of the tape better is taken to have slipped, and not
   to have been cut short. A single row isn't enough to show a slip of over 16 rows.
 - A stretch has 12 changes of row on each side of its doubts, so it reaches past a run of like rows.
