@@ -1,7 +1,10 @@
 // The recovery of one tape, in rounds. Each round asks for the stretches in doubt, so that it takes
 // one pass over the tape, and then counts the rereads that came back.
+import ./align
+import ./corridor { Point }
 import ./fit { fits_in_two_places }
-import ./lineup { Extent, Lineup, votes_of }
+import ./layout { Layout }
+import ./lineup { Lineup, votes_of }
 import ./placing { Placement }
 import ./span { Span }
 import ./stretches { Doubt, Stretch }
@@ -241,8 +244,9 @@ fn count(
         lineup.find(ids[place.to - 1], place.to - 1) + 1
       }
 
-      lineup.add(request.reading, copy rows, part, Extent {
-        columns: Span { from, to },
+      lineup.add(request.reading, copy rows, Layout {
+        start: Point { column: from, row: part.from },
+        steps: align.steps(lineup.columns[from..to], rows[part.from..part.to]),
         from_start,
         to_end,
       })

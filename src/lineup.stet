@@ -2,7 +2,8 @@
 part proofs/lineup
 
 import ./align
-import ./span { Span }
+import ./corridor { Point }
+import ./layout { Layout }
 import ./vote { Column, Mark }
 
 pub type Lineup {
@@ -16,10 +17,6 @@ pub type Lineup {
 
 // The places just beyond the tape. Those that read from or to its very end are in `skipped_by`.
 data Ends { start: Column = Column {}, end: Column = Column {} }
-
-// Where a reading votes. It has a say beyond the first or the last column only if it was read from
-// or to that end, since one that just stopped there might have gone on.
-pub data Extent { columns: Span, from_start: Bool, to_end: Bool }
 
 pub spec fn has_row(readings: Map<Size, List<u8>>, mark: Mark) -> Bool {
   readings.get(mark.reading) is some(rows) and mark.at < rows.size and rows[mark.at] == mark.row
@@ -76,9 +73,12 @@ pub fn Lineup.of(readings: [List<u8>]) -> Lineup {
     }
 
     rows = readings[reading]
-    columns = Span { from: 0, to: lineup.columns.size }
-    whole_tape = Extent { columns, from_start: true, to_end: true }
-    lineup.add(reading, rows, Span { from: 0, to: rows.size }, whole_tape, is_full: true)
+    lineup.add(reading, rows, Layout {
+      start: Point { column: 0, row: 0 },
+      steps: align.steps_of_full(lineup.columns, rows),
+      from_start: true,
+      to_end: true,
+    })
   }
 
   lineup
@@ -111,19 +111,13 @@ pub fn Lineup.columns_of(self, reading: Size) -> List<Size> {
   found
 }
 
-// Gives `part` of a new reading its votes, in the columns of `extent`.
-pub fn Lineup.add(
-  edit self,
-  reading: Size,
-  take rows: List<u8>,
-  part: Span,
-  extent: Extent,
-  is_full: Bool = false,
-) {
-  require not @readings.has(reading), part.to <= rows.size, extent.columns.to <= @columns.size
+// Gives a new reading its votes.
+pub fn Lineup.add(edit self, reading: Size, take rows: List<u8>, layout: Layout) {
+  require not @readings.has(reading)
+  require layout.end().row <= rows.size, layout.end().column <= @columns.size
   claim @readings.get(reading) == old rows
-  claim positions(@columns, reading) == range_list(part.from, part.to)
-  claim if extent.from_start and extent.to_end and extent.columns.size() == old @columns.size {
+  claim positions(@columns, reading) == range_list(layout.start.row, layout.end().row)
+  claim if layout.from_start and layout.to_end and columns_in(layout.steps) == old @columns.size {
     votes_throughout(@columns, @ends, reading)
   }
 
@@ -138,23 +132,19 @@ pub fn Lineup.add(
     if (old self).has_whole(other) { @has_whole(other) }
   }
 
-  place = extent.columns
-  steps = if is_full {
-    align.steps_of_full(@columns[place.from..place.to], rows[part.from..part.to])
-  } else {
-    align.steps(@columns[place.from..place.to], rows[part.from..part.to])
-  }
-
-  make_room(edit @columns, place.from, steps, @ends, proof_only(@readings))
+  (start, steps) = (layout.start, layout.steps[..])
+  make_room(edit @columns, start.column, steps, @ends, proof_only(@readings))
 
   spec roomy = @columns
   spec earlier = @readings
-  cast_votes(edit @columns, place.from, steps, reading, rows, part.from)
+  cast_votes(edit @columns, start.column, steps, reading, rows, start.row)
   @readings[reading] = rows
-  proof votes_are_added(roomy, @columns, place.from, steps, reading, part.from)
-  proof votes_are_sound(roomy, @columns, place.from, steps, reading, part.from, earlier, @readings)
-  if extent.from_start { @ends.start.skipped_by.push(reading) }
-  if extent.to_end { @ends.end.skipped_by.push(reading) }
+  proof votes_are_added(roomy, @columns, start.column, steps, reading, start.row)
+  proof votes_are_sound(
+    roomy, @columns, start.column, steps, reading, start.row, earlier, @readings,
+  )
+  if layout.from_start { @ends.start.skipped_by.push(reading) }
+  if layout.to_end { @ends.end.skipped_by.push(reading) }
 }
 
 // Gives a reading a vote for each step, in the columns from `from`. Its first mark is row `first`.

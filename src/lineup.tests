@@ -2,6 +2,7 @@ import codec
 import random
 import ./report
 import ./worn { Seen, SmallReading, bytes, numbered_lines, read_worn, rows_of, trace_worn }
+import ./span { Span }
 
 // The recovered text, with "?" for an uncertain row.
 fn recovered(readings: [Str]) -> Text {
