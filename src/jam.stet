@@ -3,9 +3,10 @@
 // Instead the reading is followed from the start, for as long as it differs only by wear.
 //
 // It may be the earlier readings that were cut short, so the two sides are treated alike.
+import ./changes
 import ./corridor { Point }
 import ./reach { Reach, most_worth, reaches, rows_per_fault }
-import ./vote { Column }
+import ./vote { Column, holes_apart }
 
 const stride = 16      // How many faults to look past, before moving on.
 const last_faults = 4  // No rows follow a reading's last faults to make up for them, so these pass.
@@ -34,6 +35,32 @@ pub fn shared_part(columns: [Column], rows: [u8]) -> Point {
   if find_stop(draft, rows, start) is none { return whole }
   stop = find_stop(draft, rows, corridor.last_sure_landmark(draft, rows)) else return whole
   Point { column: column_of[past_run(draft, stop.column) - 1] + 1, row: past_run(rows, stop.row) }
+}
+
+// How far a piece and the tape go on together, from an end that both reached. Unlike a full
+// reading, a piece is no likelier to stop at the tape's other end than anywhere else.
+pub fn piece_stop(draft: [u8], rows: [u8]) -> Point {
+  require draft.size > 0, rows.size > 0
+
+  last = rows[rows.size - 1]
+  run_start = rows.find_last_where(row => row != last).map(at => at + 1) else 0
+  body = rows[..run_start + 1]
+  landmark = corridor.last_sure_landmark(draft, body)
+  followed = follow(draft, body, landmark, is_piece: true).map(found => found.0) else landmark
+  stop = followed.straight_on(draft.size, body.size)
+
+  // A reader may stutter as it jams, so the last row's repeats go only as far as the tape has them.
+  repeats = draft[stop.column..].first_items(rows.size - body.size)
+  var column = max(stop.column, 1), score = 0, best = 0
+  for at, row in repeats {
+    score += if holes_apart(row, last) <= 1 { 1 } else { -1 }
+    if score > best {
+      best = score
+      column = stop.column + at + 1
+    }
+  }
+
+  Point { column, row: if column == draft.size { stop.row + repeats.size } else { rows.size } }
 }
 
 // Inside a run, the alignment is given some slack. It can then have this reading skip the same
@@ -105,7 +132,7 @@ fn reaches_back(draft: [u8], rows: [u8]) -> List<Reach> {
 }
 
 // Follows both sides until one runs out. Also returns how far long slips moved the draft ahead.
-fn follow(draft: [u8], rows: [u8], from: Point) -> (Point, Int)? {
+fn follow(draft: [u8], rows: [u8], from: Point, is_piece: Bool = false) -> (Point, Int)? {
   var at = from, slipped = 0
   loop {
     (draft_left, rows_left) = (draft[at.column..], rows[at.row..])
@@ -121,7 +148,16 @@ fn follow(draft: [u8], rows: [u8], from: Point) -> (Point, Int)? {
 
     if best.worth() > 0 {
       at = at.plus(best.point)
-    } else if past_slip(draft_left, rows_left) is some(next) {
+      continue
+    }
+
+    past = if is_piece {
+      past_piece_slip(draft_left, rows_left)
+    } else {
+      past_slip(draft_left, rows_left, min(draft_left.size, rows_left.size))
+    }
+
+    if past is some(next) {
       at = at.plus(next)
       slipped += next.offset()
     } else {
@@ -133,9 +169,18 @@ fn follow(draft: [u8], rows: [u8], from: Point) -> (Point, Int)? {
   }
 }
 
-// Gets past rows that only one side has, or that one garbled, to the nearest good match.
-fn past_slip(draft: [u8], rows: [u8]) -> Point? {
-  left = min(draft.size, rows.size)
+// Enough has to follow a piece's slip to show that it happened. Otherwise its last few rows could
+// give it a say on the whole way to wherever they match.
+fn past_piece_slip(draft: [u8], rows: [u8]) -> Point? {
+  left = min(changes.count(draft), changes.count(rows))
+  past = try past_slip(draft, rows, left)
+  passed_over = (changes.count(draft[..past.column]) - changes.count(rows[..past.row])).abs()
+  if left >= min(passed_over, changes.enough) { past } else { none }
+}
+
+// Gets past rows that only one side has, or that one garbled, to the nearest good match. `left` is
+// how many rows there are to go by.
+fn past_slip(draft: [u8], rows: [u8], left: Size) -> Point? {
   var wanted = (left / 2).clamp(rows_per_fault, sure_rows)
 
   // Wear just before the slip may have hidden where it starts, so also look from a bit further on.

@@ -5,6 +5,8 @@ pub type Hole = Int where 0 <= it < 8
 
 pub fn has_hole(row: u8, hole: Hole) -> Bool { ((row >> hole) & 1) == 1 }
 
+pub fn holes_apart(one: u8, other: u8) -> Int { (one ^ other).count_ones() }
+
 // What a reading saw: `row`, at position `at` in that reading.
 pub data Mark { reading: Size, at: Size, row: u8 }
 

@@ -9,6 +9,19 @@ pub fn rows_of(reading: SmallReading) -> List<u8> { reading.map(row => u8(row)) 
 
 pub fn bytes(text: Str) -> List<u8> { copy text.bytes }
 
+pub fn blank(count: Size) -> List<u8> { List.filled(count, u8(0)) }
+
+// Rows drawn at random, with none blank and no two neighbors alike.
+pub fn varied_tape(size: Size, seed: Int = 1) -> List<u8> {
+  var rng = random.new(seed), tape = List<u8>()
+  while tape.size < size {
+    row = u8(rng.between(1, 255))
+    if tape.last() != row { tape.push(row) }
+  }
+
+  tape
+}
+
 // The lines 00000, 00001 and so on, punched `copies` times.
 pub fn numbered_lines(count: Size, copies: Size) -> List<u8> {
   bytes(List.filled_by(count, line => "{line.zero_pad(5)}\n").join("").repeat(copies))

@@ -1,0 +1,76 @@
+// A reading of only part of a tape, and how it's laid along the columns once its place is known.
+import ./align { Step }
+import ./corridor { Point }
+import ./jam
+import ./layout { Layout, OpenEnds }
+import ./vote { Column }
+
+// A flag says that the piece reached that end of the tape.
+pub data Piece { rows: List<u8>, from_start: Bool = false, to_end: Bool = false }
+  where rows.size > 0
+
+// The columns and rows from `start` up to `end` are the same part of the tape.
+pub data Overlap { start: Point, end: Point }
+
+pub fn Overlap.row_count(self) -> Int { @end.row - @start.row }
+
+pub fn Overlap.steps(self, columns: [Column], rows: [u8]) -> List<Step> {
+  align.steps(columns[@start.column..@end.column], rows[@start.row..@end.row], may_stop: true)
+}
+
+// It's flagged for an end that another reading has reached, so its contents needn't place it.
+pub fn Piece.is_anchored(self, open: OpenEnds) -> Bool {
+  (@from_start and not open.start) or (@to_end and not open.end)
+}
+
+// Follows the piece from the end that it's flagged for.
+pub fn Piece.anchored_overlap(self, columns: [Column]) -> Overlap {
+  // Beyond the rows that won their votes, the losers may be the only readings that got so far.
+  first_kept = columns.find_where(column => not column.presence().is_lost()) else 0
+  last_kept = columns.find_last_where(column => not column.presence().is_lost()) else 0
+  column_of = List
+    .filled_by(columns.size, at => Size(at))
+    .filter(at => not (first_kept < at < last_kept and columns[at].presence().is_lost()))
+  draft = column_of.map(at => columns[at].punched_holes())
+
+  if @from_start {
+    stop = jam.piece_stop(draft, @rows)
+    Overlap {
+      start: Point { column: 0, row: 0 },
+      end: Point { column: column_of[stop.column - 1] + 1, row: stop.row },
+    }
+  } else {
+    stop = jam.piece_stop(draft.reversed(), @rows.reversed())
+    Overlap {
+      start: Point { column: column_of[draft.size - stop.column], row: @rows.size - stop.row },
+      end: Point { column: columns.size, row: @rows.size },
+    }
+  }
+}
+
+// A piece votes from its first row to its last, and out to an end that it's flagged for. Its rows
+// past an open end lengthen the tape, and those past any other get no vote.
+pub fn Piece.layout(self, columns: [Column], open: OpenEnds, overlap: Overlap) -> Layout {
+  var laid = Layout {
+    start: Point { column: 0, row: 0 },
+    steps: List.filled(overlap.start.row, Step.extra)
+      + List.filled(overlap.start.column, Step.skipped)
+      + overlap.steps(columns, @rows)
+      + List.filled(columns.size - overlap.end.column, Step.skipped)
+      + List.filled(@rows.size - overlap.end.row, Step.extra),
+    from_start: @from_start,
+    to_end: @to_end,
+  }
+
+  if not @from_start {
+    if not open.start { laid.trim_start(:extra) }
+    laid.trim_start(:skipped)
+  }
+
+  if not @to_end {
+    if not open.end { laid.trim_end(:extra) }
+    laid.trim_end(:skipped)
+  }
+
+  laid
+}
