@@ -3,7 +3,7 @@ part proofs/lineup
 
 import ./align
 import ./corridor { Point }
-import ./layout { Layout }
+import ./layout { Layout, OpenEnds }
 import ./vote { Column, Mark }
 
 pub type Lineup {
@@ -94,6 +94,10 @@ fn typical_first(readings: [List<u8>]) -> List<Size> {
   List
     .filled_by(readings.size, reading => Size(reading))
     .sorted_by(reading => ((readings[reading].size - usual).abs(), readings[reading][..]))
+}
+
+pub fn Lineup.open_ends(self) -> OpenEnds {
+  OpenEnds { start: @ends.start.skipped_by.is_empty(), end: @ends.end.skipped_by.is_empty() }
 }
 
 // Where a column is now, given where it once was. Columns only ever move toward the end.

@@ -1,0 +1,178 @@
+import codec
+import random
+import ./report
+import ./worn { Seen, SmallReading, blank, numbered_lines, rows_of, trace_worn, varied_tape }
+
+fn Joined.hex(self) -> Text { report.bytes_in_hex(@lineup) }
+
+fn Joined.counted(self) -> List<Size> { @lineup.readings.keys().sorted() }
+
+test "a piece joins once another has bridged the gap to it" {
+  tape = varied_tape(900)
+  joined = join([], [tape[..400], tape[550..], tape[350..600]].map(rows => Piece { rows }))
+  expect joined.counted() == [0, 1, 2] and joined.hex() == codec.hex(tape)
+  expect joined.lineup.open_ends() == OpenEnds { start: true, end: true }
+}
+
+test "a piece that closes an end lets another line up from there, though it fits nowhere" {
+  tape = varied_tape(900)
+  joined = join(
+    [],
+    [
+      Piece { rows: tape[890..], to_end: true },
+      Piece { rows: tape[600..], to_end: true },
+      Piece { rows: tape[..700] },
+      Piece { rows: tape[..10], from_start: true },
+    ],
+  )
+
+  expect joined.counted() == [0, 1, 2] and joined.hex() == codec.hex(tape)
+  expect joined.lineup.columns_of(0) == List.filled_by(10, at => Size(890 + at))
+  expect joined.lineup.open_ends() == OpenEnds { start: true }
+}
+
+test "a piece stays out if a later one supplies its second place, as does any that needed it" {
+  body = varied_tape(1500)
+  tape = body[..1200] + body[750..1050] + body[1200..]
+  var pieces =
+    [tape[..950], tape[750..1050], tape[900..1260], tape[1150..1600]].map(rows => Piece { rows })
+  expect join([], pieces[..2]).counted() == [0, 1]
+  joined = join([], pieces)
+  expect joined.counted() == [0, 2, 3] and joined.ambiguous.has(1)
+  expect joined.hex() == codec.hex(tape[..1600])
+
+  // Here the second place is before the start, and the third piece only overlaps the second.
+  pieces = [
+    body[100..950],
+    body[750..1050],
+    body[1000..1200],
+    (body[700..1050] + body[..200])[..],
+  ].map(rows => Piece { rows })
+  for at in 0..50 { pieces[3].rows[at] ^= 255 }
+  expect join([], pieces).counted() == [0, 3]
+}
+
+test "a piece doesn't supply its own second place" {
+  body = varied_tape(700)
+  tape = body + body[450..500]
+  expect join([], [Piece { rows: tape[..500] }, Piece { rows: tape[450..] }]).hex()
+    == codec.hex(tape)
+}
+
+test "a long overlap goes before a false one that lies inside a repeated passage" {
+  body = varied_tape(1200)
+  tape = body[..700] + body[550..600] + body[700..]
+  joined = join([], [tape[..600], tape[700..], tape[400..850]].map(rows => Piece { rows }))
+  expect joined.hex() == codec.hex(tape)
+}
+
+test "flagged pieces line up beside a full reading, however many copies the tape has" {
+  tape = numbered_lines(50, copies: 12)
+  joined = join(
+    [tape],
+    [
+      Piece { rows: tape[..1001], from_start: true },
+      Piece { rows: tape[1001..], to_end: true },
+      Piece { rows: tape[1001..2001] },
+    ],
+  )
+
+  expect joined.lineup.columns_of(1) + joined.lineup.columns_of(2) == joined.lineup.columns_of(0)
+  expect joined.counted() == [0, 1, 2] and joined.ambiguous.has(3)
+}
+
+// Cuts a tape into overlapping parts, and reads each once or twice. Origins are on the whole tape.
+fn worn_parts(tape: [u8], edit rng: random.Rng) -> List<(Piece, List<Seen>)> {
+  var parts = List<(Piece, List<Seen>)>(), from = 0
+  loop {
+    to = min(from + rng.between(200, 400), tape.size)
+    for _ in 0..rng.between(1, 2) {
+      seen = trace_worn(tape[from..to], 0.01, edit rng)
+        .map(it => Seen { row: it.row, origin: from + it.origin })
+      is_flagged = rng.chance(0.5)
+      parts.push(
+        (
+          Piece {
+            rows: seen.map(it => it.row),
+            from_start: is_flagged and from == 0,
+            to_end: is_flagged and to == tape.size,
+          },
+          seen,
+        )
+      )
+    }
+
+    if to == tape.size { return parts }
+    from = to - rng.between(100, 150)
+  }
+}
+
+test "worn pieces all join, and each votes on just the part that it reached" (seed: Int) {
+  var rng = random.new(seed)
+  parts = worn_parts(rng.bytes(800), edit rng)
+  lineup = join([], parts.map(part => part.0)).lineup
+  expect lineup.readings.size == parts.size
+
+  // Wear can blur which neighbor a row is, but no more than that.
+  for column in lineup.columns {
+    origin = parts[column.marks[0].reading].1[column.marks[0].at].origin
+    for mark in column.marks {
+      expect (parts[mark.reading].1[mark.at].origin - origin).abs() <= 3
+    }
+
+    for reading, (_, seen) in parts {
+      inside = min(origin - seen[0].origin, seen[seen.size - 1].origin - origin)
+      if inside.abs() > 3 { expect column.voters().has(reading) == (inside > 0) }
+    }
+  }
+}
+
+data SmallPiece { rows: SmallReading, flag: Bool?, is_long: Bool }
+type SmallPieces = List<SmallPiece> where 1 <= it.size <= 5
+
+// Some are odd rows around a common passage, so that they can be placed by their contents.
+fn pieces_of(small: SmallPieces) -> List<Piece> {
+  small.map(it => {
+    rows = rows_of(it.rows)
+    middle = if it.is_long { varied_tape(100) } else { [] }
+    Piece {
+      rows: rows[..rows.size / 2] + middle + rows[rows.size / 2..],
+      from_start: it.flag == true,
+      to_end: it.flag == false,
+    }
+  })
+}
+
+test "a piece votes from its first row to its last, and further only if it's flagged" (
+  full: SmallReading?,
+  small: SmallPieces,
+) {
+  readings: List<List<u8>> = if full is some(rows) {
+    [rows_of(rows) + varied_tape(100)]
+  } else {
+    []
+  }
+
+  pieces = pieces_of(small)
+  lineup = join(readings, pieces).lineup
+  for at, piece in pieces {
+    reading = readings.size + at
+    if piece.is_anchored(lineup.open_ends()) { expect lineup.readings.has(reading) }
+    if not lineup.readings.has(reading) { continue }
+
+    own = lineup.columns_of(reading)
+    from = if piece.from_start { 0 } else { own[0] }
+    to = if piece.to_end { lineup.columns.size } else { own[own.size - 1] + 1 }
+    expect lineup.columns.map(column => column.voters().has(reading))
+      == List.filled_by(lineup.columns.size, column => from <= column < to)
+  }
+}
+
+test "the order of the pieces doesn't change the bytes" (small: SmallPieces, seed: Int) {
+  var rng = random.new(seed)
+  for given in [pieces_of(small), worn_parts(rng.bytes(600), edit rng).map(part => part.0)] {
+    var pieces = copy given
+    rng.shuffle(edit pieces)
+    expect join([], pieces).hex() == join([], given).hex()
+  }
+}
