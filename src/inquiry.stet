@@ -8,7 +8,7 @@ import ./lineup { Lineup, votes_of }
 import ./placing { Placement }
 import ./span { Span }
 import ./stretches { Doubt, Stretch }
-import ./vote { Lead, is_close }
+import ./vote { Lead }
 
 // Where a stretch lies in one of the full readings.
 pub data Place { reading: Size, from: Size, to: Size }
@@ -59,7 +59,7 @@ pub fn Inquiry.open(readings: [List<u8>], lead: Lead) -> Inquiry {
 // The vote in this column is still in doubt, and the workstation hasn't declined to reread it.
 spec fn Inquiry.is_open(self, at: Size) -> Bool {
   @lineup.columns.get(at) is some(column)
-    and is_close(column, @lead)
+    and @lineup.is_doubtful(at, @lead)
     and not @declined.has(column.id)
 }
 
@@ -76,6 +76,7 @@ pub fn Inquiry.requests(self) -> List<Request> {
     }
   }
 
+  is_in_doubt = @lineup.doubtful(@lead)
   var doubts = List<Doubt>()
   for at, column in @lineup.columns {
     invariant every doubt in doubts { @is_open(doubt.column) }
@@ -85,7 +86,7 @@ pub fn Inquiry.requests(self) -> List<Request> {
       }
     }
 
-    if column.is_in_doubt(@lead) and not @declined.has(column.id) {
+    if is_in_doubt[at] and not @declined.has(column.id) {
       doubts.push(Doubt { column: at, misses: @misses.get(column.id) else 0 })
     }
   }

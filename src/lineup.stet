@@ -4,7 +4,7 @@ part proofs/lineup
 import ./align
 import ./corridor { Point }
 import ./layout { Layout, OpenEnds }
-import ./vote { Column, Mark }
+import ./vote { Column, Lead, Mark, is_blank, is_close, is_lone }
 
 pub type Lineup {
   pub readonly readings: Map<Size, List<u8>> = Map(),
@@ -98,6 +98,43 @@ fn typical_first(readings: [List<u8>]) -> List<Size> {
 
 pub fn Lineup.open_ends(self) -> OpenEnds {
   OpenEnds { start: @ends.start.skipped_by.is_empty(), end: @ends.end.skipped_by.is_empty() }
+}
+
+// The column is in the run of blank rows at an open end.
+pub spec fn Lineup.is_threading(self, at: Int) -> Bool {
+  (@open_ends().start and every other, column in @columns { other > at or is_blank(column) })
+    or (@open_ends().end and every other, column in @columns { other < at or is_blank(column) })
+}
+
+// A vote in the column is close, or no second reading has confirmed its row.
+pub spec fn Lineup.is_doubtful(self, at: Int, lead: Lead) -> Bool {
+  @columns.get(at) is some(column)
+    and (is_close(column, lead) or (is_lone(column) and not @is_threading(at)))
+}
+
+// Whether each column is in doubt.
+pub fn Lineup.doubtful(self, lead: Lead) -> List<Bool> {
+  claim result.size == @columns.size
+  claim every at, is_in_doubt in result { is_in_doubt == @is_doubtful(at, lead) }
+
+  open = @open_ends()
+  from = if open.start {
+    @columns.find_where(column => column.has_contents()) else @columns.size
+  } else {
+    0
+  }
+
+  last = if open.end {
+    @columns.find_last_where(column => column.has_contents()).map(at => Int(at)) else -1
+  } else {
+    Int(@columns.size)
+  }
+
+  List.filled_by(@columns.size, at => {
+    column = @columns[at]
+    column.is_in_doubt(lead)
+      or (column.marks.size + column.skipped_by.size == 1 and from <= at <= last)
+  })
 }
 
 // Where a column is now, given where it once was. Columns only ever move toward the end.

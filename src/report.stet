@@ -4,7 +4,9 @@ part proofs/report
 import codec
 import ./lineup { Lineup }
 import ./span { Span }
-import ./vote { Column, Lead, Mark, hangs_on_one_vote, has_hole, has_tie, is_close, majority }
+import ./vote {
+  Column, Lead, Mark, hangs_on_one_vote, has_hole, has_tie, is_close, is_lone, majority,
+}
 
 // A position in a reading.
 pub data Source { reading: Size, at: Size }
@@ -185,10 +187,13 @@ spec fn touches(spans: [Span], at: Int) -> Bool {
 }
 
 // The spans cover just the recovered rows that are in doubt.
-spec fn covers_close_rows(spans: [Span], columns: [Column], lead: Lead) -> Bool {
-  kept = recovered(columns)
-  (every span in spans { span.to <= kept.size })
-    and every at, column in kept { covers(spans, at) == is_close(column, lead) }
+spec fn covers_doubtful_rows(spans: [Span], lineup: Lineup, lead: Lead) -> Bool {
+  (every span in spans { span.to <= recovered(lineup.columns).size })
+    and every at, column in lineup.columns {
+      if column.marks.size >= column.skipped_by.size {
+        covers(spans, recovered(lineup.columns[..at]).size) == lineup.is_doubtful(at, lead)
+      }
+    }
 }
 
 // The spans reach each place where a vote was close, even if its row was voted out.
@@ -201,7 +206,7 @@ spec fn touches_close_places(spans: [Span], columns: [Column], lead: Lead) -> Bo
 // The stretches of the recovered tape that are still in doubt. An empty one is a place where a row
 // was only narrowly voted out.
 pub fn doubts(lineup: Lineup, lead: Lead) -> List<Span> {
-  claim covers_close_rows(result, lineup.columns, lead)
+  claim covers_doubtful_rows(result, lineup, lead)
   claim touches_close_places(result, lineup.columns, lead)
 
   // No lead is so small that a tie goes unlisted.
@@ -218,12 +223,20 @@ pub fn doubts(lineup: Lineup, lead: Lead) -> List<Span> {
     if hangs_on_one_vote(column) { touches(result, recovered(lineup.columns[..at]).size) }
   }
 
+  // Nor is any row taken on one reading's word, apart from the blank ones at an open end.
+  claim every at, column in lineup.columns {
+    if is_lone(column) and not lineup.is_threading(at) {
+      covers(result, recovered(lineup.columns[..at]).size)
+    }
+  }
+
+  is_in_doubt = lineup.doubtful(lead)
   var spans = List<Span>(), at = 0
   for done, column in lineup.columns {
     invariant at == recovered(lineup.columns[..done]).size
 
     to = if column.presence().is_lost() { at } else { at + 1 }
-    if column.is_in_doubt(lead) { cover(edit spans, Span { from: at, to }) }
+    if is_in_doubt[done] { cover(edit spans, Span { from: at, to }) }
     at = to
   }
 

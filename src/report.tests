@@ -1,4 +1,6 @@
-import ./worn { SmallReading, bytes, rows_of }
+import ./joining
+import ./piece { Piece }
+import ./worn { SmallReading, blank, bytes, rows_of, varied_tape }
 
 fn all_rows(lineup: Lineup) -> List<Row> { rows(lineup, Span { from: 0, to: lineup.columns.size }) }
 
@@ -46,4 +48,29 @@ test "narrow votes are listed as doubts, even where the row was voted out" {
 test "a row that was narrowly voted out joins the doubt that it touches" {
   lineup = Lineup.of([bytes("abcdef"), bytes("abCdef"), bytes("abc#def")])
   expect doubts(lineup, 2) == [Span { from: 2, to: 3 }]
+}
+
+fn doubts_of(pieces: [Piece]) -> List<(Int, Int)> {
+  doubts(joining.join([], pieces).lineup, each(1, 8)).map(span => (Int(span.from), Int(span.to)))
+}
+
+test "a row that only one reading passed is in doubt, but not the blank ones at an open end" {
+  tape = blank(20) + varied_tape(100) + blank(10) + varied_tape(10, 2) + blank(30)
+  inner = Piece { rows: tape[50..100] }
+  expect doubts_of([Piece { rows: tape }, inner]) == [(20, 50), (100, 140)]
+  expect doubts_of([Piece { rows: tape, from_start: true }, inner]) == [(0, 50), (100, 140)]
+  expect doubts_of([Piece { rows: tape, to_end: true }, inner]) == [(20, 50), (100, 170)]
+}
+
+test "the blank run at an open end stops at a stray hole, and a tie there is still in doubt" {
+  tape = blank(20) + varied_tape(100)
+  var stray = blank(30) + tape
+  at = each(10, 40)
+  stray[at] = 1
+  expect doubts_of([Piece { rows: tape }, Piece { rows: stray }]) == [(at, max(at + 1, 30))]
+}
+
+test "a tape that's all blank has no doubts if either end is open" {
+  (from_start, to_end) = each((false, false), (true, false), (false, true))
+  expect doubts_of([50, 20].map(size => Piece { rows: blank(size), from_start, to_end })).is_empty()
 }

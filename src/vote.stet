@@ -123,3 +123,18 @@ pub fn Column.byte(self) -> u8? {
 
   if @presence().is_tied() or @tied_holes() != 0 { none } else { @punched_holes() }
 }
+
+// Only one reading passed this place.
+pub spec fn is_lone(column: Column) -> Bool { column.marks.size + column.skipped_by.size == 1 }
+
+// The recovered tape has no row here, or one that's surely without holes.
+pub spec fn is_blank(column: Column) -> Bool {
+  column.marks.size < column.skipped_by.size
+    or (not has_tie(column) and every hole in 0..8 { majority(column, hole) < 0 })
+}
+
+pub fn Column.has_contents(self) -> Bool {
+  claim result == not is_blank(self)
+
+  not @presence().is_lost() and @byte() != 0
+}
