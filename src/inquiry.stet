@@ -3,18 +3,27 @@
 import ./align
 import ./corridor { Point }
 import ./fit { fits_in_two_places }
+import ./joining
 import ./layout { Layout }
 import ./lineup { Lineup, votes_of }
+import ./piece { Piece }
 import ./placing { Placement }
 import ./span { Span }
 import ./stretches { Doubt, Stretch }
 import ./vote { Lead }
 
-// Where a stretch lies in one of the full readings.
+// Where a stretch lies in a full reading or a piece.
 pub data Place { reading: Size, from: Size, to: Size }
 
-// A stretch to read again. `reading` is the number that the reread will go by.
-pub data Request { reading: Size, stretch: Stretch, places: List<Place> }
+// A stretch to read again. `reading` is the number that the reread will go by. The flags ask for
+// an end of the tape, which an open end may not be.
+pub data Request {
+  reading: Size,
+  stretch: Stretch,
+  places: List<Place>,
+  from_start: Bool,
+  to_end: Bool,
+}
 
 // Leaves room for a volunteer to start early and stop late.
 pub fn Request.max_rows(self) -> Size { @stretch.columns.size() * 3 / 2 + 64 }
@@ -22,13 +31,14 @@ pub fn Request.max_rows(self) -> Size { @stretch.columns.size() * 3 / 2 + 64 }
 pub type Answer = reread(List<u8>) | declined
 pub type Outcome = counted | ambiguous | no_fit
 
-// What became of a reread.
+// What became of a piece or a reread.
 pub data Verdict { reading: Size, outcome: Outcome }
 
 pub type Inquiry {
   pub readonly lineup: Lineup,
   pub readonly lead: Lead,
   pub readonly full_readings: Size,
+  pub readonly piece_verdicts: List<Verdict>,
   next_reading: Size,
   misses: Map<Size, Size> = Map(),  // by column id
   declined: Set<Size> = Set(),      // column ids
@@ -44,15 +54,39 @@ pub spec fn Inquiry.is_next_round(self, requests: [Request]) -> Bool {
   every at, request in requests { request.reading == @next_reading + at }
 }
 
-pub fn Inquiry.open(readings: [List<u8>], lead: Lead) -> Inquiry {
-  claim every reading: Size { result.lineup.readings.get(reading) == readings.get(reading) }
+pub fn Inquiry.open(readings: [List<u8>], lead: Lead, pieces: [Piece] = []) -> Inquiry {
+  claim joining.is_made_of(result.lineup, readings, pieces)
   claim result.full_readings == readings.size and result.lead == lead
 
+  // Each piece gets one verdict, in order, and has no vote unless that's `counted`.
+  claim result.piece_verdicts.size == pieces.size
+  claim every at, verdict in result.piece_verdicts {
+    verdict.reading == readings.size + at
+      and (verdict.outcome is :counted) == result.lineup.readings.has(verdict.reading)
+      and (verdict.outcome is :counted
+        or every column in result.lineup.columns { votes_of(column, verdict.reading) == 0 })
+  }
+
+  joined = joining.join(readings, pieces)
+  piece_verdicts = List.filled_by(pieces.size, at => {
+    reading = readings.size + at
+    outcome: Outcome = if joined.lineup.readings.has(reading) {
+      :counted
+    } else if joined.ambiguous.has(reading) {
+      :ambiguous
+    } else {
+      :no_fit
+    }
+
+    Verdict { reading, outcome }
+  })
+
   Inquiry {
-    lineup: Lineup.of(readings),
+    lineup: joined.lineup,
     lead,
     full_readings: readings.size,
-    next_reading: readings.size,
+    piece_verdicts,
+    next_reading: readings.size + pieces.size,
   }
 }
 
@@ -91,23 +125,46 @@ pub fn Inquiry.requests(self) -> List<Request> {
     }
   }
 
-  columns_by_reading = List.filled_by(@full_readings, reading => @lineup.columns_of(reading))
+  tracks = List
+    .filled_by(@full_readings + @piece_verdicts.size, reading => Size(reading))
+    .filter_map(reading => Track.of(@lineup, reading))
   var requests = List<Request>()
   chosen = stretches.covering(@lineup.columns, doubts)
   for done, stretch in chosen {
     invariant requests.size == done
       and every at, request in requests { request.stretch == chosen[at] }
 
-    places = List.filled_by(@full_readings, reading => Place {
-      reading,
-      from: columns_by_reading[reading].partition_point(column => column < stretch.columns.from),
-      to: columns_by_reading[reading].partition_point(column => column < stretch.columns.to),
+    requests.push(Request {
+      reading: @next_reading + requests.size,
+      stretch,
+      places: tracks.filter_map(track => track.place(stretch.columns)),
+      from_start: stretch.columns.from == 0 and not @lineup.open_ends().start,
+      to_end: stretch.columns.to == @lineup.columns.size and not @lineup.open_ends().end,
     })
-
-    requests.push(Request { reading: @next_reading + requests.size, stretch, places })
   }
 
   requests
+}
+
+// The columns that a reading passed, and the one for each of its rows from `first_row` on.
+data Track { reading: Size, passed: Span, first_row: Size, columns: List<Size> }
+
+fn Track.of(lineup: Lineup, reading: Size) -> Track? {
+  first = try lineup.columns.find_where(column => column.voters().has(reading))
+  last = lineup.columns.find_last_where(column => column.voters().has(reading)) else first
+  columns = lineup.columns_of(reading)
+  mark = try lineup.columns[try columns.first()].marks.first_where(it => it.reading == reading)
+  Track { reading, passed: Span { from: first, to: last + 1 }, first_row: mark.at, columns }
+}
+
+// The part of a stretch that the reading holds, if it reaches the stretch at all.
+fn Track.place(self, stretch: Span) -> Place? {
+  if stretch.to <= @passed.from or @passed.to <= stretch.from { return none }
+  Place {
+    reading: @reading,
+    from: @first_row + @columns.partition_point(column => column < stretch.from),
+    to: @first_row + @columns.partition_point(column => column < stretch.to),
+  }
 }
 
 // The earlier readings are as they were. Any other is just what was sent under its number.
@@ -159,6 +216,7 @@ pub fn Inquiry.end_round(
   // add rows, so they're found again by their ids.
   versions = placing.versions_of(@lineup.columns, @lead)
   ids = @lineup.columns.map(column => column.id)
+  open = @lineup.open_ends()
 
   // Working backward, few of the columns that are still to be found have moved.
   var verdicts = List<Verdict>()
@@ -194,7 +252,7 @@ pub fn Inquiry.end_round(
     match answers.get(request.reading) else continue {
       :declined => for column in request.stretch.doubts { @declined.add(ids[column]) }
       :reread(rows) => {
-        placement = placing.place(versions, request.stretch.columns, rows)
+        placement = placing.place(versions, request.stretch.columns, rows, open)
         outcome = count(edit @lineup, ids, request, rows, placement)
         verdicts.push(Verdict { reading: request.reading, outcome })
         for column in request.stretch.doubts {
@@ -235,9 +293,8 @@ fn count(
     :ambiguous => :ambiguous
     :no_fit => :no_fit
     :fits(part, place) => {
-      asked = request.stretch.columns
-      from_start = asked.from == 0 and place.from == 0
-      to_end = asked.to == ids.size and place.to == ids.size
+      from_start = request.from_start and place.from == 0
+      to_end = request.to_end and place.to == ids.size
       from = if from_start { 0 } else { lineup.find(ids[place.from], place.from) }
       to = if to_end {
         lineup.columns.size
@@ -245,13 +302,18 @@ fn count(
         lineup.find(ids[place.to - 1], place.to - 1) + 1
       }
 
-      lineup.add(request.reading, copy rows, Layout {
+      var laid = Layout {
         start: Point { column: from, row: part.from },
         steps: align.steps(lineup.columns[from..to], rows[part.from..part.to]),
         from_start,
         to_end,
-      })
+      }
 
+      // A reread doesn't lengthen the tape at an open end.
+      open = lineup.open_ends()
+      if open.start and from == 0 { laid.trim_start(:extra) }
+      if open.end and to == lineup.columns.size { laid.trim_end(:extra) }
+      lineup.add(request.reading, copy rows, laid)
       :counted
     }
   }

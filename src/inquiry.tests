@@ -1,7 +1,7 @@
 import codec
 import random
 import ./report
-import ./worn { SmallReading, bytes, read_worn, rows_of }
+import ./worn { SmallReading, blank, bytes, read_worn, rows_of, varied_tape }
 
 const pangram = "pack my box with five dozen liquor jugs, and then quickly vex the jumping wizard"
 
@@ -455,6 +455,86 @@ test "a reread that the recovered tape holds twice gets no vote, whatever slippe
         answers = Map.of_pairs([(reading_count, Answer.reread(copy block[15..45]))])
         expect inquiry.end_round(inquiry.requests(), answers)[0].outcome is :ambiguous
       }
+    }
+  }
+}
+
+fn places_of(request: Request) -> List<(Int, Int, Int)> {
+  request.places.map(place => (Int(place.reading), Int(place.from), Int(place.to)))
+}
+
+test "a request lists each joined piece that reaches its stretch, cut to what it holds" {
+  tape = varied_tape(300)
+  var worn = copy tape
+  worn[100] ^= 1
+  inquiry = Inquiry.open([tape, worn], 8, [
+    Piece { rows: blank(7) + tape[..95] },
+    Piece { rows: tape[..88], from_start: true },
+    Piece { rows: tape[90..110] },
+    Piece { rows: tape[112..200] },
+    Piece { rows: tape[113..], to_end: true },
+  ])
+
+  expect inquiry.piece_verdicts.map(verdict => verdict.outcome)
+    == [:counted, :counted, :no_fit, :counted, :counted]
+  [request] = inquiry.requests() else panic("one request is due")
+  expect request.reading == 7
+  expect places_of(request) == [(0, 88, 113), (1, 88, 113), (2, 95, 102), (5, 0, 1)]
+}
+
+test "rereads put the rows at an open end right, and don't lengthen the tape" {
+  var tape = varied_tape(400)
+  (tape[48], tape[351]) = (tape[50], tape[349])  // These could pass for the end rows.
+  var rows = copy tape[50..350]
+  if each(false, true) { (rows[0], rows[299]) = (rows[0] ^ 1, rows[299] ^ 1) }
+
+  var inquiry = Inquiry.open([], 2, [Piece { rows }, Piece { rows: tape[150..250] }])
+  beyond = each(0, 3)
+  for _ in 0..3 {
+    expect inquiry.requests().all(request => not request.from_start and not request.to_end)
+    _ = inquiry.play_round(place => copy tape[50 + place.from - beyond..50 + place.to + beyond])
+  }
+
+  expect inquiry.requests().is_empty() and inquiry.hex() == codec.hex(tape[50..350])
+  expect inquiry.lineup.open_ends() == layout.OpenEnds { start: true, end: true }
+}
+
+test "rows that only one piece passed count in placing a reread" {
+  tape = "<" + pangram + "|" + pangram + ">"
+  var inquiry =
+    Inquiry.open([], 2, [tape, "<"].map(it => Piece { rows: bytes(it), from_start: true }))
+  expect inquiry.answer_with([pangram]) == [:ambiguous]
+  expect inquiry.answer_with([tape.upper_ascii()]) == [:no_fit]
+  expect inquiry.answer_with([tape]) == [:counted]
+  expect inquiry.requests().is_empty()
+}
+
+test "whatever is reread, open ends stay put, and a piece's votes stay between its own rows" (
+  seed: Int,
+) {
+  var rng = random.new(seed)
+  tape = List.filled_by(240, _ => u8(rng.below(4)))
+  pieces =
+    [tape[20..160], tape[80..220]].map(rows => Piece { rows: read_worn(rows, 0.02, edit rng) })
+  var inquiry = Inquiry.open([], 3, pieces)
+  ids = inquiry.lineup.columns.map(column => column.id)
+  for _ in 0..4 {
+    _ = inquiry.play_round(place => {
+      start = 20 + 60 * place.reading
+      read_worn(
+        tape[start + place.from - rng.below(5)..].first_items(place.to - place.from + 8),
+        0.1,
+        edit rng,
+      )
+    })
+  }
+
+  columns = inquiry.lineup.columns
+  expect columns.first()?.id == ids.first() and columns.last()?.id == ids.last()
+  for at, column in columns {
+    for reading in column.skipped_by.filter(it => it < pieces.size) {
+      own = inquiry.lineup.columns_of(reading)
+      expect own[0] < at < own[own.size - 1]
     }
   }
 }

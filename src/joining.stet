@@ -13,6 +13,19 @@ pub data Joined {
   located: List<Size> = [],  // those that were placed by their contents
 }
 
+// The lineup has all of each full reading. Any other reading is the piece with that number.
+pub spec fn is_made_of(lineup: Lineup, readings: [List<u8>], pieces: [Piece]) -> Bool {
+  every reading: Size {
+    if reading < readings.size {
+      lineup.readings.get(reading) == readings.get(reading) and lineup.has_whole(reading)
+    } else if lineup.readings.get(reading) is some(rows) {
+      pieces.get(reading - readings.size) is some(piece) and piece.rows == rows
+    } else {
+      true
+    }
+  }
+}
+
 pub fn join(readings: [List<u8>], pieces: [Piece]) -> Joined {
   // A later piece may supply an earlier one's second place. Others may have joined by way of that
   // one, so the tape is built again without it.

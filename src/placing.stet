@@ -6,6 +6,7 @@ import ./fit {
   Fit, Guess, Point, Presence, Slot, fits_in_two_places, is_best, is_fit, is_path, is_pinned,
   is_step, is_version, pairing_faults, skipping_faults, stands_for,
 }
+import ./layout { OpenEnds }
 import ./span { Span }
 import ./vote { Column, Lead }
 
@@ -121,7 +122,12 @@ pub type Placement =
 // Places a reread of the columns `asked`. It votes only between the first and last rows that all of
 // its best fits put in the same column. So one that stops inside a run of like rows has no say on
 // a length that's in doubt.
-pub fn place(versions: [List<Slot>], asked: Span, rows: [u8]) -> Placement {
+pub fn place(
+  versions: [List<Slot>],
+  asked: Span,
+  rows: [u8],
+  open: OpenEnds = OpenEnds {},
+) -> Placement {
   require versions.size > 0, every slots in versions { slots.size == versions[0].size }
   claim if fits_in_two_places(versions, rows) { result is not :fits(_, _) }
   claim if result is :fits(part, columns) {
@@ -140,8 +146,10 @@ pub fn place(versions: [List<Slot>], asked: Span, rows: [u8]) -> Placement {
   var last = pins.find_last_where(pin => pin is not none) else first
 
   // An end of the tape is as good as a pinned row, if the reread was to be read from or to there.
-  start: Size? = if asked.from == 0 and agreed.reaches_from { 0 } else { none }
-  end: Size? = if asked.to == versions[0].size and agreed.reaches_to { asked.to } else { none }
+  reaches_start = asked.from == 0 and agreed.reaches_from
+  reaches_end = asked.to == versions[0].size and agreed.reaches_to
+  start: Size? = if reaches_start and not open.start { 0 } else { none }
+  end: Size? = if reaches_end and not open.end { asked.to } else { none }
 
   // A long doubtful run may be only partly there, which no version allows for. So an end of the
   // reread could be pinned in a false copy of its passage, and has to have one place by itself.
@@ -157,13 +165,29 @@ pub fn place(versions: [List<Slot>], asked: Span, rows: [u8]) -> Placement {
     if start is none and end is none and first > last { return :ambiguous }
   }
 
+  // Nothing beyond an open end can pin the rows beside it, so they could never be put right. A
+  // reread is laid straight out to such an end, if it has the rows.
+  (from, to) = (agreed.slot(first), agreed.slot(last) + 1)
+  earlier = if reaches_start and can_fill(versions, 0, from, first) { from } else { 0 }
+  later = if reaches_end and can_fill(versions, to, asked.to, rows.size - last - 1) {
+    asked.to - to
+  } else {
+    0
+  }
+
   :fits(
     Span {
-      from: if start is none { first } else { 0 },
-      to: if end is none { last + 1 } else { rows.size },
+      from: if start is none { first - earlier } else { 0 },
+      to: if end is none { last + 1 + later } else { rows.size },
     },
-    Span { from: start else agreed.slot(first), to: end else agreed.slot(last) + 1 },
+    Span { from: start else (from - earlier), to: end else (to + later) },
   )
+}
+
+// Whether these slots are all surely there, and so many rows would fill them.
+fn can_fill(versions: [List<Slot>], from: Size, to: Size, row_count: Size) -> Bool {
+  to - from <= row_count
+    and versions.all(slots => slots[from..to].all(slot => slot.presence is :required))
 }
 
 // What a reread's best fits come to: the slot of each row that they all agree on, and whether one
