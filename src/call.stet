@@ -3,6 +3,7 @@ import cores
 import tasks { Notify }
 import ./inquiry { Answer, Inquiry, Request }
 import ./lineup { Lineup }
+import ./piece { Piece }
 import ./report
 import ./span { Span }
 import ./switchboard { Calls }
@@ -38,10 +39,18 @@ spec fn has_full_readings(lineup: Lineup, request: Recover) -> Bool {
   }
 }
 
+// The pieces that joined are those of the request, and are numbered after the full readings.
+spec fn has_own_pieces(lineup: Lineup, request: Recover) -> Bool {
+  every at, piece in request.pieces {
+    if lineup.readings.get(request.readings.size + at) is some(rows) { rows == piece.rows.bytes }
+  }
+}
+
 // Any other reading is a reread that this call was given under that number.
 spec fn has_own_rereads(lineup: Lineup, request: Recover, id: CallId) -> Bool {
   every number: Size {
-    if number >= request.readings.size and lineup.readings.get(number) is some(rows) {
+    if number >= request.readings.size + request.pieces.size
+        and lineup.readings.get(number) is some(rows) {
       any Calls.take_answers(taker) returned answers {
         taker == id and answers.get(number) is some(:reread(sent)) and sent == rows
       }
@@ -50,7 +59,15 @@ spec fn has_own_rereads(lineup: Lineup, request: Recover, id: CallId) -> Bool {
 }
 
 spec fn is_as_sent(lineup: Lineup, request: Recover, id: CallId) -> Bool {
-  has_full_readings(lineup, request) and has_own_rereads(lineup, request, id)
+  has_full_readings(lineup, request)
+    and has_own_pieces(lineup, request)
+    and has_own_rereads(lineup, request, id)
+}
+
+spec fn is_among(sent: Verdict, verdicts: [inquiry.Verdict]) -> Bool {
+  any verdict in verdicts {
+    verdict.reading == sent.reading and verdict.outcome == sent.outcome
+  }
 }
 
 // Returns the call's last line.
@@ -78,19 +95,16 @@ fn recover(line: Line, request: Recover) -> Text {
 
   claim before Outgoing.line(message) {
     if message is :verdict(sent) {
-      sent.call == line.call and any end_round(_, _, _) returned ended {
-        any verdict in ended.1 {
-          verdict.reading == sent.reading and verdict.outcome == sent.outcome
-        }
-      }
+      sent.call == line.call
+        and ((any open_inquiry(_) returned opened { is_among(sent, opened.piece_verdicts) })
+          or any end_round(_, _, _) returned ended { is_among(sent, ended.1) })
     }
   }
 
   claim ask.calls.size <= request.rounds
 
-  readings = request.readings.map(reading => reading.bytes)
-  var tape = cores.compute(() => Frozen.of(Inquiry.open(readings, request.lead)))
-    else fail HungUp {}
+  var tape = open_inquiry(request)
+  send_verdicts(line, tape.piece_verdicts)
 
   for round in 0..request.rounds {
     invariant tape.full_readings == request.readings.size and tape.lead == request.lead
@@ -101,22 +115,37 @@ fn recover(line: Line, request: Recover) -> Text {
     requests = next_requests(tape)
     if requests.is_empty() { break }
 
-    ask(line, requests, tape.lineup.columns.size)
+    ask(line, requests)
     answers = await_answers(line)
     (next, verdicts) = end_round(tape, requests, answers)
     tape = next
-    for verdict in verdicts {
-      message = Verdict { call: line.call, reading: verdict.reading, outcome: verdict.outcome }
-      line.send(Outgoing.verdict(message).line())
-    }
+    send_verdicts(line, verdicts)
   }
 
   send_rows(line, tape.lineup)
   cores.compute(() => {
     bytes = report.bytes_in_hex(tape.lineup)
     doubts = report.doubts(tape.lineup, tape.lead)
-    Outgoing.recovered(Recovered { call: line.call, bytes, doubts }).line()
+    open = tape.lineup.open_ends()
+    Outgoing.recovered(Recovered {
+      call: line.call,
+      bytes,
+      doubts,
+      open_start: if open.start { true } else { none },
+      open_end: if open.end { true } else { none },
+    }).line()
   }) else fail HungUp {}
+}
+
+fn open_inquiry(request: Recover) -> Frozen<Inquiry> {
+  readings = request.readings.map(reading => reading.bytes)
+  pieces = request.pieces.map(sent => Piece {
+    rows: sent.rows.bytes,
+    from_start: sent.from_start,
+    to_end: sent.to_end,
+  })
+
+  cores.compute(() => Frozen.of(Inquiry.open(readings, request.lead, pieces))) else fail HungUp {}
 }
 
 fn next_requests(tape: Inquiry) -> List<Request> {
@@ -153,7 +182,7 @@ fn after_round(
   (Frozen.of(after), verdicts)
 }
 
-fn ask(line: Line, requests: [Request], column_count: Size) {
+fn ask(line: Line, requests: [Request]) {
   claim before Outgoing.line(message) {
     message is :read_again(sent) and sent.call == line.call and any request in requests {
       request.reading == sent.reading and request.places == sent.places
@@ -168,8 +197,8 @@ fn ask(line: Line, requests: [Request], column_count: Size) {
         call: line.call,
         reading: request.reading,
         places: request.places,
-        from_start: request.stretch.columns.from == 0,
-        to_end: request.stretch.columns.to == column_count,
+        from_start: request.from_start,
+        to_end: request.to_end,
         max_rows: request.max_rows(),
       }).line()
     )
@@ -192,6 +221,13 @@ fn await_answers(line: Line) -> Map<Size, Answer> {
       if tasks.is_canceled() { fail HungUp {} }
       _ = Calls.finish(line.call)
     }
+  }
+}
+
+fn send_verdicts(line: Line, verdicts: [inquiry.Verdict]) {
+  for verdict in verdicts {
+    message = Verdict { call: line.call, reading: verdict.reading, outcome: verdict.outcome }
+    line.send(Outgoing.verdict(message).line())
   }
 }
 

@@ -5,7 +5,8 @@ import random
 import tasks
 import server/scenarios { checkpoint, close, send_sigterm, wait, write_bytes }
 import ./wire { Outgoing }
-import ./worn { read_worn }
+import ./worn { blank, read_worn, varied_tape }
+import ./report
 
 fn with_server(scenario: fn()) {
   scenarios.run(main, settings: ["--listen", "127.0.0.1:8090"], scenario)
@@ -364,5 +365,180 @@ test "busy workstations each get rows that agree with what they sent" with scena
     ).flat_map(own => own)
     expect jobs.all(job => job.is_over and job.pairs.size > 256)
     expect jobs.any(job => job.pairs.has("??")) and jobs.any(job => job.next_at.size > 2)
+  })
+}
+
+// A piece as it's sent, with the flags that are named set to true.
+fn piece(rows: [u8], flags: [Str] = []) -> Text {
+  `{"rows":"` + codec.hex(rows) + `"` + flags.map(flag => ",\"{flag}\":true").join("") + "}"
+}
+
+fn recover_pieces(pieces: [Text], options: Str = `,"rounds":0`) -> Text {
+  `{"type":"recover","call":1,"pieces":[` + pieces.join(",") + "]{options}}"
+}
+
+fn with_readings(readings: [List<u8>]) -> Text {
+  `,"rounds":0,"readings":` + json.encode(readings.map(rows => codec.hex(rows)))
+}
+
+// A call's replies. Verdicts have to come before any request or rows.
+data Replies {
+  verdicts: List<Text> = [],
+  requests: List<wire.ReadAgain> = [],
+  rows: List<report.Row> = [],
+  last: Text = "",
+}
+
+fn replies_to(line: Str) -> Replies {
+  var replies = Replies {}
+  for reply in send("a", line) {
+    match json.decode<Outgoing>(reply) catch e { panic("{e}") } {
+      :verdict(verdict) => {
+        expect replies.requests.is_empty() and replies.rows.is_empty()
+        replies.verdicts.push("{verdict.reading} {verdict.outcome.name}")
+      }
+      :read_again(asked) => replies.requests.push(asked)
+      :rows(page) => replies.rows.extend(page.rows)
+      else => replies.last = reply
+    }
+  }
+
+  replies
+}
+
+fn recovered(hex: Str, doubts: [(Int, Int)], open: [Str] = []) -> Text {
+  spans = doubts.map(((from, to)) => "\{\"from\":{from},\"to\":{to}}").join(",")
+  ends = open.map(end => ",\"open_{end}\":true").join("")
+  `{"type":"recovered","call":1,"bytes":"` + hex + `","doubts":` + "[{spans}]{ends}}"
+}
+
+fn pointers(sources: [report.Source]) -> List<(Int, Int)> {
+  sources.map(source => (Int(source.reading), Int(source.at)))
+}
+
+test "jammed readings that are sent as pieces vote only on the rows that they reached"
+    with scenarios {
+  with_server(() => {
+    tape = varied_tape(3000)
+    var full = copy tape
+    for at in [500, 1700] { full[at] ^= 4 }
+    pieces = [1000, 1500, 2000].map(to => piece(tape[..to], ["from_start"]))
+    replies = replies_to(recover_pieces(pieces, with_readings([full])))
+    expect replies.verdicts == ["1 counted", "2 counted", "3 counted"]
+    hex = codec.hex(tape[..1700]) + "??" + codec.hex(tape[1701..])
+    expect replies.last == recovered(hex, [(1700, 1701), (2000, 3000)])
+    expect pointers(replies.rows[500].support) == [(1, 500), (2, 500), (3, 500)]
+    expect pointers(replies.rows[500].dissent) == [(0, 500)]
+    expect replies.rows.all(row => row.skipped_by.is_empty())
+  })
+}
+
+test "overlapping halves, each read twice, need no rereads" with scenarios {
+  with_server(() => {
+    tape = varied_tape(3000)
+    (first, second) = (piece(tape[..1800], ["from_start"]), piece(tape[1200..], ["to_end"]))
+    replies = replies_to(recover_pieces([first, first, second, second], each("", `,"readings":[]`)))
+    expect replies.requests.is_empty() and replies.last == recovered(codec.hex(tape), [])
+    expect pointers(replies.rows[2000].support) == [(2, 800), (3, 800)]
+  })
+}
+
+fn three_parts(tape: [u8]) -> List<Text> {
+  [piece(tape[..1200]), piece(tape[1900..]), piece(tape[1000..2000])]
+}
+
+test "pieces with no flags join in any order, and leave both ends open" with scenarios {
+  with_server(() => {
+    tape = varied_tape(3000)
+    var pieces = three_parts(tape)
+    pieces.swap(0, each(0..3))
+    pieces.swap(1, each(1..3))
+    replies = replies_to(recover_pieces(pieces))
+    expect replies.verdicts == ["0 counted", "1 counted", "2 counted"]
+    expect replies.last
+      == recovered(codec.hex(tape), [(0, 1000), (1200, 1900), (2000, 3000)], ["start", "end"])
+  })
+}
+
+test "rereads confirm the rows that one piece passed, and the ends stay open" with scenarios {
+  with_server(() => {
+    tape = varied_tape(3000)
+    replies = replies_to(recover_pieces(three_parts(tape), ""))
+    expect replies.verdicts.size == 3 and replies.requests[0].reading == 3
+    expect replies.requests.all(asked => not asked.from_start and not asked.to_end)
+    expect gist(send("a", reread(1, 2, tape[..100]))) == ["rejected 1 2 not_asked"]
+
+    answers = replies.requests.map(asked => {
+      starts = [0, 1900, 1000]
+      bounds =
+        asked.places.flat_map(it => [starts[it.reading] + it.from, starts[it.reading] + it.to])
+      reread(1, asked.reading, tape[(bounds.min() else 0)..(bounds.max() else 0)])
+    })
+
+    expect replies_to(answers.join("\n")).last == recovered(codec.hex(tape), [], ["start", "end"])
+  })
+}
+
+test "a piece with too short an overlap stays out, and its end stays open" with scenarios {
+  with_server(() => {
+    tape = varied_tape(3000)
+    first = piece(tape[..2000], ["from_start"])
+    short = replies_to(recover_pieces([first, first, piece(tape[1980..], ["to_end"])]))
+    expect short.verdicts == ["0 counted", "1 counted", "2 no_fit"]
+    expect short.last == recovered(codec.hex(tape[..2000]), [], ["end"])
+
+    long = replies_to(recover_pieces([first, first, piece(tape[1950..], ["to_end"])]))
+    expect long.verdicts == ["0 counted", "1 counted", "2 counted"]
+    expect long.last == recovered(codec.hex(tape), [(2000, 3000)])
+  })
+}
+
+test "a piece inside a passage that's punched twice is in no row's lists" with scenarios {
+  with_server(() => {
+    once = varied_tape(3000)
+    tape = once[..2000] + once[500..800] + once[2000..]
+    replies = replies_to(recover_pieces([
+      piece(tape[..1900], ["from_start"]),
+      piece(tape[550..750]),
+      piece(tape[1500..], ["to_end"]),
+    ]))
+
+    expect replies.verdicts == ["0 counted", "1 ambiguous", "2 counted"]
+    expect replies.last == recovered(codec.hex(tape), [(0, 1500), (1900, 3300)])
+    for row in replies.rows {
+      expect not ((row.support + row.dissent).map(source => source.reading) + row.skipped_by).has(1)
+    }
+  })
+}
+
+test "a tape may be threaded anywhere in its leader" with scenarios {
+  with_server(() => {
+    tape = varied_tape(3000)
+    pieces = [(200, 50), (80, 300), (10, 120)].map(
+      ((before, after)) => piece(blank(before) + tape + blank(after))
+    )
+    replies = replies_to(recover_pieces(pieces, ""))
+    expect replies.requests.is_empty()
+    expect replies.last
+      == recovered(codec.hex(blank(200) + tape + blank(300)), [], ["start", "end"])
+  })
+}
+
+test "too few or too many pieces, or a bad one, is a bad message" with scenarios {
+  with_server(() => {
+    full = varied_tape(5)
+    for message in [
+      recover_pieces([piece(full)]),
+      recover_pieces(List.filled(16, piece(full)), with_readings([full])),
+      recover_pieces([piece(full, ["from_start", "to_end"])], with_readings([full, full])),
+      recover_pieces([piece([])], with_readings([full, full])),
+      recover_pieces([piece(blank(150_001))], with_readings([full, full])),
+      `{"type":"recover","call":1}`,
+    ] {
+      expect gist(send("a", message)) == ["rejected 1 bad_message"]
+    }
+
+    expect send("a", recover(1, ["A"]))[0]
+      .ends_with(`"detail":"\"readings\": must have 2 to 16 readings"}`)
   })
 }

@@ -8,7 +8,7 @@ import ./inquiry { Answer }
 import ./wire { CallId, Recover, RejectReason }
 
 const max_open_calls = 64
-const max_open_rows = 5_000_000  // in the full readings of all those calls
+const max_open_rows = 5_000_000  // in the full readings and pieces of all those calls
 
 pub shared port Calls = Switchboard {
   open,
@@ -81,6 +81,7 @@ pub fn Switchboard.open(edit self, take request: Recover) -> RejectReason? {
   if @calls.size >= max_open_calls { return :busy }
 
   rows = request.readings.sum(reading => reading.bytes.size)
+    + request.pieces.sum(piece => piece.rows.bytes.size)
   if rows + @calls.map((_, call) => call.rows).sum(open => Int(open)) > max_open_rows {
     return :busy
   }

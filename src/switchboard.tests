@@ -15,3 +15,10 @@ test "open calls share five million rows, and a call that ends gives its own bac
   expect board.take_output() == ["done\n"]
   expect board.open(tape(4, 2, 1)) is none
 }
+
+test "pieces count toward those rows" {
+  var board = Switchboard(Notify.new())
+  pieces = List.filled(16, wire.Piece { rows: Rows { bytes: List.filled(150_000, u8(0)) } })
+  for call in 1..=2 { expect board.open(Recover { call, pieces }) is none }
+  expect board.open(Recover { call: 3, pieces: pieces[..2] }) == :busy
+}

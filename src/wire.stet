@@ -26,7 +26,10 @@ pub Rows is FromText {
 }
 
 pub type Reading = Rows where 1 <= it.bytes.size <= max_rows, "must have 1 to 150,000 rows"
-pub type Readings = List<Reading> where 2 <= it.size <= max_readings, "must have 2 to 16 readings"
+
+// One unbroken part of the tape. A flag says that it reached that end.
+pub data Piece { rows: Reading, from_start: Bool = false, to_end: Bool = false }
+  where not (from_start and to_end), "can't have both flags, as it would be a full reading"
 
 // What the workstation sends.
 pub type Incoming = recover(Recover) | reread(Reread) | decline(Decline) | finish(Finish)
@@ -34,7 +37,17 @@ pub Incoming is Json { tag = :member("type") }
 
 pub type Rounds = Int where 0 <= it <= 32
 
-pub data Recover { call: CallId, readings: Readings, lead: Lead = 2, rounds: Rounds = 8 }
+pub data Recover {
+  call: CallId,
+  readings: List<Reading> = [],
+  pieces: List<Piece> = [],
+  lead: Lead = 2,
+  rounds: Rounds = 8,
+}
+  where pieces.size > 0 or 2 <= readings.size <= max_readings,
+    `"readings": must have 2 to 16 readings`,
+    2 <= readings.size + pieces.size <= max_readings, "must have 2 to 16 readings and pieces"
+
 pub data Reread { call: CallId, reading: Size, rows: Reading }
 pub data Decline { call: CallId, reading: Size }
 pub data Finish { call: CallId }
@@ -65,7 +78,14 @@ pub data Verdict { call: CallId, reading: Size, outcome: inquiry.Outcome }
 // Some of the recovered rows. `from` is the position of the first in the recovered tape.
 pub data Page { call: CallId, from: Size, rows: List<report.Row> }
 
-pub data Recovered { call: CallId, bytes: Text, doubts: List<Span> }
+// The field for an end that isn't open is left out.
+pub data Recovered {
+  call: CallId,
+  bytes: Text,
+  doubts: List<Span>,
+  open_start: Bool?,
+  open_end: Bool?,
+}
 
 // The call has ended with no result.
 pub data Failed { call: CallId, detail: Text }
