@@ -6,6 +6,7 @@ import ./fit { Slot }
 import ./vote { has_hole }
 
 const tile_size = 64
+const lanes = 8  // This many tiles are crossed side by side.
 
 // Where a fit may begin.
 pub type Start =
@@ -28,40 +29,32 @@ pub fn faults(
   is_end_open: Bool,
   limit: Size,
 ) -> List<Int> {
-  var tops = slots.chunks(tile_size).map(tile => Side {
-    rises: bits_where(tile.size, at => start is :corner and tile[at].presence is :required),
-  })
-
+  // Each lane has a stripe of rows, and keeps one tile behind the lane above, whose bottom it
+  // needs. Empty tiles change nothing, and keep the lanes busy at each end.
+  padding = List.filled(lanes - 1, Tile.of([]))
+  tiles = padding + slots.chunks(tile_size).map(part => Tile.of(part)) + padding
+  var tops = tiles.map(tile => Side { rises: if start is :corner { tile.required } else { 0 } })
   var last_slot: List<Int> = [tops.sum(top => top.total())], first_corner = 0
-  for stripe in rows.chunks(tile_size) {
-    matcher = Matcher.of(stripe)
-    var side = Side {
-      rises: bits_where(
-        stripe.size,
-        at => start is :corner or (start is :closed_end and stripe[at] != 0),
-      ),
+  for band in rows.chunks(lanes * tile_size) {
+    var stripes = List<Stripe>()
+    for part in band.chunks(tile_size) {
+      stripes.push(Stripe.of(part, start, first_corner))
+      first_corner += stripes[stripes.size - 1].side.total()
     }
 
-    var corner = first_corner
-    first_corner += side.total()
-    for at, edit top in tops {
+    for lead in lanes - 1..tiles.size {
       // Neighbors differ by one at most. So if a tile's corner is this costly, all of it is over
       // the limit, and stays so if its far sides are just copies of its near ones.
-      is_needed = corner <= limit + 2 * tile_size
-      corner += top.total()
-      if is_needed {
-        cross(slots[at * tile_size..].first_items(tile_size), matcher, edit top, edit side)
-      }
+      is_needed = stripes.any(stripe => stripe.corner <= limit + 2 * tile_size)
+      for lane, edit stripe in stripes { stripe.corner += tops[lead - lane].total() }
+      if is_needed { cross(tiles, lead, edit stripes, edit tops) }
     }
 
-    side.push_cells(edit last_slot, stripe.size)
+    for stripe in stripes { stripe.side.push_cells(edit last_slot, stripe.size) }
   }
 
   var found: List<Int> = [first_corner], hanging = 0
-  for top in tops {
-    top.push_cells(edit found, min(slots.size + 1 - found.size, tile_size))
-  }
-
+  for at, top in tops { top.push_cells(edit found, tiles[at].slots.size) }
   for at, row in reverse rows {
     if not is_end_open and row != 0 { hanging += 1 }
     found.push(last_slot[at] + hanging)
@@ -91,65 +84,116 @@ inline fn bits_where(count: Size, is_set: fn(Size) -> Bool) -> u64 {
   bits
 }
 
-// Which rows of a stripe have each byte, and which have each hole.
-data Matcher { by_byte: [u64; 256], by_hole: [u64; 8], last_row: u64 }
+// Up to 64 slots. The `plain` ones match just the rows that have their `holes`.
+data Tile { slots: [Slot], holes: [u8; tile_size], required: u64, plain: u64 }
 
-fn Matcher.of(stripe: [u8]) -> Matcher {
-  var matcher = Matcher {
-    by_byte: [0; 256],
-    by_hole: [0; 8],
-    last_row: u64(1) << (stripe.size - 1),
+fn Tile.of(slots: [Slot]) -> Tile {
+  var holes = [u8(0); tile_size]
+  for at, slot in slots { holes[at] = slot.holes }
+  Tile {
+    slots,
+    holes,
+    required: bits_where(slots.size, at => slots[at].presence is :required),
+    plain: bits_where(
+      slots.size,
+      at => slots[at].presence is not :absent and slots[at].doubtful_holes == 0,
+    ),
   }
-
-  for bit, row in stripe { matcher.by_byte[row] |= u64(1) << bit }
-  for hole in 0..8 {
-    matcher.by_hole[hole] = bits_where(stripe.size, at => has_hole(stripe[at], hole))
-  }
-
-  matcher
 }
 
-inline fn Matcher.rows_for(self, slot: Slot) -> u64 {
+// Up to 64 rows, on their way across the tiles.
+data Stripe {
+  size: Size,
+  by_byte: [u64; 256] = [0; 256],  // the rows that are each byte
+  by_hole: [u64; 8] = [0; 8],      // the rows that have each hole
+  side: Side,                      // the next tile's left side
+  corner: Int,                     // the cost at the top of that
+}
+
+fn Stripe.of(rows: [u8], start: Start, corner: Int) -> Stripe {
+  rises = bits_where(rows.size, at => start is :corner or (start is :closed_end and rows[at] != 0))
+  var stripe = Stripe { size: rows.size, side: Side { rises }, corner }
+  for bit, row in rows { stripe.by_byte[row] |= u64(1) << bit }
+  for hole in 0..8 {
+    stripe.by_hole[hole] = bits_where(rows.size, at => has_hole(rows[at], hole))
+  }
+
+  stripe
+}
+
+fn Stripe.rows_matching(self, slot: Slot) -> u64 {
   if slot.presence is :absent { return 0 }
-  if slot.doubtful_holes == 0 { return @by_byte[slot.holes] }
 
   var rows = u64.max_value()
   for hole in 0..8 {
-    if has_hole(slot.doubtful_holes, hole) { continue }
-    rows &= if has_hole(slot.holes, hole) { @by_hole[hole] } else { ~@by_hole[hole] }
+    like = if has_hole(slot.holes, hole) { @by_hole[hole] } else { ~@by_hole[hole] }
+    rows &= if has_hole(slot.doubtful_holes, hole) { u64.max_value() } else { like }
   }
 
   rows
 }
 
-// Turns a tile's top into its bottom, and its left side into its right.
-fn cross(tile: [Slot], matcher: Matcher, edit top: Side, edit side: Side) {
-  require tile.size <= tile_size
+// In each lane, turns a tile's top into its bottom, and its left side into its right.
+fn cross(tiles: [Tile], lead: Size, edit stripes: [Stripe], edit tops: [Side]) {
+  var work = Lanes {}
+  for lane, stripe in stripes {
+    tile = tiles[lead - lane]
+    for bit in 0..tile.slots.size { work.matches[bit][lane] = stripe.by_byte[tile.holes[bit]] }
 
-  var bottom = Side {}, rises = side.rises, falls = side.falls
-  for bit, slot in tile {
-    (top_rises, top_falls) = ((top.rises >> bit) & 1, (top.falls >> bit) & 1)
-    matches = matcher.rows_for(slot) | top_falls
-    like_diagonal = (((matches & rises) +% rises) ^ rises) | matches | falls
-
-    // How each cell compares with the one for the slot before. It's never more if that's free to
-    // skip.
-    dearer = if slot.presence is :required { falls | ~(like_diagonal | rises) } else { 0 }
-    cheaper = rises & like_diagonal
-    bottom.rises |= u64((dearer & matcher.last_row) != 0) << bit
-    bottom.falls |= u64((cheaper & matcher.last_row) != 0) << bit
-
-    dearer_above = (dearer <<% 1) | top_rises
-    cheaper_above = (cheaper <<% 1) | top_falls
-    if slot.presence is :required {
-      rises = cheaper_above | ~(like_diagonal | dearer_above)
-      falls = dearer_above & like_diagonal
-    } else {
-      rises = (rises & ~cheaper) | (cheaper_above & ~falls)
-      falls &= ~cheaper_above
+    var others = ~tile.plain
+    while tile.slots.get(others.trailing_zeros()) is some(slot) {
+      work.matches[others.trailing_zeros()][lane] = stripe.rows_matching(slot)
+      others &= others - 1
     }
+
+    work.required[lane] = tile.required
+    work.last_row[lane] = u64(stripe.size - 1)
+    (work.rises[lane], work.falls[lane]) = (stripe.side.rises, stripe.side.falls)
+    (work.top_rises[lane], work.top_falls[lane]) =
+      (tops[lead - lane].rises, tops[lead - lane].falls)
   }
 
-  top = bottom
-  side = Side { rises, falls }
+  work.run()
+  for lane, edit stripe in stripes {
+    stripe.side = Side { rises: work.rises[lane], falls: work.falls[lane] }
+    tops[lead - lane] = Side { rises: work.top_rises[lane], falls: work.top_falls[lane] }
+  }
+}
+
+// The same tiles and stripes, laid out for vector instructions.
+data Lanes {
+  matches: [[u64; lanes]; tile_size] = [[0; lanes]; tile_size],
+  required: [u64; lanes] = [0; lanes],
+  last_row: [u64; lanes] = [0; lanes],
+  rises: [u64; lanes] = [0; lanes],
+  falls: [u64; lanes] = [0; lanes],
+  top_rises: [u64; lanes] = [0; lanes],
+  top_falls: [u64; lanes] = [0; lanes],
+}
+
+// For each slot, one bit of the top is shifted out, and one bit of the bottom is shifted in.
+simd fn Lanes.run(edit self) {
+  for slot in 0..tile_size {
+    for lane in 0..lanes {
+      (rises, falls) = (@rises[lane], @falls[lane])
+      (top_rises, top_falls) = (@top_rises[lane], @top_falls[lane])
+      required = u64(0) -% ((@required[lane] >> slot) & 1)
+      matches = @matches[slot][lane] | (top_falls & 1)
+      like_diagonal = (((matches & rises) +% rises) ^ rises) | matches | falls
+
+      // How each cell compares with the one for the slot before. It's never more if the slot is
+      // free to skip.
+      dearer = (falls | ~(like_diagonal | rises)) & required
+      cheaper = rises & like_diagonal
+      last_row = @last_row[lane] & 63
+      @top_rises[lane] = (top_rises >> 1) | ((dearer >> last_row) <<% 63)
+      @top_falls[lane] = (top_falls >> 1) | ((cheaper >> last_row) <<% 63)
+
+      dearer_above = (dearer <<% 1) | (top_rises & 1)
+      cheaper_above = (cheaper <<% 1) | (top_falls & 1)
+      @rises[lane] = (required & (cheaper_above | ~(like_diagonal | dearer_above)))
+        | (~required & ((rises & ~cheaper) | (cheaper_above & ~falls)))
+      @falls[lane] = (dearer_above & like_diagonal) | (~required & falls & ~cheaper_above)
+    }
+  }
 }

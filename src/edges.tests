@@ -33,7 +33,7 @@ fn plain_faults(slots: [Slot], rows: [u8], start: Start, is_end_open: Bool) -> L
 test "the edges are those of the whole table, up to any limit" (seed: Int) {
   var rng = random.new(seed)
   values = [2, 4, 256][rng.below(3)]
-  tape = List.filled_by(rng.between(1, 600), _ => u8(rng.below(values)))
+  tape = List.filled_by(rng.between(1, [200, 1400][rng.below(2)]), _ => u8(rng.below(values)))
   slots = tape[rng.below(tape.size) / 2..].map(holes => Slot {
     holes,
     doubtful_holes: if rng.chance(0.1) { u8(rng.below(256)) } else { 0 },
@@ -51,7 +51,7 @@ test "the edges are those of the whole table, up to any limit" (seed: Int) {
   for start in Start.all {
     is_end_open = rng.chance(0.5)
     plain = plain_faults(slots, rows, start, is_end_open)
-    for limit in [0, rng.below(100), 1200] {
+    for limit in [0, rng.below(100), 3000] {
       expect faults(slots, rows, start, is_end_open, limit)
         == plain.map(cost => min(cost, limit + 1))
     }
