@@ -24,10 +24,9 @@ class Tape:
         self.random = random.Random(name)
         ends = [len(truth)] * (reading_count - len(jams)) + list(jams)
         passes = [self.read(0, end) for end in ends]
-        self.seen_at = [origins for _, origins in passes]
+        self.seen_at = [origins for _, origins in passes]  # where each of their rows really is
         self.readings = {number: rows for number, (rows, _) in enumerate(passes)}
-        self.full_count, self.has_jam = reading_count, bool(jams)
-        self.origins = passes[0][1] + [len(truth)]  # where each row of reading 0 really is
+        self.full_count, self.checks_origins = reading_count, bool(jams)
         self.counted, self.outcomes, self.rows_reread = set(range(reading_count)), {}, 0
         self.last_seen, self.spelled = {}, []
 
@@ -43,15 +42,25 @@ class Tape:
             origins += [at] * len(seen)
         return bytes(rows), origins
 
+    def origin(self, reading, at):
+        origins = self.seen_at[reading]
+        if at < len(origins):
+            return origins[at]
+        return len(self.truth) if reading < self.full_count else origins[-1] + 1
+
+    def origins_of(self, sources):
+        return [self.origin(**source) for source in sources if source["reading"] < len(self.seen_at)]
+
     def recover(self, call):
         readings = [rows.hex() for rows in self.readings.values()]
         return {"type": "recover", "call": call, "readings": readings, **self.options}
 
     def reread(self, request):
         # A volunteer starts and stops a few rows off.
-        place = request["places"][0]
-        start = self.origins[place["from"]] + self.random.randint(-5, 2)
-        end = self.origins[place["to"]] + self.random.randint(-2, 5)
+        places = request["places"][:1] if self.full_count else request["places"]
+        start = min(self.origin(place["reading"], place["from"]) for place in places)
+        end = max(self.origin(place["reading"], place["to"]) for place in places)
+        start, end = start + self.random.randint(-5, 2), end + self.random.randint(-2, 5)
         rows, _ = self.read(
             0 if request["from_start"] else max(start, 0),
             len(self.truth) if request["to_end"] else min(end, len(self.truth)),
@@ -70,9 +79,9 @@ class Tape:
             assert source["at"] > self.last_seen.get(source["reading"], -1), row
             self.last_seen[source["reading"]] = source["at"]
 
-        if self.has_jam:
-            origins = [self.seen_at[source["reading"]][source["at"]] for source in sources]
-            assert max(origins) - min(origins) <= 8, row
+        if self.checks_origins:
+            origins = self.origins_of(sources)
+            assert all(origin - min(origins) <= 8 for origin in origins), row
 
         seen = [self.readings[source["reading"]][source["at"]] for source in sources]
         punched, tied = seen[0], 0
@@ -92,6 +101,29 @@ class Tape:
         else:
             assert "uncertain" not in row and row["byte"] == punched, row
             self.spelled.append(f"{punched:02x}")
+
+
+class PiecedTape(Tape):
+    """A tape with no full reading. A part that reaches an end of it is flagged for that end."""
+
+    def __init__(self, name, truth, parts, wear, **options):
+        super().__init__(name, truth, 0, wear, **options)
+        self.parts, self.checks_origins = parts, True
+        for number, part in enumerate(parts):
+            self.readings[number], origins = self.read(*part)
+            self.seen_at.append(origins)
+
+    def recover(self, call):
+        pieces = [{"rows": self.readings[number].hex(), "from_start": start == 0,
+                   "to_end": end == len(self.truth)} for number, (start, end) in enumerate(self.parts)]
+        return {"type": "recover", "call": call, "pieces": pieces, **self.options}
+
+    def check_row(self, row):
+        super().check_row(row)
+        for origin in self.origins_of(row["support"] + row["dissent"])[:1]:
+            for number in row["skipped_by"]:
+                if number < len(self.parts):
+                    assert self.parts[number][0] - 8 <= origin < self.parts[number][1] + 8, row
 
 
 def connect():
@@ -180,6 +212,35 @@ def check_jams():
     assert result["doubts"] == [{"from": 50_001, "to": MAX_ROWS}], result["doubts"]
 
 
+def check_pieces():
+    chance = random.Random(3)
+    roll = chance.randbytes(120_000)
+    parts = [(start, start + 28_000) for start in range(0, 92_001, 23_000)]
+
+    # One hole is wrong in about one row of 500, and never in the same row of the roll twice.
+    thrice = PiecedTape("five parts, read thrice", roll, parts * 3, 0, lead=1, rounds=0)
+    spoiled = set()
+    for number, (start, end) in enumerate(thrice.parts):
+        rows = bytearray(thrice.readings[number])
+        for at in sorted(set(chance.sample(range(start, end), 56)) - spoiled):
+            rows[at - start] ^= 1 << chance.randrange(8)
+            spoiled.add(at)
+        thrice.readings[number] = bytes(rows)
+
+    longest = [(100 * number, 100 * number + MAX_ROWS - 200) for number in range(16)]
+    listing = program_listing(20_000, chance)
+    thirds = [(0, 8_000), (7_000, 14_000), (13_000, len(listing))]
+    for tape, result in play([
+        thrice,
+        PiecedTape("five worn parts, read once", roll, parts, 0.005, lead=3, rounds=12),
+        PiecedTape("the most pieces", chance.randbytes(longest[-1][1]), longest, 0.01, lead=3),
+        PiecedTape("a listing in parts", listing, thirds * 2, 0.005, lead=3, rounds=12),
+    ]):
+        assert set(range(len(tape.parts))) <= tape.counted, tape.name
+        assert result["bytes"] == tape.truth.hex() and result["doubts"] == [], tape.name
+        assert "open_start" not in result and "open_end" not in result, tape.name
+
+
 def check_limits():
     connection, lines = connect()
 
@@ -250,6 +311,7 @@ if __name__ == "__main__":
     with running_server():
         check_recovery()
         check_jams()
+        check_pieces()
         check_limits()
         check_hanging_up()
     with running_server(STET_MEMORY="128M"):
