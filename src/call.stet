@@ -104,10 +104,12 @@ fn recover(line: Line, request: Recover) -> Text {
   claim ask.calls.size <= request.rounds
 
   var tape = open_inquiry(request)
+  spec opened_with = tape.piece_verdicts
   send_verdicts(line, tape.piece_verdicts)
 
   for round in 0..request.rounds {
     invariant tape.full_readings == request.readings.size and tape.lead == request.lead
+    invariant tape.piece_verdicts == opened_with and opened_with.size == request.pieces.size
     invariant is_as_sent(tape.lineup, request, line.call)
     invariant ask.calls.size <= round
 
@@ -164,6 +166,7 @@ fn end_round(
     inquiry.only_adds(before.lineup, result.0.lineup, answers)
       and result.0.full_readings == before.full_readings
       and result.0.lead == before.lead
+      and result.0.piece_verdicts == before.piece_verdicts
   }
 
   cores.compute(() => after_round(before, requests, answers)) else fail HungUp {}

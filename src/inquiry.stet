@@ -49,6 +49,13 @@ pub type Inquiry {
     if @lineup.readings.has(reading) { reading < @next_reading }
   }
 
+  // Rereads are numbered after the pieces, so a piece's verdict is final.
+  claim @next_reading >= @full_readings + @piece_verdicts.size
+  claim every at, verdict in @piece_verdicts {
+    verdict.reading == @full_readings + at
+      and (verdict.outcome is :counted) == @lineup.readings.has(@full_readings + at)
+  }
+
 // Each request has a number of its own, which no earlier reading has had.
 pub spec fn Inquiry.is_next_round(self, requests: [Request]) -> Bool {
   every at, request in requests { request.reading == @next_reading + at }
@@ -60,11 +67,9 @@ pub fn Inquiry.open(readings: [List<u8>], lead: Lead, pieces: [Piece] = []) -> I
 
   // Each piece gets one verdict, in order, and has no vote unless that's `counted`.
   claim result.piece_verdicts.size == pieces.size
-  claim every at, verdict in result.piece_verdicts {
-    verdict.reading == readings.size + at
-      and (verdict.outcome is :counted) == result.lineup.readings.has(verdict.reading)
-      and (verdict.outcome is :counted
-        or every column in result.lineup.columns { votes_of(column, verdict.reading) == 0 })
+  claim every verdict in result.piece_verdicts {
+    verdict.outcome is :counted
+      or every column in result.lineup.columns { votes_of(column, verdict.reading) == 0 }
   }
 
   joined = joining.join(readings, pieces)
@@ -108,6 +113,12 @@ pub fn Inquiry.requests(self) -> List<Request> {
     if @is_open(at) {
       any request in result { request.stretch.has(at) }
     }
+  }
+
+  // Nobody is asked to read from or to an end of the tape that no reading has reached.
+  claim every request in result {
+    not (request.from_start and @lineup.open_ends().start)
+      and not (request.to_end and @lineup.open_ends().end)
   }
 
   is_in_doubt = @lineup.doubtful(@lead)
@@ -186,6 +197,7 @@ pub fn Inquiry.end_round(
   proved require @is_next_round(requests)
   claim only_adds(old @lineup, @lineup, answers)
   claim @full_readings == old @full_readings and @lead == old @lead
+  claim @piece_verdicts == old @piece_verdicts
 
   // A reread that fits equally well in two places, anywhere on the tape, has no vote in any column.
   claim every reading: Size {

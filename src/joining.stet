@@ -27,6 +27,8 @@ pub spec fn is_made_of(lineup: Lineup, readings: [List<u8>], pieces: [Piece]) ->
 }
 
 pub fn join(readings: [List<u8>], pieces: [Piece]) -> Joined {
+  claim is_made_of(result.lineup, readings, pieces)
+
   // A later piece may supply an earlier one's second place. Others may have joined by way of that
   // one, so the tape is built again without it.
   var barred = Set<Size>()
@@ -40,10 +42,14 @@ pub fn join(readings: [List<u8>], pieces: [Piece]) -> Joined {
 
 // A barred piece isn't placed by its contents, but may still line up from an end.
 fn join_all_but(barred: Set<Size>, readings: [List<u8>], pieces: [Piece]) -> Joined {
+  claim is_made_of(result.lineup, readings, pieces)
+
   first = readings.size
   var joined = Joined { lineup: Lineup.of(readings) }
   var queue = List<Size>()
   loop {
+    invariant is_made_of(joined.lineup, readings, pieces)
+
     (columns, open) = (joined.lineup.columns[..], joined.lineup.open_ends())
     waiting = longest_first(pieces).filter(at => not joined.lineup.readings.has(first + at))
     if waiting.is_empty() { return joined }

@@ -153,11 +153,16 @@ pub fn Lineup.columns_of(self, reading: Size) -> List<Size> {
 }
 
 // Gives a new reading its votes.
+// allow(slow-guard): it goes through the steps anyway
 pub fn Lineup.add(edit self, reading: Size, take rows: List<u8>, layout: Layout) {
   require not @readings.has(reading)
   require layout.end().row <= rows.size, layout.end().column <= @columns.size
   claim @readings.get(reading) == old rows
   claim positions(@columns, reading) == range_list(layout.start.row, layout.end().row)
+  claim every at, column in @columns {
+    votes_of(column, reading) == Int(0 <= at - layout.start.column < layout.steps.size)
+  }
+
   claim if layout.from_start and layout.to_end and columns_in(layout.steps) == old @columns.size {
     votes_throughout(@columns, @ends, reading)
   }

@@ -51,6 +51,12 @@ pub fn Piece.anchored_overlap(self, columns: [Column]) -> Overlap {
 // A piece votes from its first row to its last, and out to an end that it's flagged for. Its rows
 // past an open end lengthen the tape, and those past any other get no vote.
 pub fn Piece.layout(self, columns: [Column], open: OpenEnds, overlap: Overlap) -> Layout {
+  claim result.from_start == @from_start and result.to_end == @to_end
+
+  // It never votes against a row that lies beyond its own, unless it's flagged for that end.
+  claim @from_start or result.steps.first() is not some(:skipped)
+  claim @to_end or result.steps.last() is not some(:skipped)
+
   var laid = Layout {
     start: Point { column: 0, row: 0 },
     steps: List.filled(overlap.start.row, Step.extra)

@@ -234,6 +234,9 @@ pub fn doubts(lineup: Lineup, lead: Lead) -> List<Span> {
   var spans = List<Span>(), at = 0
   for done, column in lineup.columns {
     invariant at == recovered(lineup.columns[..done]).size
+    invariant every row, kept in recovered(lineup.columns[..done]) {
+      if is_close(kept, lead) { covers(spans, row) }
+    }
 
     to = if column.presence().is_lost() { at } else { at + 1 }
     if is_in_doubt[done] { cover(edit spans, Span { from: at, to }) }
