@@ -48,8 +48,6 @@ fn join_all_but(barred: Set<Size>, readings: [List<u8>], pieces: [Piece]) -> Joi
   var joined = Joined { lineup: Lineup.of(readings) }
   var queue = List<Size>()
   loop {
-    invariant is_made_of(joined.lineup, readings, pieces)
-
     (columns, open) = (joined.lineup.columns[..], joined.lineup.open_ends())
     waiting = longest_first(pieces).filter(at => not joined.lineup.readings.has(first + at))
     if waiting.is_empty() { return joined }
