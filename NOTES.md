@@ -60,8 +60,9 @@
 - A counted reread votes only between the first and last rows that all its best fits agree on, or
   out to an end of the tape if it was asked to reach one. So it has no say on the doubtful length of
   a run that it stops inside, or on a row beyond an end that it only strayed to.
-- A reread's rows past an open end get no vote, and count as differing. It votes right up to that end
-  if its stretch and its rows both reach it, and no row on the way may be missing.
+- A reread's rows past an open end get no vote, and don't make it `no_fit` if 8 or more of its rows
+  lie on the tape. It votes right up to that end if its stretch and its rows both reach it, and no
+  row on the way may be missing.
 - A reread that would vote on over 64 doubtful rows together loses its votes at each end, back to
   where that end has one place by itself. If that leaves nothing, it's `ambiguous`.
 - A request takes one answer. A reread that's rejected as too long leaves its request open.

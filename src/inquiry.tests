@@ -538,3 +538,17 @@ test "whatever is reread, open ends stay put, and a piece's votes stay between i
     }
   }
 }
+
+test "a reread may run far past an open end, though its stretch is short" {
+  body = varied_tape(400)
+  tape = each(body, blank(55) + body[55..345] + blank(55))
+  var inquiry = Inquiry.open([], 2, [Piece { rows: tape[50..350] }, Piece { rows: tape[60..340] }])
+  expect inquiry.play_round(_ => varied_tape(70, 2)) == [:no_fit, :no_fit]
+  expect inquiry.play_round(place => if place.from == 0 {
+    copy tape[..72]
+  } else {
+    copy tape[328..]
+  }) == [:counted, :counted]
+
+  expect inquiry.requests().is_empty() and inquiry.hex() == codec.hex(tape[50..350])
+}

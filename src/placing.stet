@@ -16,6 +16,9 @@ const max_optional_run = 64
 // The shortest end of a reread that's tried by itself.
 const min_anchor_rows = 4
 
+// A reread that hangs over an open end could match fewer rows than this by chance.
+const min_rows_inside = 8
+
 // How much of a table may be spent on each side of the stretch that was asked for.
 const max_margin_cells = 8_000_000
 
@@ -137,7 +140,12 @@ pub fn place(
   }
 
   near = near_to(versions[0], asked, rows.size)
-  agreed = agreement(versions, near, rows) catch e {
+  may_pass = OpenEnds {
+    start: open.start and near.from == 0,
+    end: open.end and near.to == versions[0].size,
+  }
+
+  agreed = agreement(versions, near, rows, may_pass) catch e {
     return if e is :no_fit { :no_fit } else { :ambiguous }
   }
 
@@ -198,7 +206,12 @@ type Misfit = has_rival | no_fit
 
 fn Agreement.slot(self, row: Size) -> Size { @pins[row] else panic("it's pinned") }
 
-fn agreement(versions: [List<Slot>], near: Span, rows: [u8]) -> Agreement fails Misfit {
+fn agreement(
+  versions: [List<Slot>],
+  near: Span,
+  rows: [u8],
+  open: OpenEnds = OpenEnds {},
+) -> Agreement fails Misfit {
   claim if succeeds {
     result.pins.size == rows.size and every row, pin in result.pins {
       if pin is some(slot) { is_pinned(versions, rows, row, slot) }
@@ -207,7 +220,11 @@ fn agreement(versions: [List<Slot>], near: Span, rows: [u8]) -> Agreement fails 
 
   all = versions.map(slots => Fits.of(slots[near.from..near.to], rows))
   cost = all.map(fits => fits.cost).min() else panic("there's a version")
-  if cost > rows.size / 4 { fail Misfit.no_fit }
+  if cost > rows.size / 4
+      and not (cost < rows.size and all.any(fits => fits.fits_but_for_overhang(open))) {
+    fail Misfit.no_fit
+  }
+
   if versions.any(slots => has_rival(slots, near, rows, cost)) { fail Misfit.has_rival }
 
   var pins = List<Size?>()
@@ -310,6 +327,18 @@ fn Fits.cost_to(self, slot: Size, row: Size) -> Int { @forward[slot][row] }
 // The least cost of the rows from `row` on, if they begin at `slot`.
 fn Fits.cost_from(self, slot: Size, row: Size) -> Int {
   @backward[@slots.size - slot][@rows.size - row]
+}
+
+// The tape may well go on past an open end, so rows out there aren't known to differ.
+fn Fits.fits_but_for_overhang(self, open: OpenEnds) -> Bool {
+  var before = 0, after = 0
+  for count in 1..@rows.size {
+    if open.start and count + @cost_from(0, count) == @cost { before = count }
+    if open.end and count + @cost_to(@slots.size, @rows.size - count) == @cost { after = count }
+  }
+
+  inside = @rows.size - before - after
+  inside >= min_rows_inside and @cost - before - after <= inside / 4
 }
 
 // The slot that every fit of this cost puts the row in, if they agree on one.
