@@ -6,6 +6,10 @@
 2. Should a piece that stops inside a run of like rows have a say on the run's length? It votes "from
    its first row to its last", so for now it votes on a disputed row there, and sides with the votes
    so far, or with the row if they're tied. Two such pieces can settle a length that neither saw.
+3. Is a piece that's nearly all blank `ambiguous`? Moved by a row, it still differs in under an
+   eighth, so by the ticket's letter it has two places. That would keep out a short tape with a long
+   leader. For now, a place has to fit better than those a row to either side, and the piece's 32
+   changes have to lie across from the tape's.
 
 ## Rules that must always hold
 1. A tied vote is always marked uncertain. It's never passed off as a byte.
@@ -40,10 +44,12 @@
 - An overlap differs by one for each row that's changed, dropped or added. A tied hole doesn't count,
   and nor does a row that's kept or left out by one vote at most. Rows that were firmly voted out
   aren't part of the tape, so a piece can't fit there.
-- Both the piece and the tape must have an overlap's 32 changes. A stray hole in a run of like rows
-  doesn't count toward them if it may be wear, so a worn leader doesn't fit a worn trailer.
-- A place is where a piece fits better than it would a row to either side. A second place needn't fit
-  as well as the first, but rows that only the piece itself added to an end don't make one.
+- An overlap is as long as its shorter side, without the rows past an end.
+- One odd row in a run doesn't count toward an overlap's 32 changes if it may be wear, so a worn
+  leader doesn't fit a worn trailer.
+- A second place needn't fit as well as the first, but rows that only the piece itself added to an end
+  don't make one.
+- Where a piece repeats its last row as it jams, those are added rows, and not a vote on the next ones.
 - A piece that's flagged for an open end closes it, and votes against any rows that other pieces have
   beyond it, even blank ones.
 - A flagged piece is only taken to have slipped if 32 changes of row follow the slip, or as many as it

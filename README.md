@@ -2,7 +2,7 @@
 
 A TCP server that recovers a punched tape from several faulty readings. It lines the readings up,
 votes on each hole, calls back for rereads of the stretches in doubt, and returns the bytes with the
-support for each. Many tapes can share one connection.
+support for each. A reading may be of only part of the tape. Many tapes can share one connection.
 
     stet build
     tmp/main --listen 127.0.0.1:7800
@@ -34,21 +34,21 @@ numbers its calls, from 0 up to 2^53, and may use a number again once that call 
 of different calls interleave, so keep reading while you write.
 
 A row is a byte, with a bit for each hole, and rows are sent as hex. Positions count from 0, and a
-`to` isn't included. The full readings are numbered from 0, and rereads take the numbers after them.
+`to` isn't included. The full readings are numbered from 0, then the pieces, and then the rereads.
 
 | The workstation sends | Fields | |
 |-|-|-|
-| `recover` | `readings`, `lead`, `rounds` | Opens a call with 2 to 16 full readings. A disputed vote on a hole is in doubt until its winner is `lead` votes ahead (1 to 8, by default 2). One on whether a row exists needs a lead of 2, or `lead` if that's more. The server asks for at most `rounds` rounds of rereads (0 to 32, by default 8). |
+| `recover` | `readings`, `pieces`, `lead`, `rounds` | Opens a call with 2 to 16 full readings and pieces in all. Either list may be left out. A disputed vote on a hole is in doubt until its winner is `lead` votes ahead (1 to 8, by default 2). One on whether a row exists needs a lead of 2, or `lead` if that's more. The server asks for at most `rounds` rounds of rereads (0 to 32, by default 8). |
 | `reread` | `reading`, `rows` | Answers a `read_again`. It may start and stop a little off, since it's placed by its contents. |
 | `decline` | `reading` | Answers a `read_again` that can't be done. Those doubts aren't asked about again. |
 | `finish` | | Asks for the result now, with the rereads so far. Closing the sending side does that for every call. |
 
 | The server sends | Fields | |
 |-|-|-|
-| `read_again` | `reading`, `places`, `from_start`, `to_end`, `max_rows` | Asks for a stretch. `places` says where it lies in each full reading. With `from_start` or `to_end`, read from the tape's very first row, or to its very last. A round's requests come together, in the tape's order, and may be answered in any order. |
-| `verdict` | `reading`, `outcome` | Comes for each reread, once its whole round is answered. It was `counted`, or it got no vote: `ambiguous` if it fits as well or better in another place (NOTES.md has one more case), and `no_fit` if over a quarter of it differs from the stretch. |
+| `read_again` | `reading`, `places`, `from_start`, `to_end`, `max_rows` | Asks for a stretch. `places` says where it lies in each full reading, and in each joined piece that reaches it, cut to what that piece holds. With `from_start` or `to_end`, read from the tape's very first row, or to its very last. They're false at an open end, where a reread doesn't lengthen the tape. A round's requests come together, in the tape's order, and may be answered in any order. |
+| `verdict` | `reading`, `outcome` | Comes for each reread, once its whole round is answered. It was `counted`, or it got no vote: `ambiguous` if it fits as well or better in another place (NOTES.md has one more case), and `no_fit` if over a quarter of it differs from the stretch. Each piece gets one too, in order, before any request or rows, and that's final. |
 | `rows` | `from`, `rows` | The next recovered rows, starting at position `from`. |
-| `recovered` | `bytes`, `doubts` | Ends the call. `bytes` is hex, with `??` for each uncertain row. `doubts` lists the stretches still in doubt. An empty stretch is where a row was only narrowly voted out. |
+| `recovered` | `bytes`, `doubts`, and maybe `open_start` or `open_end` | Ends the call. `bytes` is hex, with `??` for each uncertain row. `doubts` lists the stretches still in doubt. An empty stretch is where a row was only narrowly voted out. `open_start` or `open_end` is there, and true, if some tape may be missing at that end. |
 | `failed` | `detail` | Ends a call that was stopped, as when memory ran out. Other calls go on. |
 | `rejected` | `reason`, and maybe `reading` or `detail` | A message was refused, and changed nothing: `bad_message`, `too_long`, `call_in_use`, `busy`, `no_such_call` or `not_asked`. For a line that's too long, there's no `call`. |
 | `goodbye` | `reason`, and no `call` | The connection is closing: `not_a_message` after a line that names no call, `full`, `idle` or `shutting_down`. |
@@ -60,11 +60,29 @@ Each recovered row has:
 - `dissent`: the same for each row that was outvoted on some hole.
 - `skipped_by`: the readings that passed this place and saw no row.
 
-**Limits.** A reading has up to 150,000 rows, which is more than a 1,000-foot roll, and a line up to
-5 MiB. A connection may have 64 calls open, with 5 million rows in their full readings. A call may
-use 2 GiB and 10 minutes of processor time. After 30 minutes with no answer on its connection, a
-waiting call finishes with what it has. A connection is closed if it's silent for an hour, or for a
-minute partway through a line, or if it reads none of its replies for 10 minutes.
+**Pieces.** Send a reading of one unbroken part of the tape, read forward, as a piece:
+`{"rows":"4849","from_start":false,"to_end":false}`. A flag, false if left out, says that it reached
+that end of the tape. Both can't be true.
+- The tape starts as the full readings or, if there are none, the longest piece. An end that no joined
+  reading has reached is *open*.
+- A piece that's flagged for an end that isn't open lines up from there, and always joins.
+- Any other piece fits where its overlap with what has joined holds at least 32 changes from one row
+  to the next, and at most an eighth of the overlap differs. It may hang over an open end, and then
+  lengthens the tape. Rows past any other end get no vote, and differ unless they're blank. It's
+  `counted` if it has one such place, `ambiguous` if it has two, and otherwise `no_fit`.
+- A joined piece votes from its first row to its last, and out to an end that it's flagged for.
+- A row that only one reading passed keeps its byte, but is in doubt until another votes on it. The
+  run of blank rows at an open end is exempt.
+
+Pieces that overlap only inside a repeated passage may be joined wrongly, which can leave out or
+repeat the rows between its copies. So let them overlap on rows that the tape has only once. Stop a
+piece among varied rows, too: one that stops inside a run still votes on the run's length.
+
+**Limits.** A reading or a piece has up to 150,000 rows, which is more than a 1,000-foot roll, and a
+line up to 5 MiB. A connection may have 64 calls open, with 5 million rows in their full readings and
+pieces. A call may use 2 GiB and 10 minutes of processor time. After 30 minutes with no answer on its
+connection, a waiting call finishes with what it has. A connection is closed if it's silent for an
+hour, or for a minute partway through a line, or if it reads none of its replies for 10 minutes.
 
 Blank leader is voted on like any other rows, so start and stop every full reading at the same
 marks. Where the readings started far apart, by over 64 rows, the leader's length may be a row off.
@@ -72,7 +90,7 @@ marks. Where the readings started far apart, by over 64 rows, the leader's lengt
 A full reading that was cut short lines up with the rows that it read, however many copies the tape
 has, and counts as having skipped the rest. But a slip of many hundreds of rows, on a tape of more
 than ten copies, may leave too many rows in doubt. So may a slip that's taken for a jam, as it can
-be among records that differ in very few rows.
+be among records that differ in very few rows. If you know that a reading jammed, send it as a piece.
 
 ## What's proved, and what's tested
 The proofs hold for whichever rows have been lined up together. They start at a message that's been
@@ -90,18 +108,26 @@ parsed, and stop at the values that are put in a reply. They say nothing of a ca
   It also reaches each place where a row was narrowly voted out. That it has no needless empty
   stretch is only tested.
 - Whatever the lead, `doubts` lists each disputed row that's kept or left out by a single vote.
+- `doubts` lists each row that only one reading passed, apart from the blank ones at an open end.
 
 **Support**
 - A row lists every vote that was cast on it, once, and nothing else: in `dissent` if it was
   outvoted on a hole, in `skipped_by` if it saw no row, and otherwise in `support`.
 - Every position in `support` or `dissent` exists in that reading. If the row has a byte, its
   support has that very byte there, and its dissent doesn't.
-- The readings that a result is worked out from are the call's own: the full readings of its
-  `recover`, in their order, and rereads that were handed to that call under those numbers. A reread
-  is handed only to the call and number that it names, and a request takes one answer.
+- The readings that a result is worked out from are the call's own: the full readings and pieces of
+  its `recover`, in their order, and rereads that were handed to that call under those numbers. A
+  reread is handed only to the call and number that it names, and a request takes one answer.
 - No reading has two votes on one row.
 - Every full reading votes on every row, and each of its own rows is lined up once, in order,
   whatever is reread. A row that's voted out isn't sent, so the positions in a result can have gaps.
+
+**Pieces**
+- Each piece is given one verdict, in order. One that isn't `counted` has no vote, whatever is reread.
+- As a piece joins, its votes are on one unbroken run of rows. That begins and ends with rows of its
+  own, except at an end that it's flagged for. Where the run lies, and that it stays so as other
+  readings add rows, is only tested.
+- No request is worked out with `from_start` or `to_end` at an open end.
 
 **Rereads**
 - A round gives no vote to a reread that fits equally well in two places, anywhere on the tape as it
@@ -120,6 +146,8 @@ parsed, and stop at the values that are put in a reply. They say nothing of a ca
 **Checked on every call**
 - That the alignment's search stays inside its table, and that a reread's columns are found again
   after they've moved. A fault there would end the call as `failed`.
+- Each piece that joined by its contents is looked for again on the finished tape. If that finds two
+  places, the tape is built again without it. The search itself is only tested.
 
 **Only tested**
 - Which rows are lined up together. It's a heuristic, and like any vote it can be wrong where most
@@ -128,6 +156,12 @@ parsed, and stop at the values that are put in a reply. They say nothing of a ca
 - That a reading that was cut short supports each row in its true place. That's tested on every cut
   of every tape of up to 9 rows of two values, and on drawn tapes of up to 40 copies, with and without
   wear. A script does it on full rolls.
+- Which pieces join, and where, and so that a piece has no say on rows that it didn't reach, or if it
+  fits in two places. The count of faults is tested against a plain table, and the places against
+  sliding a piece along the tape. Drawn worn pieces are checked against their rows' true places, and a
+  script does that on full rolls. Wear in a piece's last few rows can move its end by as many.
+- That the order of the pieces doesn't change the bytes, which ends are open, and that a reread
+  doesn't lengthen the tape there.
 - That a reread with one good place is counted, and whether one that isn't is `ambiguous` or
   `no_fit`. That's tested against a search of every layout on tapes of up to 8 rows, and a plain
   model on tapes of up to 160, both at the tape's ends and between them. Where a long run is in
