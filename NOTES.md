@@ -1,15 +1,13 @@
 # Notes
 
 ## Open questions
-1. May a flagged piece vote past the tape's other end, if that isn't open? The ticket only rules that
-   out for a piece that's placed by its contents. For now, no piece may.
-2. Should a piece that stops inside a run of like rows have a say on the run's length? It votes "from
-   its first row to its last", so for now it votes on a disputed row there, and sides with the votes
-   so far, or with the row if they're tied. Two such pieces can settle a length that neither saw.
-3. Is a piece that's nearly all blank `ambiguous`? Moved by a row, it still differs in under an
-   eighth, so by the ticket's letter it has two places. That would keep out a short tape with a long
-   leader. For now, a place has to fit better than those a row to either side, and the piece's 32
-   changes have to lie across from the tape's.
+1. Should the right parity clear a row that's kept by a single vote, as when two readings saw it and
+   one skipped it? The parity ticket says not to list such a row "even if the vote was narrow", but
+   doesn't name rule 8. A row that the feed repeated has the right parity too. So for now rule 8
+   wins, and the row is listed and asked about until it's kept by two votes, whatever the lead.
+2. Should the right parity clear a row that only one reading passed? That ticket doesn't name rule 11
+   either, and parity can't show that the one reading dropped or repeated a row. So for now rule 11
+   wins, and the row is listed and asked about until another reading votes on it.
 
 ## Rules that must always hold
 1. A tied vote is always marked uncertain. It's never passed off as a byte.
@@ -26,12 +24,20 @@
 10. A piece never has a say on a part of the tape that it didn't reach, and one that fits in two
     places has no say at all.
 11. Apart from blank rows at an open end, every row that only one reading passed is listed in `doubts`.
+12. With `parity`, every recovered row whose byte isn't blank and has the wrong parity is listed in
+    `doubts`.
+13. With `rounds` 0, the rows and `bytes` are the same with `parity` as without.
 
 ## Other rules
 - Only the readings that saw a row vote on its holes. All that passed its place vote on whether it
   exists.
 - Holes are voted on one by one, so a row may have no reading that got it wholly right. Its `support`
   is then empty, and `dissent` points to the rows that it was built from.
+- With `parity`, a row with the wrong parity is in doubt even if every reading agrees. One with the
+  right parity isn't, however narrow its votes, except by rules 8 and 11.
+- Parity says nothing of a row that's blank, uncertain or voted out. Those go by their votes alone.
+- Parity plays no part in lining up readings, in placing pieces and rereads, or in counting votes.
+- A `parity` of `null` is a `bad_message`, like any other value but `"even"` and `"odd"`.
 - The order in which the full readings or the pieces are supplied doesn't change the bytes.
 - A full reading that was cut short counts as having skipped the rest of the tape. Where its later
   rows would fit just as well in a later copy, they belong in the earliest. Ordinary wear that happens
@@ -47,9 +53,14 @@
 - An overlap is as long as its shorter side, without the rows past an end.
 - One odd row in a run doesn't count toward an overlap's 32 changes if it may be wear, so a worn
   leader doesn't fit a worn trailer.
+- A piece's place has to fit better than those a row to either side, and its 32 changes have to lie
+  across from the tape's. So a piece isn't `ambiguous` just for being nearly all blank.
 - A second place needn't fit as well as the first, but rows that only the piece itself added to an end
   don't make one.
 - Where a piece repeats its last row as it jams, those are added rows, and not a vote on the next ones.
+- A piece that stops inside a run of like rows votes on a disputed row there. It sides with the votes
+  so far, or with the row if they're tied. The owner will take that say away in a later ticket.
+- No piece votes past an end that isn't open, even if it's flagged for the other end.
 - A piece that's flagged for an open end closes it, and votes against any rows that other pieces have
   beyond it, even blank ones.
 - A flagged piece is only taken to have slipped if 32 changes of row follow the slip, or as many as it
@@ -59,7 +70,8 @@
   deep inside a block that's punched twice, every reread is ambiguous, and the doubt stays.
 - When a reread is placed, the holes and rows that are in doubt count neither for nor against a
   place. But a reread can't pick and choose among more than 64 doubtful rows together. Such runs are
-  tried three ways: all there, none there, and as the votes stand.
+  tried three ways: all there, none there, and as the votes stand. In placing, "doubtful" means only
+  that a vote is short of the lead, whatever the row's parity.
 - A reread to an end of the tape that's a row short or long has no say on that end, since the
   volunteer may have stopped early.
 - A repeat of more than about 500 rows stays in doubt, as no stretch reaches past both copies.
