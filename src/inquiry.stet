@@ -10,7 +10,7 @@ import ./piece { Piece }
 import ./placing { Placement }
 import ./span { Span }
 import ./stretches { Doubt, Stretch }
-import ./vote { Lead }
+import ./vote { Lead, Parity }
 
 // Where a stretch lies in a full reading or a piece.
 pub data Place { reading: Size, from: Size, to: Size }
@@ -37,6 +37,7 @@ pub data Verdict { reading: Size, outcome: Outcome }
 pub type Inquiry {
   pub readonly lineup: Lineup,
   pub readonly lead: Lead,
+  pub readonly parity: Parity?,
   pub readonly full_readings: Size,
   pub readonly piece_verdicts: List<Verdict>,
   next_reading: Size,
@@ -61,9 +62,14 @@ pub spec fn Inquiry.is_next_round(self, requests: [Request]) -> Bool {
   every at, request in requests { request.reading == @next_reading + at }
 }
 
-pub fn Inquiry.open(readings: [List<u8>], lead: Lead, pieces: [Piece] = []) -> Inquiry {
+pub fn Inquiry.open(
+  readings: [List<u8>],
+  lead: Lead,
+  pieces: [Piece] = [],
+  parity: Parity? = none,
+) -> Inquiry {
   claim joining.is_made_of(result.lineup, readings, pieces)
-  claim result.full_readings == readings.size and result.lead == lead
+  claim result.full_readings == readings.size and result.lead == lead and result.parity == parity
 
   // Each piece gets one verdict, in order, and has no vote unless that's `counted`.
   claim result.piece_verdicts.size == pieces.size
@@ -89,16 +95,17 @@ pub fn Inquiry.open(readings: [List<u8>], lead: Lead, pieces: [Piece] = []) -> I
   Inquiry {
     lineup: joined.lineup,
     lead,
+    parity,
     full_readings: readings.size,
     piece_verdicts,
     next_reading: readings.size + pieces.size,
   }
 }
 
-// The vote in this column is still in doubt, and the workstation hasn't declined to reread it.
+// This column is still in doubt, and the workstation hasn't declined to reread it.
 spec fn Inquiry.is_open(self, at: Size) -> Bool {
   @lineup.columns.get(at) is some(column)
-    and @lineup.is_doubtful(at, @lead)
+    and @lineup.is_doubtful(at, @lead, @parity)
     and not @declined.has(column.id)
 }
 
@@ -121,7 +128,7 @@ pub fn Inquiry.requests(self) -> List<Request> {
       and not (request.to_end and @lineup.open_ends().end)
   }
 
-  is_in_doubt = @lineup.doubtful(@lead)
+  is_in_doubt = @lineup.doubtful(@lead, @parity)
   var doubts = List<Doubt>()
   for at, column in @lineup.columns {
     invariant every doubt in doubts { @is_open(doubt.column) }
@@ -196,7 +203,7 @@ pub fn Inquiry.end_round(
 ) -> List<Verdict> {
   proved require @is_next_round(requests)
   claim only_adds(old @lineup, @lineup, answers)
-  claim @full_readings == old @full_readings and @lead == old @lead
+  claim @full_readings == old @full_readings and @lead == old @lead and @parity == old @parity
   claim @piece_verdicts == old @piece_verdicts
 
   // A reread that fits equally well in two places, anywhere on the tape, has no vote in any column.

@@ -1,7 +1,7 @@
 import codec
 import random
 import ./report
-import ./worn { SmallReading, blank, bytes, read_worn, rows_of, varied_tape }
+import ./worn { SmallReading, blank, bytes, even_tape, misread, read_worn, rows_of, varied_tape }
 
 const pangram = "pack my box with five dozen liquor jugs, and then quickly vex the jumping wizard"
 
@@ -551,4 +551,51 @@ test "a reread may run far past an open end, though its stretch is short" {
   }) == [:counted, :counted]
 
   expect inquiry.requests().is_empty() and inquiry.hex() == codec.hex(tape[50..350])
+}
+
+test "rereads outvote a row of the wrong parity, even at an end of the tape, open or not" {
+  tape = even_tape(100)
+  rows = misread(tape, each(0, 1, 50, 98, 99))
+  var inquiry = if each(false, true) {
+    Inquiry.open([rows, rows], 2, parity: :even)
+  } else {
+    Inquiry.open([], 2, [Piece { rows }, Piece { rows }], :even)
+  }
+
+  for _ in 0..3 {
+    expect inquiry.play_round(place => copy tape[place.from..place.to]) == [:counted]
+  }
+
+  expect inquiry.requests().is_empty() and inquiry.hex() == codec.hex(tape)
+}
+
+test "rereads vote out a row that two of three readings repeated, though its parity is right" {
+  tape = even_tape(100)
+  repeated = tape[..51] + tape[50..]
+  var inquiry = Inquiry.open([tape, repeated, repeated], 2, parity: :even)
+  for _ in 0..3 {
+    expect inquiry.play_round(place => copy tape[place.from..place.to]) == [:counted]
+  }
+
+  expect inquiry.requests().is_empty() and inquiry.hex() == codec.hex(tape)
+}
+
+test "a narrow vote that parity settled doesn't choose between a reread's two places" {
+  once = even_tape(200)
+  var tape = once + once[30..80]
+  tape[225] ^= 3  // The copies differ in just this row.
+  first = misread(tape, 50)
+  var second = copy tape
+  second[225] = once[55]
+
+  var inquiry = Inquiry.open([first, first, tape, second], 3, parity: :even)
+  expect inquiry.requests().map(request => request.stretch.doubts) == [[50]]
+  expect inquiry.play_round(place => copy tape[place.from..place.to]) == [:ambiguous]
+}
+
+test "a row of the wrong parity still tells a reread's place from a passage like it" {
+  once = even_tape(200)
+  tape = misread(once, 50) + once[30..80]
+  var inquiry = Inquiry.open([tape, tape], 2, parity: :even)
+  expect inquiry.play_round(place => copy tape[place.from..place.to]) == [:counted]
 }

@@ -4,7 +4,7 @@ part proofs/lineup
 import ./align
 import ./corridor { Point }
 import ./layout { Layout, OpenEnds }
-import ./vote { Column, Lead, Mark, is_blank, is_close, is_lone }
+import ./vote { Column, Lead, Mark, Parity, is_blank, is_lone, is_suspect }
 
 pub type Lineup {
   pub readonly readings: Map<Size, List<u8>> = Map(),
@@ -106,16 +106,16 @@ pub spec fn Lineup.is_threading(self, at: Int) -> Bool {
     or (@open_ends().end and every other, column in @columns { other < at or is_blank(column) })
 }
 
-// A vote in the column is close, or no second reading has confirmed its row.
-pub spec fn Lineup.is_doubtful(self, at: Int, lead: Lead) -> Bool {
+// The column is suspect, or no second reading has confirmed its row.
+pub spec fn Lineup.is_doubtful(self, at: Int, lead: Lead, parity: Parity?) -> Bool {
   @columns.get(at) is some(column)
-    and (is_close(column, lead) or (is_lone(column) and not @is_threading(at)))
+    and (is_suspect(column, lead, parity) or (is_lone(column) and not @is_threading(at)))
 }
 
 // Whether each column is in doubt.
-pub fn Lineup.doubtful(self, lead: Lead) -> List<Bool> {
+pub fn Lineup.doubtful(self, lead: Lead, parity: Parity?) -> List<Bool> {
   claim result.size == @columns.size
-  claim every at, is_in_doubt in result { is_in_doubt == @is_doubtful(at, lead) }
+  claim every at, is_in_doubt in result { is_in_doubt == @is_doubtful(at, lead, parity) }
 
   open = @open_ends()
   from = if open.start {
@@ -132,7 +132,7 @@ pub fn Lineup.doubtful(self, lead: Lead) -> List<Bool> {
 
   List.filled_by(@columns.size, at => {
     column = @columns[at]
-    column.is_in_doubt(lead)
+    column.is_in_doubt(lead, parity)
       or (column.marks.size + column.skipped_by.size == 1 and from <= at <= last)
   })
 }

@@ -5,7 +5,7 @@ import codec
 import ./lineup { Lineup }
 import ./span { Span }
 import ./vote {
-  Column, Lead, Mark, hangs_on_one_vote, has_hole, has_tie, is_close, is_lone, majority,
+  Column, Lead, Mark, Parity, hangs_on_one_vote, has_hole, has_tie, is_lone, is_suspect, majority,
 }
 
 // A position in a reading.
@@ -187,27 +187,32 @@ spec fn touches(spans: [Span], at: Int) -> Bool {
 }
 
 // The spans cover just the recovered rows that are in doubt.
-spec fn covers_doubtful_rows(spans: [Span], lineup: Lineup, lead: Lead) -> Bool {
+spec fn covers_doubtful_rows(spans: [Span], lineup: Lineup, lead: Lead, parity: Parity?) -> Bool {
   (every span in spans { span.to <= recovered(lineup.columns).size })
     and every at, column in lineup.columns {
       if column.marks.size >= column.skipped_by.size {
-        covers(spans, recovered(lineup.columns[..at]).size) == lineup.is_doubtful(at, lead)
+        covers(spans, recovered(lineup.columns[..at]).size) == lineup.is_doubtful(at, lead, parity)
       }
     }
 }
 
-// The spans reach each place where a vote was close, even if its row was voted out.
-spec fn touches_close_places(spans: [Span], columns: [Column], lead: Lead) -> Bool {
+// The spans reach each suspect place, even if its row was voted out.
+spec fn touches_suspect_places(
+  spans: [Span],
+  columns: [Column],
+  lead: Lead,
+  parity: Parity?,
+) -> Bool {
   every at, column in columns {
-    if is_close(column, lead) { touches(spans, recovered(columns[..at]).size) }
+    if is_suspect(column, lead, parity) { touches(spans, recovered(columns[..at]).size) }
   }
 }
 
 // The stretches of the recovered tape that are still in doubt. An empty one is a place where a row
 // was only narrowly voted out.
-pub fn doubts(lineup: Lineup, lead: Lead) -> List<Span> {
-  claim covers_doubtful_rows(result, lineup, lead)
-  claim touches_close_places(result, lineup.columns, lead)
+pub fn doubts(lineup: Lineup, lead: Lead, parity: Parity? = none) -> List<Span> {
+  claim covers_doubtful_rows(result, lineup, lead, parity)
+  claim touches_suspect_places(result, lineup.columns, lead, parity)
 
   // No lead is so small that a tie goes unlisted.
   claim every at, column in recovered(lineup.columns) {
@@ -230,12 +235,12 @@ pub fn doubts(lineup: Lineup, lead: Lead) -> List<Span> {
     }
   }
 
-  is_in_doubt = lineup.doubtful(lead)
+  is_in_doubt = lineup.doubtful(lead, parity)
   var spans = List<Span>(), at = 0
   for done, column in lineup.columns {
     invariant at == recovered(lineup.columns[..done]).size
     invariant every row, kept in recovered(lineup.columns[..done]) {
-      if is_close(kept, lead) { covers(spans, row) }
+      if is_suspect(kept, lead, parity) { covers(spans, row) }
     }
 
     to = if column.presence().is_lost() { at } else { at + 1 }

@@ -1,6 +1,6 @@
 import ./joining
 import ./piece { Piece }
-import ./worn { SmallReading, blank, bytes, rows_of, varied_tape }
+import ./worn { SmallReading, blank, bytes, even_tape, misread, rows_of, varied_tape }
 
 fn all_rows(lineup: Lineup) -> List<Row> { rows(lineup, Span { from: 0, to: lineup.columns.size }) }
 
@@ -73,4 +73,18 @@ test "the blank run at an open end stops at a stray hole, and a tie there is sti
 test "a tape that's all blank has no doubts if either end is open" {
   (from_start, to_end) = each((false, false), (true, false), (false, true))
   expect doubts_of([50, 20].map(size => Piece { rows: blank(size), from_start, to_end })).is_empty()
+}
+
+test "a row of the wrong parity is listed by its place among the recovered rows" {
+  rows = misread(even_tape(40), 30)
+  lineup = Lineup.of([rows, rows, rows, rows[..10] + [1, 2] + rows[10..]])
+  expect doubts(lineup, 2, :even) == [Span { from: 30, to: 31 }]
+  expect doubts(lineup, 3, :even) == [Span { from: 10, to: 10 }, Span { from: 30, to: 31 }]
+}
+
+test "a row that only one reading passed is in doubt, though its parity is right" {
+  tape = blank(20) + even_tape(100)
+  lineup = joining.join([], [Piece { rows: tape }, Piece { rows: tape[50..] }]).lineup
+  expect doubts(lineup, 2, :even) == [Span { from: 20, to: 50 }]
+  expect doubts(lineup, 2, :odd) == [Span { from: 20, to: 120 }]
 }

@@ -7,6 +7,13 @@ pub fn has_hole(row: u8, hole: Hole) -> Bool { ((row >> hole) & 1) == 1 }
 
 pub fn holes_apart(one: u8, other: u8) -> Int { (one ^ other).count_ones() }
 
+// Whether a row has an even or an odd number of holes.
+pub type Parity = even | odd
+
+fn parity_of(row: u8) -> Parity {
+  if row.count_ones() % 2 == 0 { :even } else { :odd }
+}
+
 // What a reading saw: `row`, at position `at` in that reading.
 pub data Mark { reading: Size, at: Size, row: u8 }
 
@@ -107,8 +114,35 @@ pub fn Column.doubtful_holes(self, lead: Lead) -> u8 {
   holes_where(hole => @tally(hole).is_in_doubt(lead))
 }
 
-pub fn Column.is_in_doubt(self, lead: Lead) -> Bool {
-  claim result == is_close(self, lead)
+// The parity of the row that the votes give. One that's voted out, blank or uncertain has none.
+pub spec fn voted_parity(column: Column) -> Parity? {
+  if is_blank(column) or has_tie(column) { return none }
+  holes = range_list(0, 8).count(hole => majority(column, hole) > 0)
+  if holes % 2 == 0 { Parity.even } else { Parity.odd }
+}
+
+pub spec fn has_right_parity(column: Column, parity: Parity?) -> Bool {
+  parity is some(wanted) and voted_parity(column) == wanted
+}
+
+pub spec fn has_wrong_parity(column: Column, parity: Parity?) -> Bool {
+  parity is some(wanted) and voted_parity(column) is some(found) and found != wanted
+}
+
+// The votes or the tape's parity, if it has one, give cause for doubt.
+pub spec fn is_suspect(column: Column, lead: Lead, parity: Parity?) -> Bool {
+  has_wrong_parity(column, parity)
+    or hangs_on_one_vote(column)
+    or (is_close(column, lead) and not has_right_parity(column, parity))
+}
+
+pub fn Column.is_in_doubt(self, lead: Lead, parity: Parity?) -> Bool {
+  claim result == is_suspect(self, lead, parity)
+
+  if parity is some(wanted) and @has_contents() and @byte() is some(byte) {
+    // A row that the feed repeated has the right parity too, so one vote still can't keep it.
+    return parity_of(byte) != wanted or @is_presence_in_doubt(1)
+  }
 
   @is_presence_in_doubt(lead) or (not @presence().is_lost() and @doubtful_holes(lead) != 0)
 }

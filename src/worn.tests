@@ -22,6 +22,20 @@ pub fn varied_tape(size: Size, seed: Int = 1) -> List<u8> {
   tape
 }
 
+// The same, with an even number of holes in each row.
+pub fn even_tape(size: Size, seed: Int = 1) -> List<u8> {
+  var rng = random.new(seed), tape = List<u8>()
+  while tape.size < size {
+    row = u8(rng.between(1, 255))
+    if tape.last() != row and row.count_ones() % 2 == 0 { tape.push(row) }
+  }
+
+  tape
+}
+
+// The tape, with one hole wrong in one row.
+pub fn misread(tape: [u8], at: Size) -> List<u8> { tape[..at] + [tape[at] ^ 4] + tape[at + 1..] }
+
 // The lines 00000, 00001 and so on, punched `copies` times.
 pub fn numbered_lines(count: Size, copies: Size) -> List<u8> {
   bytes(List.filled_by(count, line => "{line.zero_pad(5)}\n").join("").repeat(copies))
