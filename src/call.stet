@@ -74,8 +74,8 @@ spec fn is_among(sent: Verdict, verdicts: [inquiry.Verdict]) -> Bool {
 fn recover(line: Line, request: Recover) -> Text {
   claim before report.rows(lineup, _) { is_as_sent(lineup, request, line.call) }
   claim before report.bytes_in_hex(lineup) { is_as_sent(lineup, request, line.call) }
-  claim before report.doubts(lineup, lead) {
-    is_as_sent(lineup, request, line.call) and lead == request.lead
+  claim before report.doubts(lineup, lead, parity) {
+    is_as_sent(lineup, request, line.call) and lead == request.lead and parity == request.parity
   }
 
   // What's reported is sent on as it is.
@@ -89,7 +89,7 @@ fn recover(line: Line, request: Recover) -> Text {
     if message is :recovered(last_word) {
       last_word.call == line.call
         and (any report.bytes_in_hex(_) returned bytes { bytes == last_word.bytes })
-        and any report.doubts(_, _) returned doubts { doubts == last_word.doubts }
+        and any report.doubts(_, _, _) returned doubts { doubts == last_word.doubts }
     }
   }
 
@@ -108,7 +108,8 @@ fn recover(line: Line, request: Recover) -> Text {
   send_verdicts(line, tape.piece_verdicts)
 
   for round in 0..request.rounds {
-    invariant tape.full_readings == request.readings.size and tape.lead == request.lead
+    invariant tape.full_readings == request.readings.size
+    invariant tape.lead == request.lead and tape.parity == request.parity
     invariant tape.piece_verdicts == opened_with and opened_with.size == request.pieces.size
     invariant is_as_sent(tape.lineup, request, line.call)
     invariant ask.calls.size <= round
@@ -127,7 +128,7 @@ fn recover(line: Line, request: Recover) -> Text {
   send_rows(line, tape.lineup)
   cores.compute(() => {
     bytes = report.bytes_in_hex(tape.lineup)
-    doubts = report.doubts(tape.lineup, tape.lead)
+    doubts = report.doubts(tape.lineup, tape.lead, tape.parity)
     open = tape.lineup.open_ends()
     Outgoing.recovered(Recovered {
       call: line.call,
@@ -147,7 +148,8 @@ fn open_inquiry(request: Recover) -> Frozen<Inquiry> {
     to_end: sent.to_end,
   })
 
-  cores.compute(() => Frozen.of(Inquiry.open(readings, request.lead, pieces))) else fail HungUp {}
+  cores.compute(() => Frozen.of(Inquiry.open(readings, request.lead, pieces, request.parity)))
+    else fail HungUp {}
 }
 
 fn next_requests(tape: Inquiry) -> List<Request> {
@@ -166,6 +168,7 @@ fn end_round(
     inquiry.only_adds(before.lineup, result.0.lineup, answers)
       and result.0.full_readings == before.full_readings
       and result.0.lead == before.lead
+      and result.0.parity == before.parity
       and result.0.piece_verdicts == before.piece_verdicts
   }
 

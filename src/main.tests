@@ -5,7 +5,7 @@ import random
 import tasks
 import server/scenarios { checkpoint, close, send_sigterm, wait, write_bytes }
 import ./wire { Outgoing }
-import ./worn { blank, read_worn, varied_tape }
+import ./worn { blank, even_tape, misread, read_worn, varied_tape }
 import ./report
 
 fn with_server(scenario: fn()) {
@@ -540,5 +540,146 @@ test "too few or too many pieces, or a bad one, is a bad message" with scenarios
 
     expect send("a", recover(1, ["A"]))[0]
       .ends_with(`"detail":"\"readings\": must have 2 to 16 readings"}`)
+  })
+}
+
+fn recover_full(readings: [List<u8>], options: Str) -> Text {
+  hex = json.encode(readings.map(rows => codec.hex(rows)))
+  `{"type":"recover","call":1,"readings":` + hex + ",{options}}"
+}
+
+test "a narrow vote for a row of the right parity is neither listed nor asked about"
+    with scenarios {
+  with_server(() => {
+    tape = even_tape(3000)
+    readings = [tape, tape, misread(tape, 500)]
+    replies = replies_to(recover_full(readings, `"parity":"even"` + each("", `,"lead":8`)))
+    expect replies.requests.is_empty() and replies.last == recovered(codec.hex(tape), [])
+    expect pointers(replies.rows[500].support) == [(0, 500), (1, 500)]
+    expect pointers(replies.rows[500].dissent) == [(2, 500)]
+
+    expect replies_to(recover_full(readings, `"rounds":0`)).last
+      == recovered(codec.hex(tape), [(500, 501)])
+  })
+}
+
+test "a row of the wrong parity keeps its byte and its support, but is listed" with scenarios {
+  with_server(() => {
+    rows = misread(even_tape(3000), 700)
+    readings = [rows, rows, rows]
+    replies =
+      replies_to(recover_full(readings, `"parity":"even","rounds":0` + each("", `,"lead":1`)))
+    expect replies.last == recovered(codec.hex(rows), [(700, 701)])
+    expect pointers(replies.rows[700].support) == [(0, 700), (1, 700), (2, 700)]
+
+    expect replies_to(recover_full(readings, `"rounds":0`)).last == recovered(codec.hex(rows), [])
+  })
+}
+
+// Opens a call, and answers each round's one request with exactly its stretch of `tape`.
+fn replies_with_rereads(line: Str, tape: [u8]) -> Replies {
+  var replies = replies_to(line), verdicts = List<Text>()
+  while not replies.requests.is_empty() {
+    [asked] = replies.requests else panic("one request is due")
+    place = asked.places[0]
+    replies = replies_to(reread(1, asked.reading, tape[place.from..place.to]))
+    verdicts.extend(replies.verdicts)
+  }
+
+  Replies { ..replies, verdicts }
+}
+
+test "a row of the wrong parity is asked about until rereads outvote it" with scenarios {
+  with_server(() => {
+    tape = even_tape(3000)
+    rows = misread(tape, 700)
+    replies = replies_with_rereads(recover_full([rows, rows, rows], `"parity":"even"`), tape)
+    expect replies.verdicts == ["3 counted", "4 counted", "5 counted", "6 counted"]
+    expect replies.last == recovered(codec.hex(tape), [])
+    expect replies.rows[700].support.map(source => source.reading) == [3, 4, 5, 6]
+    expect pointers(replies.rows[700].dissent) == [(0, 700), (1, 700), (2, 700)]
+  })
+}
+
+test "a row that was punched with the wrong parity stays listed, and the asking ends"
+    with scenarios {
+  with_server(() => {
+    tape = misread(even_tape(3000), 700)
+    call = recover_full([tape, tape, tape], `"parity":"even","rounds":3`)
+    answered = replies_with_rereads(call, tape)
+    expect answered.verdicts == ["3 counted", "4 counted", "5 counted"]
+    expect answered.last == recovered(codec.hex(tape), [(700, 701)])
+
+    expect gist(send("a", call)) == ["read_again 1 3"]
+    declined = replies_to(`{"type":"decline","call":1,"reading":3}`)
+    expect declined.requests.is_empty() and declined.last == answered.last
+  })
+}
+
+test "blank leader and trailer have no parity" with scenarios {
+  with_server(() => {
+    odd = varied_tape(3000).filter(row => row.count_ones() % 2 == 1)
+    tape = blank(50) + odd[..1000] + blank(50)
+    expect replies_to(recover_full([tape, tape], `"parity":"odd","rounds":0`)).last
+      == recovered(codec.hex(tape), [])
+    expect replies_to(recover_full([tape, tape], `"parity":"even","rounds":0`)).last
+      == recovered(codec.hex(tape), [(50, 1050)])
+  })
+}
+
+test "even parity doesn't settle a narrow vote for a blank row" with scenarios {
+  with_server(() => {
+    var tape = even_tape(3000)
+    tape[900] = 0
+    expect replies_to(
+      recover_full([tape, misread(tape, 900), tape], `"parity":"even","rounds":0`)
+    ).last == recovered(codec.hex(tape), [(900, 901)])
+  })
+}
+
+test "parity is checked on a tape that's made of pieces" with scenarios {
+  with_server(() => {
+    tape = misread(even_tape(3000), 2500)
+    (first, second) = (piece(tape[..1800], ["from_start"]), piece(tape[1200..], ["to_end"]))
+    replies =
+      replies_to(recover_pieces([first, first, second, second], `,"parity":"even","rounds":0`))
+    expect replies.verdicts == ["0 counted", "1 counted", "2 counted", "3 counted"]
+    expect replies.last == recovered(codec.hex(tape), [(2500, 2501)])
+  })
+}
+
+test "any parity but even or odd is a bad message" with scenarios {
+  with_server(() => {
+    tape = even_tape(3000)
+    for value in [
+      `"none"`,
+      `"EVEN"`,
+      "true",
+      "null",
+      `""`,
+      "0",
+      `["even"]`,
+      `{"even":[]}`,
+      `{"even":null}`,
+      `{"type":"even"}`,
+    ] {
+      expect gist(send("a", recover_full([tape, tape], `"parity":` + value)))
+        == ["rejected 1 bad_message"]
+    }
+  })
+}
+
+test "calls that wait side by side each keep their own parity" with scenarios {
+  with_server(() => {
+    for call, options in [`"parity":"even"`, `"parity":"odd"`, `"lead":2`] {
+      expect gist(send("a", recover(call, ["AC", "AC", "@B"], options))) == ["read_again {call} 3"]
+    }
+
+    finishes = List.filled_by(3, call => `{"type":"finish","call":` + "{call}}")
+    expect send("a", finishes.join("\n")).filter(line => line.contains("recovered")).sorted() == [
+      `{"type":"recovered","call":0,"bytes":"4143","doubts":[{"from":1,"to":2}]}`,
+      `{"type":"recovered","call":1,"bytes":"4143","doubts":[{"from":0,"to":1}]}`,
+      `{"type":"recovered","call":2,"bytes":"4143","doubts":[{"from":0,"to":2}]}`,
+    ]
   })
 }

@@ -4,7 +4,7 @@ import json { Json }
 import ./inquiry
 import ./report
 import ./span { Span }
-import ./vote { Lead }
+import ./vote { Lead, Parity }
 
 pub const max_readings = 16
 pub const max_rows = 150_000       // A full roll, of 1,000 feet, has 120,000.
@@ -43,10 +43,13 @@ pub data Recover {
   pieces: List<Piece> = [],
   lead: Lead = 2,
   rounds: Rounds = 8,
+  parity: Parity? = none,
 }
   where pieces.size > 0 or 2 <= readings.size <= max_readings,
     `"readings": must have 2 to 16 readings`,
     2 <= readings.size + pieces.size <= max_readings, "must have 2 to 16 readings and pieces"
+
+pub Recover is Json { null_is_none = false }
 
 pub data Reread { call: CallId, reading: Size, rows: Reading }
 pub data Decline { call: CallId, reading: Size }
