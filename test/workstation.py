@@ -5,6 +5,7 @@ It makes up tapes, reads them with faults, and answers every callback. It then r
 votes from the readings that the row points to, and compares the result with the true tape.
 """
 import contextlib
+import hashlib
 import json
 import os
 import queue
@@ -126,6 +127,23 @@ class PiecedTape(Tape):
                     assert self.parts[number][0] - 8 <= origin < self.parts[number][1] + 8, row
 
 
+class WeakTape(Tape):
+    """A tape with weak holes, given by row, which each pass misreads one time in three."""
+
+    def __init__(self, name, truth, weak, reading_count, wear, **options):
+        self.weak, self.rows_hash = weak, hashlib.sha256()
+        super().__init__(name, truth, reading_count, wear, **options)
+
+    def read(self, start, end):
+        rows, origins = super().read(start, end)
+        return bytes(row ^ self.weak[at] if at in self.weak and self.random.random() < 1 / 3 else row
+                     for row, at in zip(rows, origins)), origins
+
+    def check_row(self, row):
+        super().check_row(row)
+        self.rows_hash.update(repr(row).encode())
+
+
 def connect():
     connection = socket.create_connection(("127.0.0.1", PORT), timeout=240)
     return connection, connection.makefile("rb")
@@ -241,6 +259,27 @@ def check_pieces():
         assert "open_start" not in result and "open_end" not in result, tape.name
 
 
+def check_parity():
+    """Weak holes get past the votes unlisted, but not past the tape's parity."""
+    chance = random.Random(4)
+    roll = bytes(chance.choices([row for row in range(256) if row.bit_count() % 2], k=MAX_ROWS))
+    weak = {at: 1 << chance.randrange(8) for at in range(50, MAX_ROWS, 500) if roll[at].bit_count() > 1}
+
+    def recover(**options):
+        [(tape, result)] = play([WeakTape("weak holes", roll, weak, 3, 0, **options)])
+        assert len(tape.spelled) == len(roll)
+        wrong = {at for at, pair in enumerate(tape.spelled) if pair != f"{roll[at]:02x}"}
+        listed = {at for span in result["doubts"] for at in range(span["from"], span["to"])}
+        return tape.rows_hash.digest(), wrong, listed
+
+    plain_rows, wrong, listed = recover(rounds=0)
+    assert wrong - listed and listed - wrong
+    rows, wrong, listed = recover(rounds=0, parity="odd")
+    assert rows == plain_rows and listed == wrong
+    _, still_wrong, listed = recover(parity="odd")
+    assert listed == still_wrong and still_wrong < wrong
+
+
 def check_limits():
     connection, lines = connect()
 
@@ -312,6 +351,7 @@ if __name__ == "__main__":
         check_recovery()
         check_jams()
         check_pieces()
+        check_parity()
         check_limits()
         check_hanging_up()
     with running_server(STET_MEMORY="128M"):
