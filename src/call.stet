@@ -2,6 +2,7 @@
 import cores
 import tasks { Notify }
 import ./inquiry { Answer, Inquiry, Request }
+import ./joining
 import ./lineup { Lineup }
 import ./piece { Piece }
 import ./report
@@ -64,6 +65,11 @@ spec fn is_as_sent(lineup: Lineup, request: Recover, id: CallId) -> Bool {
     and has_own_rereads(lineup, request, id)
 }
 
+// The lineup comes from the request's readings and pieces alone, whatever its parity.
+spec fn is_first_lineup(lineup: Lineup, request: Recover) -> Bool {
+  identical(lineup, joining.join(readings_of(request), pieces_of(request)).lineup)
+}
+
 spec fn is_among(sent: Verdict, verdicts: [inquiry.Verdict]) -> Bool {
   any verdict in verdicts {
     verdict.reading == sent.reading and verdict.outcome == sent.outcome
@@ -76,6 +82,12 @@ fn recover(line: Line, request: Recover) -> Text {
   claim before report.bytes_in_hex(lineup) { is_as_sent(lineup, request, line.call) }
   claim before report.doubts(lineup, lead, parity) {
     is_as_sent(lineup, request, line.call) and lead == request.lead and parity == request.parity
+  }
+
+  // With no rounds, parity changes neither the rows nor the bytes.
+  claim before report.rows(lineup, _) { request.rounds > 0 or is_first_lineup(lineup, request) }
+  claim before report.bytes_in_hex(lineup) {
+    request.rounds > 0 or is_first_lineup(lineup, request)
   }
 
   // What's reported is sent on as it is.
@@ -112,6 +124,7 @@ fn recover(line: Line, request: Recover) -> Text {
     invariant tape.lead == request.lead and tape.parity == request.parity
     invariant tape.piece_verdicts == opened_with and opened_with.size == request.pieces.size
     invariant is_as_sent(tape.lineup, request, line.call)
+    invariant round > 0 or is_first_lineup(tape.lineup, request)
     invariant ask.calls.size <= round
 
     if Calls.progress(line.call).is_finishing { break }
@@ -140,14 +153,20 @@ fn recover(line: Line, request: Recover) -> Text {
   }) else fail HungUp {}
 }
 
-fn open_inquiry(request: Recover) -> Frozen<Inquiry> {
-  readings = request.readings.map(reading => reading.bytes)
-  pieces = request.pieces.map(sent => Piece {
+fn readings_of(request: Recover) -> List<List<u8>> {
+  request.readings.map(reading => reading.bytes)
+}
+
+fn pieces_of(request: Recover) -> List<Piece> {
+  request.pieces.map(sent => Piece {
     rows: sent.rows.bytes,
     from_start: sent.from_start,
     to_end: sent.to_end,
   })
+}
 
+fn open_inquiry(request: Recover) -> Frozen<Inquiry> {
+  (readings, pieces) = (readings_of(request), pieces_of(request))
   cores.compute(() => Frozen.of(Inquiry.open(readings, request.lead, pieces, request.parity)))
     else fail HungUp {}
 }

@@ -71,6 +71,9 @@ pub fn Inquiry.open(
   claim joining.is_made_of(result.lineup, readings, pieces)
   claim result.full_readings == readings.size and result.lead == lead and result.parity == parity
 
+  // Neither the lead nor the parity has a part in lining them up.
+  claim identical(result.lineup, joining.join(readings, pieces).lineup)
+
   // Each piece gets one verdict, in order, and has no vote unless that's `counted`.
   claim result.piece_verdicts.size == pieces.size
   claim every verdict in result.piece_verdicts {

@@ -5,7 +5,8 @@ import codec
 import ./lineup { Lineup }
 import ./span { Span }
 import ./vote {
-  Column, Lead, Mark, Parity, hangs_on_one_vote, has_hole, has_tie, is_lone, is_suspect, majority,
+  Column, Lead, Mark, Parity, hangs_on_one_vote, has_hole, has_tie, hole_count, is_lone, is_suspect,
+  majority,
 }
 
 // A position in a reading.
@@ -208,6 +209,9 @@ spec fn touches_suspect_places(
   }
 }
 
+// A byte's holes are as the parity says.
+spec fn obeys(byte: u8, parity: Parity) -> Bool { hole_count(byte) % 2 == Int(parity is :odd) }
+
 // The stretches of the recovered tape that are still in doubt. An empty one is a place where a row
 // was only narrowly voted out.
 pub fn doubts(lineup: Lineup, lead: Lead, parity: Parity? = none) -> List<Span> {
@@ -232,6 +236,24 @@ pub fn doubts(lineup: Lineup, lead: Lead, parity: Parity? = none) -> List<Span> 
   claim every at, column in lineup.columns {
     if is_lone(column) and not lineup.is_threading(at) {
       covers(result, recovered(lineup.columns[..at]).size)
+    }
+  }
+
+  // No byte of the wrong parity goes unlisted, however many readings agree on it.
+  claim every at, column in recovered(lineup.columns) {
+    if parity is some(wanted) and column.byte() is some(byte) and byte != 0 {
+      obeys(byte, wanted) or covers(result, at)
+    }
+  }
+
+  // One of the right parity is only listed if a single vote put its row there.
+  claim every at, column in lineup.columns {
+    if parity is some(wanted)
+        and column.byte() is some(byte)
+        and byte != 0
+        and obeys(byte, wanted)
+        and column.marks.size >= column.skipped_by.size + 2 {
+      not covers(result, recovered(lineup.columns[..at]).size)
     }
   }
 

@@ -10,7 +10,11 @@ pub fn holes_apart(one: u8, other: u8) -> Int { (one ^ other).count_ones() }
 // Whether a row has an even or an odd number of holes.
 pub type Parity = even | odd
 
+pub spec fn hole_count(row: u8) -> Int { range_list(0, 8).count(hole => has_hole(row, hole)) }
+
 fn parity_of(row: u8) -> Parity {
+  claim (result is :even) == (hole_count(row) % 2 == 0)
+
   if row.count_ones() % 2 == 0 { :even } else { :odd }
 }
 
@@ -140,6 +144,8 @@ pub fn Column.is_in_doubt(self, lead: Lead, parity: Parity?) -> Bool {
   claim result == is_suspect(self, lead, parity)
 
   if parity is some(wanted) and @has_contents() and @byte() is some(byte) {
+    prove voted_parity(self) == parity_of(byte)
+
     // A row that the feed repeated has the right parity too, so one vote still can't keep it.
     return parity_of(byte) != wanted or @is_presence_in_doubt(1)
   }
