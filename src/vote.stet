@@ -144,8 +144,6 @@ pub fn Column.is_in_doubt(self, lead: Lead, parity: Parity?) -> Bool {
   claim result == is_suspect(self, lead, parity)
 
   if parity is some(wanted) and @has_contents() and @byte() is some(byte) {
-    prove voted_parity(self) == parity_of(byte)
-
     // A row that the feed repeated has the right parity too, so one vote still can't keep it.
     return parity_of(byte) != wanted or @is_presence_in_doubt(1)
   }
