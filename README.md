@@ -2,7 +2,8 @@
 
 A TCP server that recovers a punched tape from several faulty readings. It lines the readings up,
 votes on each hole, calls back for rereads of the stretches in doubt, and returns the bytes with the
-support for each. A reading may be of only part of the tape. Many tapes can share one connection.
+support for each. A reading may be of only part of the tape, and the tape's parity can decide what's in
+doubt. Many tapes can share one connection.
 
     stet build
     tmp/main --listen 127.0.0.1:7800
@@ -38,7 +39,7 @@ A row is a byte, with a bit for each hole, and rows are sent as hex. Positions c
 
 | The workstation sends | Fields | |
 |-|-|-|
-| `recover` | `readings`, `pieces`, `lead`, `rounds` | Opens a call with 2 to 16 full readings and pieces in all. Either list may be left out. A disputed vote on a hole is in doubt until its winner is `lead` votes ahead (1 to 8, by default 2). One on whether a row exists needs a lead of 2, or `lead` if that's more. The server asks for at most `rounds` rounds of rereads (0 to 32, by default 8). |
+| `recover` | `readings`, `pieces`, `lead`, `rounds`, `parity` | Opens a call with 2 to 16 full readings and pieces in all. Either list may be left out. A disputed vote on a hole is in doubt until its winner is `lead` votes ahead (1 to 8, by default 2). One on whether a row exists needs a lead of 2, or `lead` if that's more. The server asks for at most `rounds` rounds of rereads (0 to 32, by default 8). `parity` is `"even"` or `"odd"`, or is left out, and changes what's in doubt, as below. |
 | `reread` | `reading`, `rows` | Answers a `read_again`. It may start and stop a little off, since it's placed by its contents. |
 | `decline` | `reading` | Answers a `read_again` that can't be done. Those doubts aren't asked about again. |
 | `finish` | | Asks for the result now, with the rereads so far. Closing the sending side does that for every call. |
@@ -78,6 +79,20 @@ Pieces that overlap only inside a repeated passage may be joined wrongly, which 
 repeat the rows between its copies. So let them overlap on rows that the tape has only once. Stop a
 piece among varied rows, too: one that stops inside a run still votes on the run's length.
 
+**Parity.** `parity` says that each row should have an even or an odd number of its eight holes punched.
+- A row whose byte has the wrong parity is in doubt, even if every reading agrees. It keeps its byte,
+  and is listed and asked about like any other doubt.
+- A row whose byte has the right parity isn't in doubt, whatever the lead. But parity can't show a
+  dropped or repeated row. So it's still in doubt if only one reading passed it, or if just one more
+  reading saw it than skipped it.
+- A row that's blank, uncertain or voted out has no parity, and goes by its votes and the lead.
+- Parity plays no part in lining up readings, in placing pieces and rereads, or in counting votes. So
+  it takes four rereads to outvote three readings. If the readings agree on wrong holes in over a
+  quarter of a stretch's rows, as with a dead sensor, a true reread of it is `no_fit`.
+
+A row with two wrong holes has the right parity, and so does a repeated one. A narrow vote on such a
+row's holes goes unlisted.
+
 **Limits.** A reading or a piece has up to 150,000 rows, which is more than a 1,000-foot roll, and a
 line up to 5 MiB. A connection may have 64 calls open, with 5 million rows in their full readings and
 pieces. A call may use 2 GiB and 10 minutes of processor time. After 30 minutes with no answer on its
@@ -104,11 +119,20 @@ parsed, and stop at the values that are put in a reply. They say nothing of a ca
   saw it.
 - `bytes` has two characters for each recovered row, in order: `??` if it has a tied vote, and
   otherwise the majority's byte in hex.
-- `doubts` covers just the rows that are in doubt, which include every tied one, whatever the lead.
-  It also reaches each place where a row was narrowly voted out. That it has no needless empty
-  stretch is only tested.
-- Whatever the lead, `doubts` lists each disputed row that's kept or left out by a single vote.
+- `doubts` covers just the rows that are in doubt, which include every tied one, whatever the lead or
+  the parity. It also reaches each place where a row was narrowly voted out. That it has no needless
+  empty stretch is only tested.
+- Whatever the lead or the parity, `doubts` lists each disputed row that's kept or left out by a
+  single vote.
 - `doubts` lists each row that only one reading passed, apart from the blank ones at an open end.
+
+**Parity**
+- With `parity`, `doubts` lists every recovered row whose byte isn't blank and has the wrong parity.
+- It doesn't list one whose byte isn't blank and has the right parity, if at least two more readings
+  saw it than skipped it.
+- Requests go by the same doubts, and a call keeps its parity through every round.
+- With `rounds` 0, the rows and `bytes` are worked out from the readings and pieces alone, so parity
+  doesn't change them. That it has no part in placing a reread is only tested.
 
 **Support**
 - A row lists every vote that was cast on it, once, and nothing else: in `dissent` if it was
@@ -132,10 +156,10 @@ parsed, and stop at the values that are put in a reply. They say nothing of a ca
 **Rereads**
 - A round gives no vote to a reread that fits equally well in two places, anywhere on the tape as it
   stood when the round began. That means that two of its best fits put no row in the same place, as
-  when it matches row for row from two starts. src/fit.stet defines a fit. The rows of a long
-  doubtful run are tried three ways: all there, none there, and as the votes stand. A second place
-  that needs some other mix of them isn't covered. That a run of up to 64 may be left out in any
-  mix is only tested.
+  when it matches row for row from two starts. src/fit.stet defines a fit, by the votes and not the
+  parity. The rows of a long doubtful run are tried three ways: all there, none there, and as the
+  votes stand. A second place that needs some other mix of them isn't covered. That a run of up to 64
+  may be left out in any mix is only tested.
 - Each reread that a round takes is given a verdict. One that isn't `counted` has no vote, and a round
   that counts none changes no vote.
 - Each stretch that's asked for holds a doubt that hasn't been declined, and a round's requests

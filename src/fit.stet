@@ -2,7 +2,8 @@
 //
 // A *fit* lays the reread along any stretch of the tape, with a fault for each row that's changed,
 // dropped or added. Whatever is in doubt is no fault either way, or the very thing that's being
-// voted on would choose between two places.
+// voted on would choose between two places. Here that means a close vote, since parity plays no
+// part.
 //
 // But almost any reread could pick its rows out of a long run of doubtful ones. So the tape has a
 // *version* for each guess about such runs, and a fit may be to any version.
