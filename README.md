@@ -108,9 +108,12 @@ than ten copies, may leave too many rows in doubt. So may a slip that's taken fo
 be among records that differ in very few rows. If you know that a reading jammed, send it as a piece.
 
 ## What's proved, and what's tested
-The proofs hold for whichever rows have been lined up together. They start at a message that's been
-parsed, and stop at the values that are put in a reply. They say nothing of a call that ends as
-`failed`.
+The proofs cover how votes are counted and reported. That the right rows were lined up to vote together
+is only tested, so a result with no doubts isn't proved to be the true tape. REVIEWS.md has cases where
+it isn't.
+
+The proofs start at a message that's been parsed, and stop at the values that are put in a reply. They
+don't show that a call gets a result, and say nothing of one that ends as `failed`.
 
 **Ties and majorities**
 - A row has `uncertain`, and no byte, exactly when the vote on a hole, or on whether the row exists,
@@ -130,7 +133,7 @@ parsed, and stop at the values that are put in a reply. They say nothing of a ca
 - With `parity`, `doubts` lists every recovered row whose byte isn't blank and has the wrong parity.
 - It doesn't list one whose byte isn't blank and has the right parity, if at least two more readings
   saw it than skipped it.
-- Requests go by the same doubts, and a call keeps its parity through every round.
+- In every round, the same rules decide which rows need a reread.
 - With `rounds` 0, the rows and `bytes` are worked out from the readings and pieces alone, so parity
   doesn't change them. That it has no part in placing a reread is only tested.
 
@@ -148,24 +151,27 @@ parsed, and stop at the values that are put in a reply. They say nothing of a ca
 
 **Pieces**
 - Each piece is given one verdict, in order. One that isn't `counted` has no vote, whatever is reread.
-- As a piece joins, its votes are on one unbroken run of rows. That begins and ends with rows of its
-  own, except at an end that it's flagged for. Where the run lies, and that it stays so as other
-  readings add rows, is only tested.
-- No request is worked out with `from_start` or `to_end` at an open end.
+- As a piece joins, it votes on one unbroken stretch, which begins and ends with rows of its own,
+  except at an end that it's flagged for. It isn't proved that this is the stretch that it really read,
+  or that it stays unbroken as other readings add rows.
+- No request is worked out with `from_start` or `to_end` at an open end. Copying those flags into a
+  `read_again`, and a piece's flags out of a `recover`, is only tested.
 
 **Rereads**
 - A round gives no vote to a reread that fits equally well in two places, anywhere on the tape as it
-  stood when the round began. That means that two of its best fits put no row in the same place, as
-  when it matches row for row from two starts. src/fit.stet defines a fit, by the votes and not the
-  parity. The rows of a long doubtful run are tried three ways: all there, none there, and as the
-  votes stand. A second place that needs some other mix of them isn't covered. That a run of up to 64
-  may be left out in any mix is only tested.
+  stood when the round began. Two fits are in different places if they put no row of the reread in the
+  same spot. src/fit.stet defines a fit.
+- Where it's in doubt whether rows exist, that proof covers three cases: all are there, none is, or
+  they go as the votes stand. Other mixes are tried for up to 64 such rows together, but that's only
+  tested.
 - Each reread that a round takes is given a verdict. One that isn't `counted` has no vote, and a round
   that counts none changes no vote.
 - Each stretch that's asked for holds a doubt that hasn't been declined, and a round's requests
-  cover every such doubt. A call asks for at most `rounds` rounds.
-- A verdict or a request that's sent is one that the call worked out. That all of them are sent is
-  only tested.
+  cover every such doubt.
+- A call asks for at most `rounds` rounds. That it goes on asking while it has doubts and rounds left
+  is only tested.
+- Each verdict that's sent, and each request's `reading` and `places`, is as the call worked it out.
+  That all of them are sent, once each and in order, is only tested.
 
 **Checked on every call**
 - That the alignment's search stays inside its table, and that a reread's columns are found again
@@ -180,17 +186,20 @@ parsed, and stop at the values that are put in a reply. They say nothing of a ca
 - That a reading that was cut short supports each row in its true place. That's tested on every cut
   of every tape of up to 9 rows of two values, and on drawn tapes of up to 40 copies, with and without
   wear. A script does it on full rolls.
-- Which pieces join, and where, and so that a piece has no say on rows that it didn't reach, or if it
-  fits in two places. The count of faults is tested against a plain table, and the places against
-  sliding a piece along the tape. Drawn worn pieces are checked against their rows' true places, and a
-  script does that on full rolls. Wear in a piece's last few rows can move its end by as many.
+- Which pieces join, and where. Two rules rest on that: a piece has no say on rows that it didn't
+  reach, and none at all if it fits in two places. The count of faults is tested against a plain table,
+  and the places against sliding a piece along the tape. Drawn worn pieces are checked against their
+  rows' true places, and a script does that on full rolls. Wear in a piece's last few rows can move its
+  end by as many. A piece that repeats a row as it jams can outvote rows that it never reached (bug 1
+  in REVIEWS.md).
 - That the order of the pieces doesn't change the bytes, which ends are open, and that a reread
   doesn't lengthen the tape there.
 - That a reread with one good place is counted, and whether one that isn't is `ambiguous` or
   `no_fit`. That's tested against a search of every layout on tapes of up to 8 rows, and a plain
   model on tapes of up to 160, both at the tape's ends and between them. Where a long run is in
   doubt, it's tested only by examples.
-- That a counted reread votes on all the rows where it was placed, and no others.
+- That a counted reread lies where it was asked for, and votes on just the rows where it was placed.
+  Among repeated lines, it can be counted in the wrong one (bug 3 in REVIEWS.md).
 - That faultless rereads don't settle a doubt the wrong way. That's tested on drops, repeats and
   stutters of up to 150 rows, alone and overlapping.
 - How wide a stretch is, where it lies in each reading, and which doubts a `decline` covers.
