@@ -81,3 +81,77 @@ Each of these follows the written rules, and each could hurt a user. All were se
 8. **A leader or trailer that's a row too long can stay in doubt** through eight rounds of faultless
    rereads to that end, since a reread that's a row short has no say there.
 9. **An empty line closes the connection** as `not_a_message`, and its open calls get no result.
+
+## 2027-01-07, second review, at a472e43
+Three more bugs were found, all through the built server. Each gives wrong bytes with no doubt listed,
+though every reread is faultless. They're numbered on from those above.
+
+**Tried:** mostly rereads and full readings, since the first review looked at pieces and parity.
+- Slips in a part that only one piece read, and 120,000 clusters of single faults, at the ends too.
+- 16,000 calls with long slips in full readings, and 6,800 with readings cut short. No result was wrong
+  without a doubt, and rule 9 held.
+- 63,000 calls with wild readings, pieces and answers. None failed, and those that were sent again in
+  another order gave the same bytes.
+- Full rolls that are worn, jammed, backward, upside down or read with a dead sensor. The slowest took
+  107 s: short blocks between gaps of 1,000 rows, with 830 rereads.
+- Odd JSON, the quota of rows, a slow reader that has stopped sending, a reset while busy, and a small
+  call beside 24 heavy ones. One small call on a new connection waited 11 s, but that didn't recur. The
+  timeouts weren't waited out.
+
+In Python, with `even` and T as above, the inputs are:
+
+    R = random.Random(1).randbytes(3000)
+    G = R[:480] + bytes(100) + R[580:]
+    FOX = T[:600] + even(b"THE QUICK BROWN FOX") + T[600:]
+    N = b"".join(b"%05d\n" % n for n in range(500))  # T without its parity holes
+
+`lead` and `rounds` are left out unless they're given. Each request is answered with exactly the
+stretch of the true tape that its `places` cover.
+
+### Bug 4: faultless rereads confirm rows that one piece repeated
+- **Input:** the `from_start` piece `R[:510] + R[490:1800]`, whose feed slipped back 20 rows, and the
+  `to_end` piece `R[1500:]`. The first two answers are `R[:510]` and `R[490:1016]`.
+- **Right answer:** R, or else a doubt on the repeat. One piece alone has those rows twice, and each
+  reread has them once. README.md says that faultless rereads don't settle a doubt the wrong way, on
+  repeats and stutters of up to 150 rows.
+- **What happened:** all six rereads are `counted`, and the call ends after one round. `bytes` is
+  `R[:510] + R[490:]`, which is 3,020 rows, and `doubts` is empty. It's the same with a lead of 8.
+- **How often:** with the slip at every fifth row from 200 to 1,195, that happened at 21 of the 200
+  places for a repeat of 20 rows, at 52 for 40 rows, and at 103 for 100 rows.
+- **A stutter in a blank gap does it too.** Send `G[:500] + bytes(15) + G[500:1800]` and `G[1500:]`.
+  The answers `G[:592]` and `G[468:1021]` each hold the whole gap, with 12 rows or more on both sides.
+  Both are `counted`, yet the gap comes back 115 rows long, with no doubt.
+
+### Bug 5: a line that one piece dropped is lost, though five rereads have it
+- **Input:** the `from_start` piece `N[:504] + N[510:1800]`, which lacks the line `00084`, and the
+  `to_end` piece `N[1500:]`.
+- **Right answer:** N, or else a doubt there. By rule 2, a row that most readings saw is kept.
+- **What happened:** readings 2, 3, 8, 9 and 10 are `N[:538]`, `N[494:1044]`, `N[472:527]`,
+  `N[472:552]` and `N[435:588]`. Each holds the whole line, and each is `counted`. But the call ends
+  after four rounds with 2,994 rows, `00083` followed by `00085`, and no doubts.
+- **How often:** at the same 200 places, a drop of 6 rows gave wrong bytes and no doubts once, one of 12
+  rows 4 times, and one of 36 rows 18 times. On an assembly listing, a drop of 40 did at 11 of 200.
+
+### Bug 6: three readings that each drop a different row of one damaged spot lose a row
+- **Input:** three full readings of FOX. The first lacks row 604 (Q), the second row 605 (U), and the
+  third row 606 (I). The one request is answered with `FOX[587:619]`.
+- **Right answer:** FOX, or else a doubt there. No two readings have the same fault. Two of the three
+  saw each of those rows, and so did the reread, so rule 2 keeps them all.
+- **What happened:** the reread is `counted`, and the call ends with `THE QICK BROWN FOX` and no doubts.
+  With `"parity":"even"`, the result is the same, and nothing is asked for, even with a lead of 8.
+- **How often:** on random rows, with the three drops within six rows, 30 of 200 calls ended wrong with
+  no doubts. With `parity` it was 38, and 23 for three repeated rows in place of the drops.
+
+### For the owner to decide
+10. **A false row at an end can survive any number of faultless rereads, unlisted.** Take the tape
+    `N + b"END"`, and two readings that end in `ENDD` and `ENND`. The rereads to the end are `counted`,
+    and the result ends in `ENDD` with no doubts, even with a lead of 8. It happens at the start too.
+    That follows NOTES.md, where a reread that's a row short has no say on that end. Should such an
+    end at least be listed?
+11. **One reading that's threaded backward or upside down can spoil two faultless ones.** The two are
+    then lined up differently from each other, though they're identical. A listing of 120,000 rows,
+    with an upside-down third reading, came back 76 rows short, even after 453 faultless rereads. The
+    places were listed in `doubts`, but nothing says that one reading is to blame.
+12. **Faultless rereads can't mend a long repeat or a dead sensor,** as NOTES.md and README.md say. With
+    two readings, a repeat of 600 rows stayed in the result as `??`. With one hole dead in both and
+    `parity`, all 48 rereads were `no_fit`. Both were listed in `doubts`.
