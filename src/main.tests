@@ -5,7 +5,7 @@ import random
 import tasks
 import server/scenarios { checkpoint, close, send_sigterm, wait, write_bytes }
 import ./wire { Outgoing }
-import ./worn { blank, even_tape, misread, read_worn, varied_tape }
+import ./worn { blank, even_tape, in_even_parity, misread, numbered_lines, read_worn, varied_tape }
 import ./report
 
 fn with_server(scenario: fn()) {
@@ -681,5 +681,36 @@ test "calls that wait side by side each keep their own parity" with scenarios {
       `{"type":"recovered","call":1,"bytes":"4143","doubts":[{"from":0,"to":1}]}`,
       `{"type":"recovered","call":2,"bytes":"4143","doubts":[{"from":0,"to":2}]}`,
     ]
+  })
+}
+
+fn even_lines() -> List<u8> { in_even_parity(numbered_lines(500, copies: 1)) }
+
+fn even_lines_with(text: Str) -> List<u8> {
+  even_lines()[..600] + in_even_parity(text) + even_lines()[600..]
+}
+
+test "three readings that each drop a different row of one spot are asked about" with scenarios {
+  with_server(() => {
+    tape = even_lines_with("THE QUICK BROWN FOX")
+    readings = [604, 605, 606].map(at => tape[..at] + tape[at + 1..])
+    expect replies_to(recover_full(readings, each(`"lead":2`, `"parity":"even"`))).requests.size
+      == 1
+  })
+}
+
+test "the right parity doesn't clear a row whose dissent has the right parity too" with scenarios {
+  with_server(() => {
+    tape = even_lines()
+    var readings = List.filled(3, tape)
+    options = `"parity":"even","rounds":0`
+    readings[2][500] = tape[500] ^ 3
+    expect replies_to(recover_full(readings, options)).last
+      == recovered(codec.hex(tape), [(500, 501)])
+    expect replies_to(recover_full(readings, options + `,"lead":1`)).last
+      == recovered(codec.hex(tape), [])
+
+    readings[2][500] = tape[500] ^ 1
+    expect replies_to(recover_full(readings, options)).last == recovered(codec.hex(tape), [])
   })
 }

@@ -41,6 +41,11 @@ pub fn numbered_lines(count: Size, copies: Size) -> List<u8> {
   bytes(List.filled_by(count, line => "{line.zero_pad(5)}\n").join("").repeat(copies))
 }
 
+// Punches each row's top hole, where that makes its parity even.
+pub fn in_even_parity(rows: [u8]) -> List<u8> {
+  rows.map(row => if row.count_ones() % 2 == 0 { row } else { row | 128 })
+}
+
 // A row of a reading, and where on the tape it came from.
 pub data Seen { row: u8, origin: Size }
 
