@@ -5,8 +5,8 @@ import codec
 import ./lineup { Lineup }
 import ./span { Span }
 import ./vote {
-  Column, Lead, Mark, Parity, hangs_on_one_vote, has_hole, has_tie, hole_count, is_lone, is_suspect,
-  majority,
+  Column, Lead, Mark, Parity, hangs_on_one_vote, has_hole, has_tie, hole_count, is_close, is_lone,
+  is_suspect, majority,
 }
 
 // A position in a reading.
@@ -212,6 +212,13 @@ spec fn touches_suspect_places(
 // A byte's holes are as the parity says.
 spec fn obeys(byte: u8, parity: Parity) -> Bool { hole_count(byte) % 2 == Int(parity is :odd) }
 
+// Some reading saw another row than `byte`, which is blank or has the right parity.
+spec fn has_credible_dissent(column: Column, byte: u8, parity: Parity) -> Bool {
+  any mark in column.marks {
+    mark.row != byte and (mark.row == 0 or obeys(mark.row, parity))
+  }
+}
+
 // The stretches of the recovered tape that are still in doubt. An empty one is a place where a row
 // was only narrowly voted out.
 pub fn doubts(lineup: Lineup, lead: Lead, parity: Parity? = none) -> List<Span> {
@@ -254,6 +261,16 @@ pub fn doubts(lineup: Lineup, lead: Lead, parity: Parity? = none) -> List<Span> 
         and obeys(byte, wanted)
         and column.marks.size >= column.skipped_by.size + 2 {
       not covers(result, recovered(lineup.columns[..at]).size)
+    }
+  }
+
+  // Parity never hides a narrow win over a row that could just as well be on the tape.
+  claim every at, column in recovered(lineup.columns) {
+    if parity is some(wanted)
+        and column.byte() is some(byte)
+        and is_close(column, lead)
+        and has_credible_dissent(column, byte, wanted) {
+      covers(result, at)
     }
   }
 
