@@ -34,7 +34,8 @@
 - Holes are voted on one by one, so a row may have no reading that got it wholly right. Its `support`
   is then empty, and `dissent` points to the rows that it was built from.
 - With `parity`, a row with the wrong parity is in doubt even if every reading agrees. One with the
-  right parity isn't, however narrow its votes, except by rules 8 and 11.
+  right parity is cleared, except by rules 8 and 11, if every row that dissents from it has the wrong
+  parity, which a blank row hasn't. Otherwise it's in doubt just when it would be without `parity`.
 - Parity says nothing of a row that's blank, uncertain or voted out. Those go by their votes alone.
 - Parity plays no part in lining up readings, in placing pieces and rereads, or in counting votes.
 - A `parity` of `null` is a `bad_message`, like any other value but `"even"` and `"odd"`.

@@ -82,16 +82,18 @@ piece among varied rows, too: one that stops inside a run still votes on the run
 **Parity.** `parity` says that each row should have an even or an odd number of its eight holes punched.
 - A row whose byte has the wrong parity is in doubt, even if every reading agrees. It keeps its byte,
   and is listed and asked about like any other doubt.
-- A row whose byte has the right parity isn't in doubt, whatever the lead. But parity can't show a
-  dropped or repeated row. So it's still in doubt if only one reading passed it, or if just one more
-  reading saw it than skipped it.
+- A row whose byte has the right parity isn't in doubt, whatever the lead, if every row that dissents
+  from it has the wrong parity. If one is blank or has the right parity, it goes by its votes and the
+  lead.
+- Parity can't show a dropped or repeated row. So any row is still in doubt if only one reading passed
+  it, or if just one more reading saw it than skipped it.
 - A row that's blank, uncertain or voted out has no parity, and goes by its votes and the lead.
 - Parity plays no part in lining up readings, in placing pieces and rereads, or in counting votes. So
   it takes four rereads to outvote three readings. If the readings agree on wrong holes in over a
   quarter of a stretch's rows, as with a dead sensor, a true reread of it is `no_fit`.
 
-A row with two wrong holes has the right parity, and so does a repeated one. A narrow vote on such a
-row's holes goes unlisted.
+A row with two wrong holes has the right parity, and so does a repeated one. So parity doesn't show such
+a fault where the readings share it.
 
 **Limits.** A reading or a piece has up to 150,000 rows, which is more than a 1,000-foot roll, and a
 line up to 5 MiB. A connection may have 64 calls open, with 5 million rows in their full readings and
@@ -131,7 +133,9 @@ don't show that a call gets a result, and say nothing of one that ends as `faile
 
 **Parity**
 - With `parity`, `doubts` lists every recovered row whose byte isn't blank and has the wrong parity.
-- It doesn't list one whose byte isn't blank and has the right parity, if at least two more readings
+- It lists each row that has a vote short of the lead, if a row that dissents from it is blank or has
+  the right parity.
+- It lists no other row whose byte isn't blank and has the right parity, if at least two more readings
   saw it than skipped it.
 - In every round, the same rules decide which rows need a reread.
 - With `rounds` 0, the rows and `bytes` are worked out from the readings and pieces alone, so parity

@@ -585,10 +585,11 @@ test "a narrow vote that parity settled doesn't choose between a reread's two pl
   var tape = once + once[30..80]
   tape[225] ^= 3  // The copies differ in just this row.
   first = misread(tape, 50)
-  var second = copy tape
-  second[225] = once[55]
+  var second = copy tape, third = copy tape
+  second[225] ^= 1
+  third[225] ^= 2
 
-  var inquiry = Inquiry.open([first, first, tape, second], 3, parity: :even)
+  var inquiry = Inquiry.open([first, first, second, third], 3, parity: :even)
   expect inquiry.requests().map(request => request.stretch.doubts) == [[50]]
   expect inquiry.play_round(place => copy tape[place.from..place.to]) == [:ambiguous]
 }

@@ -253,13 +253,14 @@ pub fn doubts(lineup: Lineup, lead: Lead, parity: Parity? = none) -> List<Span> 
     }
   }
 
-  // One of the right parity is only listed if a single vote put its row there.
+  // One of the right parity is only listed if a single vote put its row there, or as below.
   claim every at, column in lineup.columns {
     if parity is some(wanted)
         and column.byte() is some(byte)
         and byte != 0
         and obeys(byte, wanted)
-        and column.marks.size >= column.skipped_by.size + 2 {
+        and column.marks.size >= column.skipped_by.size + 2
+        and not (is_close(column, lead) and has_credible_dissent(column, byte, wanted)) {
       not covers(result, recovered(lineup.columns[..at]).size)
     }
   }

@@ -18,6 +18,8 @@ fn parity_of(row: u8) -> Parity {
   if row.count_ones() % 2 == 0 { :even } else { :odd }
 }
 
+fn breaks_parity(row: u8, wanted: Parity) -> Bool { row != 0 and parity_of(row) != wanted }
+
 // What a reading saw: `row`, at position `at` in that reading.
 pub data Mark { reading: Size, at: Size, row: u8 }
 
@@ -125,8 +127,11 @@ pub spec fn voted_parity(column: Column) -> Parity? {
   if holes % 2 == 0 { Parity.even } else { Parity.odd }
 }
 
-pub spec fn has_right_parity(column: Column, parity: Parity?) -> Bool {
-  parity is some(wanted) and voted_parity(column) == wanted
+// The row has the right parity, and each row that dissents from it has the wrong one.
+pub spec fn is_cleared(column: Column, parity: Parity?) -> Bool {
+  parity is some(wanted) and voted_parity(column) == wanted and every mark in column.marks {
+    mark.row == column.punched_holes() or breaks_parity(mark.row, wanted)
+  }
 }
 
 pub spec fn has_wrong_parity(column: Column, parity: Parity?) -> Bool {
@@ -137,15 +142,20 @@ pub spec fn has_wrong_parity(column: Column, parity: Parity?) -> Bool {
 pub spec fn is_suspect(column: Column, lead: Lead, parity: Parity?) -> Bool {
   has_wrong_parity(column, parity)
     or hangs_on_one_vote(column)
-    or (is_close(column, lead) and not has_right_parity(column, parity))
+    or (is_close(column, lead) and not is_cleared(column, parity))
 }
 
 pub fn Column.is_in_doubt(self, lead: Lead, parity: Parity?) -> Bool {
   claim result == is_suspect(self, lead, parity)
 
   if parity is some(wanted) and @has_contents() and @byte() is some(byte) {
-    // A row that the feed repeated has the right parity too, so one vote still can't keep it.
-    return parity_of(byte) != wanted or @is_presence_in_doubt(1)
+    if breaks_parity(byte, wanted) { return true }
+
+    // Any other dissent may be a true row that's lined up with its neighbor.
+    if @marks.all(mark => mark.row == byte or breaks_parity(mark.row, wanted)) {
+      // A row that the feed repeated has the right parity too, so one vote still can't keep it.
+      return @is_presence_in_doubt(1)
+    }
   }
 
   @is_presence_in_doubt(lead) or (not @presence().is_lost() and @doubtful_holes(lead) != 0)

@@ -31,9 +31,22 @@ test "the wrong parity is in doubt, even if every reading agrees" {
   expect not column.is_in_doubt(lead, right) and not column.is_in_doubt(lead, none)
 }
 
-test "the right parity settles a narrow vote on a hole, whatever the parity of each reading" {
-  column = column_of(each([u8(3), 3, 1], [u8(3), 3, 5], [u8(1), 2, 7]))
+test "the right parity settles a narrow vote on a hole, if all its dissent has the wrong parity" {
+  column = column_of(each([u8(3), 3, 1], [u8(1), 2, 7]))
   expect column.is_in_doubt(2, none) and not column.is_in_doubt(each(2, 8), :even)
+}
+
+test "with dissent that's blank or has the right parity, a row goes by its votes" {
+  (column, parity) = each(
+    (column_of([3, 3, 5]), Parity.even),
+    (column_of([3, 3, 0]), Parity.even),
+    (column_of([1, 1, 0]), Parity.odd),
+    (column_of([3, 3, 3, 1, 5]), Parity.even),
+    (column_of([3, 3, 3, 3, 5], skips: 3), Parity.even),
+  )
+  for lead in 1..=8 {
+    expect column.is_in_doubt(lead, parity) == column.is_in_doubt(lead, none)
+  }
 }
 
 test "the right parity settles a row that's kept by two votes, but not by one" {
