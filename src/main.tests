@@ -505,9 +505,7 @@ test "a piece inside a passage that's punched twice is in no row's lists" with s
 
     expect replies.verdicts == ["0 counted", "1 ambiguous", "2 counted"]
     expect replies.last == recovered(codec.hex(tape), [(0, 1500), (1900, 3300)])
-    for row in replies.rows {
-      expect not ((row.support + row.dissent).map(source => source.reading) + row.skipped_by).has(1)
-    }
+    for row in replies.rows { expect not voters(row).has(1) }
   })
 }
 
@@ -712,5 +710,21 @@ test "the right parity doesn't clear a row whose dissent has the right parity to
 
     readings[2][500] = tape[500] ^ 1
     expect replies_to(recover_full(readings, options)).last == recovered(codec.hex(tape), [])
+  })
+}
+
+fn voters(row: report.Row) -> List<Size> {
+  (row.support + row.dissent).map(source => source.reading) + row.skipped_by
+}
+
+test "a reread that fits better a line later than it was asked for has no vote" with scenarios {
+  with_server(() => {
+    tape = even_lines_with("      SHIFT LEFT 1\r\n".repeat(3))
+    var rows = copy tape
+    rows[616] ^= 1
+    replies = replies_with_rereads(recover_full([rows, rows, rows], `"parity":"even"`), tape)
+    expect replies.verdicts[0] == "3 ambiguous"
+    expect replies.rows.all(row => not voters(row).has(3))
+    expect replies.last == recovered(codec.hex(tape), [])
   })
 }
