@@ -600,3 +600,26 @@ test "a row of the wrong parity still tells a reread's place from a passage like
   var inquiry = Inquiry.open([tape, tape], 2, parity: :even)
   expect inquiry.play_round(place => copy tape[place.from..place.to]) == [:counted]
 }
+
+test "among like lines, a faultless reread votes only on rows that it read" (seed: Int) {
+  var rng = random.new(seed)
+  rows = even_tape(240, seed)
+  lines =
+    List.filled(rng.between(2, 6), rows[200..].first_items(rng.between(2, 40))).flat_map(it => it)
+  tape = rows[..100] + lines + rows[100..200]
+  faulty = misread(tape, 100 + rng.below(lines.size))
+  var inquiry = Inquiry.open([faulty, faulty], 2, parity: :even), starts = List<Int>()
+  for _ in 0..8 {
+    _ = inquiry.play_round(place => {
+      from = max(place.from + rng.between(-2, 2), 0)
+      starts.push(from)
+      copy tape[from..min(place.to + rng.between(-2, 2), tape.size)]
+    })
+  }
+
+  for at, column in inquiry.lineup.columns {
+    for mark in column.marks[2..] { expect starts[mark.reading - 2] + mark.at == at }
+  }
+
+  expect inquiry.hex() == codec.hex(tape)
+}
