@@ -14,7 +14,7 @@
 2. Every other hole, and whether a row is there at all, goes the way that most readings say.
 3. When a row points to a position in a reading, that reading really has that row there.
 4. No reading votes twice on a row, and no row of a full reading is lost or reordered.
-5. A reread that fits equally well in two places doesn't get a vote.
+5. A reread that fits as well or better in another place gets no vote.
 6. I'm only asked to reread stretches that are still in doubt, and the asking comes to an end.
 7. A tape that's waiting for me never holds up another, and never gets another's rereads.
 8. Whatever the lead, a disputed row is never kept or left out by a single vote without my being told
@@ -73,6 +73,9 @@
   place. But a reread can't pick and choose among more than 64 doubtful rows together. Such runs are
   tried three ways: all there, none there, and as the votes stand. In placing, "doubtful" means only
   that a vote is short of the lead, whatever the row's parity.
+- A reread fits better in another place if it fits the stretch that was asked for, but its best fits
+  there put no row where its best fits anywhere do. The stretch is first widened to hold it. So among
+  lines that are nearly alike, a reread that starts and stops a whole line off may be `ambiguous`.
 - A reread to an end of the tape that's a row short or long has no say on that end, since the
   volunteer may have stopped early.
 - A repeat of more than about 500 rows stays in doubt, as no stretch reaches past both copies.

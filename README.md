@@ -47,7 +47,7 @@ A row is a byte, with a bit for each hole, and rows are sent as hex. Positions c
 | The server sends | Fields | |
 |-|-|-|
 | `read_again` | `reading`, `places`, `from_start`, `to_end`, `max_rows` | Asks for a stretch. `places` says where it lies in each full reading, and in each joined piece that reaches it, cut to what that piece holds. With `from_start` or `to_end`, read from the tape's very first row, or to its very last. They're false at an open end, where a reread doesn't lengthen the tape. A round's requests come together, in the tape's order, and may be answered in any order. |
-| `verdict` | `reading`, `outcome` | Comes for each reread, once its whole round is answered. It was `counted`, or it got no vote: `ambiguous` if it fits as well or better in another place (NOTES.md has one more case), and `no_fit` if over a quarter of it differs from the stretch. Each piece gets one too, in order, before any request or rows, and that's final. |
+| `verdict` | `reading`, `outcome` | Comes for each reread, once its whole round is answered. It was `counted`, or it got no vote: `ambiguous` if it fits as well or better in another place (NOTES.md has more cases), and `no_fit` if over a quarter of it differs from the stretch. Each piece gets one too, in order, before any request or rows, and that's final. |
 | `rows` | `from`, `rows` | The next recovered rows, starting at position `from`. |
 | `recovered` | `bytes`, `doubts`, and maybe `open_start` or `open_end` | Ends the call. `bytes` is hex, with `??` for each uncertain row. `doubts` lists the stretches still in doubt. An empty stretch is where a row was only narrowly voted out. `open_start` or `open_end` is there, and true, if some tape may be missing at that end. |
 | `failed` | `detail` | Ends a call that was stopped, as when memory ran out. Other calls go on. |
@@ -203,7 +203,7 @@ don't show that a call gets a result, and say nothing of one that ends as `faile
   model on tapes of up to 160, both at the tape's ends and between them. Where a long run is in
   doubt, it's tested only by examples.
 - That a counted reread lies where it was asked for, and votes on just the rows where it was placed.
-  Among repeated lines, it can be counted in the wrong one (bug 3 in REVIEWS.md).
+  That includes one that fits better in the next like line, which is `ambiguous`.
 - That faultless rereads don't settle a doubt the wrong way. That's tested on drops, repeats and
   stutters of up to 150 rows, alone and overlapping.
 - How wide a stretch is, where it lies in each reading, and which doubts a `decline` covers.

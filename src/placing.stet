@@ -152,6 +152,7 @@ pub fn place(
   pins = agreed.pins
   var first = pins.find_where(pin => pin is not none) else return :ambiguous
   var last = pins.find_last_where(pin => pin is not none) else first
+  if has_strayed(versions, asked, rows, pins) { return :ambiguous }
 
   // An end of the tape is as good as a pinned row, if the reread was to be read from or to there.
   reaches_start = asked.from == 0 and agreed.reaches_from
@@ -190,6 +191,20 @@ pub fn place(
     },
     Span { from: start else (from - earlier), to: end else (to + later) },
   )
+}
+
+// Whether the reread fits the stretch that was asked for, but in another place than its best fits.
+// It may well differ there, as that's where the tape is in doubt.
+fn has_strayed(versions: [List<Slot>], asked: Span, rows: [u8], pins: [Size?]) -> Bool {
+  required = versions[0][asked.from..asked.to].count(slot => slot.presence is :required)
+  home = near_to(versions[0], asked, max(rows.size - required, 0))
+  all = versions.map(slots => Fits.of(slots[home.from..home.to], rows))
+  cost = all.map(fits => fits.cost).min() else panic("there's a version")
+  cost <= rows.size / 4 and not rows.size.any_below(row => {
+    pins[row] is some(slot)
+      and home.from <= slot < home.to
+      and all.any(fits => fits.cost_through(slot - home.from, row) == cost)
+  })
 }
 
 // Whether these slots are all surely there, and so many rows would fill them.
@@ -329,6 +344,11 @@ fn Fits.cost_from(self, slot: Size, row: Size) -> Int {
   @backward[@slots.size - slot][@rows.size - row]
 }
 
+// The least cost of a fit that puts this row in this slot.
+fn Fits.cost_through(self, slot: Size, row: Size) -> Int {
+  @cost_to(slot, row) + pairing_cost(@slots[slot], @rows[row]) + @cost_from(slot + 1, row + 1)
+}
+
 // The tape may well go on past an open end, so rows out there aren't known to differ.
 fn Fits.fits_but_for_overhang(self, open: OpenEnds) -> Bool {
   var before = 0, after = 0
@@ -358,13 +378,11 @@ fn pinned_slot(all: [Fits], cost: Int, row: Size) -> Size? {
     for slot in 0..fits.slots.size + 1 {
       invariant has_one_way(fits.slots, fits.rows, cost, row, pin_of(pinned), slot)
 
-      before = fits.cost_to(slot, row)
-      may_be_added = before + 1 + fits.cost_from(slot, row + 1) <= cost
+      may_be_added = fits.cost_to(slot, row) + 1 + fits.cost_from(slot, row + 1) <= cost
       if may_be_added { return none }
       if slot == fits.slots.size { break }
 
-      paired = before + pairing_cost(fits.slots[slot], fits.rows[row])
-      if paired + fits.cost_from(slot + 1, row + 1) <= cost {
+      if fits.cost_through(slot, row) <= cost {
         if pinned is some(other) and other != slot { return none }
         pinned = slot
       }

@@ -97,6 +97,8 @@ fn model(slots: [Slot], asked: Span, rows: [u8]) -> Placement {
     if best.all(layout => layout[row] == best[0][row]) { best[0][row] } else { none }
   })
 
+  if fits_apart_where_asked(slots, asked, rows, agreed) { return :ambiguous }
+
   used = best.map(layout => layout.filter_map(slot => slot))
   from_start = asked.from == 0 and used.any(taken => may_be_empty(slots[..taken[0]]))
   to_end =
@@ -165,16 +167,42 @@ fn layouts_by_end(slots: [Slot], rows: [u8]) -> List<Layouts> {
   by_end
 }
 
-fn long_model(slots: [Slot], asked: Span, rows: [u8]) -> Placement {
+// The stretch, with `count` more required slots on each side.
+fn widened(slots: [Slot], asked: Span, count: Int) -> (Int, Int) {
+  if count <= 0 { return (asked.from, asked.to) }
   required = List.filled_by(slots.size, at => at).filter(at => slots[at].presence is :required)
-  from = required.filter(at => at < asked.from).reversed().get(rows.size - 1) else 0
-  to = (required.filter(at => at >= asked.to).get(rows.size - 1) else (slots.size - 1)) + 1
+  from = required.filter(at => at < asked.from).reversed().get(count - 1) else 0
+  to = (required.filter(at => at >= asked.to).get(count - 1) else (slots.size - 1)) + 1
+  (from, to)
+}
+
+// Whether the reread fits the stretch, once that has room for it, and none of its best layouts
+// there puts a row in its `agreed` slot.
+fn fits_apart_where_asked(slots: [Slot], asked: Span, rows: [u8], agreed: [Int?]) -> Bool {
+  room = slots[asked.from..asked.to].count(slot => slot.presence is :required)
+  (from, to) = widened(slots, asked, rows.size - room)
+  fewest = merged(layouts_by_end(slots[from..to], rows)).faults
+  for row, slot in agreed {
+    at = slot else continue
+    if at < from or at >= to { continue }
+    before = layouts_by_end(slots[from..at], rows[..row])[at - from]
+    after = layouts_by_end(slots[at + 1..to].reversed(), rows[row + 1..].reversed())[to - at - 1]
+    own = faults_in([some(0)], [slots[at]], [rows[row]])
+    if before.faults + own + after.faults == fewest { return false }
+  }
+
+  fewest * 4 <= rows.size
+}
+
+fn long_model(slots: [Slot], asked: Span, rows: [u8]) -> Placement {
+  (from, to) = widened(slots, asked, rows.size)
   if merged(layouts_by_end(slots[from..to], rows)).faults * 4 > rows.size { return :no_fit }
 
   by_end = layouts_by_end(slots, rows)
   best = merged(by_end)
   last_end = by_end.find_last_where(layouts => layouts.faults == best.faults) else panic("it ends")
   if best.first_start < from or last_end > to { return :ambiguous }
+  if fits_apart_where_asked(slots, asked, rows, best.agreed) { return :ambiguous }
 
   from_start = asked.from == 0 and may_be_empty(slots[..best.first_start])
   placement_of(
