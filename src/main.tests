@@ -5,7 +5,10 @@ import random
 import tasks
 import server/scenarios { checkpoint, close, send_sigterm, wait, write_bytes }
 import ./wire { Outgoing }
-import ./worn { blank, even_tape, in_even_parity, misread, numbered_lines, read_worn, varied_tape }
+import ./worn {
+  blank, even_tape, in_even_parity, misread, numbered_lines, origins, read_worn, true_reread,
+  varied_tape,
+}
 import ./report
 
 fn with_server(scenario: fn()) {
@@ -727,4 +730,36 @@ test "a reread that fits better a line later than it was asked for has no vote" 
     expect replies.rows.all(row => not voters(row).has(3))
     expect replies.last == recovered(codec.hex(tape), [])
   })
+}
+
+// Opens a call, and answers each request with exactly the stretch of `tape` that its places cover.
+fn result_of_true_rereads(line: Str, tape: [u8], seen: [List<Int>]) -> Text {
+  var replies = replies_to(line)
+  while not replies.requests.is_empty() {
+    answers = replies.requests.map(it => reread(1, it.reading, true_reread(tape, seen, it.places)))
+    replies = replies_to(answers.join("\n"))
+  }
+
+  replies.last
+}
+
+// The first piece's feed slips from row `at` to row `next`, in a part that the second doesn't read.
+fn expect_slip_mended(tape: [u8], at: Size, next: Size) {
+  seen: List<List<Int>> = [origins(0, at) + origins(next, 1800), origins(1500, 3000)]
+  pieces = [piece(seen[0].map(it => tape[it]), ["from_start"]), piece(tape[1500..], ["to_end"])]
+  expect result_of_true_rereads(recover_pieces(pieces, ""), tape, seen)
+    == recovered(codec.hex(tape), [])
+}
+
+test "rereads vote out rows that one piece repeated" with scenarios {
+  with_server(() => expect_slip_mended(varied_tape(3000), 510, 490))
+}
+
+test "rereads vote out one piece's stutter in a blank gap" with scenarios {
+  rows = varied_tape(3000)
+  with_server(() => expect_slip_mended(rows[..480] + blank(100) + rows[580..], 515, 500))
+}
+
+test "rereads restore a line that one piece dropped" with scenarios {
+  with_server(() => expect_slip_mended(numbered_lines(500, copies: 1), 504, 510))
 }

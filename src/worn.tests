@@ -1,5 +1,6 @@
 // Made-up tapes and faulty readings of them, for other tests.
 import random { Rng }
+import ./inquiry { Place }
 
 // Few values, so that generated tapes are full of runs and look-alike rows.
 pub type SmallRow = u8 where it < 4
@@ -71,4 +72,13 @@ pub fn trace_worn(tape: [u8], wear: F64, edit rng: Rng) -> List<Seen> {
   }
 
   rows
+}
+
+pub fn origins(from: Int, to: Int) -> List<Int> { List.filled_by(to - from, at => from + at) }
+
+// Exactly the stretch of `tape` that the places cover. `seen` has the origins of each reading's
+// rows.
+pub fn true_reread(tape: [u8], seen: [List<Int>], places: [Place]) -> List<u8> {
+  covered = places.flat_map(place => seen[place.reading][place.from..place.to]).sorted()
+  copy tape[covered[0]..covered[covered.size - 1] + 1]
 }
