@@ -1,7 +1,10 @@
 import codec
 import random
 import ./report
-import ./worn { SmallReading, blank, bytes, even_tape, misread, read_worn, rows_of, varied_tape }
+import ./worn {
+  SmallReading, blank, bytes, even_tape, misread, origins, read_worn, rows_of, true_reread,
+  TapeKind, tape_of, varied_tape,
+}
 
 const pangram = "pack my box with five dozen liquor jugs, and then quickly vex the jumping wizard"
 
@@ -622,4 +625,36 @@ test "among like lines, a faultless reread votes only on rows that it read" (see
   }
 
   expect inquiry.hex() == codec.hex(tape)
+}
+
+// Only the first piece reads the tape's first 900 rows, and it slips once among them.
+fn expect_lone_slip_mended(tape: [u8], slip: Slip, at: Size, count: Size) {
+  seen: List<List<Int>> = [slipped(whole(tape), slip, at, count), origins(900, tape.size)]
+  var inquiry = Inquiry.open([], 2, [
+    Piece { rows: seen[0].map(it => tape[it]), from_start: true },
+    Piece { rows: tape[900..], to_end: true },
+  ])
+
+  for _ in 0..12 {
+    requests = inquiry.requests()
+    if requests.is_empty() { break }
+    answers =
+      Map.of(requests, it => (it.reading, Answer.reread(true_reread(tape, seen, it.places))))
+    _ = inquiry.end_round(requests, answers)
+  }
+
+  expect report.doubts(inquiry.lineup, 2).is_empty()
+  expect inquiry.hex() == codec.hex(tape)
+}
+
+test "faultless rereads mend any slip of up to 150 rows in a part that only one piece read" (
+  kind: TapeKind,
+  slip: Slip,
+  seed: Int,
+) {
+  set_time_limit(300s)
+  var rng = random.new(seed)
+  tape = tape_of(kind, 900, edit rng) + varied_tape(100)
+  count = rng.between(1, 150)
+  expect_lone_slip_mended(tape, slip, rng.between(200, 900 - count), count)
 }

@@ -42,6 +42,24 @@ pub fn numbered_lines(count: Size, copies: Size) -> List<u8> {
   bytes(List.filled_by(count, line => "{line.zero_pad(5)}\n").join("").repeat(copies))
 }
 
+pub type TapeKind = noise | numbered | blocks_and_gaps | padded_lines | like_lines
+
+pub fn tape_of(kind: TapeKind, size: Size, edit rng: Rng) -> List<u8> {
+  var tape = List<u8>()
+  while tape.size < size {
+    tape.append(match kind {
+      :noise => rng.bytes(size)
+      :numbered => numbered_lines(size.ceil_div(6), copies: 1)
+      :blocks_and_gaps => rng.bytes(rng.between(20, 100)) + blank(rng.below(300))
+      :padded_lines => bytes("{rng.below(100_000)}".pad_end(40) + "\r\n")
+      :like_lines =>
+        List.filled(rng.between(1, 4), rng.bytes(rng.between(2, 50))).flat_map(it => it)
+    })
+  }
+
+  copy tape[..size]
+}
+
 // Punches each row's top hole, where that makes its parity even.
 pub fn in_even_parity(rows: [u8]) -> List<u8> {
   rows.map(row => if row.count_ones() % 2 == 0 { row } else { row | 128 })
