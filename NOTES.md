@@ -27,6 +27,8 @@
 12. With `parity`, every recovered row whose byte isn't blank and has the wrong parity is listed in
     `doubts`.
 13. With `rounds` 0, the rows and `bytes` are the same with `parity` as without.
+14. Away from the tape's ends, a slip of up to 150 rows in a part that only one piece read never
+    survives faultless rereads without a doubt being listed.
 
 ## Other rules
 - Only the readings that saw a row vote on its holes. All that passed its place vote on whether it
@@ -69,6 +71,11 @@
 - A stretch has 12 changes of row on each side of its doubts, so it reaches past a run of like rows.
   That doubles after each reread that didn't get to vote on the doubt, up to 512 rows a side. So
   deep inside a block that's punched twice, every reread is ambiguous, and the doubt stays.
+- Beside a row that only one reading passed, those changes are counted from 150 rows further out.
+- A reread that would vote on such rows votes only between rows whose place is sure, even allowing for a
+  slip. So it doesn't confirm a run, or like lines, that it stops inside. At each end it gives up one
+  more row for each unsure one, up to 75, but not where it reaches the tape's end, leader or trailer.
+  If that leaves nothing, it's `ambiguous`.
 - When a reread is placed, the holes and rows that are in doubt count neither for nor against a
   place. But a reread can't pick and choose among more than 64 doubtful rows together. Such runs are
   tried three ways: all there, none there, and as the votes stand. In placing, "doubtful" means only

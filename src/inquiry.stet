@@ -8,6 +8,7 @@ import ./layout { Layout }
 import ./lineup { Lineup, votes_of }
 import ./piece { Piece }
 import ./placing { Placement }
+import ./slips
 import ./span { Span }
 import ./stretches { Doubt, Stretch }
 import ./vote { Lead, Parity }
@@ -238,6 +239,7 @@ pub fn Inquiry.end_round(
   // add rows, so they're found again by their ids.
   versions = placing.versions_of(@lineup.columns, @lead)
   ids = @lineup.columns.map(column => column.id)
+  lone = @lineup.columns.map(column => column.has_one_voter())
   open = @lineup.open_ends()
 
   // Working backward, few of the columns that are still to be found have moved.
@@ -274,7 +276,11 @@ pub fn Inquiry.end_round(
     match answers.get(request.reading) else continue {
       :declined => for column in request.stretch.doubts { @declined.add(ids[column]) }
       :reread(rows) => {
-        placement = placing.place(versions, request.stretch.columns, rows, open)
+        var placement = placing.place(versions, request.stretch.columns, rows, open)
+        if placement is :fits(part, place) and lone[place.from..place.to].has(true) {
+          placement = slips.allow_for(versions[0], rows, part, place)
+        }
+
         outcome = count(edit @lineup, ids, request, rows, placement)
         verdicts.push(Verdict { reading: request.reading, outcome })
         for column in request.stretch.doubts {

@@ -543,17 +543,17 @@ test "whatever is reread, open ends stay put, and a piece's votes stay between i
 }
 
 test "a reread may run far past an open end, though its stretch is short" {
-  body = varied_tape(400)
-  tape = each(body, blank(55) + body[55..345] + blank(55))
-  var inquiry = Inquiry.open([], 2, [Piece { rows: tape[50..350] }, Piece { rows: tape[60..340] }])
+  body = varied_tape(500)
+  tape = each(body, blank(55) + body[55..445] + blank(55))
+  var inquiry = Inquiry.open([], 2, [Piece { rows: tape[50..450] }, Piece { rows: tape[60..440] }])
   expect inquiry.play_round(_ => varied_tape(70, 2)) == [:no_fit, :no_fit]
   expect inquiry.play_round(place => if place.from == 0 {
     copy tape[..72]
   } else {
-    copy tape[328..]
+    copy tape[428..]
   }) == [:counted, :counted]
 
-  expect inquiry.requests().is_empty() and inquiry.hex() == codec.hex(tape[50..350])
+  expect inquiry.requests().is_empty() and inquiry.hex() == codec.hex(tape[50..450])
 }
 
 test "rereads outvote a row of the wrong parity, even at an end of the tape, open or not" {
@@ -627,27 +627,18 @@ test "among like lines, a faultless reread votes only on rows that it read" (see
   expect inquiry.hex() == codec.hex(tape)
 }
 
-// Only the first piece reads the tape's first 900 rows, and it slips once among them.
-fn expect_lone_slip_mended(tape: [u8], slip: Slip, at: Size, count: Size) {
-  seen: List<List<Int>> = [slipped(whole(tape), slip, at, count), origins(900, tape.size)]
-  var inquiry = Inquiry.open([], 2, [
-    Piece { rows: seen[0].map(it => tape[it]), from_start: true },
-    Piece { rows: tape[900..], to_end: true },
-  ])
-
-  for _ in 0..12 {
-    requests = inquiry.requests()
-    if requests.is_empty() { break }
+// Answers each request with exactly the stretch of `tape` that its places cover.
+fn Inquiry.reread_exactly(edit self, tape: [u8], seen: [List<Int>], rounds: Size = 8) {
+  for _ in 0..rounds {
+    requests = @requests()
+    if requests.is_empty() { return }
     answers =
       Map.of(requests, it => (it.reading, Answer.reread(true_reread(tape, seen, it.places))))
-    _ = inquiry.end_round(requests, answers)
+    _ = @end_round(requests, answers)
   }
-
-  expect report.doubts(inquiry.lineup, 2).is_empty()
-  expect inquiry.hex() == codec.hex(tape)
 }
 
-test "faultless rereads mend any slip of up to 150 rows in a part that only one piece read" (
+test "no slip in a part that only one piece read survives faultless rereads unlisted" (
   kind: TapeKind,
   slip: Slip,
   seed: Int,
@@ -656,5 +647,25 @@ test "faultless rereads mend any slip of up to 150 rows in a part that only one 
   var rng = random.new(seed)
   tape = tape_of(kind, 900, edit rng) + varied_tape(100)
   count = rng.between(1, 150)
-  expect_lone_slip_mended(tape, slip, rng.between(200, 900 - count), count)
+  at = rng.between(200, 900 - count)
+  seen: List<List<Int>> = [slipped(whole(tape), slip, at, count), origins(900, tape.size)]
+  var inquiry = Inquiry.open([], 2, [
+    Piece { rows: seen[0].map(it => tape[it]), from_start: true },
+    Piece { rows: tape[900..], to_end: true },
+  ])
+
+  inquiry.reread_exactly(tape, seen, rounds: 12)
+
+  // Across a longer slip, a reread may differ too much, or fit better in another place.
+  is_settled = report.doubts(inquiry.lineup, 2).is_empty()
+  if kind is :noise | :numbered | :blocks_and_gaps and count <= 60 { expect is_settled }
+  if is_settled { expect inquiry.hex() == codec.hex(tape) }
+}
+
+test "a gap that only one piece read stays in doubt, if no reread can reach across it" {
+  tape = varied_tape(100) + blank(1600) + varied_tape(100, 2)
+  seen: List<List<Int>> = [slipped(whole(tape), :stutter, 700, 15), origins(1750, 1800)]
+  var inquiry = Inquiry.open([], 2, seen.map(it => Piece { rows: it.map(at => tape[at]) }))
+  inquiry.reread_exactly(tape, seen, rounds: 3)
+  expect report.doubts(inquiry.lineup, 2).any(span => span.from <= 100 and 1715 <= span.to)
 }

@@ -132,8 +132,7 @@ pub fn Lineup.doubtful(self, lead: Lead, parity: Parity?) -> List<Bool> {
 
   List.filled_by(@columns.size, at => {
     column = @columns[at]
-    column.is_in_doubt(lead, parity)
-      or (column.marks.size + column.skipped_by.size == 1 and from <= at <= last)
+    column.is_in_doubt(lead, parity) or (column.has_one_voter() and from <= at <= last)
   })
 }
 

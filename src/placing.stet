@@ -22,7 +22,7 @@ const min_rows_inside = 8
 // How much of a table may be spent on each side of the stretch that was asked for.
 const max_margin_cells = 8_000_000
 
-fn pairing_cost(slot: Slot, row: u8) -> Int {
+pub fn pairing_cost(slot: Slot, row: u8) -> Int {
   claim result == pairing_faults(slot, row)
 
   if ((row ^ slot.holes) & ~slot.doubtful_holes) == 0 and slot.presence is not :absent {
@@ -32,7 +32,7 @@ fn pairing_cost(slot: Slot, row: u8) -> Int {
   }
 }
 
-fn skipping_cost(slot: Slot) -> Int {
+pub fn skipping_cost(slot: Slot) -> Int {
   claim result == skipping_faults(slot)
 
   if slot.presence is :required { 1 } else { 0 }
@@ -297,7 +297,7 @@ fn pins_alone(versions: [List<Slot>], near: Span, piece: [u8], row: Size, pin: S
 
 // The slots that a reread of `asked` may lie in. It can be off by its own length, which is measured
 // in required slots, since it passes any number of the others for free.
-fn near_to(slots: [Slot], asked: Span, row_count: Size) -> Span {
+pub fn near_to(slots: [Slot], asked: Span, row_count: Size) -> Span {
   max_margin = max_margin_cells / (row_count + 1)
 
   var from = asked.from, passed = 0

@@ -1,8 +1,9 @@
 import ./lineup { Lineup }
 import ./worn { bytes }
 
-fn spans_for(tape: Str, doubts: [Size], misses: Size = 0) -> List<(Int, Int)> {
-  covering(Lineup.of([bytes(tape)]).columns, doubts.map(column => Doubt { column, misses }))
+fn spans_for(tape: Str, doubts: [Size], misses: Size = 0, readings: Size = 2) -> List<(Int, Int)> {
+  columns = Lineup.of(List.filled(readings, bytes(tape))).columns
+  covering(columns, doubts.map(column => Doubt { column, misses }))
     .map(stretch => (Int(stretch.columns.from), Int(stretch.columns.to)))
 }
 
@@ -26,4 +27,9 @@ test "a stretch reaches past both ends of a run" {
 test "a long patch of doubt is asked for in pieces" {
   doubts = List.filled_by(1000, column => Size(column))
   expect spans_for("ab".repeat(500), doubts) == [(0, 524), (500, 1000)]
+}
+
+test "a row that only one reading passed gets 150 more rows on each side, up to the same limit" {
+  expect spans_for("ab".repeat(1000), [1000], readings: 1) == [(838, 1163)]
+  expect spans_for("ab".repeat(1000), [1000], misses: 100, readings: 1) == [(488, 1513)]
 }

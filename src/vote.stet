@@ -175,6 +175,12 @@ pub fn Column.byte(self) -> u8? {
 // Only one reading passed this place.
 pub spec fn is_lone(column: Column) -> Bool { column.marks.size + column.skipped_by.size == 1 }
 
+pub fn Column.has_one_voter(self) -> Bool {
+  claim result == is_lone(self)
+
+  @marks.size + @skipped_by.size == 1
+}
+
 // The recovered tape has no row here, or one that's surely without holes.
 pub spec fn is_blank(column: Column) -> Bool {
   column.marks.size < column.skipped_by.size
