@@ -763,3 +763,13 @@ test "rereads vote out one piece's stutter in a blank gap" with scenarios {
 test "rereads restore a line that one piece dropped" with scenarios {
   with_server(() => expect_slip_mended(numbered_lines(500, copies: 1), 504, 510))
 }
+
+test "a reread restores a row, where three readings each dropped a different one" with scenarios {
+  with_server(() => {
+    tape = even_lines_with("THE QUICK BROWN FOX")
+    seen = [604, 605, 606].map(at => origins(0, at) + origins(at + 1, tape.size))
+    readings = seen.map(reading => reading.map(at => tape[at]))
+    call = recover_full(readings, each(`"lead":2`, `"parity":"even"`))
+    expect result_of_true_rereads(call, tape, seen) == recovered(codec.hex(tape), [])
+  })
+}
