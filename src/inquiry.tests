@@ -669,3 +669,22 @@ test "a gap that only one piece read stays in doubt, if no reread can reach acro
   inquiry.reread_exactly(tape, seen, rounds: 3)
   expect report.doubts(inquiry.lineup, 2).any(span => span.from <= 100 and 1715 <= span.to)
 }
+
+test "where readings each slip at a different row of one spot, faultless rereads give the tape" (
+  slip: Slip,
+  seed: Int,
+) {
+  var rng = random.new(seed)
+  var tape = List.filled_by(120, at => u8(at))
+  rng.shuffle(edit tape)
+  var seen = List.filled(rng.below(2), whole(tape)), at = 40
+  count = rng.between(1, 3)
+  for _ in 0..rng.between(3, 4) {
+    seen.push(slipped(whole(tape), slip, at, count))
+    at += count + rng.below(2)
+  }
+
+  var inquiry = Inquiry.open(seen.map(reading => reading.map(row => tape[row])), 2)
+  inquiry.reread_exactly(tape, seen)
+  expect inquiry.hex() == codec.hex(tape)
+}
