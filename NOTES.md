@@ -42,6 +42,8 @@
 - Parity plays no part in lining up readings, in placing pieces and rereads, or in counting votes.
 - A `parity` of `null` is a `bad_message`, like any other value but `"even"` and `"odd"`.
 - The order in which the full readings or the pieces are supplied doesn't change the bytes.
+- Where a disputed row is kept or left out by two votes or more, a reading on the winning side is taken
+  to have dropped or repeated a nearby row instead, if more of its rows then agree with the votes.
 - A full reading that was cut short counts as having skipped the rest of the tape. Where its later
   rows would fit just as well in a later copy, they belong in the earliest. Ordinary wear that happens
   to favor a later copy doesn't move them.

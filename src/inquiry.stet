@@ -8,6 +8,7 @@ import ./layout { Layout }
 import ./lineup { Lineup, votes_of }
 import ./piece { Piece }
 import ./placing { Placement }
+import ./realigning
 import ./slips
 import ./span { Span }
 import ./stretches { Doubt, Stretch }
@@ -289,6 +290,10 @@ pub fn Inquiry.end_round(
         }
       }
     }
+  }
+
+  if verdicts.any(verdict => verdict.outcome is :counted) {
+    realigning.separate_slips(edit @lineup)
   }
 
   @next_reading += requests.size

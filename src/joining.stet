@@ -4,6 +4,7 @@ import ./layout { OpenEnds }
 import ./lineup { Lineup }
 import ./locating { locate }
 import ./piece { Overlap, Piece }
+import ./realigning
 
 // The pieces are numbered after the full readings. Of those that aren't in the lineup, some are
 // `ambiguous`, and the rest fit nowhere.
@@ -33,9 +34,13 @@ pub fn join(readings: [List<u8>], pieces: [Piece]) -> Joined {
   // one, so the tape is built again without it.
   var barred = Set<Size>()
   loop {
-    joined = join_all_but(barred, readings, pieces)
+    var joined = join_all_but(barred, readings, pieces)
     doubled = joined.located.filter(reading => has_second_place(joined.lineup, reading))
-    if doubled.is_empty() { return joined }
+    if doubled.is_empty() {
+      realigning.separate_slips(edit joined.lineup)
+      return joined
+    }
+
     barred.extend(doubled)
   }
 }

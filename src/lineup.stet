@@ -192,6 +192,87 @@ pub fn Lineup.add(edit self, reading: Size, take rows: List<u8>, layout: Layout)
   if layout.to_end { @ends.end.skipped_by.push(reading) }
 }
 
+// The readings are the same, and none that was whole has lost a row or a vote.
+pub spec fn has_same_rows(before: Lineup, after: Lineup) -> Bool {
+  identical(after.readings, before.readings) and every reading: Size {
+    if before.has_whole(reading) { after.has_whole(reading) }
+  }
+}
+
+// Moves a reading's row to another column. It has to have skipped that one, and any between.
+pub fn Lineup.move_row(edit self, reading: Size, from: Size, to: Size) {
+  claim has_same_rows(old self, self)
+
+  for at in from..to {
+    pass_row(edit @columns, reading, at, at + 1, proof_only(@readings))
+  }
+
+  for at in reverse to..from {
+    pass_row(edit @columns, reading, at + 1, at, proof_only(@readings))
+  }
+}
+
+// Moves a reading's row to a new column, just before or after its own.
+pub fn Lineup.set_apart(edit self, reading: Size, at: Size, is_later: Bool) {
+  require at < @columns.size
+  claim has_same_rows(old self, self)
+
+  (from, to) = (at + Int(not is_later), at + Int(is_later))
+  make_room(edit @columns, to, [align.Step.extra], @ends, proof_only(@readings))
+  pass_row(edit @columns, reading, from, to, proof_only(@readings))
+}
+
+// Swaps a reading's mark in one column with its skip in the next, or the one before.
+fn pass_row(
+  edit columns: List<Column>,
+  reading: Size,
+  from: Size,
+  to: Size,
+  readings: ProofOnly<Map<Size, List<u8>>>,
+) {
+  proved require to == from + 1 or to == from - 1
+  proved require every column in columns { is_sound(column, readings) }
+  require from < columns.size, to < columns.size, columns[from].marks.size > 1
+  claim columns.size == old columns.size
+  claim every column in columns { is_sound(column, readings) }
+  claim every at, column in columns {
+    not column.marks.is_empty() or (at != to and (old columns)[at].marks.is_empty())
+  }
+
+  claim every other: Size {
+    every at, column in columns {
+      votes_of(column, other) == votes_of((old columns)[at], other)
+    }
+  }
+
+  claim every other: Size { positions(columns, other) == positions(old columns, other) }
+
+  spec before = columns
+  mark = take_mark(edit columns[from], reading)
+  give_mark(edit columns[to], mark)
+  prove every other: Size { positions(columns, other) == positions(before, other) } by {
+    trading_keeps_positions(before, columns, min(from, to), other)
+  }
+}
+
+// Turns a reading's mark into a skip.
+fn take_mark(edit column: Column, reading: Size) -> Mark {
+  proved require votes_of(column, reading) <= 1
+  claim result.reading == reading and has_mark_for_skip(old column, column, result)
+
+  at = column.marks.find_where(mark => mark.reading == reading) else panic("it saw a row")
+  column.skipped_by.push(reading)
+  column.marks.remove(at)
+}
+
+fn give_mark(edit column: Column, mark: Mark) {
+  proved require votes_of(column, mark.reading) <= 1
+  claim has_mark_for_skip(column, old column, mark)
+
+  column.skipped_by.remove(column.skipped_by.find(mark.reading) else panic("it skipped the column"))
+  column.marks.push(mark)
+}
+
 // Gives a reading a vote for each step, in the columns from `from`. Its first mark is row `first`.
 fn cast_votes(
   edit columns: List<Column>,

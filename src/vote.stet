@@ -29,6 +29,14 @@ pub data Column { id: Size = 0, marks: List<Mark> = [], skipped_by: List<Size> =
 
 pub fn Column.voters(self) -> List<Size> { @marks.map(mark => mark.reading) + @skipped_by }
 
+pub fn Column.mark_of(self, reading: Size) -> Mark? {
+  @marks.first_where(mark => mark.reading == reading)
+}
+
+pub fn Column.has_vote_of(self, reading: Size) -> Bool {
+  @mark_of(reading) is not none or @skipped_by.has(reading)
+}
+
 pub data Tally { yes: Size, no: Size }
 
 pub fn Tally.is_won(self) -> Bool { @yes > @no }

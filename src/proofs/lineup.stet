@@ -214,3 +214,28 @@ proof fn votes_are_sound(
 
   claim every column in after { is_sound(column, readings) }
 }
+
+// The columns have the same votes, except that `seen` has this mark where `skipped` has a skip.
+spec fn has_mark_for_skip(seen: Column, skipped: Column, mark: Mark) -> Bool {
+  seen.marks.size == skipped.marks.size + 1
+    and seen.marks.has(mark)
+    and (every other in seen.marks { other == mark or skipped.marks.has(other) })
+    and (every other in skipped.marks { seen.marks.has(other) })
+    and (every reading: Size { votes_of(seen, reading) == votes_of(skipped, reading) })
+    and positions_in(seen, mark.reading) == [Int(mark.at)]
+    and positions_in(skipped, mark.reading) == []
+    and every reading: Size {
+      reading == mark.reading or positions_in(seen, reading) == positions_in(skipped, reading)
+    }
+}
+
+proof fn trading_keeps_positions(before: [Column], after: [Column], at: Size, reading: Size) {
+  require at + 2 <= before.size, after.size == before.size
+  require after[..at] == before[..at], after[at + 2..] == before[at + 2..]
+  require positions_in(after[at], reading) + positions_in(after[at + 1], reading)
+    == positions_in(before[at], reading) + positions_in(before[at + 1], reading)
+  claim positions(after, reading) == positions(before, reading)
+
+  prove before == before[..at] + [before[at]] + [before[at + 1]] + before[at + 2..]
+  prove after == before[..at] + [after[at]] + [after[at + 1]] + before[at + 2..]
+}
