@@ -773,3 +773,41 @@ test "a reread restores a row, where three readings each dropped a different one
     expect result_of_true_rereads(call, tape, seen) == recovered(codec.hex(tape), [])
   })
 }
+
+// The first thousand rows of `even_lines`, and then more copies of the last. Row 1,000 is like it.
+fn jammed(repeats: Size) -> List<u8> {
+  even_lines()[..1000] + List.filled(repeats, even_lines()[999])
+}
+
+test "three pieces that stutter as they jam don't outvote two faultless readings" with scenarios {
+  with_server(() => {
+    tape = even_lines()
+    pieces = List.filled(3, piece(jammed(18))).join(",")
+    call = recover_full([tape, tape], `"parity":"even","pieces":` + "[{pieces}]")
+    expect replies_with_rereads(call, tape).last == recovered(codec.hex(tape), [])
+  })
+}
+
+test "a piece that stutters as it jams has no vote on the rows that follow" with scenarios {
+  with_server(() => {
+    tape = even_lines()
+    (sent, reached) =
+      each((piece(jammed(18)), 1001), (piece(jammed(100) + tape[1000..1002], ["from_start"]), 1002))
+    replies = replies_to(recover_pieces([sent], with_readings([tape, tape])))
+    expect replies.verdicts == ["2 counted"] and replies.last.contains("\"{codec.hex(tape)}\"")
+    expect replies.rows.find_last_where(row => voters(row).has(2)) == reached - 1
+  })
+}
+
+test "the piece that the tape starts as has no vote on the rows that follow its stutter"
+    with scenarios {
+  with_server(() => {
+    tape = even_lines()
+    pieces = [jammed(30), copy tape[..1020]].map(rows => piece(rows, ["from_start"]))
+    rows = replies_to(recover_pieces(pieces)).rows
+    for at in 1001..1020 {
+      row = rows.first_where(it => pointers(it.support).has((1, at))) else panic("it's recovered")
+      expect row.byte == tape[at] and voters(row) == [1]
+    }
+  })
+}
