@@ -1,7 +1,9 @@
 import codec
 import random
 import ./report
-import ./worn { Seen, SmallReading, blank, numbered_lines, rows_of, trace_worn, varied_tape }
+import ./worn {
+  Seen, SmallReading, TapeKind, blank, numbered_lines, rows_of, tape_of, trace_worn, varied_tape,
+}
 
 fn Joined.hex(self) -> Text { report.bytes_in_hex(@lineup) }
 
@@ -174,5 +176,38 @@ test "the order of the pieces doesn't change the bytes" (small: SmallPieces, see
     var pieces = copy given
     rng.shuffle(edit pieces)
     expect join([], pieces).hex() == join([], given).hex()
+  }
+}
+
+test "a piece that stutters near either of its ends has no vote beyond the rows that it read" (
+  kind: TapeKind,
+  is_flagged: Bool,
+  is_backward: Bool,
+  seed: Int,
+) {
+  var rng = random.new(seed)
+  tape = varied_tape(1300) + tape_of(kind, 900, edit rng) + varied_tape(20, 2)
+  jam = rng.between(1400, 1700)
+  stop = jam + [0, rng.between(2, 100)][rng.below(2)]
+  stuttering = tape[..jam] + List.filled(rng.between(1, 150), tape[jam - 1]) + tape[jam..stop]
+
+  // Inside a run, there's no telling how far it got.
+  reached = stop + (tape[stop..].find_where(row => row != tape[stop - 1]) else panic("it ends"))
+  full_count = rng.below(3)
+  other = tape[..if full_count == 0 { reached + rng.between(1, 100) } else { tape.size }]
+  sent = [copy other, stuttering].map(rows => Piece {
+    rows: if is_backward { rows.reversed() } else { rows },
+    from_start: is_flagged and not is_backward,
+    to_end: is_flagged and is_backward,
+  })
+
+  lineup = join(List.filled(full_count, sent[0].rows), sent[min(full_count, 1)..]).lineup
+  piece = max(full_count, 1)
+  expect lineup.readings.has(0) and lineup.readings.has(piece)
+  for column in lineup.columns {
+    mark = column.mark_of(0) else continue
+    origin = if is_backward { other.size - 1 - mark.at } else { mark.at }
+    if origin >= reached { expect not column.has_vote_of(piece) }
+    if origin < 1300 { expect column.has_vote_of(piece) }
   }
 }
