@@ -62,7 +62,9 @@
   across from the tape's. So a piece isn't `ambiguous` just for being nearly all blank.
 - A second place needn't fit as well as the first, but rows that only the piece itself added to an end
   don't make one.
-- Where a piece repeats its last row as it jams, those are added rows, and not a vote on the next ones.
+- Flagged or not, a piece's repeats as it jams are added rows, and never votes on the rows that follow.
+  That holds if some rows follow the repeats, at a piece's start too, and whichever piece joins first.
+  But one odd hole in a long run is taken for wear, unless two readings saw it.
 - A piece that stops inside a run of like rows votes on a disputed row there. It sides with the votes
   so far, or with the row if they're tied. The owner will take that say away in a later ticket.
 - No piece votes past an end that isn't open, even if it's flagged for the other end.

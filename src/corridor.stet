@@ -24,6 +24,10 @@ pub fn Point.plus(self, other: Point) -> Point {
   Point { column: @column + other.column, row: @row + other.row }
 }
 
+pub fn Point.minus(self, other: Point) -> Point {
+  Point { column: @column - other.column, row: @row - other.row }
+}
+
 // Pairs each further column with a row, until one of them runs out.
 pub fn Point.straight_on(self, column_count: Size, row_count: Size) -> Point {
   count = min(column_count - @column, row_count - @row)

@@ -211,3 +211,27 @@ test "a piece that stutters near either of its ends has no vote beyond the rows 
     if origin < 1300 { expect column.has_vote_of(piece) }
   }
 }
+
+test "a stutter of thousands of rows isn't spread over the rows that follow" {
+  tape = numbered_lines(8500, copies: 1)
+  stuttering = Piece { rows: tape[..45_004] + List.filled(5000, tape[45_003]) }
+  lineup = if each(false, true) {
+    join([tape], [stuttering]).lineup
+  } else {
+    join([], [Piece { rows: tape[..50_000] }, stuttering]).lineup
+  }
+
+  expect lineup.columns_of(1)[stuttering.rows.size - 1] < lineup.columns_of(0)[45_005]
+}
+
+test "a stray hole in a gap doesn't make a piece that stops there a stutter" {
+  tape = varied_tape(100) + blank(100) + varied_tape(100, 2)
+  var full = copy tape, rows = copy tape[..180]
+  at = each(100, 101, 170, 179)
+  if each(false, true) { full[at] = 4 } else { rows[at] = 4 }
+  lineup = join([full], [Piece { rows, from_start: each(false, true) }]).lineup
+  expect lineup.columns.size == tape.size
+
+  // In the gap's first row, it could as well be a row that was dropped.
+  if at > 100 { expect lineup.columns_of(1) == List.filled_by(180, column => Size(column)) }
+}

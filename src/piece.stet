@@ -3,6 +3,7 @@ import ./align { Step }
 import ./corridor { Point }
 import ./jam
 import ./layout { Layout, OpenEnds }
+import ./stutters { Row }
 import ./vote { Column }
 
 // A flag says that the piece reached that end of the tape.
@@ -48,20 +49,52 @@ pub fn Piece.anchored_overlap(self, columns: [Column]) -> Overlap {
   }
 }
 
+// Takes back any end of the overlap that a stutter has carried too far. Also returns its steps.
+fn Piece.without_stutters(
+  self,
+  columns: [Column],
+  open: OpenEnds,
+  found: Overlap,
+) -> (Overlap, List<Step>) {
+  (tape, rows) = (columns.map(column => Row.voted(column)), @rows.map(row => Row.seen(row)))
+  var overlap = found, steps = found.steps(columns, @rows)
+  if open.end or not @to_end {
+    overlap.end = stutters.overlap_end(tape, rows, steps, found.end, open.end)
+    if overlap.end != found.end { steps = overlap.steps(columns, @rows) }
+  }
+
+  if open.start or not @from_start {
+    far = Point { column: columns.size, row: rows.size }
+    overlap.start = far.minus(
+      stutters.overlap_end(
+        tape.reversed(),
+        rows.reversed(),
+        steps.reversed(),
+        far.minus(found.start),
+        open.start,
+      )
+    )
+    if overlap.start != found.start { steps = overlap.steps(columns, @rows) }
+  }
+
+  (overlap, steps)
+}
+
 // A piece votes from its first row to its last, and out to an end that it's flagged for. Its rows
 // past an open end lengthen the tape, and those past any other get no vote.
-pub fn Piece.layout(self, columns: [Column], open: OpenEnds, overlap: Overlap) -> Layout {
+pub fn Piece.layout(self, columns: [Column], open: OpenEnds, found: Overlap) -> Layout {
   claim result.from_start == @from_start and result.to_end == @to_end
 
   // It never votes against a row that lies beyond its own, unless it's flagged for that end.
   claim @from_start or result.steps.first() is not some(:skipped)
   claim @to_end or result.steps.last() is not some(:skipped)
 
+  (overlap, steps) = @without_stutters(columns, open, found)
   var laid = Layout {
     start: Point { column: 0, row: 0 },
     steps: List.filled(overlap.start.row, Step.extra)
       + List.filled(overlap.start.column, Step.skipped)
-      + overlap.steps(columns, @rows)
+      + steps
       + List.filled(columns.size - overlap.end.column, Step.skipped)
       + List.filled(@rows.size - overlap.end.row, Step.extra),
     from_start: @from_start,

@@ -1,0 +1,177 @@
+// A reader may repeat a row many times as it jams. Counted as a fault each, those rows are no worse
+// laid along the tape that follows, where some match by chance. So the end of a piece's overlap is
+// looked at again, with a whole stutter as one fault.
+//
+// At an open end it may be an earlier piece that stuttered, so the two sides are treated alike.
+import ./align { Step }
+import ./changes
+import ./corridor { Point }
+import ./vote { Column, holes_apart }
+
+const fault = 150      // What a fault costs, where each further row of a stutter costs 1.
+const max_tail = 2048  // How far back to look, before the run that a side ends with.
+const min_tail = 512   // Among like lines, rows may agree with the wrong copy for a while.
+const unreachable = 1 << 60
+
+// A row of the piece, or a column of the tape.
+pub type Row {
+  holes: u8,
+  unsure_holes: u8 = 0,
+  is_confirmed: Bool = false,  // Two readings saw just these holes.
+  is_disputed: Bool = false,
+  is_voted_out: Bool = false,
+}
+
+pub fn Row.seen(holes: u8) -> Row { Row { holes } }
+
+pub fn Row.voted(column: Column) -> Row {
+  holes = column.punched_holes()
+  Row {
+    holes,
+    unsure_holes: column.tied_holes(),
+    is_confirmed: column.marks.count(mark => mark.row == holes) > 1,
+    is_disputed: not column.skipped_by.is_empty(),
+    is_voted_out: column.presence().is_lost(),
+  }
+}
+
+fn Row.is_like(self, other: Row) -> Bool {
+  ((@holes ^ other.holes) & ~(@unsure_holes | other.unsure_holes)) == 0
+}
+
+// Where the overlap really ends, given the steps that lead to `end`.
+pub fn overlap_end(tape: [Row], piece: [Row], steps: [Step], end: Point, is_open: Bool) -> Point {
+  (tape_run, piece_run) = (last_run(tape), last_run(piece))
+
+  // Go back to where the two surely agree. Disputed rows that the piece skips play no part.
+  var from = end, column_of = List<Size>(), agreed = 0, has_faults = false
+  for step in reverse steps {
+    back = min(min(end.column, tape_run) - from.column, min(end.row, piece_run) - from.row)
+    if (agreed >= changes.enough and back >= min_tail) or back >= max_tail { break }
+    if step is not :extra { from.column -= 1 }
+    if step is not :skipped { from.row -= 1 }
+    if step is :skipped and tape[from.column].is_disputed { continue }
+    if step is not :extra { column_of.push(from.column) }
+    if step is :paired and tape[from.column].is_like(piece[from.row]) {
+      agreed += Int(from.row > 0 and piece[from.row - 1] != piece[from.row])
+    } else {
+      (agreed, has_faults) = (0, true)
+    }
+  }
+
+  if not has_faults { return end }
+  column_of.reverse()
+  so_far = Point { column: column_of.size, row: end.row - from.row }
+  for at in end.column..tape.size {
+    if not tape[at].is_voted_out { column_of.push(at) }
+  }
+
+  var columns = Side.of(column_of.map(at => tape[at]), may_have_jammed: is_open)
+  if not is_open and end.column < tape.size { columns.may_run_out = false }
+  rows = Side.of(piece[from.row..], may_have_jammed: true)
+  found = endings(columns, rows)
+  best = found.min_by(it => (it.cost, it.point != so_far, -(it.point.column + it.point.row)))
+    else return end
+  if best.point == so_far { return end }
+  if endings(columns.steady(), rows.steady()).any(it => it.cost <= best.cost) { return end }
+
+  Point {
+    column: match best.point.column {
+      0 => from.column
+      count if count == columns.rows.size => column_of[column_of.size - 1] + 1
+      count => column_of[count - 1] + 1
+    },
+    row: if best.point.row == rows.rows.size { piece.size } else { from.row + best.point.row },
+  }
+}
+
+// Where the run of like rows that these end with starts.
+fn last_run(rows: [Row]) -> Size {
+  rows.find_last_where(row => not row.is_like(rows[rows.size - 1])).map(at => at + 1) else 0
+}
+
+// The last rows of the tape or the piece, and what it costs if the other side lacks each one: as
+// the first of a slip, and after the row before. A long side is cut short, and then can only run
+// out if that was in its last run.
+data Side { rows: List<Row>, opening: List<Int>, going_on: List<Int>, may_run_out: Bool }
+
+fn Side.of(all: [Row], may_have_jammed: Bool) -> Side {
+  calm = without_strays(all)
+  run = last_run(calm)
+  var side = Side {
+    rows: calm.first_items(2 * max_tail),
+    opening: [],
+    going_on: [],
+    may_run_out: run < 2 * max_tail,
+  }.steady()
+
+  for at in 1..side.rows.size {
+    if at > run and may_have_jammed {
+      (side.opening[at], side.going_on[at]) = (0, 0)
+    } else if calm[at].is_like(calm[at - 1]) {
+      side.going_on[at] = 1
+    }
+  }
+
+  side
+}
+
+// The same side, if the reader never stutters.
+fn Side.steady(self) -> Side {
+  costs = List.filled(@rows.size, fault)
+  Side { ..self, opening: costs, going_on: costs }
+}
+
+// One odd hole in a long run is taken for wear, unless two readings saw it.
+fn without_strays(rows: [Row]) -> List<Row> {
+  var calm = copy rows
+  for at, row in rows {
+    if row.is_confirmed { continue }
+
+    // The run has to go on after it, if any rows do.
+    for ahead in [5, 9] {
+      near = rows.first_items(max(at + ahead, 9)).last_items(9)
+      usual = near.first_where(it => {
+        holes_apart(it.holes, row.holes) == 1 and near.count(other => other.holes == it.holes) >= 7
+      }) else continue
+
+      calm[at] = Row { holes: usual.holes, unsure_holes: usual.holes ^ row.holes }
+    }
+  }
+
+  calm
+}
+
+data Ending { point: Point, cost: Int }
+
+// The least cost of each way for one side to run out. This is Gotoh's algorithm.
+fn endings(tape: Side, piece: Side) -> List<Ending> {
+  var best = List.filled(piece.rows.size + 1, unreachable), skipping = copy best
+  var found = List<Ending>()
+  for i in 0..=tape.rows.size {
+    var diagonal = unreachable, adding = unreachable
+    for j in 0..=piece.rows.size {
+      var paired = if i == 0 and j == 0 { 0 } else { unreachable }
+      if i > 0 {
+        skipping[j] = min(best[j] + tape.opening[i - 1], skipping[j] + tape.going_on[i - 1])
+      }
+
+      if j > 0 {
+        adding = min(best[j - 1] + piece.opening[j - 1], adding + piece.going_on[j - 1])
+      }
+
+      if i > 0 and j > 0 {
+        paired = diagonal + (if tape.rows[i - 1].is_like(piece.rows[j - 1]) { 0 } else { fault })
+      }
+
+      diagonal = best[j]
+      best[j] = min(paired, min(skipping[j], adding))
+      if (j == piece.rows.size and piece.may_run_out)
+          or (i == tape.rows.size and tape.may_run_out) {
+        found.push(Ending { point: Point { column: i, row: j }, cost: best[j] })
+      }
+    }
+  }
+
+  found
+}
