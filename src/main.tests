@@ -811,3 +811,17 @@ test "the piece that the tape starts as has no vote on the rows that follow its 
     }
   })
 }
+
+test "a piece that stops inside a run doesn't break a tie on its length" with scenarios {
+  with_server(() => {
+    rows = List.filled_by(200, at => u8(at + 1))
+    readings = [10, 11].map(size => rows[..100] + List.filled(size, u8(255)) + rows[100..])
+    flags: List<Str> = if each(false, true) { ["from_start"] } else { [] }
+    sent = piece(rows[..100] + List.filled(each(1, 5, 10), u8(255)), flags)
+    count = each(1, 2)
+    replies = replies_to(recover_pieces(List.filled(count, sent), with_readings(readings)))
+    expect replies.verdicts == List.filled_by(count, at => "{at + 2} counted")
+    hex = codec.hex(rows[..100]) + "ff".repeat(10) + "??" + codec.hex(rows[100..])
+    expect replies.last == recovered(hex, [(110, 111)])
+  })
+}
