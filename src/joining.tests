@@ -235,3 +235,39 @@ test "a stray hole in a gap doesn't make a piece that stops there a stutter" {
   // In the gap's first row, it could as well be a row that was dropped.
   if at > 100 { expect lineup.columns_of(1) == List.filled_by(180, column => Size(column)) }
 }
+
+test "pieces that start or stop inside a run, having read no more of it, change no vote on its length" (
+  seed: Int,
+) {
+  var rng = random.new(seed)
+  (before, after) = (varied_tape(300), varied_tape(300, 2))
+  sizes = List.filled_by(rng.between(2, 4), _ => rng.between(1, 8))
+  shortest = sizes.sorted()[0]
+
+  // Those that get through it may be pieces too, which join before or after the others.
+  full_count = rng.between(1, sizes.size)
+  readings = sizes[..full_count].map(size => before + blank(size) + after)
+  through =
+    sizes[full_count..].map(size => Piece { rows: before[200..] + blank(size) + after[..100] })
+  partial = List.filled_by(rng.between(1, 4), _ => {
+    (run, size) = (blank(rng.between(1, shortest)), [100, 300][rng.below(2)])
+    is_flagged = size == 300 and rng.chance(0.5)
+    if rng.chance(0.7) {
+      Piece { rows: before.last_items(size) + run, from_start: is_flagged }
+    } else {
+      Piece { rows: run + after[..size], to_end: is_flagged }
+    }
+  })
+
+  joined = join(readings, through + partial)
+  expect joined.counted().size == sizes.size + partial.size
+  expect joined.disputes() == join(readings, through).disputes()
+}
+
+// The votes for and against each disputed row.
+fn Joined.disputes(self) -> List<(Size, Size)> {
+  @lineup.columns
+    .filter(column => not column.skipped_by.is_empty())
+    .map(column => (column.presence().yes, column.presence().no))
+    .sorted()
+}
