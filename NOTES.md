@@ -65,8 +65,9 @@
 - Flagged or not, a piece's repeats as it jams are added rows, and never votes on the rows that follow.
   That holds if some rows follow the repeats, at a piece's start too, and whichever piece joins first.
   But one odd hole in a long run is taken for wear, unless two readings saw it.
-- A piece that stops inside a run of like rows votes on a disputed row there. It sides with the votes
-  so far, or with the row if they're tied. The owner will take that say away in a later ticket.
+- A piece that starts or stops inside a run of like rows, and has read no more of it than any reading
+  that got through it, has no say on its length. If one that stops there would pass a disputed row, the
+  disputed rows are put last. A reading that starts inside that run then has no vote on any of it.
 - No piece votes past an end that isn't open, even if it's flagged for the other end.
 - A piece that's flagged for an open end closes it, and votes against any rows that other pieces have
   beyond it, even blank ones.

@@ -103,7 +103,10 @@ fn choose(spans: [Span], columns: [Column], rows: [u8], may_stop: Bool) -> List<
   for i, span in spans {
     column = columns[max(i - 1, 0)]
     seen = column.marks.size
-    passed = seen + column.skipped_by.size
+
+    // A reading that stopped in this column has nothing against a row after it.
+    next = columns.get(i) else column
+    passed = min(seen + column.skipped_by.size, next.marks.size + next.skipped_by.size)
 
     var choices = List<Choice>(), left = unreachable, extra = unreachable
     var diagonal = if i > 0 and span.from > spans[i - 1].from {

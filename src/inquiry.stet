@@ -293,7 +293,7 @@ pub fn Inquiry.end_round(
   }
 
   if verdicts.any(verdict => verdict.outcome is :counted) {
-    realigning.separate_slips(edit @lineup)
+    realigning.realign(edit @lineup, @full_readings + @piece_verdicts.size)
   }
 
   @next_reading += requests.size

@@ -688,3 +688,11 @@ test "where readings each slip at a different row of one spot, faultless rereads
   inquiry.reread_exactly(tape, seen)
   expect inquiry.hex() == codec.hex(tape)
 }
+
+test "a piece that stopped inside a run has no say on a row that a reread adds to it" {
+  (before, after) = (varied_tape(100), varied_tape(100, 2))
+  tape = before + blank(11) + after
+  var inquiry = Inquiry.open([before + blank(10) + after], 2, [Piece { rows: tape[..105] }])
+  expect inquiry.play_round(_ => tape) == [:counted]
+  expect inquiry.hex().count("??") == 1 and inquiry.hex().replace("??", "00") == codec.hex(tape)
+}

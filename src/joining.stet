@@ -37,7 +37,7 @@ pub fn join(readings: [List<u8>], pieces: [Piece]) -> Joined {
     var joined = join_all_but(barred, readings, pieces)
     doubled = joined.located.filter(reading => has_second_place(joined.lineup, reading))
     if doubled.is_empty() {
-      realigning.separate_slips(edit joined.lineup)
+      realigning.realign(edit joined.lineup, readings.size + pieces.size)
       return joined
     }
 

@@ -162,7 +162,13 @@ test "a piece votes from its first row to its last, and further only if it's fla
     if piece.is_anchored(lineup.open_ends()) { expect lineup.readings.has(reading) }
     if not lineup.readings.has(reading) { continue }
 
+    // One that lies wholly inside a run of disputed length may be left with no vote.
     own = lineup.columns_of(reading)
+    if own.is_empty() {
+      expect piece.rows.size <= 12 and not lineup.columns.any(column => column.has_vote_of(reading))
+      continue
+    }
+
     from = if piece.from_start { 0 } else { own[0] }
     to = if piece.to_end { lineup.columns.size } else { own[own.size - 1] + 1 }
     expect lineup.columns.map(column => column.voters().has(reading))
@@ -233,7 +239,9 @@ test "a stray hole in a gap doesn't make a piece that stops there a stutter" {
   expect lineup.columns.size == tape.size
 
   // In the gap's first row, it could as well be a row that was dropped.
-  if at > 100 { expect lineup.columns_of(1) == List.filled_by(180, column => Size(column)) }
+  if at > 100 {
+    expect lineup.columns_of(1) == List.filled_by(180, column => Size(column))
+  }
 }
 
 test "pieces that start or stop inside a run, having read no more of it, change no vote on its length" (
@@ -270,4 +278,11 @@ fn Joined.disputes(self) -> List<(Size, Size)> {
     .filter(column => not column.skipped_by.is_empty())
     .map(column => (column.presence().yes, column.presence().no))
     .sorted()
+}
+
+test "a piece that has read more of a run than some reading has a say on just those rows" {
+  (before, after) = (varied_tape(100), varied_tape(100, 2))
+  piece = Piece { rows: before + blank(11), from_start: each(false, true) }
+  joined = join([10, 12].map(size => before + blank(size) + after), [piece])
+  expect joined.hex() == codec.hex(piece.rows) + "??" + codec.hex(after)
 }

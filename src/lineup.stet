@@ -222,6 +222,58 @@ pub fn Lineup.set_apart(edit self, reading: Size, at: Size, is_later: Bool) {
   pass_row(edit @columns, reading, from, to, proof_only(@readings))
 }
 
+// Whether a reading votes in this column or, just beyond the columns, reached that end of the tape.
+pub fn Lineup.has_passed(self, reading: Size, at: Int) -> Bool {
+  column = if at < 0 { @ends.start } else if at < @columns.size { @columns[at] } else { @ends.end }
+  column.has_vote_of(reading)
+}
+
+// Takes back any vote that a reading has in a column. It can't be one that read the whole tape.
+// allow(slow-guard): a column has few votes
+pub fn Lineup.withdraw(edit self, reading: Size, at: Size) {
+  require not (@has_passed(reading, -1) and @has_passed(reading, @columns.size))
+  require at < @columns.size, @columns[at].marks.any(mark => mark.reading != reading)
+  claim has_same_rows(old self, self)
+
+  spec before = @columns
+  take_vote(edit @columns[at], reading)
+  prove every other: Size {
+    other == reading or positions(@columns, other) == positions(before, other)
+  } by {
+    if other != reading {
+      flat_map_same(
+        @columns,
+        column => positions_in(column, other),
+        before,
+        column => positions_in(column, other),
+      )
+    }
+  }
+}
+
+fn take_vote(edit column: Column, reading: Size) {
+  claim column.marks == (old column).marks.filter(mark => mark.reading != reading)
+  claim every other: Size {
+    votes_of(column, other) == if other == reading { 0 } else { votes_of(old column, other) }
+  }
+
+  claim every other: Size {
+    other == reading or positions_in(column, other) == positions_in(old column, other)
+  }
+
+  spec marks = column.marks
+  column.marks.retain(mark => mark.reading != reading)
+  prove every other: Size {
+    other == reading
+      or column.marks.filter(mark => mark.reading == other)
+        == marks.filter(mark => mark.reading == other)
+  } by {
+    other_marks_are_kept(marks, reading, other)
+  }
+
+  column.skipped_by.retain(other => other != reading)
+}
+
 // Swaps a reading's mark in one column with its skip in the next, or the one before.
 fn pass_row(
   edit columns: List<Column>,

@@ -107,7 +107,7 @@ test "a stutter at either end of a piece isn't spread over the rows beyond it" {
   expect among([tape], rows) == at((100, 500), (0, rows.size))
 }
 
-test "a piece that stops inside a run of doubtful length goes by the votes" {
+test "where a piece stops inside a run of doubtful length, its overlap goes by the votes" {
   tape = varied_tape(200)
   readings = [50, each(50, 51), 51].map(size => tape[..100] + blank(size) + tape[100..])
   voted_out = Int(readings[1].size == 250)

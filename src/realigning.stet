@@ -2,11 +2,79 @@
 // the wrong columns. This moves them.
 import ./lineup { Lineup, has_same_rows }
 import ./slips { max_slip }
+import ./span { Span }
+import ./stutters
+
+// The readings from `first_reread` on are rereads.
+pub fn realign(edit lineup: Lineup, first_reread: Size) {
+  claim has_same_rows(old lineup, lineup)
+
+  separate_slips(edit lineup)
+  stops = lineup.readings.keys()
+    .filter(
+      reading => reading < first_reread and not lineup.has_passed(reading, lineup.columns.size)
+    )
+    .filter_map(piece => lineup.columns.find_last_where(column => column.has_vote_of(piece)))
+  if stops.is_empty() { return }
+  for run in stutters.runs_around(lineup.columns, stops.sorted()) {
+    keep_off_length(edit lineup, run, first_reread)
+  }
+}
+
+// A run's disputed rows are usually lined up first, where a piece that stops inside it passes them.
+// This puts them last. A reading that starts inside would then pass them, so it gives up the run.
+fn keep_off_length(edit lineup: Lineup, run: Span, first_reread: Size) {
+  claim has_same_rows(old lineup, lineup)
+
+  columns = lineup.columns[run.from..run.to]
+  entering = columns[0].voters()
+
+  // One that has read every row of the run keeps its votes.
+  short = Set.of(entering + columns[run.size() - 1].voters())
+    .keys()
+    .filter(reading => columns.any(column => column.mark_of(reading) is none))
+  starting = short.filter(reading => not lineup.has_passed(reading, run.from - 1))
+  stopping = short.filter(reading => not lineup.has_passed(reading, run.to))
+  pieces = (starting + stopping).filter(reading => reading < first_reread)
+  has_a_say = columns.any(column => {
+    not column.skipped_by.is_empty() and pieces.any(piece => column.has_vote_of(piece))
+  })
+
+  if not has_a_say { return }
+  for reading in starting {
+    for at in run.from..lineup.columns.size {
+      column = lineup.columns[at]
+      if column.mark_of(reading) is not none and (at >= run.to or column.marks.size == 1) { break }
+      lineup.withdraw(reading, at)
+    }
+  }
+
+  for reading in entering.filter(it => not starting.has(it)) { close_up(edit lineup, reading, run) }
+  for reading in stopping {
+    for at in reverse 0..run.to {
+      if lineup.columns[at].mark_of(reading) is not none { break }
+      lineup.withdraw(reading, at)
+    }
+  }
+}
+
+// Moves a reading's rows to the start of the run, so that it skips the last ones.
+fn close_up(edit lineup: Lineup, reading: Size, run: Span) {
+  claim has_same_rows(old lineup, lineup)
+
+  var next = run.from
+  for at in run.from..run.to {
+    if lineup.columns[at].mark_of(reading) is none { continue }
+    if lineup.columns[at].marks.size == 1 { next = at }  // No column may be left empty.
+    lineup.move_row(reading, at, next)
+    next += 1
+  }
+}
 
 // Readings that each slipped at a different row of one spot are lined up as if they had only
 // changed holes. They then outvote a reading that has the right number of rows, as if they'd all
 // made one slip.
-pub fn separate_slips(edit lineup: Lineup) {
+fn separate_slips(edit lineup: Lineup) {
   claim has_same_rows(old lineup, lineup)
 
   var at = 1

@@ -6,6 +6,7 @@
 import ./align { Step }
 import ./changes
 import ./corridor { Point }
+import ./span { Span }
 import ./vote { Column, holes_apart }
 
 const fault = 150      // What a fault costs, where each further row of a stutter costs 1.
@@ -83,6 +84,16 @@ pub fn overlap_end(tape: [Row], piece: [Row], steps: [Step], end: Point, is_open
     },
     row: if best.point.row == rows.rows.size { piece.size } else { from.row + best.point.row },
   }
+}
+
+// The run of like rows around each of these columns.
+pub fn runs_around(columns: [Column], places: [Int]) -> List<Span> {
+  rows = without_strays(columns.map(column => Row.voted(column)))
+  places.map(at => Span {
+    from: last_run(rows[..at + 1]),
+    to: rows[at..].find_where(row => not row.is_like(rows[at])).map(count => at + count)
+      else rows.size,
+  })
 }
 
 // Where the run of like rows that these end with starts.

@@ -239,3 +239,9 @@ proof fn trading_keeps_positions(before: [Column], after: [Column], at: Size, re
   prove before == before[..at] + [before[at]] + [before[at + 1]] + before[at + 2..]
   prove after == before[..at] + [after[at]] + [after[at + 1]] + before[at + 2..]
 }
+
+proof fn other_marks_are_kept(marks: [Mark], reading: Size, other: Size) {
+  claim other == reading
+    or marks.filter(mark => mark.reading != reading).filter(mark => mark.reading == other)
+      == marks.filter(mark => mark.reading == other)
+}
