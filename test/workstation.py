@@ -259,6 +259,21 @@ def check_pieces():
         assert "open_start" not in result and "open_end" not in result, tape.name
 
 
+def check_slips():
+    """Rereads mend the slips of a piece that's the only one to read most of a full roll."""
+    chance = random.Random(5)
+    roll = chance.randbytes(MAX_ROWS - 1_000)
+    tape = PiecedTape("a slipping piece", roll, [(0, len(roll) - 100), (len(roll) - 400, len(roll))], 0)
+    seen = tape.seen_at[0]
+    for at in range(len(roll) - 2_000, 1_000, -3_001):
+        count = chance.randint(1, 150)
+        seen[at:at + count] = seen[at:at + count] * chance.choice([0, 2])
+    tape.readings[0] = bytes(roll[at] for at in seen)
+    tape.checks_origins = False  # Beside a slip, a row may match the one at its other end.
+    [(_, result)] = play([tape])
+    assert result["bytes"] == roll.hex() and result["doubts"] == []
+
+
 def check_parity():
     """Weak holes get past the votes unlisted, but not past the tape's parity."""
     chance = random.Random(4)
@@ -351,6 +366,7 @@ if __name__ == "__main__":
         check_recovery()
         check_jams()
         check_pieces()
+        check_slips()
         check_parity()
         check_limits()
         check_hanging_up()
