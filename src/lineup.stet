@@ -235,20 +235,7 @@ pub fn Lineup.withdraw(edit self, reading: Size, at: Size) {
   require at < @columns.size, @columns[at].marks.any(mark => mark.reading != reading)
   claim has_same_rows(old self, self)
 
-  spec before = @columns
   take_vote(edit @columns[at], reading)
-  prove every other: Size {
-    other == reading or positions(@columns, other) == positions(before, other)
-  } by {
-    if other != reading {
-      flat_map_same(
-        @columns,
-        column => positions_in(column, other),
-        before,
-        column => positions_in(column, other),
-      )
-    }
-  }
 }
 
 fn take_vote(edit column: Column, reading: Size) {

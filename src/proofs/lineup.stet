@@ -236,7 +236,6 @@ proof fn trading_keeps_positions(before: [Column], after: [Column], at: Size, re
     == positions_in(before[at], reading) + positions_in(before[at + 1], reading)
   claim positions(after, reading) == positions(before, reading)
 
-  prove before == before[..at] + [before[at]] + [before[at + 1]] + before[at + 2..]
   prove after == before[..at] + [after[at]] + [after[at + 1]] + before[at + 2..]
 }
 
