@@ -65,9 +65,9 @@
 - Flagged or not, a piece's repeats as it jams are added rows, and never votes on the rows that follow.
   That holds if some rows follow the repeats, at a piece's start too, and whichever piece joins first.
   But one odd hole in a long run is taken for wear, unless two readings saw it.
-- A piece that starts or stops inside a run of like rows, and has read no more of it than any reading
-  that got through it, has no say on its length. If one that stops there would pass a disputed row, the
-  disputed rows are put last. A reading that starts inside that run then has no vote on any of it.
+- A piece that stops inside a run of like rows, and has read no more of it than any reading that got
+  through it, has no say on its length. If it would pass a disputed row, the disputed rows are put
+  last. A reading that starts inside that run then has no vote on any of it.
 - No piece votes past an end that isn't open, even if it's flagged for the other end.
 - A piece that's flagged for an open end closes it, and votes against any rows that other pieces have
   beyond it, even blank ones.
@@ -77,10 +77,6 @@
   That doubles after each reread that didn't get to vote on the doubt, up to 512 rows a side. So
   deep inside a block that's punched twice, every reread is ambiguous, and the doubt stays.
 - Beside a row that only one reading passed, those changes are counted from 150 rows further out.
-- A reread that would vote on such rows votes only between rows whose place is sure, even allowing for a
-  slip. So it doesn't confirm a run, or like lines, that it stops inside. At each end it gives up one
-  more row for each unsure one, up to 75, but not where it reaches the tape's end, leader or trailer.
-  If that leaves nothing, it's `ambiguous`.
 - When a reread is placed, the holes and rows that are in doubt count neither for nor against a
   place. But a reread can't pick and choose among more than 64 doubtful rows together. Such runs are
   tried three ways: all there, none there, and as the votes stand. In placing, "doubtful" means only
@@ -94,6 +90,10 @@
 - A counted reread votes only between the first and last rows that all its best fits agree on, or
   out to an end of the tape if it was asked to reach one. So it has no say on the doubtful length of
   a run that it stops inside, or on a row beyond an end that it only strayed to.
+- One that would vote on a row that only one reading passed votes instead between rows whose place is
+  sure, even allowing for a slip. So it doesn't confirm a run, or like lines, that it stops inside,
+  except at the tape's ends. If the unsure rows at one of its ends differ from the tape, it gives up as
+  many sure ones, up to 75. If that leaves nothing, it's `ambiguous`.
 - A reread's rows past an open end get no vote, and don't make it `no_fit` if 8 or more of its rows
   lie on the tape. It votes right up to that end if its stretch and its rows both reach it, and no
   row on the way may be missing.

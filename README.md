@@ -71,13 +71,15 @@ that end of the tape. Both can't be true.
   to the next, and at most an eighth of the overlap differs. It may hang over an open end, and then
   lengthens the tape. Rows past any other end get no vote, and differ unless they're blank. It's
   `counted` if it has one such place, `ambiguous` if it has two, and otherwise `no_fit`.
-- A joined piece votes from its first row to its last, and out to an end that it's flagged for.
+- A joined piece votes from its first row to its last, and out to an end that it's flagged for. If it
+  repeats a row as it jams, those are added rows. If it stops inside a run of like rows, it has no say
+  on the run's length, unless it has read more of it than some reading that got through.
 - A row that only one reading passed keeps its byte, but is in doubt until another votes on it. The
-  run of blank rows at an open end is exempt.
+  run of blank rows at an open end is exempt. That reading may have slipped, so a request reaches over
+  150 rows past such rows, and a reread doesn't confirm a run or a repeat that it stops inside.
 
 Pieces that overlap only inside a repeated passage may be joined wrongly, which can leave out or
-repeat the rows between its copies. So let them overlap on rows that the tape has only once. Stop a
-piece among varied rows, too: one that stops inside a run still votes on the run's length.
+repeat the rows between its copies. So let them overlap on rows that the tape has only once.
 
 **Parity.** `parity` says that each row should have an even or an odd number of its eight holes punched.
 - A row whose byte has the wrong parity is in doubt, even if every reading agrees. It keeps its byte,
@@ -109,10 +111,27 @@ has, and counts as having skipped the rest. But a slip of many hundreds of rows,
 than ten copies, may leave too many rows in doubt. So may a slip that's taken for a jam, as it can
 be among records that differ in very few rows. If you know that a reading jammed, send it as a piece.
 
+## Before you put a tape away
+Rereads can't settle these, so they stay listed in `doubts`. Open the call again with another piece that
+reads right across the place.
+- A run of like rows or like lines, over about 1,000 rows long, that only one reading passed.
+- Some slips of over 60 rows in such a reading, and shorter ones among padded or repeated lines.
+
+These can give a wrong tape with no doubt listed, or no tape at all:
+
+| What can go wrong | What to do |
+|-|-|
+| On a tape that's mostly padding, a piece that's placed by its contents may be `ambiguous`, take minutes, or fail the call. | Send full readings. Beside one, a piece that's read from or to an end of the tape, and flagged for it, needn't be placed by its contents. |
+| Pieces that share only a blank gap may lose a block, with no doubt listed. | Let pieces overlap on a whole block of varied rows, and start and stop them among such rows. Count the blocks in the result. |
+| A false row at the very start or end may survive rereads unlisted. | Read some leader and trailer each time, and check the first and last rows by eye. |
+| If most full readings jammed, the result is cut short, with no doubt listed. | Send a reading that jammed as a `from_start` piece. Check that the result is about as long as the longest reading. |
+| Where most readings drop or repeat rows at one spot, that may be taken for the truth. With a `lead` of 1 it often is, even if each slipped at a different row. | Keep `lead` at 2 or more, and raise it for a torn tape. |
+| A slip of over 150 rows, in a part that only one reading passed, may go unnoticed. | Read every part twice. |
+
 ## What's proved, and what's tested
 The proofs cover how votes are counted and reported. That the right rows were lined up to vote together
-is only tested, so a result with no doubts isn't proved to be the true tape. REVIEWS.md has cases where
-it isn't.
+is only tested, so a result with no doubts isn't proved to be the true tape. The table above has cases
+where it isn't.
 
 The proofs start at a message that's been parsed, and stop at the values that are put in a reply. They
 don't show that a call gets a result, and say nothing of one that ends as `failed`.
@@ -157,7 +176,7 @@ don't show that a call gets a result, and say nothing of one that ends as `faile
 - Each piece is given one verdict, in order. One that isn't `counted` has no vote, whatever is reread.
 - As a piece joins, it votes on one unbroken stretch, which begins and ends with rows of its own,
   except at an end that it's flagged for. It isn't proved that this is the stretch that it really read,
-  or that it stays unbroken as other readings add rows.
+  or that it stays unbroken as other readings add rows, and as votes are moved or taken back.
 - No request is worked out with `from_start` or `to_end` at an open end. Copying those flags into a
   `read_again`, and a piece's flags out of a `recover`, is only tested.
 
@@ -186,7 +205,9 @@ don't show that a call gets a result, and say nothing of one that ends as `faile
 **Only tested**
 - Which rows are lined up together. It's a heuristic, and like any vote it can be wrong where most
   readings have the same fault. It can also take two readings' drops of neighboring rows for changed
-  holes. Of three readings, that leaves the rows in doubt, and rereads restore them.
+  holes. Of three readings, that leaves the rows in doubt, and rereads restore them. Where three or
+  four readings each slip at a different row of one spot, rereads are tested to give the true tape, on
+  rows that are all different. Among like rows, or with more such readings, they now and then don't.
 - That a reading that was cut short supports each row in its true place. That's tested on every cut
   of every tape of up to 9 rows of two values, and on drawn tapes of up to 40 copies, with and without
   wear. A script does it on full rolls.
@@ -194,8 +215,7 @@ don't show that a call gets a result, and say nothing of one that ends as `faile
   reach, and none at all if it fits in two places. The count of faults is tested against a plain table,
   and the places against sliding a piece along the tape. Drawn worn pieces are checked against their
   rows' true places, and a script does that on full rolls. Wear in a piece's last few rows can move its
-  end by as many. A piece that repeats a row as it jams can outvote rows that it never reached (bug 1
-  in REVIEWS.md).
+  end by as many. Drawn pieces also stutter near an end, or start or stop inside a run.
 - That the order of the pieces doesn't change the bytes, which ends are open, and that a reread
   doesn't lengthen the tape there.
 - That a reread with one good place is counted, and whether one that isn't is `ambiguous` or
@@ -205,7 +225,8 @@ don't show that a call gets a result, and say nothing of one that ends as `faile
 - That a counted reread lies where it was asked for, and votes on just the rows where it was placed.
   That includes one that fits better in the next like line, which is `ambiguous`.
 - That faultless rereads don't settle a doubt the wrong way. That's tested on drops, repeats and
-  stutters of up to 150 rows, alone and overlapping.
+  stutters of up to 150 rows: in full readings, alone and overlapping, and in a part that only one piece
+  read, on tapes of five kinds.
 - How wide a stretch is, where it lies in each reading, and which doubts a `decline` covers.
 - Reading and writing the JSON, and cutting the rows into pages.
 - That calls run side by side, and the timeouts and quotas. A script runs full rolls through the

@@ -1,4 +1,5 @@
 # Reviews
+Bugs 1 and 3 to 6 have since been fixed, and so has item 6 for the owner. README.md says what holds today.
 
 ## 2027-01-07, at c3c9ec7
 Three bugs were found, all through the built server.
