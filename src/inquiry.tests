@@ -2,15 +2,13 @@ import codec
 import random
 import ./report
 import ./worn {
-  SmallReading, blank, bytes, even_tape, misread, origins, read_worn, rows_of, true_reread,
-  TapeKind, tape_of, varied_tape,
+  SmallReading, TapeKind, blank, bytes, counting, misread, origins, read_worn, rows_of, tape_of,
+  texts, true_reread, varied_tape,
 }
 
 const pangram = "pack my box with five dozen liquor jugs, and then quickly vex the jumping wizard"
 
-fn open(readings: [Str], lead: Lead = 2) -> Inquiry {
-  Inquiry.open(readings.map(reading => bytes(reading)), lead)
-}
+fn open(readings: [Str], lead: Lead = 2) -> Inquiry { Inquiry.open(texts(readings), lead) }
 
 // Answers each request of a round with what `read` makes of its place in reading 0.
 fn Inquiry.play_round(edit self, read: fn(Place) -> List<u8>) -> List<Outcome> {
@@ -31,7 +29,7 @@ test "readings that agree need no rereads" {
 
 test "every tie is asked about, and every row that's asked for is near a dispute" (seed: Int) {
   var rng = random.new(seed)
-  tape = List.filled_by(150, at => u8(at))
+  tape = counting(0, 150)
   readings = List.filled_by(rng.between(2, 4), _ => read_worn(tape, 0.01, edit rng))
   inquiry = Inquiry.open(readings, rng.between(1, 3))
   asked = inquiry.requests().map(request => request.stretch.columns)
@@ -310,9 +308,6 @@ test "a long stutter in one reading doesn't hide a reread's second place" {
   expect inquiry.answer_with([tape[28..53]]) == [:ambiguous]
 }
 
-// A reading, as the position on the tape of each row that it saw.
-fn whole(tape: [u8]) -> List<Int> { List.filled_by(tape.size, at => at) }
-
 type Slip = drop | repeat | stutter
 
 fn slipped(seen: [Int], slip: Slip, at: Size, count: Size) -> List<Int> {
@@ -386,8 +381,8 @@ test "faultless rereads never settle a slip the wrong way, however long it is" (
   tape = tape_with_blanks(edit rng)
   for slip in Slip.all {
     for count in [rng.between(1, 64), rng.between(65, 150)] {
-      faulty = slipped(whole(tape), slip, rng.below(max(tape.size - count, 1)), count)
-      var readings = List.filled(rng.between(1, 2), whole(tape)) + [faulty]
+      faulty = slipped(origins(0, tape.size), slip, rng.below(max(tape.size - count, 1)), count)
+      var readings = List.filled(rng.between(1, 2), origins(0, tape.size)) + [faulty]
       rng.shuffle(edit readings)
       expect_no_false_settling(tape, readings, edit rng)
     }
@@ -404,11 +399,11 @@ test "faultless rereads never settle two readings' slips the wrong way, where th
     count = rng.between(1, 150)
     within = at + rng.below(count)
     for other in [
-      slipped(whole(tape), :drop, within, rng.between(1, 5)),
-      slipped(whole(tape), :repeat, within, rng.between(1, 5)),
-      whole(tape[..rng.between(20, 60)]),
+      slipped(origins(0, tape.size), :drop, within, rng.between(1, 5)),
+      slipped(origins(0, tape.size), :repeat, within, rng.between(1, 5)),
+      origins(0, rng.between(20, 60)),
     ] {
-      readings = [slipped(whole(tape), slip, at, count), other]
+      readings = [slipped(origins(0, tape.size), slip, at, count), other]
       expect_no_false_settling(
         tape,
         if rng.chance(0.5) { readings } else { readings.reversed() },
@@ -422,7 +417,7 @@ test "where two of three readings drop neighboring rows, true rereads restore th
   seed: Int,
 ) {
   var rng = random.new(seed)
-  tape = List.filled_by(120, at => u8(at))
+  tape = counting(0, 120)
   count = rng.between(1, 20)
   at = rng.between(20, 60)
   readings: List<List<u8>> = [
@@ -450,7 +445,8 @@ test "a reread that the recovered tape holds twice gets no vote, whatever slippe
   // The third reading slips in the second copy, and a fifth may stop short of it.
   for slip in Slip.all {
     for count in [rng.between(1, 64), rng.between(65, 100)] {
-      faulty = slipped(whole(tape), slip, rng.between(158, 182), count).map(at => tape[at])
+      faulty =
+        slipped(origins(0, tape.size), slip, rng.between(158, 182), count).map(at => tape[at])
       all: List<List<u8>> = [tape, worn, faulty, tape, copy tape[..130]]
       for reading_count in [Size(3), Size(5)] {
         var inquiry = Inquiry.open(all[..reading_count], 4)
@@ -557,7 +553,7 @@ test "a reread may run far past an open end, though its stretch is short" {
 }
 
 test "rereads outvote a row of the wrong parity, even at an end of the tape, open or not" {
-  tape = even_tape(100)
+  tape = varied_tape(100, parity: :even)
   rows = misread(tape, each(0, 1, 50, 98, 99))
   var inquiry = if each(false, true) {
     Inquiry.open([rows, rows], 2, parity: :even)
@@ -573,7 +569,7 @@ test "rereads outvote a row of the wrong parity, even at an end of the tape, ope
 }
 
 test "rereads vote out a row that two of three readings repeated, though its parity is right" {
-  tape = even_tape(100)
+  tape = varied_tape(100, parity: :even)
   repeated = tape[..51] + tape[50..]
   var inquiry = Inquiry.open([tape, repeated, repeated], 2, parity: :even)
   for _ in 0..3 {
@@ -584,7 +580,7 @@ test "rereads vote out a row that two of three readings repeated, though its par
 }
 
 test "a narrow vote that parity settled doesn't choose between a reread's two places" {
-  once = even_tape(200)
+  once = varied_tape(200, parity: :even)
   var tape = once + once[30..80]
   tape[225] ^= 3  // The copies differ in just this row.
   first = misread(tape, 50)
@@ -598,7 +594,7 @@ test "a narrow vote that parity settled doesn't choose between a reread's two pl
 }
 
 test "a row of the wrong parity still tells a reread's place from a passage like it" {
-  once = even_tape(200)
+  once = varied_tape(200, parity: :even)
   tape = misread(once, 50) + once[30..80]
   var inquiry = Inquiry.open([tape, tape], 2, parity: :even)
   expect inquiry.play_round(place => copy tape[place.from..place.to]) == [:counted]
@@ -606,7 +602,7 @@ test "a row of the wrong parity still tells a reread's place from a passage like
 
 test "among like lines, a faultless reread votes only on rows that it read" (seed: Int) {
   var rng = random.new(seed)
-  rows = even_tape(240, seed)
+  rows = varied_tape(240, seed, parity: :even)
   lines =
     List.filled(rng.between(2, 6), rows[200..].first_items(rng.between(2, 40))).flat_map(it => it)
   tape = rows[..100] + lines + rows[100..200]
@@ -648,7 +644,7 @@ test "no slip in a part that only one piece read survives faultless rereads unli
   tape = tape_of(kind, 900, edit rng) + varied_tape(100)
   count = rng.between(1, 150)
   at = rng.between(200, 900 - count)
-  seen: List<List<Int>> = [slipped(whole(tape), slip, at, count), origins(900, tape.size)]
+  seen: List<List<Int>> = [slipped(origins(0, tape.size), slip, at, count), origins(900, tape.size)]
   var inquiry = Inquiry.open([], 2, [
     Piece { rows: seen[0].map(it => tape[it]), from_start: true },
     Piece { rows: tape[900..], to_end: true },
@@ -664,7 +660,7 @@ test "no slip in a part that only one piece read survives faultless rereads unli
 
 test "a gap that only one piece read stays in doubt, if no reread can reach across it" {
   tape = varied_tape(100) + blank(1600) + varied_tape(100, 2)
-  seen: List<List<Int>> = [slipped(whole(tape), :stutter, 700, 15), origins(1750, 1800)]
+  seen: List<List<Int>> = [slipped(origins(0, tape.size), :stutter, 700, 15), origins(1750, 1800)]
   var inquiry = Inquiry.open([], 2, seen.map(it => Piece { rows: it.map(at => tape[at]) }))
   inquiry.reread_exactly(tape, seen, rounds: 3)
   expect report.doubts(inquiry.lineup, 2).any(span => span.from <= 100 and 1715 <= span.to)
@@ -675,12 +671,12 @@ test "where readings each slip at a different row of one spot, faultless rereads
   seed: Int,
 ) {
   var rng = random.new(seed)
-  var tape = List.filled_by(120, at => u8(at))
+  var tape = counting(0, 120)
   rng.shuffle(edit tape)
-  var seen = List.filled(rng.below(2), whole(tape)), at = 40
+  var seen = List.filled(rng.below(2), origins(0, tape.size)), at = 40
   count = rng.between(1, 3)
   for _ in 0..rng.between(3, 4) {
-    seen.push(slipped(whole(tape), slip, at, count))
+    seen.push(slipped(origins(0, tape.size), slip, at, count))
     at += count + rng.below(2)
   }
 

@@ -1,12 +1,15 @@
 import codec
 import random
 import ./report
-import ./worn { Seen, SmallReading, bytes, numbered_lines, read_worn, rows_of, trace_worn }
+import ./worn {
+  Seen, SmallReading, SmallReadings, bounds, bytes, numbered_lines, read_worn, rows_of, texts,
+  trace_worn,
+}
 import ./span { Span }
 
 // The recovered text, with "?" for an uncertain row.
 fn recovered(readings: [Str]) -> Text {
-  Lineup.of(readings.map(reading => bytes(reading))).columns
+  Lineup.of(texts(readings)).columns
     .filter(column => not column.presence().is_lost())
     .map(column => column.byte() else '?')
     .utf8_lossy()
@@ -28,8 +31,6 @@ test "a long slip stays in one piece" {
   skips = lineup.columns.map(column => column.skipped_by.size)
   expect skips.chunks_by(count => count).size == 3
 }
-
-type SmallReadings = List<SmallReading> where 2 <= it.size <= 5
 
 test "each reading votes once in every column, with all its rows in order" (small: SmallReadings) {
   readings = small.map(reading => rows_of(reading))
@@ -73,9 +74,7 @@ test "a long slip on a tape that's punched twice leaves only the slipped rows un
   expect report.bytes_in_hex(Lineup.of([tape, tape[..500] + tape[1500..]])).count("??") == 1000
 }
 
-fn Lineup.doubts(self) -> List<(Int, Int)> {
-  report.doubts(self, 2).map(span => (Int(span.from), Int(span.to)))
-}
+fn Lineup.doubts(self) -> List<(Int, Int)> { bounds(report.doubts(self, 2)) }
 
 // The position at which a reading supports each recovered row, if it does.
 fn Lineup.support_from(self, reading: Size) -> List<Int?> {

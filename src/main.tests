@@ -6,8 +6,8 @@ import tasks
 import server/scenarios { checkpoint, close, send_sigterm, wait, write_bytes }
 import ./wire { Outgoing }
 import ./worn {
-  blank, even_tape, in_even_parity, misread, numbered_lines, origins, read_worn, true_reread,
-  varied_tape,
+  blank, counting, in_even_parity, misread, numbered_lines, origins, pointers, read_worn,
+  true_reread, varied_tape,
 }
 import ./report
 
@@ -415,10 +415,6 @@ fn recovered(hex: Str, doubts: [(Int, Int)], open: [Str] = []) -> Text {
   `{"type":"recovered","call":1,"bytes":"` + hex + `","doubts":` + "[{spans}]{ends}}"
 }
 
-fn pointers(sources: [report.Source]) -> List<(Int, Int)> {
-  sources.map(source => (Int(source.reading), Int(source.at)))
-}
-
 test "jammed readings that are sent as pieces vote only on the rows that they reached"
     with scenarios {
   with_server(() => {
@@ -473,9 +469,8 @@ test "rereads confirm the rows that one piece passed, and the ends stay open" wi
 
     answers = replies.requests.map(asked => {
       starts = [0, 1900, 1000]
-      bounds =
-        asked.places.flat_map(it => [starts[it.reading] + it.from, starts[it.reading] + it.to])
-      reread(1, asked.reading, tape[(bounds.min() else 0)..(bounds.max() else 0)])
+      ends = asked.places.flat_map(it => [starts[it.reading] + it.from, starts[it.reading] + it.to])
+      reread(1, asked.reading, tape[(ends.min() else 0)..(ends.max() else 0)])
     })
 
     expect replies_to(answers.join("\n")).last == recovered(codec.hex(tape), [], ["start", "end"])
@@ -552,7 +547,7 @@ fn recover_full(readings: [List<u8>], options: Str) -> Text {
 test "a narrow vote for a row of the right parity is neither listed nor asked about"
     with scenarios {
   with_server(() => {
-    tape = even_tape(3000)
+    tape = varied_tape(3000, parity: :even)
     readings = [tape, tape, misread(tape, 500)]
     replies = replies_to(recover_full(readings, `"parity":"even"` + each("", `,"lead":8`)))
     expect replies.requests.is_empty() and replies.last == recovered(codec.hex(tape), [])
@@ -566,7 +561,7 @@ test "a narrow vote for a row of the right parity is neither listed nor asked ab
 
 test "a row of the wrong parity keeps its byte and its support, but is listed" with scenarios {
   with_server(() => {
-    rows = misread(even_tape(3000), 700)
+    rows = misread(varied_tape(3000, parity: :even), 700)
     readings = [rows, rows, rows]
     replies =
       replies_to(recover_full(readings, `"parity":"even","rounds":0` + each("", `,"lead":1`)))
@@ -592,7 +587,7 @@ fn replies_with_rereads(line: Str, tape: [u8]) -> Replies {
 
 test "a row of the wrong parity is asked about until rereads outvote it" with scenarios {
   with_server(() => {
-    tape = even_tape(3000)
+    tape = varied_tape(3000, parity: :even)
     rows = misread(tape, 700)
     replies = replies_with_rereads(recover_full([rows, rows, rows], `"parity":"even"`), tape)
     expect replies.verdicts == ["3 counted", "4 counted", "5 counted", "6 counted"]
@@ -605,7 +600,7 @@ test "a row of the wrong parity is asked about until rereads outvote it" with sc
 test "a row that was punched with the wrong parity stays listed, and the asking ends"
     with scenarios {
   with_server(() => {
-    tape = misread(even_tape(3000), 700)
+    tape = misread(varied_tape(3000, parity: :even), 700)
     call = recover_full([tape, tape, tape], `"parity":"even","rounds":3`)
     answered = replies_with_rereads(call, tape)
     expect answered.verdicts == ["3 counted", "4 counted", "5 counted"]
@@ -630,7 +625,7 @@ test "blank leader and trailer have no parity" with scenarios {
 
 test "even parity doesn't settle a narrow vote for a blank row" with scenarios {
   with_server(() => {
-    var tape = even_tape(3000)
+    var tape = varied_tape(3000, parity: :even)
     tape[900] = 0
     expect replies_to(
       recover_full([tape, misread(tape, 900), tape], `"parity":"even","rounds":0`)
@@ -640,7 +635,7 @@ test "even parity doesn't settle a narrow vote for a blank row" with scenarios {
 
 test "parity is checked on a tape that's made of pieces" with scenarios {
   with_server(() => {
-    tape = misread(even_tape(3000), 2500)
+    tape = misread(varied_tape(3000, parity: :even), 2500)
     (first, second) = (piece(tape[..1800], ["from_start"]), piece(tape[1200..], ["to_end"]))
     replies =
       replies_to(recover_pieces([first, first, second, second], `,"parity":"even","rounds":0`))
@@ -651,7 +646,7 @@ test "parity is checked on a tape that's made of pieces" with scenarios {
 
 test "any parity but even or odd is a bad message" with scenarios {
   with_server(() => {
-    tape = even_tape(3000)
+    tape = varied_tape(3000, parity: :even)
     for value in [
       `"none"`,
       `"EVEN"`,
@@ -814,7 +809,7 @@ test "the piece that the tape starts as has no vote on the rows that follow its 
 
 test "a piece that stops inside a run doesn't break a tie on its length" with scenarios {
   with_server(() => {
-    rows = List.filled_by(200, at => u8(at + 1))
+    rows = counting(1, 201)
     readings = [10, 11].map(size => rows[..100] + List.filled(size, u8(255)) + rows[100..])
     flags: List<Str> = if each(false, true) { ["from_start"] } else { [] }
     sent = piece(rows[..100] + List.filled(each(1, 5, 10), u8(255)), flags)

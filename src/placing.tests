@@ -1,11 +1,11 @@
 import random
 import ./lineup { Lineup }
-import ./worn { bytes, read_worn }
+import ./worn { read_worn, texts }
 
 fn span(from: Size, to: Size) -> Span { Span { from, to } }
 
 fn versions_from(readings: [Str]) -> List<List<Slot>> {
-  versions_of(Lineup.of(readings.map(reading => bytes(reading))).columns, 2)
+  versions_of(Lineup.of(texts(readings)).columns, 2)
 }
 
 test "a reread is found by its contents, a little off from where it was asked for" {
@@ -29,7 +29,7 @@ test "a narrow majority can't break the tie between two places" {
 
 test "even at a lead of 1, one vote on whether a row exists can't choose between two places" {
   readings = ["<brown>[brown]", "<brown>[bro!wn]", each("<brown>[brown]", "<brown>[bro!wn]")]
-  versions = versions_of(Lineup.of(readings.map(reading => bytes(reading))).columns, 1)
+  versions = versions_of(Lineup.of(texts(readings)).columns, 1)
   expect place(versions, span(1, 6), "brown") == :ambiguous
   expect place(versions, span(8, 14), "bro!wn") == :fits(span(0, 6), span(8, 14))
 }

@@ -1,27 +1,23 @@
 import ./joining
 import ./piece { Piece }
-import ./worn { SmallReading, blank, bytes, even_tape, misread, rows_of, varied_tape }
+import ./worn {
+  SmallReadings, blank, bounds, bytes, misread, pointers, rows_of, texts, varied_tape,
+}
 
 fn all_rows(lineup: Lineup) -> List<Row> { rows(lineup, Span { from: 0, to: lineup.columns.size }) }
 
-fn rows_from(readings: [Str]) -> List<Row> {
-  all_rows(Lineup.of(readings.map(reading => bytes(reading))))
-}
-
-fn pairs(sources: [Source]) -> List<(Int, Int)> {
-  sources.map(source => (Int(source.reading), Int(source.at)))
-}
+fn rows_from(readings: [Str]) -> List<Row> { all_rows(Lineup.of(texts(readings))) }
 
 test "a row points to its own position in each reading" {
   [_, a, p, _] = rows_from(["TAPE", "TPE", "TTAQE"]) else panic("four rows are due")
-  expect pairs(a.support) == [(0, 1), (2, 2)] and a.skipped_by == [1]
-  expect pairs(p.support) == [(0, 2), (1, 1)] and pairs(p.dissent) == [(2, 3)]
+  expect pointers(a.support) == [(0, 1), (2, 2)] and a.skipped_by == [1]
+  expect pointers(p.support) == [(0, 2), (1, 1)] and pointers(p.dissent) == [(2, 3)]
 }
 
 test "a row that no reading got right points to the rows that it was built from" {
   row = rows_from(["xFy", "xEy", "xCy"])[1]
   expect row.byte == 'G' and row.support.is_empty()
-  expect pairs(row.dissent) == [(0, 1), (1, 1), (2, 1)]
+  expect pointers(row.dissent) == [(0, 1), (1, 1), (2, 1)]
 }
 
 test "an uncertain row says which votes were tied" {
@@ -30,8 +26,6 @@ test "an uncertain row says which votes were tied" {
   expect hole.uncertain == Tie { punched_holes: 'A', tied_holes: 2, tied_presence: false }
   expect presence.uncertain == Tie { punched_holes: 'w', tied_holes: 0, tied_presence: true }
 }
-
-type SmallReadings = List<SmallReading> where 2 <= it.size <= 5
 
 test "the hex agrees with the rows" (small: SmallReadings) {
   lineup = Lineup.of(small.map(reading => rows_of(reading)))
@@ -51,7 +45,7 @@ test "a row that was narrowly voted out joins the doubt that it touches" {
 }
 
 fn doubts_of(pieces: [Piece]) -> List<(Int, Int)> {
-  doubts(joining.join([], pieces).lineup, each(1, 8)).map(span => (Int(span.from), Int(span.to)))
+  bounds(doubts(joining.join([], pieces).lineup, each(1, 8)))
 }
 
 test "a row that only one reading passed is in doubt, but not the blank ones at an open end" {
@@ -76,14 +70,14 @@ test "a tape that's all blank has no doubts if either end is open" {
 }
 
 test "a row of the wrong parity is listed by its place among the recovered rows" {
-  rows = misread(even_tape(40), 30)
+  rows = misread(varied_tape(40, parity: :even), 30)
   lineup = Lineup.of([rows, rows, rows, rows[..10] + [1, 2] + rows[10..]])
   expect doubts(lineup, 2, :even) == [Span { from: 30, to: 31 }]
   expect doubts(lineup, 3, :even) == [Span { from: 10, to: 10 }, Span { from: 30, to: 31 }]
 }
 
 test "a row that only one reading passed is in doubt, though its parity is right" {
-  tape = blank(20) + even_tape(100)
+  tape = blank(20) + varied_tape(100, parity: :even)
   lineup = joining.join([], [Piece { rows: tape }, Piece { rows: tape[50..] }]).lineup
   expect doubts(lineup, 2, :even) == [Span { from: 20, to: 50 }]
   expect doubts(lineup, 2, :odd) == [Span { from: 20, to: 120 }]

@@ -1,5 +1,5 @@
 import ./lineup { Lineup }
-import ./worn { blank, numbered_lines, varied_tape }
+import ./worn { blank, counting, numbered_lines, varied_tape }
 
 // The rows that a reread votes with and the columns that it votes in, beside just one reading.
 fn votes(reading: [u8], asked: (Int, Int), rows: [u8]) -> List<Int> {
@@ -9,8 +9,6 @@ fn votes(reading: [u8], asked: (Int, Int), rows: [u8]) -> List<Int> {
   :fits(part, place) = allow_for(versions[0], rows, best_part, best_place) else return []
   [part.from, part.to, place.from, place.to]
 }
-
-fn counting(from: Size, to: Size) -> List<u8> { List.filled_by(to - from, at => u8(from + at)) }
 
 test "where no row recurs, a reread keeps all its votes" {
   tape = counting(1, 200)

@@ -1,10 +1,10 @@
 import ./lineup { Lineup }
-import ./worn { bytes }
+import ./worn { bounds, bytes }
 
 fn spans_for(tape: Str, doubts: [Size], misses: Size = 0, readings: Size = 2) -> List<(Int, Int)> {
   columns = Lineup.of(List.filled(readings, bytes(tape))).columns
-  covering(columns, doubts.map(column => Doubt { column, misses }))
-    .map(stretch => (Int(stretch.columns.from), Int(stretch.columns.to)))
+  stretches = covering(columns, doubts.map(column => Doubt { column, misses }))
+  bounds(stretches.map(stretch => stretch.columns))
 }
 
 test "a doubt gets twelve rows on each side, as far as the tape goes" {

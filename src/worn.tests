@@ -1,38 +1,38 @@
-// Made-up tapes and faulty readings of them, for other tests.
+// What the tests share: made-up tapes, faulty readings of them, and short ways to write results.
 import random { Rng }
 import ./inquiry { Place }
+import ./report { Source }
+import ./span { Span }
+import ./vote { Parity }
 
 // Few values, so that generated tapes are full of runs and look-alike rows.
 pub type SmallRow = u8 where it < 4
 pub type SmallReading = List<SmallRow> where 1 <= it.size <= 12
+pub type SmallReadings = List<SmallReading> where 2 <= it.size <= 5
 
 pub fn rows_of(reading: SmallReading) -> List<u8> { reading.map(row => u8(row)) }
 
 pub fn bytes(text: Str) -> List<u8> { copy text.bytes }
 
+pub fn texts(readings: [Str]) -> List<List<u8>> { readings.map(reading => bytes(reading)) }
+
 pub fn blank(count: Size) -> List<u8> { List.filled(count, u8(0)) }
 
-// Rows drawn at random, with none blank and no two neighbors alike.
-pub fn varied_tape(size: Size, seed: Int = 1) -> List<u8> {
+// Rows drawn at random, with none blank and no two neighbors alike. With `parity`, they all have
+// it.
+pub fn varied_tape(size: Size, seed: Int = 1, parity: Parity? = none) -> List<u8> {
   var rng = random.new(seed), tape = List<u8>()
   while tape.size < size {
     row = u8(rng.between(1, 255))
-    if tape.last() != row { tape.push(row) }
+    has_parity = parity is none or (row.count_ones() % 2 == 0) == (parity == :even)
+    if tape.last() != row and has_parity { tape.push(row) }
   }
 
   tape
 }
 
-// The same, with an even number of holes in each row.
-pub fn even_tape(size: Size, seed: Int = 1) -> List<u8> {
-  var rng = random.new(seed), tape = List<u8>()
-  while tape.size < size {
-    row = u8(rng.between(1, 255))
-    if tape.last() != row and row.count_ones() % 2 == 0 { tape.push(row) }
-  }
-
-  tape
-}
+// The rows `from`, `from + 1` and so on, so that none recurs.
+pub fn counting(from: Size, to: Size) -> List<u8> { origins(from, to).map(at => u8(at)) }
 
 // The tape, with one hole wrong in one row.
 pub fn misread(tape: [u8], at: Size) -> List<u8> { tape[..at] + [tape[at] ^ 4] + tape[at + 1..] }
@@ -92,6 +92,7 @@ pub fn trace_worn(tape: [u8], wear: F64, edit rng: Rng) -> List<Seen> {
   rows
 }
 
+// A faultless reading of part of a tape, as the position on the tape of each row that it saw.
 pub fn origins(from: Int, to: Int) -> List<Int> { List.filled_by(to - from, at => from + at) }
 
 // Exactly the stretch of `tape` that the places cover. `seen` has the origins of each reading's
@@ -99,4 +100,13 @@ pub fn origins(from: Int, to: Int) -> List<Int> { List.filled_by(to - from, at =
 pub fn true_reread(tape: [u8], seen: [List<Int>], places: [Place]) -> List<u8> {
   covered = places.flat_map(place => seen[place.reading][place.from..place.to]).sorted()
   copy tape[covered[0]..covered[covered.size - 1] + 1]
+}
+
+// Each source, as its reading and its position there.
+pub fn pointers(sources: [Source]) -> List<(Int, Int)> {
+  sources.map(source => (Int(source.reading), Int(source.at)))
+}
+
+pub fn bounds(spans: [Span]) -> List<(Int, Int)> {
+  spans.map(span => (Int(span.from), Int(span.to)))
 }
