@@ -4,12 +4,13 @@ import json
 import random
 import tasks
 import server/scenarios { checkpoint, close, send_sigterm, wait, write_bytes }
+import ./report
+import ./vote { Parity }
 import ./wire { Outgoing }
 import ./worn {
-  blank, counting, in_even_parity, misread, numbered_lines, origins, pointers, read_worn,
+  blank, counting, in_even_parity, misread, numbered_lines, origins, pointers, read_worn, texts,
   true_reread, varied_tape,
 }
-import ./report
 
 fn with_server(scenario: fn()) {
   scenarios.run(main, settings: ["--listen", "127.0.0.1:8090"], scenario)
@@ -24,9 +25,30 @@ fn exchange(connection: Str, text: Str) -> List<Text> {
   write_bytes(connection, text, 1s).bytes().utf8_lossy().lines().map(reply => copy reply)
 }
 
-fn recover(call: Int, readings: [Str], options: Str = `"rounds":0`) -> Text {
-  hex = json.encode(readings.map(reading => codec.hex(reading)))
-  `{"type":"recover","call":` + "{call}" + `,"readings":` + hex + ",{options}}"
+// A `recover`. Any field but `call` is left out of it, unless it's given.
+fn recover(
+  readings: List<List<u8>>? = none,
+  pieces: List<Text>? = none,
+  call: Int = 1,
+  lead: Int? = none,
+  rounds: Int? = none,
+  parity: Parity? = none,
+) -> Text {
+  var message = json.object().put("type", "recover").put("call", call)
+  if readings is some(all) {
+    message = message.texts("readings", all.map(rows => codec.hex(rows)))
+  }
+
+  if pieces is some(all) { message = message.raw_list("pieces", all) }
+  if lead is some(votes) { message = message.put("lead", votes) }
+  if rounds is some(count) { message = message.put("rounds", count) }
+  if parity is some(wanted) { message = message.text("parity", wanted.name) }
+  message.finish()
+}
+
+// A piece as it's sent, with the flags that are named set to true.
+fn piece(rows: [u8], flags: [Str] = []) -> Text {
+  `{"rows":"` + codec.hex(rows) + `"` + flags.map(flag => ",\"{flag}\":true").join("") + "}"
 }
 
 fn reread(call: Int, reading: Int, rows: [u8]) -> Text {
@@ -50,16 +72,16 @@ fn gist(lines: [Text]) -> List<Text> {
 
 test "the majority recovers a tape, and a tie is marked" with scenarios {
   with_server(() => {
-    expect send("a", recover(1, ["TAPE", "TAPD", "PAPE"])).last()
+    expect send("a", recover(texts(["TAPE", "TAPD", "PAPE"]), rounds: 0)).last()
       == `{"type":"recovered","call":1,"bytes":"54415045","doubts":[{"from":0,"to":1},{"from":3,"to":4}]}`
-    expect send("a", recover(2, ["TAPE", "TAPD"])).last()
+    expect send("a", recover(texts(["TAPE", "TAPD"]), call: 2, rounds: 0)).last()
       == `{"type":"recovered","call":2,"bytes":"544150??","doubts":[{"from":3,"to":4}]}`
   })
 }
 
 test "each row comes with its support" with scenarios {
   with_server(() => {
-    expect send("a", recover(1, ["AB", "AC"]))[0]
+    expect send("a", recover(texts(["AB", "AC"]), rounds: 0))[0]
       == `{"type":"rows","call":1,"from":0,"rows":[`
         + `{"byte":65,"support":[{"reading":0,"at":0},{"reading":1,"at":0}],`
         + `"dissent":[],"skipped_by":[]},`
@@ -71,7 +93,10 @@ test "each row comes with its support" with scenarios {
 test "calls on one connection, and on several, each get their own result" with scenarios {
   with_server(() => {
     replies = simulate(only: [], () => tasks.map_index(2, station => {
-      calls = List.filled_by(3, call => recover(call, ["{station}{call}", "{station}{call}"]))
+      calls = List.filled_by(
+        3,
+        call => recover(texts(["{station}{call}", "{station}{call}"]), call: call, rounds: 0),
+      )
       send("station-{station}", calls.join("\n"))
     }))
 
@@ -90,16 +115,19 @@ test "calls on one connection, and on several, each get their own result" with s
 
 test "a call's number is in use until its result is sent" with scenarios {
   with_server(() => {
-    replies = send("a", recover(1, ["A", "A"]) + "\n" + recover(1, ["B", "B"]))
+    replies = send(
+      "a",
+      recover(texts(["A", "A"]), rounds: 0) + "\n" + recover(texts(["B", "B"]), rounds: 0),
+    )
     expect replies.has(`{"type":"rejected","call":1,"reason":"call_in_use"}`)
     expect gist(replies).last() == "recovered 1 41"
-    expect gist(send("a", recover(1, ["B", "B"]))).last() == "recovered 1 42"
+    expect gist(send("a", recover(texts(["B", "B"]), rounds: 0))).last() == "recovered 1 42"
   })
 }
 
 test "the server calls back for a reread, which settles a tie" with scenarios {
   with_server(() => {
-    expect send("a", recover(1, ["TAPE", "TAPD"], `"lead":1`)) == [
+    expect send("a", recover(texts(["TAPE", "TAPD"]), lead: 1)) == [
       `{"type":"read_again","call":1,"reading":2,"places":[{"reading":0,"from":0,"to":4},`
         + `{"reading":1,"from":0,"to":4}],"from_start":true,"to_end":true,"max_rows":70}`,
     ]
@@ -116,7 +144,7 @@ test "at a lead of 1, rereads restore rows where two readings dropped neighbors"
   with_server(() => {
     tape = "TAD K7\r\nDCA PTR\r\n"
     readings: List<Str> = [tape, "TAD K7\r\nPTR\r\n", "TAD K7\r\nDCA \n"]
-    var replies = send("a", recover(1, readings, `"lead":1`)), reading = 3
+    var replies = send("a", recover(texts(readings), lead: 1)), reading = 3
     while gist(replies).last() == "read_again 1 {reading}" {
       replies = send("a", reread(1, reading, tape))
       reading += 1
@@ -129,16 +157,16 @@ test "at a lead of 1, rereads restore rows where two readings dropped neighbors"
 
 test "at a lead of 1, a row that's kept or left out by one vote is in doubt" with scenarios {
   with_server(() => {
-    expect send("a", recover(1, ["ABC", "ABC", "AC"], `"lead":1,"rounds":0`)).last()
+    expect send("a", recover(texts(["ABC", "ABC", "AC"]), lead: 1, rounds: 0)).last()
       == `{"type":"recovered","call":1,"bytes":"414243","doubts":[{"from":1,"to":2}]}`
-    expect send("a", recover(2, ["AC", "AC", "ABC"], `"lead":1,"rounds":0`)).last()
+    expect send("a", recover(texts(["AC", "AC", "ABC"]), call: 2, lead: 1, rounds: 0)).last()
       == `{"type":"recovered","call":2,"bytes":"4143","doubts":[{"from":1,"to":1}]}`
   })
 }
 
 test "at a lead of 1, one vote settles a hole" with scenarios {
   with_server(() => {
-    replies = send("a", recover(1, ["HI", "HI", "HK"], `"lead":1`))
+    replies = send("a", recover(texts(["HI", "HI", "HK"]), lead: 1))
     expect gist(replies) == ["rows 1", "recovered 1 4849"]
     expect replies[1].contains(`"doubts":[]`)
   })
@@ -147,7 +175,7 @@ test "at a lead of 1, one vote settles a hole" with scenarios {
 test "a request is from the start, or to the end, only if its stretch is" with scenarios {
   with_server(() => {
     middle = "bcdefghijklmnopqrstuvwxyz0123456789"
-    [first, last] = send("a", recover(1, ["A{middle}A", "C{middle}C"], `"lead":1`))
+    [first, last] = send("a", recover(texts(["A{middle}A", "C{middle}C"]), lead: 1))
       else panic("two requests are due")
     expect first.contains(`"from_start":true,"to_end":false`)
     expect last.contains(`"from_start":false,"to_end":true`)
@@ -156,11 +184,12 @@ test "a request is from the start, or to the end, only if its stretch is" with s
 
 test "other tapes proceed while one waits, and each gets its own rereads" with scenarios {
   with_server(() => {
-    tied = recover(1, ["TAPE", "TAPD"], `"lead":1`)
+    tied = recover(texts(["TAPE", "TAPD"]), lead: 1)
     expect gist(send("a", tied)) == ["read_again 1 2"]
     expect gist(send("b", tied)) == ["read_again 1 2"]
-    expect gist(send("a", recover(2, ["TAPE", "TAPD"], `"lead":1`))) == ["read_again 2 2"]
-    expect gist(send("a", recover(3, ["A", "A"], `"lead":1`))) == ["rows 3", "recovered 3 41"]
+    expect gist(send("a", recover(texts(["TAPE", "TAPD"]), call: 2, lead: 1))) == ["read_again 2 2"]
+    expect gist(send("a", recover(texts(["A", "A"]), call: 3, lead: 1)))
+      == ["rows 3", "recovered 3 41"]
 
     replies = simulate(
       only: [],
@@ -176,7 +205,7 @@ test "other tapes proceed while one waits, and each gets its own rereads" with s
 
 test "a reread that fits in two places gets no vote, and the asking ends" with scenarios {
   with_server(() => {
-    expect gist(send("a", recover(1, ["ABC.ABC", "ABC.ACC"], `"rounds":2`))) == ["read_again 1 2"]
+    expect gist(send("a", recover(texts(["ABC.ABC", "ABC.ACC"]), rounds: 2))) == ["read_again 1 2"]
     expect gist(send("a", reread(1, 2, "ABC"))) == ["verdict 1 2 ambiguous", "read_again 1 3"]
     expect gist(send("a", reread(1, 3, "wxyz")))
       == ["verdict 1 3 no_fit", "rows 1", "recovered 1 4142432e41??43"]
@@ -185,7 +214,7 @@ test "a reread that fits in two places gets no vote, and the asking ends" with s
 
 test "a request takes one answer, of a sensible length" with scenarios {
   with_server(() => {
-    _ = send("a", recover(1, ["TAPE", "TAPD"], `"lead":2`))
+    _ = send("a", recover(texts(["TAPE", "TAPD"]), lead: 2))
     expect gist(send("a", reread(9, 2, "TAPE"))) == ["rejected 9 2 no_such_call"]
     expect gist(send("b", reread(1, 2, "TAPE"))) == ["rejected 1 2 no_such_call"]
     expect gist(send("a", reread(1, 3, "TAPE"))) == ["rejected 1 3 not_asked"]
@@ -198,7 +227,7 @@ test "a request takes one answer, of a sensible length" with scenarios {
 test "declining or finishing leaves the tie marked" with scenarios {
   with_server(() => {
     for answer in [`{"type":"decline","call":1,"reading":2}`, `{"type":"finish","call":1}`] {
-      _ = send("a", recover(1, ["TAPE", "TAPD"], `"lead":1`))
+      _ = send("a", recover(texts(["TAPE", "TAPD"]), lead: 1))
       expect gist(send("a", answer)) == ["rows 1", "recovered 1 544150??"]
     }
   })
@@ -207,7 +236,7 @@ test "declining or finishing leaves the tie marked" with scenarios {
 test "after 30 minutes with no answer, a call ends with the rereads that it has" with scenarios {
   with_server(() => {
     middle = "bcdefghijklmnopqrstuvwxyz0123456789"
-    expect gist(send("a", recover(1, ["A{middle}A", "C{middle}C"], `"lead":2`)))
+    expect gist(send("a", recover(texts(["A{middle}A", "C{middle}C"]), lead: 2)))
       == ["read_again 1 2", "read_again 1 3"]
     wait(20m)
     expect send("a", reread(1, 2, "Abcdefghijklm")).is_empty()
@@ -224,7 +253,10 @@ test "after 30 minutes with no answer, a call ends with the rereads that it has"
 
 test "a tape keeps its turn while the workstation is answering for another" with scenarios {
   with_server(() => {
-    for call in 1..=2 { _ = send("a", recover(call, ["TAPE", "TAPD"], `"lead":1`)) }
+    for call in 1..=2 {
+      _ = send("a", recover(texts(["TAPE", "TAPD"]), call: call, lead: 1))
+    }
+
     for call in 1..=2 {
       wait(20m)
       expect gist(send("a", reread(call, 2, "TAPE"))).last() == "recovered {call} 54415045"
@@ -234,7 +266,7 @@ test "a tape keeps its turn while the workstation is answering for another" with
 
 test "a connection takes 64 open calls, which end when it does" with scenarios {
   with_server(() => {
-    calls = List.filled_by(65, call => recover(call, ["A", "B"], `"lead":1`)).join("\n")
+    calls = List.filled_by(65, call => recover(texts(["A", "B"]), call: call, lead: 1)).join("\n")
     for _ in 0..2 {
       replies = gist(send("a", calls))
       expect replies.size == 65
@@ -253,7 +285,7 @@ test "a bad message is rejected, and the connection stays open" with scenarios {
       `{"type":"recover","call":7,"readings":["41","zz"]}`,
       `{"type":"recover","call":7,"readings":["41","41"],"colour":1}`,
       `{"type":"rewind","call":7}`,
-      recover(7, List.filled_by(17, _ => "A"[..])),
+      recover(List.filled(17, blank(1)), call: 7),
     ] {
       [reply] = send("a", message) else panic("one reply is due")
       expect reply.starts_with(`{"type":"rejected","call":7,"reason":"bad_message","detail":`)
@@ -271,7 +303,7 @@ test "a line that names no call closes the connection" with scenarios {
 
 test "a shutdown doesn't wait for a reread" with scenarios {
   with_server(() => {
-    _ = send("a", recover(1, ["A", "B"], `"lead":1`))
+    _ = send("a", recover(texts(["A", "B"]), lead: 1))
     since = checkpoint()
     send_sigterm()
     expect since.exit_codes() == [0]
@@ -319,8 +351,7 @@ fn play_workstation(name: Str, seed: Int) -> List<Job> {
     tape = rng.bytes(300)  // This takes two pages.
     readings = List.filled_by(2, _ => read_worn(tape, 0.01, edit rng))
     jobs.push(Job { tape, sent: Map.of_pairs([(Size(0), readings[0]), (Size(1), readings[1])]) })
-    hex = json.encode(readings.map(rows => codec.hex(rows)))
-    lines.push(`{"type":"recover","rounds":2,"call":` + "{call}" + `,"readings":` + hex + "}")
+    lines.push(recover(readings, call: call, rounds: 2))
   }
 
   while not lines.is_empty() {
@@ -371,19 +402,6 @@ test "busy workstations each get rows that agree with what they sent" with scena
   })
 }
 
-// A piece as it's sent, with the flags that are named set to true.
-fn piece(rows: [u8], flags: [Str] = []) -> Text {
-  `{"rows":"` + codec.hex(rows) + `"` + flags.map(flag => ",\"{flag}\":true").join("") + "}"
-}
-
-fn recover_pieces(pieces: [Text], options: Str = `,"rounds":0`) -> Text {
-  `{"type":"recover","call":1,"pieces":[` + pieces.join(",") + "]{options}}"
-}
-
-fn with_readings(readings: [List<u8>]) -> Text {
-  `,"rounds":0,"readings":` + json.encode(readings.map(rows => codec.hex(rows)))
-}
-
 // A call's replies. Verdicts have to come before any request or rows.
 data Replies {
   verdicts: List<Text> = [],
@@ -422,7 +440,7 @@ test "jammed readings that are sent as pieces vote only on the rows that they re
     var full = copy tape
     for at in [500, 1700] { full[at] ^= 4 }
     pieces = [1000, 1500, 2000].map(to => piece(tape[..to], ["from_start"]))
-    replies = replies_to(recover_pieces(pieces, with_readings([full])))
+    replies = replies_to(recover([full], pieces, rounds: 0))
     expect replies.verdicts == ["1 counted", "2 counted", "3 counted"]
     hex = codec.hex(tape[..1700]) + "??" + codec.hex(tape[1701..])
     expect replies.last == recovered(hex, [(1700, 1701), (2000, 3000)])
@@ -436,7 +454,8 @@ test "overlapping halves, each read twice, need no rereads" with scenarios {
   with_server(() => {
     tape = varied_tape(3000)
     (first, second) = (piece(tape[..1800], ["from_start"]), piece(tape[1200..], ["to_end"]))
-    replies = replies_to(recover_pieces([first, first, second, second], each("", `,"readings":[]`)))
+    readings: List<List<u8>>? = each(none, some([]))
+    replies = replies_to(recover(readings, [first, first, second, second]))
     expect replies.requests.is_empty() and replies.last == recovered(codec.hex(tape), [])
     expect pointers(replies.rows[2000].support) == [(2, 800), (3, 800)]
   })
@@ -452,7 +471,7 @@ test "pieces with no flags join in any order, and leave both ends open" with sce
     var pieces = three_parts(tape)
     pieces.swap(0, each(0..3))
     pieces.swap(1, each(1..3))
-    replies = replies_to(recover_pieces(pieces))
+    replies = replies_to(recover(pieces: pieces, rounds: 0))
     expect replies.verdicts == ["0 counted", "1 counted", "2 counted"]
     expect replies.last
       == recovered(codec.hex(tape), [(0, 1000), (1200, 1900), (2000, 3000)], ["start", "end"])
@@ -462,7 +481,7 @@ test "pieces with no flags join in any order, and leave both ends open" with sce
 test "rereads confirm the rows that one piece passed, and the ends stay open" with scenarios {
   with_server(() => {
     tape = varied_tape(3000)
-    replies = replies_to(recover_pieces(three_parts(tape), ""))
+    replies = replies_to(recover(pieces: three_parts(tape)))
     expect replies.verdicts.size == 3 and replies.requests[0].reading == 3
     expect replies.requests.all(asked => not asked.from_start and not asked.to_end)
     expect gist(send("a", reread(1, 2, tape[..100]))) == ["rejected 1 2 not_asked"]
@@ -481,11 +500,11 @@ test "a piece with too short an overlap stays out, and its end stays open" with 
   with_server(() => {
     tape = varied_tape(3000)
     first = piece(tape[..2000], ["from_start"])
-    short = replies_to(recover_pieces([first, first, piece(tape[1980..], ["to_end"])]))
+    short = replies_to(recover(pieces: [first, first, piece(tape[1980..], ["to_end"])], rounds: 0))
     expect short.verdicts == ["0 counted", "1 counted", "2 no_fit"]
     expect short.last == recovered(codec.hex(tape[..2000]), [], ["end"])
 
-    long = replies_to(recover_pieces([first, first, piece(tape[1950..], ["to_end"])]))
+    long = replies_to(recover(pieces: [first, first, piece(tape[1950..], ["to_end"])], rounds: 0))
     expect long.verdicts == ["0 counted", "1 counted", "2 counted"]
     expect long.last == recovered(codec.hex(tape), [(2000, 3000)])
   })
@@ -495,12 +514,13 @@ test "a piece inside a passage that's punched twice is in no row's lists" with s
   with_server(() => {
     once = varied_tape(3000)
     tape = once[..2000] + once[500..800] + once[2000..]
-    replies = replies_to(recover_pieces([
+    pieces = [
       piece(tape[..1900], ["from_start"]),
       piece(tape[550..750]),
       piece(tape[1500..], ["to_end"]),
-    ]))
+    ]
 
+    replies = replies_to(recover(pieces: pieces, rounds: 0))
     expect replies.verdicts == ["0 counted", "1 ambiguous", "2 counted"]
     expect replies.last == recovered(codec.hex(tape), [(0, 1500), (1900, 3300)])
     for row in replies.rows { expect not voters(row).has(1) }
@@ -513,7 +533,7 @@ test "a tape may be threaded anywhere in its leader" with scenarios {
     pieces = [(200, 50), (80, 300), (10, 120)].map(
       ((before, after)) => piece(blank(before) + tape + blank(after))
     )
-    replies = replies_to(recover_pieces(pieces, ""))
+    replies = replies_to(recover(pieces: pieces))
     expect replies.requests.is_empty()
     expect replies.last
       == recovered(codec.hex(blank(200) + tape + blank(300)), [], ["start", "end"])
@@ -524,24 +544,19 @@ test "too few or too many pieces, or a bad one, is a bad message" with scenarios
   with_server(() => {
     full = varied_tape(5)
     for message in [
-      recover_pieces([piece(full)]),
-      recover_pieces(List.filled(16, piece(full)), with_readings([full])),
-      recover_pieces([piece(full, ["from_start", "to_end"])], with_readings([full, full])),
-      recover_pieces([piece([])], with_readings([full, full])),
-      recover_pieces([piece(blank(150_001))], with_readings([full, full])),
-      `{"type":"recover","call":1}`,
+      recover(pieces: [piece(full)]),
+      recover([full], List.filled(16, piece(full))),
+      recover([full, full], [piece(full, ["from_start", "to_end"])]),
+      recover([full, full], [piece([])]),
+      recover([full, full], [piece(blank(150_001))]),
+      recover(),
     ] {
       expect gist(send("a", message)) == ["rejected 1 bad_message"]
     }
 
-    expect send("a", recover(1, ["A"]))[0]
+    expect send("a", recover(texts(["A"]), rounds: 0))[0]
       .ends_with(`"detail":"\"readings\": must have 2 to 16 readings"}`)
   })
-}
-
-fn recover_full(readings: [List<u8>], options: Str) -> Text {
-  hex = json.encode(readings.map(rows => codec.hex(rows)))
-  `{"type":"recover","call":1,"readings":` + hex + ",{options}}"
 }
 
 test "a narrow vote for a row of the right parity is neither listed nor asked about"
@@ -549,13 +564,12 @@ test "a narrow vote for a row of the right parity is neither listed nor asked ab
   with_server(() => {
     tape = varied_tape(3000, parity: :even)
     readings = [tape, tape, misread(tape, 500)]
-    replies = replies_to(recover_full(readings, `"parity":"even"` + each("", `,"lead":8`)))
+    replies = replies_to(recover(readings, lead: each(none, some(8)), parity: :even))
     expect replies.requests.is_empty() and replies.last == recovered(codec.hex(tape), [])
     expect pointers(replies.rows[500].support) == [(0, 500), (1, 500)]
     expect pointers(replies.rows[500].dissent) == [(2, 500)]
 
-    expect replies_to(recover_full(readings, `"rounds":0`)).last
-      == recovered(codec.hex(tape), [(500, 501)])
+    expect replies_to(recover(readings, rounds: 0)).last == recovered(codec.hex(tape), [(500, 501)])
   })
 }
 
@@ -563,12 +577,11 @@ test "a row of the wrong parity keeps its byte and its support, but is listed" w
   with_server(() => {
     rows = misread(varied_tape(3000, parity: :even), 700)
     readings = [rows, rows, rows]
-    replies =
-      replies_to(recover_full(readings, `"parity":"even","rounds":0` + each("", `,"lead":1`)))
+    replies = replies_to(recover(readings, lead: each(none, some(1)), rounds: 0, parity: :even))
     expect replies.last == recovered(codec.hex(rows), [(700, 701)])
     expect pointers(replies.rows[700].support) == [(0, 700), (1, 700), (2, 700)]
 
-    expect replies_to(recover_full(readings, `"rounds":0`)).last == recovered(codec.hex(rows), [])
+    expect replies_to(recover(readings, rounds: 0)).last == recovered(codec.hex(rows), [])
   })
 }
 
@@ -589,7 +602,7 @@ test "a row of the wrong parity is asked about until rereads outvote it" with sc
   with_server(() => {
     tape = varied_tape(3000, parity: :even)
     rows = misread(tape, 700)
-    replies = replies_with_rereads(recover_full([rows, rows, rows], `"parity":"even"`), tape)
+    replies = replies_with_rereads(recover([rows, rows, rows], parity: :even), tape)
     expect replies.verdicts == ["3 counted", "4 counted", "5 counted", "6 counted"]
     expect replies.last == recovered(codec.hex(tape), [])
     expect replies.rows[700].support.map(source => source.reading) == [3, 4, 5, 6]
@@ -601,7 +614,7 @@ test "a row that was punched with the wrong parity stays listed, and the asking 
     with scenarios {
   with_server(() => {
     tape = misread(varied_tape(3000, parity: :even), 700)
-    call = recover_full([tape, tape, tape], `"parity":"even","rounds":3`)
+    call = recover([tape, tape, tape], rounds: 3, parity: :even)
     answered = replies_with_rereads(call, tape)
     expect answered.verdicts == ["3 counted", "4 counted", "5 counted"]
     expect answered.last == recovered(codec.hex(tape), [(700, 701)])
@@ -616,9 +629,9 @@ test "blank leader and trailer have no parity" with scenarios {
   with_server(() => {
     odd = varied_tape(3000).filter(row => row.count_ones() % 2 == 1)
     tape = blank(50) + odd[..1000] + blank(50)
-    expect replies_to(recover_full([tape, tape], `"parity":"odd","rounds":0`)).last
+    expect replies_to(recover([tape, tape], rounds: 0, parity: :odd)).last
       == recovered(codec.hex(tape), [])
-    expect replies_to(recover_full([tape, tape], `"parity":"even","rounds":0`)).last
+    expect replies_to(recover([tape, tape], rounds: 0, parity: :even)).last
       == recovered(codec.hex(tape), [(50, 1050)])
   })
 }
@@ -627,9 +640,8 @@ test "even parity doesn't settle a narrow vote for a blank row" with scenarios {
   with_server(() => {
     var tape = varied_tape(3000, parity: :even)
     tape[900] = 0
-    expect replies_to(
-      recover_full([tape, misread(tape, 900), tape], `"parity":"even","rounds":0`)
-    ).last == recovered(codec.hex(tape), [(900, 901)])
+    expect replies_to(recover([tape, misread(tape, 900), tape], rounds: 0, parity: :even)).last
+      == recovered(codec.hex(tape), [(900, 901)])
   })
 }
 
@@ -637,8 +649,7 @@ test "parity is checked on a tape that's made of pieces" with scenarios {
   with_server(() => {
     tape = misread(varied_tape(3000, parity: :even), 2500)
     (first, second) = (piece(tape[..1800], ["from_start"]), piece(tape[1200..], ["to_end"]))
-    replies =
-      replies_to(recover_pieces([first, first, second, second], `,"parity":"even","rounds":0`))
+    replies = replies_to(recover(pieces: [first, first, second, second], rounds: 0, parity: :even))
     expect replies.verdicts == ["0 counted", "1 counted", "2 counted", "3 counted"]
     expect replies.last == recovered(codec.hex(tape), [(2500, 2501)])
   })
@@ -659,7 +670,7 @@ test "any parity but even or odd is a bad message" with scenarios {
       `{"even":null}`,
       `{"type":"even"}`,
     ] {
-      expect gist(send("a", recover_full([tape, tape], `"parity":` + value)))
+      expect gist(send("a", recover([tape, tape], parity: :even).replace(`"even"`, value)))
         == ["rejected 1 bad_message"]
     }
   })
@@ -667,8 +678,9 @@ test "any parity but even or odd is a bad message" with scenarios {
 
 test "calls that wait side by side each keep their own parity" with scenarios {
   with_server(() => {
-    for call, options in [`"parity":"even"`, `"parity":"odd"`, `"lead":2`] {
-      expect gist(send("a", recover(call, ["AC", "AC", "@B"], options))) == ["read_again {call} 3"]
+    for call, parity in [some(Parity.even), some(Parity.odd), none] {
+      expect gist(send("a", recover(texts(["AC", "AC", "@B"]), call: call, parity: parity)))
+        == ["read_again {call} 3"]
     }
 
     finishes = List.filled_by(3, call => `{"type":"finish","call":` + "{call}}")
@@ -690,8 +702,7 @@ test "three readings that each drop a different row of one spot are asked about"
   with_server(() => {
     tape = even_lines_with("THE QUICK BROWN FOX")
     readings = [604, 605, 606].map(at => tape[..at] + tape[at + 1..])
-    expect replies_to(recover_full(readings, each(`"lead":2`, `"parity":"even"`))).requests.size
-      == 1
+    expect replies_to(recover(readings, parity: each(none, some(Parity.even)))).requests.size == 1
   })
 }
 
@@ -699,15 +710,15 @@ test "the right parity doesn't clear a row whose dissent has the right parity to
   with_server(() => {
     tape = even_lines()
     var readings = List.filled(3, tape)
-    options = `"parity":"even","rounds":0`
     readings[2][500] = tape[500] ^ 3
-    expect replies_to(recover_full(readings, options)).last
+    expect replies_to(recover(readings, rounds: 0, parity: :even)).last
       == recovered(codec.hex(tape), [(500, 501)])
-    expect replies_to(recover_full(readings, options + `,"lead":1`)).last
+    expect replies_to(recover(readings, lead: 1, rounds: 0, parity: :even)).last
       == recovered(codec.hex(tape), [])
 
     readings[2][500] = tape[500] ^ 1
-    expect replies_to(recover_full(readings, options)).last == recovered(codec.hex(tape), [])
+    expect replies_to(recover(readings, rounds: 0, parity: :even)).last
+      == recovered(codec.hex(tape), [])
   })
 }
 
@@ -720,7 +731,7 @@ test "a reread that fits better a line later than it was asked for has no vote" 
     tape = even_lines_with("      SHIFT LEFT 1\r\n".repeat(3))
     var rows = copy tape
     rows[616] ^= 1
-    replies = replies_with_rereads(recover_full([rows, rows, rows], `"parity":"even"`), tape)
+    replies = replies_with_rereads(recover([rows, rows, rows], parity: :even), tape)
     expect replies.verdicts[0] == "3 ambiguous"
     expect replies.rows.all(row => not voters(row).has(3))
     expect replies.last == recovered(codec.hex(tape), [])
@@ -742,7 +753,7 @@ fn result_of_true_rereads(line: Str, tape: [u8], seen: [List<Int>]) -> Text {
 fn expect_slip_mended(tape: [u8], at: Size, next: Size) {
   seen: List<List<Int>> = [origins(0, at) + origins(next, 1800), origins(1500, 3000)]
   pieces = [piece(seen[0].map(it => tape[it]), ["from_start"]), piece(tape[1500..], ["to_end"])]
-  expect result_of_true_rereads(recover_pieces(pieces, ""), tape, seen)
+  expect result_of_true_rereads(recover(pieces: pieces), tape, seen)
     == recovered(codec.hex(tape), [])
 }
 
@@ -764,7 +775,7 @@ test "a reread restores a row, where three readings each dropped a different one
     tape = even_lines_with("THE QUICK BROWN FOX")
     seen = [604, 605, 606].map(at => origins(0, at) + origins(at + 1, tape.size))
     readings = seen.map(reading => reading.map(at => tape[at]))
-    call = recover_full(readings, each(`"lead":2`, `"parity":"even"`))
+    call = recover(readings, parity: each(none, some(Parity.even)))
     expect result_of_true_rereads(call, tape, seen) == recovered(codec.hex(tape), [])
   })
 }
@@ -777,8 +788,7 @@ fn jammed(repeats: Size) -> List<u8> {
 test "three pieces that stutter as they jam don't outvote two faultless readings" with scenarios {
   with_server(() => {
     tape = even_lines()
-    pieces = List.filled(3, piece(jammed(18))).join(",")
-    call = recover_full([tape, tape], `"parity":"even","pieces":` + "[{pieces}]")
+    call = recover([tape, tape], List.filled(3, piece(jammed(18))), parity: :even)
     expect replies_with_rereads(call, tape).last == recovered(codec.hex(tape), [])
   })
 }
@@ -788,7 +798,7 @@ test "a piece that stutters as it jams has no vote on the rows that follow" with
     tape = even_lines()
     (sent, reached) =
       each((piece(jammed(18)), 1001), (piece(jammed(100) + tape[1000..1002], ["from_start"]), 1002))
-    replies = replies_to(recover_pieces([sent], with_readings([tape, tape])))
+    replies = replies_to(recover([tape, tape], [sent], rounds: 0))
     expect replies.verdicts == ["2 counted"] and replies.last.contains("\"{codec.hex(tape)}\"")
     expect replies.rows.find_last_where(row => voters(row).has(2)) == reached - 1
   })
@@ -799,7 +809,7 @@ test "the piece that the tape starts as has no vote on the rows that follow its 
   with_server(() => {
     tape = even_lines()
     pieces = [jammed(30), copy tape[..1020]].map(rows => piece(rows, ["from_start"]))
-    rows = replies_to(recover_pieces(pieces)).rows
+    rows = replies_to(recover(pieces: pieces, rounds: 0)).rows
     for at in 1001..1020 {
       row = rows.first_where(it => pointers(it.support).has((1, at))) else panic("it's recovered")
       expect row.byte == tape[at] and voters(row) == [1]
@@ -814,7 +824,7 @@ test "a piece that stops inside a run doesn't break a tie on its length" with sc
     flags: List<Str> = if each(false, true) { ["from_start"] } else { [] }
     sent = piece(rows[..100] + List.filled(each(1, 5, 10), u8(255)), flags)
     count = each(1, 2)
-    replies = replies_to(recover_pieces(List.filled(count, sent), with_readings(readings)))
+    replies = replies_to(recover(readings, List.filled(count, sent), rounds: 0))
     expect replies.verdicts == List.filled_by(count, at => "{at + 2} counted")
     hex = codec.hex(rows[..100]) + "ff".repeat(10) + "??" + codec.hex(rows[100..])
     expect replies.last == recovered(hex, [(110, 111)])
