@@ -10,15 +10,28 @@ const pangram = "pack my box with five dozen liquor jugs, and then quickly vex t
 
 fn open(readings: [Str], lead: Lead = 2) -> Inquiry { Inquiry.open(texts(readings), lead) }
 
-// Answers each request of a round with what `read` makes of its place in reading 0.
-fn Inquiry.play_round(edit self, read: fn(Place) -> List<u8>) -> List<Outcome> {
+// Answers each request of a round with what `read` makes of its places.
+fn Inquiry.play_round(edit self, read: fn([Place]) -> List<u8>) -> List<Outcome> {
   requests = @requests()
-  answers = Map.of(requests, request => (request.reading, Answer.reread(read(request.places[0]))))
+  answers = Map.of(requests, request => (request.reading, Answer.reread(read(request.places))))
   @end_round(requests, answers).map(verdict => verdict.outcome)
 }
 
-fn Inquiry.reread_truly(edit self, tape: Str) -> List<Outcome> {
-  @play_round(place => bytes(tape[place.from..place.to]))
+// Answers every request truly, for up to so many rounds. `seen` is as for `true_reread`.
+fn Inquiry.reread_truly(
+  edit self,
+  tape: [u8],
+  seen: [List<Int>] = [],
+  rounds: Size = 1,
+) -> List<Outcome> {
+  var outcomes = List<Outcome>()
+  for _ in 0..rounds {
+    round = @play_round(places => true_reread(tape, places, seen))
+    if round.is_empty() { break }
+    outcomes.extend(round)
+  }
+
+  outcomes
 }
 
 fn Inquiry.hex(self) -> Text { report.bytes_in_hex(@lineup) }
@@ -123,7 +136,8 @@ test "worn rereads recover a worn tape, and no reading votes twice" {
   var inquiry = Inquiry.open(List.filled_by(2, _ => read_worn(tape, 0.02, edit rng)), 3)
   for _ in 0..12 {
     // The places are in a faulty reading, so allow for its drift.
-    _ = inquiry.play_round(place => {
+    _ = inquiry.play_round(places => {
+      place = places[0]
       read_worn(tape[max(place.from - 6, 0)..min(place.to + 6, tape.size)], 0.02, edit rng)
     })
   }
@@ -279,7 +293,7 @@ test "true rereads vote out a long repeat, and a long leader or trailer" {
   faulty =
     each(tape.replace(pangram, pangram + pangram), tape + "0".repeat(65), "0".repeat(65) + tape)
   var inquiry = open([tape, faulty])
-  for _ in 0..8 { _ = inquiry.reread_truly(tape) }
+  _ = inquiry.reread_truly(tape, rounds: 8)
   expect inquiry.hex() == codec.hex(tape)
 }
 
@@ -294,10 +308,7 @@ test "true rereads confirm the rest of a tape that only one reading reached" {
   var rng = random.new(1)
   tape = rng.bytes(600) + List.filled(60, u8(0)) + rng.bytes(700)
   var inquiry = Inquiry.open([tape, copy tape[..100]], 1)
-  for _ in 0..3 {
-    _ = inquiry.play_round(place => copy tape[place.from..place.to])
-  }
-
+  _ = inquiry.reread_truly(tape, rounds: 3)
   expect inquiry.hex() == codec.hex(tape)
 }
 
@@ -427,10 +438,7 @@ test "where two of three readings drop neighboring rows, true rereads restore th
   ]
   for lead in [Lead(1), Lead(rng.between(2, 8))] {
     var inquiry = Inquiry.open(readings, lead)
-    for _ in 0..4 {
-      _ = inquiry.play_round(place => copy tape[place.from..place.to])
-    }
-
+    _ = inquiry.reread_truly(tape, rounds: 4)
     expect inquiry.hex() == codec.hex(tape)
   }
 }
@@ -491,7 +499,9 @@ test "rereads put the rows at an open end right, and don't lengthen the tape" {
   beyond = each(0, 3)
   for _ in 0..3 {
     expect inquiry.requests().all(request => not request.from_start and not request.to_end)
-    _ = inquiry.play_round(place => copy tape[50 + place.from - beyond..50 + place.to + beyond])
+    _ = inquiry.play_round(
+      places => copy tape[50 + places[0].from - beyond..50 + places[0].to + beyond]
+    )
   }
 
   expect inquiry.requests().is_empty() and inquiry.hex() == codec.hex(tape[50..350])
@@ -518,7 +528,8 @@ test "whatever is reread, open ends stay put, and a piece's votes stay between i
   var inquiry = Inquiry.open([], 3, pieces)
   ids = inquiry.lineup.columns.map(column => column.id)
   for _ in 0..4 {
-    _ = inquiry.play_round(place => {
+    _ = inquiry.play_round(places => {
+      place = places[0]
       start = 20 + 60 * place.reading
       read_worn(
         tape[start + place.from - rng.below(5)..].first_items(place.to - place.from + 8),
@@ -543,7 +554,7 @@ test "a reread may run far past an open end, though its stretch is short" {
   tape = each(body, blank(55) + body[55..445] + blank(55))
   var inquiry = Inquiry.open([], 2, [Piece { rows: tape[50..450] }, Piece { rows: tape[60..440] }])
   expect inquiry.play_round(_ => varied_tape(70, 2)) == [:no_fit, :no_fit]
-  expect inquiry.play_round(place => if place.from == 0 {
+  expect inquiry.play_round(places => if places[0].from == 0 {
     copy tape[..72]
   } else {
     copy tape[428..]
@@ -561,9 +572,7 @@ test "rereads outvote a row of the wrong parity, even at an end of the tape, ope
     Inquiry.open([], 2, [Piece { rows }, Piece { rows }], :even)
   }
 
-  for _ in 0..3 {
-    expect inquiry.play_round(place => copy tape[place.from..place.to]) == [:counted]
-  }
+  for _ in 0..3 { expect inquiry.reread_truly(tape) == [:counted] }
 
   expect inquiry.requests().is_empty() and inquiry.hex() == codec.hex(tape)
 }
@@ -572,9 +581,7 @@ test "rereads vote out a row that two of three readings repeated, though its par
   tape = varied_tape(100, parity: :even)
   repeated = tape[..51] + tape[50..]
   var inquiry = Inquiry.open([tape, repeated, repeated], 2, parity: :even)
-  for _ in 0..3 {
-    expect inquiry.play_round(place => copy tape[place.from..place.to]) == [:counted]
-  }
+  for _ in 0..3 { expect inquiry.reread_truly(tape) == [:counted] }
 
   expect inquiry.requests().is_empty() and inquiry.hex() == codec.hex(tape)
 }
@@ -590,14 +597,14 @@ test "a narrow vote that parity settled doesn't choose between a reread's two pl
 
   var inquiry = Inquiry.open([first, first, second, third], 3, parity: :even)
   expect inquiry.requests().map(request => request.stretch.doubts) == [[50]]
-  expect inquiry.play_round(place => copy tape[place.from..place.to]) == [:ambiguous]
+  expect inquiry.reread_truly(tape) == [:ambiguous]
 }
 
 test "a row of the wrong parity still tells a reread's place from a passage like it" {
   once = varied_tape(200, parity: :even)
   tape = misread(once, 50) + once[30..80]
   var inquiry = Inquiry.open([tape, tape], 2, parity: :even)
-  expect inquiry.play_round(place => copy tape[place.from..place.to]) == [:counted]
+  expect inquiry.reread_truly(tape) == [:counted]
 }
 
 test "among like lines, a faultless reread votes only on rows that it read" (seed: Int) {
@@ -609,7 +616,8 @@ test "among like lines, a faultless reread votes only on rows that it read" (see
   faulty = misread(tape, 100 + rng.below(lines.size))
   var inquiry = Inquiry.open([faulty, faulty], 2, parity: :even), starts = List<Int>()
   for _ in 0..8 {
-    _ = inquiry.play_round(place => {
+    _ = inquiry.play_round(places => {
+      place = places[0]
       from = max(place.from + rng.between(-2, 2), 0)
       starts.push(from)
       copy tape[from..min(place.to + rng.between(-2, 2), tape.size)]
@@ -621,17 +629,6 @@ test "among like lines, a faultless reread votes only on rows that it read" (see
   }
 
   expect inquiry.hex() == codec.hex(tape)
-}
-
-// Answers each request with exactly the stretch of `tape` that its places cover.
-fn Inquiry.reread_exactly(edit self, tape: [u8], seen: [List<Int>], rounds: Size = 8) {
-  for _ in 0..rounds {
-    requests = @requests()
-    if requests.is_empty() { return }
-    answers =
-      Map.of(requests, it => (it.reading, Answer.reread(true_reread(tape, seen, it.places))))
-    _ = @end_round(requests, answers)
-  }
 }
 
 test "no slip in a part that only one piece read survives faultless rereads unlisted" (
@@ -650,7 +647,7 @@ test "no slip in a part that only one piece read survives faultless rereads unli
     Piece { rows: tape[900..], to_end: true },
   ])
 
-  inquiry.reread_exactly(tape, seen, rounds: 12)
+  _ = inquiry.reread_truly(tape, seen, rounds: 12)
 
   // Across a longer slip, a reread may differ too much, or fit better in another place.
   is_settled = report.doubts(inquiry.lineup, 2).is_empty()
@@ -662,7 +659,7 @@ test "a gap that only one piece read stays in doubt, if no reread can reach acro
   tape = varied_tape(100) + blank(1600) + varied_tape(100, 2)
   seen: List<List<Int>> = [slipped(origins(0, tape.size), :stutter, 700, 15), origins(1750, 1800)]
   var inquiry = Inquiry.open([], 2, seen.map(it => Piece { rows: it.map(at => tape[at]) }))
-  inquiry.reread_exactly(tape, seen, rounds: 3)
+  _ = inquiry.reread_truly(tape, seen, rounds: 3)
   expect report.doubts(inquiry.lineup, 2).any(span => span.from <= 100 and 1715 <= span.to)
 }
 
@@ -681,7 +678,7 @@ test "where readings each slip at a different row of one spot, faultless rereads
   }
 
   var inquiry = Inquiry.open(seen.map(reading => reading.map(row => tape[row])), 2)
-  inquiry.reread_exactly(tape, seen)
+  _ = inquiry.reread_truly(tape, seen, rounds: 8)
   expect inquiry.hex() == codec.hex(tape)
 }
 

@@ -143,14 +143,10 @@ test "the server calls back for a reread, which settles a tie" with scenarios {
 test "at a lead of 1, rereads restore rows where two readings dropped neighbors" with scenarios {
   with_server(() => {
     tape = "TAD K7\r\nDCA PTR\r\n"
-    readings: List<Str> = [tape, "TAD K7\r\nPTR\r\n", "TAD K7\r\nDCA \n"]
-    var replies = send("a", recover(texts(readings), lead: 1)), reading = 3
-    while gist(replies).last() == "read_again 1 {reading}" {
-      replies = send("a", reread(1, reading, tape))
-      reading += 1
-    }
-
-    expect replies.last()
+    call = recover(texts([tape, "TAD K7\r\nPTR\r\n", "TAD K7\r\nDCA \n"]), lead: 1)
+    replies = replies_with_rereads(call, tape)
+    expect replies.answered.all(count => count == 1)
+    expect replies.last
       == `{"type":"recovered","call":1,"bytes":"544144204b370d0a444341205054520d0a","doubts":[]}`
   })
 }
@@ -406,6 +402,7 @@ test "busy workstations each get rows that agree with what they sent" with scena
 data Replies {
   verdicts: List<Text> = [],
   requests: List<wire.ReadAgain> = [],
+  answered: List<Size> = [],  // how many requests were answered in each round
   rows: List<report.Row> = [],
   last: Text = "",
 }
@@ -486,13 +483,9 @@ test "rereads confirm the rows that one piece passed, and the ends stay open" wi
     expect replies.requests.all(asked => not asked.from_start and not asked.to_end)
     expect gist(send("a", reread(1, 2, tape[..100]))) == ["rejected 1 2 not_asked"]
 
-    answers = replies.requests.map(asked => {
-      starts = [0, 1900, 1000]
-      ends = asked.places.flat_map(it => [starts[it.reading] + it.from, starts[it.reading] + it.to])
-      reread(1, asked.reading, tape[(ends.min() else 0)..(ends.max() else 0)])
-    })
-
-    expect replies_to(answers.join("\n")).last == recovered(codec.hex(tape), [], ["start", "end"])
+    seen = [origins(0, 1200), origins(1900, 3000), origins(1000, 2000)]
+    expect replies.after_true_rereads(tape, seen).last
+      == recovered(codec.hex(tape), [], ["start", "end"])
   })
 }
 
@@ -585,17 +578,18 @@ test "a row of the wrong parity keeps its byte and its support, but is listed" w
   })
 }
 
-// Opens a call, and answers each round's one request with exactly its stretch of `tape`.
-fn replies_with_rereads(line: Str, tape: [u8]) -> Replies {
-  var replies = replies_to(line), verdicts = List<Text>()
-  while not replies.requests.is_empty() {
-    [asked] = replies.requests else panic("one request is due")
-    place = asked.places[0]
-    replies = replies_to(reread(1, asked.reading, tape[place.from..place.to]))
-    verdicts.extend(replies.verdicts)
-  }
+// Opens a call, and answers all its requests truly. `seen` is as for `true_reread`.
+fn replies_with_rereads(line: Str, tape: [u8], seen: [List<Int>] = []) -> Replies {
+  var replies = replies_to(line)
+  while not replies.requests.is_empty() { replies = replies.after_true_rereads(tape, seen) }
+  replies
+}
 
-  Replies { ..replies, verdicts }
+// Plays one round, and adds its verdicts to those so far.
+fn Replies.after_true_rereads(self, tape: [u8], seen: [List<Int>]) -> Replies {
+  answers = @requests.map(it => reread(it.call, it.reading, true_reread(tape, it.places, seen)))
+  next = replies_to(answers.join("\n"))
+  Replies { ..next, verdicts: @verdicts + next.verdicts, answered: @answered + [answers.size] }
 }
 
 test "a row of the wrong parity is asked about until rereads outvote it" with scenarios {
@@ -604,6 +598,7 @@ test "a row of the wrong parity is asked about until rereads outvote it" with sc
     rows = misread(tape, 700)
     replies = replies_with_rereads(recover([rows, rows, rows], parity: :even), tape)
     expect replies.verdicts == ["3 counted", "4 counted", "5 counted", "6 counted"]
+    expect replies.answered == [1, 1, 1, 1]
     expect replies.last == recovered(codec.hex(tape), [])
     expect replies.rows[700].support.map(source => source.reading) == [3, 4, 5, 6]
     expect pointers(replies.rows[700].dissent) == [(0, 700), (1, 700), (2, 700)]
@@ -615,13 +610,14 @@ test "a row that was punched with the wrong parity stays listed, and the asking 
   with_server(() => {
     tape = misread(varied_tape(3000, parity: :even), 700)
     call = recover([tape, tape, tape], rounds: 3, parity: :even)
-    answered = replies_with_rereads(call, tape)
-    expect answered.verdicts == ["3 counted", "4 counted", "5 counted"]
-    expect answered.last == recovered(codec.hex(tape), [(700, 701)])
+    replies = replies_with_rereads(call, tape)
+    expect replies.verdicts == ["3 counted", "4 counted", "5 counted"]
+    expect replies.answered == [1, 1, 1]
+    expect replies.last == recovered(codec.hex(tape), [(700, 701)])
 
     expect gist(send("a", call)) == ["read_again 1 3"]
     declined = replies_to(`{"type":"decline","call":1,"reading":3}`)
-    expect declined.requests.is_empty() and declined.last == answered.last
+    expect declined.requests.is_empty() and declined.last == replies.last
   })
 }
 
@@ -732,28 +728,17 @@ test "a reread that fits better a line later than it was asked for has no vote" 
     var rows = copy tape
     rows[616] ^= 1
     replies = replies_with_rereads(recover([rows, rows, rows], parity: :even), tape)
-    expect replies.verdicts[0] == "3 ambiguous"
+    expect replies.verdicts[0] == "3 ambiguous" and replies.answered.all(count => count == 1)
     expect replies.rows.all(row => not voters(row).has(3))
     expect replies.last == recovered(codec.hex(tape), [])
   })
-}
-
-// Opens a call, and answers each request with exactly the stretch of `tape` that its places cover.
-fn result_of_true_rereads(line: Str, tape: [u8], seen: [List<Int>]) -> Text {
-  var replies = replies_to(line)
-  while not replies.requests.is_empty() {
-    answers = replies.requests.map(it => reread(1, it.reading, true_reread(tape, seen, it.places)))
-    replies = replies_to(answers.join("\n"))
-  }
-
-  replies.last
 }
 
 // The first piece's feed slips from row `at` to row `next`, in a part that the second doesn't read.
 fn expect_slip_mended(tape: [u8], at: Size, next: Size) {
   seen: List<List<Int>> = [origins(0, at) + origins(next, 1800), origins(1500, 3000)]
   pieces = [piece(seen[0].map(it => tape[it]), ["from_start"]), piece(tape[1500..], ["to_end"])]
-  expect result_of_true_rereads(recover(pieces: pieces), tape, seen)
+  expect replies_with_rereads(recover(pieces: pieces), tape, seen).last
     == recovered(codec.hex(tape), [])
 }
 
@@ -776,7 +761,7 @@ test "a reread restores a row, where three readings each dropped a different one
     seen = [604, 605, 606].map(at => origins(0, at) + origins(at + 1, tape.size))
     readings = seen.map(reading => reading.map(at => tape[at]))
     call = recover(readings, parity: each(none, some(Parity.even)))
-    expect result_of_true_rereads(call, tape, seen) == recovered(codec.hex(tape), [])
+    expect replies_with_rereads(call, tape, seen).last == recovered(codec.hex(tape), [])
   })
 }
 
@@ -789,7 +774,9 @@ test "three pieces that stutter as they jam don't outvote two faultless readings
   with_server(() => {
     tape = even_lines()
     call = recover([tape, tape], List.filled(3, piece(jammed(18))), parity: :even)
-    expect replies_with_rereads(call, tape).last == recovered(codec.hex(tape), [])
+    replies = replies_with_rereads(call, tape)
+    expect replies.answered.all(count => count == 1)
+    expect replies.last == recovered(codec.hex(tape), [])
   })
 }
 

@@ -95,9 +95,10 @@ pub fn trace_worn(tape: [u8], wear: F64, edit rng: Rng) -> List<Seen> {
 // A faultless reading of part of a tape, as the position on the tape of each row that it saw.
 pub fn origins(from: Int, to: Int) -> List<Int> { List.filled_by(to - from, at => from + at) }
 
-// Exactly the stretch of `tape` that the places cover. `seen` has the origins of each reading's
-// rows.
-pub fn true_reread(tape: [u8], seen: [List<Int>], places: [Place]) -> List<u8> {
+// Exactly the stretch of `tape` that a request's places cover. `seen` has the origins of each
+// reading's rows. Without it, this goes by reading 0, whose rows have to be in step with the tape.
+pub fn true_reread(tape: [u8], places: [Place], seen: [List<Int>]) -> List<u8> {
+  if seen.is_empty() { return copy tape[places[0].from..places[0].to] }
   covered = places.flat_map(place => seen[place.reading][place.from..place.to]).sorted()
   copy tape[covered[0]..covered[covered.size - 1] + 1]
 }
