@@ -9,6 +9,50 @@ fn Joined.hex(self) -> Text { report.bytes_in_hex(@lineup) }
 
 fn Joined.counted(self) -> List<Size> { @lineup.readings.keys().sorted() }
 
+// Cuts a tape into overlapping parts, and reads each once or twice. Origins are on the whole tape.
+fn worn_parts(tape: [u8], edit rng: random.Rng) -> List<(Piece, List<Seen>)> {
+  var parts = List<(Piece, List<Seen>)>(), from = 0
+  loop {
+    to = min(from + rng.between(200, 400), tape.size)
+    for _ in 0..rng.between(1, 2) {
+      seen = trace_worn(tape[from..to], 0.01, edit rng)
+        .map(it => Seen { row: it.row, origin: from + it.origin })
+      is_flagged = rng.chance(0.5)
+      parts.push(
+        (
+          Piece {
+            rows: seen.map(it => it.row),
+            from_start: is_flagged and from == 0,
+            to_end: is_flagged and to == tape.size,
+          },
+          seen,
+        )
+      )
+    }
+
+    if to == tape.size { return parts }
+    from = to - rng.between(100, 150)
+  }
+}
+
+data SmallPiece { rows: SmallReading, flag: Bool?, is_long: Bool }
+type SmallPieces = List<SmallPiece> where 1 <= it.size <= 5
+
+// Some are odd rows around a common passage, so that they can be placed by their contents.
+fn pieces_of(small: SmallPieces) -> List<Piece> {
+  small.map(it => {
+    rows = rows_of(it.rows)
+    middle = if it.is_long { varied_tape(100) } else { [] }
+    Piece {
+      rows: rows[..rows.size / 2] + middle + rows[rows.size / 2..],
+      from_start: it.flag == true,
+      to_end: it.flag == false,
+    }
+  })
+}
+
+// ---- Which pieces join ----
+
 test "a piece joins once another has bridged the gap to it" {
   tape = varied_tape(900)
   joined = join([], [tape[..400], tape[550..], tape[350..600]].map(rows => Piece { rows }))
@@ -83,31 +127,16 @@ test "flagged pieces line up beside a full reading, however many copies the tape
   expect joined.counted() == [0, 1, 2] and joined.ambiguous.has(3)
 }
 
-// Cuts a tape into overlapping parts, and reads each once or twice. Origins are on the whole tape.
-fn worn_parts(tape: [u8], edit rng: random.Rng) -> List<(Piece, List<Seen>)> {
-  var parts = List<(Piece, List<Seen>)>(), from = 0
-  loop {
-    to = min(from + rng.between(200, 400), tape.size)
-    for _ in 0..rng.between(1, 2) {
-      seen = trace_worn(tape[from..to], 0.01, edit rng)
-        .map(it => Seen { row: it.row, origin: from + it.origin })
-      is_flagged = rng.chance(0.5)
-      parts.push(
-        (
-          Piece {
-            rows: seen.map(it => it.row),
-            from_start: is_flagged and from == 0,
-            to_end: is_flagged and to == tape.size,
-          },
-          seen,
-        )
-      )
-    }
-
-    if to == tape.size { return parts }
-    from = to - rng.between(100, 150)
+test "the order of the pieces doesn't change the bytes" (small: SmallPieces, seed: Int) {
+  var rng = random.new(seed)
+  for given in [pieces_of(small), worn_parts(rng.bytes(600), edit rng).map(part => part.0)] {
+    var pieces = copy given
+    rng.shuffle(edit pieces)
+    expect join([], pieces).hex() == join([], given).hex()
   }
 }
+
+// ---- Where a piece votes ----
 
 test "worn pieces all join, and each votes on just the part that it reached" (seed: Int) {
   var rng = random.new(seed)
@@ -127,22 +156,6 @@ test "worn pieces all join, and each votes on just the part that it reached" (se
       if inside.abs() > 3 { expect column.voters().has(reading) == (inside > 0) }
     }
   }
-}
-
-data SmallPiece { rows: SmallReading, flag: Bool?, is_long: Bool }
-type SmallPieces = List<SmallPiece> where 1 <= it.size <= 5
-
-// Some are odd rows around a common passage, so that they can be placed by their contents.
-fn pieces_of(small: SmallPieces) -> List<Piece> {
-  small.map(it => {
-    rows = rows_of(it.rows)
-    middle = if it.is_long { varied_tape(100) } else { [] }
-    Piece {
-      rows: rows[..rows.size / 2] + middle + rows[rows.size / 2..],
-      from_start: it.flag == true,
-      to_end: it.flag == false,
-    }
-  })
 }
 
 test "a piece votes from its first row to its last, and further only if it's flagged" (
@@ -176,14 +189,7 @@ test "a piece votes from its first row to its last, and further only if it's fla
   }
 }
 
-test "the order of the pieces doesn't change the bytes" (small: SmallPieces, seed: Int) {
-  var rng = random.new(seed)
-  for given in [pieces_of(small), worn_parts(rng.bytes(600), edit rng).map(part => part.0)] {
-    var pieces = copy given
-    rng.shuffle(edit pieces)
-    expect join([], pieces).hex() == join([], given).hex()
-  }
-}
+// ---- Stutters ----
 
 test "a piece that stutters near either of its ends has no vote beyond the rows that it read" (
   kind: TapeKind,
@@ -244,6 +250,16 @@ test "a stray hole in a gap doesn't make a piece that stops there a stutter" {
   }
 }
 
+// ---- Pieces that start or stop inside a run ----
+
+// The votes for and against each disputed row.
+fn Joined.disputes(self) -> List<(Size, Size)> {
+  @lineup.columns
+    .filter(column => not column.skipped_by.is_empty())
+    .map(column => (column.presence().yes, column.presence().no))
+    .sorted()
+}
+
 test "pieces that start or stop inside a run, having read no more of it, change no vote on its length" (
   seed: Int,
 ) {
@@ -270,14 +286,6 @@ test "pieces that start or stop inside a run, having read no more of it, change 
   joined = join(readings, through + partial)
   expect joined.counted().size == sizes.size + partial.size
   expect joined.disputes() == join(readings, through).disputes()
-}
-
-// The votes for and against each disputed row.
-fn Joined.disputes(self) -> List<(Size, Size)> {
-  @lineup.columns
-    .filter(column => not column.skipped_by.is_empty())
-    .map(column => (column.presence().yes, column.presence().no))
-    .sorted()
 }
 
 test "a piece that has read more of a run than some reading has a say on just those rows" {

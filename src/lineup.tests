@@ -7,6 +7,8 @@ import ./worn {
 }
 import ./span { Span }
 
+// ---- Readings that reach the end ----
+
 // The recovered text, with "?" for an uncertain row.
 fn recovered(readings: [Str]) -> Text {
   Lineup.of(texts(readings)).columns
@@ -73,6 +75,8 @@ test "a long slip on a tape that's punched twice leaves only the slipped rows un
   tape = block + block
   expect report.bytes_in_hex(Lineup.of([tape, tape[..500] + tape[1500..]])).count("??") == 1000
 }
+
+// ---- Readings that were cut short ----
 
 fn Lineup.doubts(self) -> List<(Int, Int)> { bounds(report.doubts(self, 2)) }
 

@@ -15,6 +15,8 @@ fn at(columns: (Int, Int), rows: (Int, Int)) -> Location {
   })
 }
 
+// ---- What makes a fit ----
+
 test "an overlap needs 32 changes, inside the tape or over an open end" {
   tape = varied_tape(400)
   size = each(32, 33)
@@ -27,6 +29,24 @@ test "an overlap needs 32 changes, inside the tape or over an open end" {
     } else {
       [at((50, 83), (0, 33)), at((0, 33), (100, 133)), at((167, 200), (0, 33))]
     }
+}
+
+test "an overlap of just 32 changes fits, though a slip that makes it shorter would save a fault" {
+  var tape = varied_tape(100), rows = tape[67..] + varied_tape(50, 2)
+  (rows[31], rows[32]) = (tape[99], ~tape[99])
+  if each(false, true) {
+    tape.reverse()
+    rows.reverse()
+  }
+
+  expect among([tape], rows, both_open) is :fits(_)
+}
+
+test "an odd row among just three like ones has both its changes counted" {
+  tape = varied_tape(30) + [u8(0), 0, 9, 0]
+  var rows = copy tape
+  rows[10] ^= 1
+  expect among([tape], rows) == at((0, 34), (0, 34))
 }
 
 test "an eighth of an overlap may differ, and no more" {
@@ -49,6 +69,21 @@ test "rows past an end that isn't open differ, unless they're blank" {
   expect among([part], blank(500) + part + blank(500)) == at((0, 80), (500, 580))
 }
 
+test "what's in doubt doesn't count against a piece" {
+  tape = varied_tape(600)
+  count = each(40, 100)
+  faulty = each(
+    tape[..250] + tape[250..250 + count].map(row => row ^ 1) + tape[250 + count..],
+    tape[..250] + tape[250 + count..],
+    tape[..250] + blank(count) + tape[250..],
+  )
+
+  columns = Lineup.of([tape, faulty]).columns
+  expect locate(columns, OpenEnds {}, tape[200..400]) == at((200, columns.size - 200), (0, 200))
+}
+
+// ---- Second places ----
+
 test "a second place rules a piece out, even if it's worse or hangs over an open end" {
   tape = varied_tape(400)
   var worse = copy tape[100..200]
@@ -56,6 +91,17 @@ test "a second place rules a piece out, even if it's worse or hangs over an open
   expect among([tape + worse], tape[100..200]) == :ambiguous
   expect among([tape + tape[100..140]], tape[100..200], both_open) == :ambiguous
   expect among([tape + tape[100..140]], tape[100..200]) == at((100, 200), (0, 100))
+}
+
+test "a second place counts where just an eighth differs, all at one end of the piece" {
+  tape = varied_tape(200)
+  var near_copy = tape[50..55].map(row => ~row) + tape[55..91]
+  near_copy[4] = tape[50] ^ 1
+  is_reversed = each(false, true)
+  [both, rows] = [tape[..150] + near_copy + tape[150..], copy tape[50..91]].map(
+    it => if is_reversed { it.reversed() } else { it }
+  ) else panic("two")
+  expect among([both], rows) == :ambiguous
 }
 
 test "two places may overlap, even if the piece's ends are worn" {
@@ -85,51 +131,6 @@ test "a long leader and trailer don't make a second place, however they're worn"
 
 test "a patch of wear in the leader doesn't pass for the piece's own changes" {
   expect_one_place_between_blanks(65281)
-}
-
-test "what's in doubt doesn't count against a piece" {
-  tape = varied_tape(600)
-  count = each(40, 100)
-  faulty = each(
-    tape[..250] + tape[250..250 + count].map(row => row ^ 1) + tape[250 + count..],
-    tape[..250] + tape[250 + count..],
-    tape[..250] + blank(count) + tape[250..],
-  )
-
-  columns = Lineup.of([tape, faulty]).columns
-  expect locate(columns, OpenEnds {}, tape[200..400]) == at((200, columns.size - 200), (0, 200))
-}
-
-test "a stutter at either end of a piece isn't spread over the rows beyond it" {
-  tape = varied_tape(600)
-  count = each(1, 2, 20)
-  rows = List.filled(count, tape[100]) + tape[100..500] + List.filled(count, tape[499])
-  expect among([tape], rows) == at((100, 500), (0, rows.size))
-}
-
-test "where a piece stops inside a run of doubtful length, its overlap goes by the votes" {
-  tape = varied_tape(200)
-  readings = [50, each(50, 51), 51].map(size => tape[..100] + blank(size) + tape[100..])
-  voted_out = Int(readings[1].size == 250)
-  expect among(readings, tape[..100] + blank(20)) == at((0, 120 + voted_out), (0, 120))
-}
-
-test "a worn piece is found near its true place, unless the tape has its rows twice" (seed: Int) {
-  var rng = random.new(seed)
-  tape = rng.bytes(1000)
-  from = rng.below(700)
-  to = rng.between(max(from, 200) + 100, 1000)
-  reading = trace_worn(tape[200..800], 0.01, edit rng)
-  (seen, rows) = (reading.map(it => it.row), read_worn(tape[from..to], 0.01, edit rng))
-  :fits(overlap) = among([seen], rows, both_open) else panic("it fits")
-  expect (reading[overlap.start.column].origin + 200 - max(from, 200)).abs() <= 2
-  expect (reading[overlap.end.column - 1].origin + 201 - min(to, 800)).abs() <= 2
-
-  again = read_worn(tape[from..to], 0.01, edit rng)
-  away = if from < 200 { seen.size } else { 0 }
-  if from >= 200 or to <= 800 {
-    expect among([seen[..away] + again + seen[away..]], rows, both_open) == :ambiguous
-  }
 }
 
 // The slow model slides the piece along the tape, with no slips, and counts the places that fit.
@@ -170,31 +171,36 @@ test "no place that sliding the piece along would find is missed" (seed: Int) {
   }
 }
 
-test "a second place counts where just an eighth differs, all at one end of the piece" {
+// ---- Where an overlap starts and ends ----
+
+test "a stutter at either end of a piece isn't spread over the rows beyond it" {
+  tape = varied_tape(600)
+  count = each(1, 2, 20)
+  rows = List.filled(count, tape[100]) + tape[100..500] + List.filled(count, tape[499])
+  expect among([tape], rows) == at((100, 500), (0, rows.size))
+}
+
+test "where a piece stops inside a run of doubtful length, its overlap goes by the votes" {
   tape = varied_tape(200)
-  var near_copy = tape[50..55].map(row => ~row) + tape[55..91]
-  near_copy[4] = tape[50] ^ 1
-  is_reversed = each(false, true)
-  [both, rows] = [tape[..150] + near_copy + tape[150..], copy tape[50..91]].map(
-    it => if is_reversed { it.reversed() } else { it }
-  ) else panic("two")
-  expect among([both], rows) == :ambiguous
+  readings = [50, each(50, 51), 51].map(size => tape[..100] + blank(size) + tape[100..])
+  voted_out = Int(readings[1].size == 250)
+  expect among(readings, tape[..100] + blank(20)) == at((0, 120 + voted_out), (0, 120))
 }
 
-test "an overlap of just 32 changes fits, though a slip that makes it shorter would save a fault" {
-  var tape = varied_tape(100), rows = tape[67..] + varied_tape(50, 2)
-  (rows[31], rows[32]) = (tape[99], ~tape[99])
-  if each(false, true) {
-    tape.reverse()
-    rows.reverse()
+test "a worn piece is found near its true place, unless the tape has its rows twice" (seed: Int) {
+  var rng = random.new(seed)
+  tape = rng.bytes(1000)
+  from = rng.below(700)
+  to = rng.between(max(from, 200) + 100, 1000)
+  reading = trace_worn(tape[200..800], 0.01, edit rng)
+  (seen, rows) = (reading.map(it => it.row), read_worn(tape[from..to], 0.01, edit rng))
+  :fits(overlap) = among([seen], rows, both_open) else panic("it fits")
+  expect (reading[overlap.start.column].origin + 200 - max(from, 200)).abs() <= 2
+  expect (reading[overlap.end.column - 1].origin + 201 - min(to, 800)).abs() <= 2
+
+  again = read_worn(tape[from..to], 0.01, edit rng)
+  away = if from < 200 { seen.size } else { 0 }
+  if from >= 200 or to <= 800 {
+    expect among([seen[..away] + again + seen[away..]], rows, both_open) == :ambiguous
   }
-
-  expect among([tape], rows, both_open) is :fits(_)
-}
-
-test "an odd row among just three like ones has both its changes counted" {
-  tape = varied_tape(30) + [u8(0), 0, 9, 0]
-  var rows = copy tape
-  rows[10] ^= 1
-  expect among([tape], rows) == at((0, 34), (0, 34))
 }

@@ -8,6 +8,8 @@ fn versions_from(readings: [Str]) -> List<List<Slot>> {
   versions_of(Lineup.of(texts(readings)).columns, 2)
 }
 
+// ---- Examples ----
+
 test "a reread is found by its contents, a little off from where it was asked for" {
   versions = versions_from(["the quick brown fox", "the quick crown fox"])
   expect place(versions, span(8, 13), "k brown f") == :fits(span(0, 9), span(8, 17))
@@ -47,12 +49,37 @@ test "a reread to an end of the tape votes on the rows there" {
   expect place(versions, span(1, 8), "0abcdef") == :fits(span(0, 7), span(1, 8))
 }
 
+test "the longest stretch is placed, unless it has an exact copy far away" {
+  var rng = random.new(1)
+  stretch = rng.bytes(1536)
+  var twin = copy stretch
+  is_exact = each(true, false)
+  if not is_exact { twin[700] ^= 1 }
+
+  tape = rng.bytes(100) + stretch + rng.bytes(3000) + twin
+  slots = tape.map(holes => Slot { holes, doubtful_holes: 0, presence: :required })
+  expect place([slots], span(100, 1636), stretch)
+    == if is_exact { :ambiguous } else { :fits(span(0, 1536), span(100, 1636)) }
+}
+
+// ---- Versions of the tape ----
+
 test "a reading that was cut short doesn't make the rest of the tape optional" {
   tape = "abcdefghij".repeat(10)
   versions = versions_from([tape, tape, "abc"])
   expect versions[0].all(slot => slot.presence is :required)
   expect versions.all(slots => slots.all(slot => slot.presence is not :optional))
 }
+
+test "a run of over 64 doubtful rows is either there or not, as a whole" {
+  extra = each(64, 65)
+  runs = versions_from(["<>", "<" + "0".repeat(extra) + ">"])
+    .map(slots => slots[1..extra + 1].map(slot => slot.presence))
+  expected: List<Presence> = if extra == 64 { [:optional] } else { [:required, :absent] }
+  expect runs == expected.map(presence => List.filled(extra, presence))
+}
+
+// ---- The slow models ----
 
 // The slow model lists every way to put the rows in slots, in order. None stands for an added row.
 fn every_layout(row_count: Size, from: Size, slot_count: Size) -> List<List<Int?>> {
@@ -213,6 +240,8 @@ fn long_model(slots: [Slot], asked: Span, rows: [u8]) -> Placement {
   )
 }
 
+// ---- Drawn tapes ----
+
 fn random_slots(count: Size, edit rng: random.Rng) -> List<Slot> {
   List.filled_by(count, _ => Slot {
     holes: u8(rng.below(4)),
@@ -263,6 +292,11 @@ test "a long reread is placed as the model for long tapes places it" (seed: Int)
   expect place([slots], asked, rows) == long_model(slots, asked, rows)
 }
 
+// Where the span is, once `count` slots have been put in before slot `at`.
+fn Span.moved(self, at: Size, count: Size) -> Span {
+  span(if @from >= at { @from + count } else { @from }, if @to > at { @to + count } else { @to })
+}
+
 test "rows that were firmly voted out make no difference to where a reread is placed" (seed: Int) {
   var rng = random.new(seed)
   (slots, asked, rows) = long_case(edit rng)
@@ -274,11 +308,6 @@ test "rows that were firmly voted out make no difference to where a reread is pl
       :ambiguous => :ambiguous
       :no_fit => :no_fit
     }
-}
-
-// Where the span is, once `count` slots have been put in before slot `at`.
-fn Span.moved(self, at: Size, count: Size) -> Span {
-  span(if @from >= at { @from + count } else { @from }, if @to > at { @to + count } else { @to })
 }
 
 test "the long cases come to every outcome, at the ends of the tape and between them" {
@@ -295,27 +324,6 @@ test "the long cases come to every outcome, at the ends of the tape and between 
   }
 
   expect seen.size == 9
-}
-
-test "the longest stretch is placed, unless it has an exact copy far away" {
-  var rng = random.new(1)
-  stretch = rng.bytes(1536)
-  var twin = copy stretch
-  is_exact = each(true, false)
-  if not is_exact { twin[700] ^= 1 }
-
-  tape = rng.bytes(100) + stretch + rng.bytes(3000) + twin
-  slots = tape.map(holes => Slot { holes, doubtful_holes: 0, presence: :required })
-  expect place([slots], span(100, 1636), stretch)
-    == if is_exact { :ambiguous } else { :fits(span(0, 1536), span(100, 1636)) }
-}
-
-test "a run of over 64 doubtful rows is either there or not, as a whole" {
-  extra = each(64, 65)
-  runs = versions_from(["<>", "<" + "0".repeat(extra) + ">"])
-    .map(slots => slots[1..extra + 1].map(slot => slot.presence))
-  expected: List<Presence> = if extra == 64 { [:optional] } else { [:required, :absent] }
-  expect runs == expected.map(presence => List.filled(extra, presence))
 }
 
 test "a reread that votes would vote the same way if the whole tape were near" (seed: Int) {
