@@ -167,6 +167,13 @@ test "at a lead of 1, one vote settles a hole" with scenarios {
   })
 }
 
+test "the highest call number works, and hex may be in either case" with scenarios {
+  with_server(() => {
+    expect send("a", `{"type":"recover","call":9007199254740991,"readings":["4A4b","4a4B"]}`).last()
+      == `{"type":"recovered","call":9007199254740991,"bytes":"4a4b","doubts":[]}`
+  })
+}
+
 // ---- Rereads ----
 
 test "the server calls back for a reread, which settles a tie" with scenarios {
@@ -227,6 +234,16 @@ test "a request takes one answer, of a sensible length" with scenarios {
   })
 }
 
+test "a rejected finish or decline leaves the request open" with scenarios {
+  with_server(() => {
+    expect gist(send("a", recover(texts(["HI", "HK"]), lead: 1))) == ["read_again 1 2"]
+    expect gist(send("a", `{"type":"finish","call":9}`)) == ["rejected 9 no_such_call"]
+    expect gist(send("a", `{"type":"decline","call":1,"reading":3}`)) == ["rejected 1 3 not_asked"]
+    expect gist(send("a", reread(1, 2, "HI")))
+      == ["verdict 1 2 counted", "rows 1", "recovered 1 4849"]
+  })
+}
+
 test "declining or finishing leaves the tie marked" with scenarios {
   with_server(() => {
     for answer in [`{"type":"decline","call":1,"reading":2}`, `{"type":"finish","call":1}`] {
@@ -252,6 +269,19 @@ test "jammed readings that are sent as pieces vote only on the rows that they re
     expect pointers(replies.rows[500].support) == [(1, 500), (2, 500), (3, 500)]
     expect pointers(replies.rows[500].dissent) == [(0, 500)]
     expect replies.rows.all(row => row.skipped_by.is_empty())
+  })
+}
+
+test "jammed readings cut the tape short if most are, unless they're sent as pieces"
+    with scenarios {
+  with_server(() => {
+    tape = counting(1, 201)
+    full = replies_to(recover([tape] + List.filled(3, counting(1, 101))))
+    expect full.requests.is_empty() and full.last == recovered(codec.hex(tape[..100]), [])
+
+    pieces = List.filled(3, piece(tape[..100], ["from_start"]))
+    expect replies_to(recover([tape], pieces, rounds: 0)).last
+      == recovered(codec.hex(tape), [(100, 200)])
   })
 }
 
@@ -341,6 +371,15 @@ test "a tape may be threaded anywhere in its leader" with scenarios {
   })
 }
 
+test "a piece that closes the start votes against the blank rows before it" with scenarios {
+  with_server(() => {
+    tape = counting(1, 201)
+    pieces = [piece(blank(10) + tape), piece(tape[..100], ["from_start"])]
+    expect replies_to(recover(pieces: pieces, rounds: 0)).last
+      == recovered("??".repeat(10) + codec.hex(tape), [(0, 10), (110, 210)], ["end"])
+  })
+}
+
 // ---- Stutters and runs in pieces ----
 
 // The first thousand rows of `even_lines`, and then more copies of the last. Row 1,000 is like it.
@@ -393,6 +432,36 @@ test "a piece that stops inside a run doesn't break a tie on its length" with sc
     expect replies.verdicts == List.filled_by(count, at => "{at + 2} counted")
     hex = codec.hex(rows[..100]) + "ff".repeat(10) + "??" + codec.hex(rows[100..])
     expect replies.last == recovered(hex, [(110, 111)])
+  })
+}
+
+// The stretches of the recovered tape that a reading votes on.
+fn Replies.voted_on(self, reading: Size) -> List<(Int, Int)> {
+  var stretches = List<(Int, Int)>(), from = 0
+  for part in @rows.chunks_by(row => voters(row).has(reading)) {
+    if voters(part[0]).has(reading) { stretches.push((from, from + part.size)) }
+    from += part.size
+  }
+
+  stretches
+}
+
+test "a piece that starts inside a run gives it up, once another stops inside it" with scenarios {
+  with_server(() => {
+    (before, after, run) = (counting(1, 101), counting(101, 201), List.filled(11, u8(255)))
+    readings = [10, 11].map(size => before + run[..size] + after)
+    (starting, stopping) = (piece(run[..5] + after), piece(before + run[..5]))
+
+    one = replies_to(recover(readings, [starting], rounds: 0))
+    expect one.last
+      == recovered(codec.hex(before) + "??" + codec.hex(run[..10] + after), [(100, 101)])
+    expect one.voted_on(2) == [(106, 211)]
+
+    both = replies_to(recover(readings, [starting, stopping], rounds: 0))
+    expect both.verdicts == ["2 counted", "3 counted"]
+    expect both.last
+      == recovered(codec.hex(before + run[..10]) + "??" + codec.hex(after), [(110, 111)])
+    expect both.voted_on(2) == [(111, 211)] and both.voted_on(3) == [(0, 105)]
   })
 }
 
@@ -570,6 +639,22 @@ test "a bad message is rejected, and the connection stays open" with scenarios {
   })
 }
 
+test "a lead is from 1 to 8, and there are 0 to 32 rounds" with scenarios {
+  with_server(() => {
+    readings = texts(["A", "A"])
+    for message in [
+      recover(readings, lead: 0),
+      recover(readings, lead: 9),
+      recover(readings, rounds: -1),
+      recover(readings, rounds: 33),
+    ] {
+      expect gist(send("a", message)) == ["rejected 1 bad_message"]
+    }
+
+    expect replies_to(recover(readings, lead: 8, rounds: 32)).last == recovered("41", [])
+  })
+}
+
 test "too few or too many pieces, or a bad one, is a bad message" with scenarios {
   with_server(() => {
     full = varied_tape(5)
@@ -613,6 +698,15 @@ test "any parity but even or odd is a bad message" with scenarios {
 test "a line that names no call closes the connection" with scenarios {
   with_server(() => {
     reply = write_bytes("a", "hello\n", 1s)
+    expect reply.bytes() == `{"type":"goodbye","reason":"not_a_message"}` + "\n"
+    expect reply.is_closed()
+  })
+}
+
+test "an empty line closes the connection, and a waiting call gets no result" with scenarios {
+  with_server(() => {
+    expect gist(send("a", recover(texts(["HI", "HK"])))) == ["read_again 1 2"]
+    reply = write_bytes("a", "\n", 1s)
     expect reply.bytes() == `{"type":"goodbye","reason":"not_a_message"}` + "\n"
     expect reply.is_closed()
   })
