@@ -54,7 +54,8 @@ README.md explains the words that are used here.
   whichever piece joins first. One stray hole in a long run is taken for wear, unless two readings saw
   it.
 - If a piece that stops inside a run would pass a disputed row there, the run's disputed rows are put
-  last. A reading that starts inside that run then has no vote on any of it.
+  last. A reading that starts inside that run then has no vote on any of it. The runs are taken in
+  order, so it may give up the next such run too, if the two adjoin.
 - A piece that's flagged for an open end closes it, and votes against any rows that other pieces have
   beyond it, even blank ones. It never votes past the other end, unless that's open.
 - A flagged piece is only taken to have slipped if 32 changes of row follow the slip, or as many as it

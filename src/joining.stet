@@ -30,17 +30,22 @@ pub spec fn is_made_of(lineup: Lineup, readings: [List<u8>], pieces: [Piece]) ->
 pub fn join(readings: [List<u8>], pieces: [Piece]) -> Joined {
   claim is_made_of(result.lineup, readings, pieces)
 
+  var joined = lay_out(readings, pieces)
+  realigning.realign(edit joined.lineup, readings.size + pieces.size)
+  joined
+}
+
+// Joins the pieces, and leaves each vote where it was cast.
+fn lay_out(readings: [List<u8>], pieces: [Piece]) -> Joined {
+  claim is_made_of(result.lineup, readings, pieces)
+
   // A later piece may supply an earlier one's second place. Others may have joined by way of that
   // one, so the tape is built again without it.
   var barred = Set<Size>()
   loop {
-    var joined = join_all_but(barred, readings, pieces)
+    joined = join_all_but(barred, readings, pieces)
     doubled = joined.located.filter(reading => has_second_place(joined.lineup, reading))
-    if doubled.is_empty() {
-      realigning.realign(edit joined.lineup, readings.size + pieces.size)
-      return joined
-    }
-
+    if doubled.is_empty() { return joined }
     barred.extend(doubled)
   }
 }

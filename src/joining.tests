@@ -1,6 +1,7 @@
 import codec
 import random
 import ./report
+import ./vote { Column }
 import ./worn {
   Seen, SmallReading, TapeKind, blank, numbered_lines, rows_of, tape_of, trace_worn, varied_tape,
 }
@@ -158,6 +159,33 @@ test "worn pieces all join, and each votes on just the part that it reached" (se
   }
 }
 
+// Whether all of a reading's rows lie in one run, which has a row that some reading skipped. That's
+// judged once slips have been moved, as they can change the rows, but before any vote is taken
+// back.
+fn is_inside_disputed_run(readings: [List<u8>], pieces: [Piece], reading: Size) -> Bool {
+  var lineup = lay_out(readings, pieces).lineup
+  realigning.separate_slips(edit lineup)
+  (columns, own) = (lineup.columns[..], lineup.columns_of(reading))
+  rows = List.filled_by(columns.size, at => (columns[at].punched_holes(), loose_holes(columns, at)))
+  rows.any(((model, loose)) => {
+    is_in_run = rows.map(row => ((row.0 ^ model) & ~(row.1 | loose)) == 0)
+    from = is_in_run[..own[0]].find_last_where(it => not it).map(at => at + 1) else 0
+    to = own[0] + (is_in_run[own[0]..].find(false) else (columns.size - own[0]))
+    own[own.size - 1] < to and columns[from..to].any(column => not column.skipped_by.is_empty())
+  })
+}
+
+// The holes of a column that don't end a run: those that are tied, and a stray one that's wear.
+fn loose_holes(columns: [Column], at: Size) -> u8 {
+  holes = columns[at].punched_holes()
+  near = columns[max(at - 8, 0)..min(at + 9, columns.size)].map(column => column.punched_holes())
+  usual =
+    near.first_where(row => (row ^ holes).count_ones() == 1 and near.count(it => it == row) >= 7)
+  is_seen_twice = columns[at].marks.count(mark => mark.row == holes) > 1
+  columns[at].tied_holes()
+    | (if usual is some(row) and not is_seen_twice { row ^ holes } else { 0 })
+}
+
 test "a piece votes from its first row to its last, and further only if it's flagged" (
   full: SmallReading?,
   small: SmallPieces,
@@ -179,6 +207,7 @@ test "a piece votes from its first row to its last, and further only if it's fla
     own = lineup.columns_of(reading)
     if own.is_empty() {
       expect piece.rows.size <= 12 and not lineup.columns.any(column => column.has_vote_of(reading))
+      expect is_inside_disputed_run(readings, pieces, reading)
       continue
     }
 
@@ -187,6 +216,34 @@ test "a piece votes from its first row to its last, and further only if it's fla
     expect lineup.columns.map(column => column.voters().has(reading))
       == List.filled_by(lineup.columns.size, column => from <= column < to)
   }
+}
+
+test "a piece may lose its votes in a run that only forms once a slip has been moved" {
+  readings = [blank(1) + varied_tape(100)]
+  pieces = [
+    Piece { rows: blank(3) + varied_tape(100) + blank(4), to_end: true },
+    Piece { rows: [1, 0, 3, 1, 0, 0], to_end: true },
+    Piece { rows: [1, 0, 0], to_end: true },
+    Piece { rows: blank(1) + varied_tape(100) + blank(2) },
+  ]
+
+  expect join(readings, pieces).lineup.columns_of(3).is_empty()
+  expect is_inside_disputed_run(readings, pieces, 3)
+}
+
+// The drawn test above doesn't excuse this, and would fail on it. It takes about a million draws.
+test "a piece that lies across two adjoining runs of disputed length gives up both" {
+  body = varied_tape(100)
+  pieces = [
+    Piece { rows: [0, 1, 0], to_end: true },
+    Piece { rows: [u8(0), 0, 1, 0] + body + [0, 1, 0, 0], from_start: true },
+    Piece { rows: [u8(0), 1, 1, 0] + body + [0, 0, 1, 1], from_start: true },
+    Piece { rows: [u8(1), 1, 0, 0] + body + [0, 1, 1, 1, 1], from_start: true },
+    Piece { rows: [u8(0)] + body + [1], to_end: true },
+  ]
+
+  expect join([], pieces).lineup.columns_of(0).is_empty()
+  expect not is_inside_disputed_run([], pieces, 0)
 }
 
 // ---- Stutters ----

@@ -74,7 +74,7 @@ fn close_up(edit lineup: Lineup, reading: Size, run: Span) {
 // Readings that each slipped at a different row of one spot are lined up as if they had only
 // changed holes. They then outvote a reading that has the right number of rows, as if they'd all
 // made one slip.
-fn separate_slips(edit lineup: Lineup) {
+pub fn separate_slips(edit lineup: Lineup) {
   claim has_same_rows(old lineup, lineup)
 
   var at = 1
