@@ -2,6 +2,7 @@
 // A passage is a landmark if it occurs as often in the columns as in the reading: usually once, but
 // a tape may be punched several times over. The corridor keeps close to the landmarks, and widens
 // where there are none.
+import ./point { Point }
 import ./span { Span }
 import ./vote { Column }
 
@@ -14,25 +15,6 @@ const few_copies = 6       // More may be just what wear has left of over `max_c
 const sure_after = 8       // A landmark is sure once its route goes on through this many more.
 const min_radius = 8
 const cell_budget = 64_000_000
-
-// A cell of the table: the first `column` columns line up with the first `row` rows.
-pub data Point { column: Size, row: Size }
-
-pub fn Point.offset(self) -> Int { @column - @row }
-
-pub fn Point.plus(self, other: Point) -> Point {
-  Point { column: @column + other.column, row: @row + other.row }
-}
-
-pub fn Point.minus(self, other: Point) -> Point {
-  Point { column: @column - other.column, row: @row - other.row }
-}
-
-// Pairs each further column with a row, until one of them runs out.
-pub fn Point.straight_on(self, column_count: Size, row_count: Size) -> Point {
-  count = min(column_count - @column, row_count - @row)
-  @plus(Point { column: count, row: count })
-}
 
 data Landmark { point: Point, copies: Size = 1 }
 

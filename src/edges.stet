@@ -1,8 +1,8 @@
 // How cheaply a piece can be laid along the tape, at every place at once. This is the table of edit
 // distances, whose cell (i, j) is for a fit that ends after i slots and j rows. It may have
 // billions of cells, so Myers's algorithm fills in 64 at a time, and only its far edges are kept.
-import ./corridor { Point }
 import ./fit { Slot }
+import ./point { Point }
 import ./vote { has_hole }
 
 const tile_size = 64
@@ -33,7 +33,7 @@ pub fn faults(
   // needs. Empty tiles change nothing, and keep the lanes busy at each end.
   padding = List.filled(lanes - 1, Tile.of([]))
   tiles = padding + slots.chunks(tile_size).map(part => Tile.of(part)) + padding
-  var tops = tiles.map(tile => Side { rises: if start is :corner { tile.required } else { 0 } })
+  var tops = tiles.map(tile => Border { rises: if start is :corner { tile.required } else { 0 } })
   var last_slot: List<Int> = [tops.sum(top => top.total())], first_corner = 0
   for band in rows.chunks(lanes * tile_size) {
     var stripes = List<Stripe>()
@@ -65,11 +65,11 @@ pub fn faults(
 
 // One side of a tile: the cells that cost one more than the cell before, and those that cost one
 // less.
-data Side { rises: u64 = 0, falls: u64 = 0 }
+data Border { rises: u64 = 0, falls: u64 = 0 }
 
-fn Side.total(self) -> Int { @rises.count_ones() - @falls.count_ones() }
+fn Border.total(self) -> Int { @rises.count_ones() - @falls.count_ones() }
 
-fn Side.push_cells(self, edit cells: List<Int>, count: Size) {
+fn Border.push_cells(self, edit cells: List<Int>, count: Size) {
   for bit in 0..count {
     cells.push(cells[cells.size - 1] + Int((@rises >> bit) & 1) - Int((@falls >> bit) & 1))
   }
@@ -106,13 +106,13 @@ data Stripe {
   size: Size,
   by_byte: [u64; 256] = [0; 256],  // the rows that are each byte
   by_hole: [u64; 8] = [0; 8],      // the rows that have each hole
-  side: Side,                      // the next tile's left side
+  side: Border,                    // the next tile's left side
   corner: Int,                     // the cost at the top of that
 }
 
 fn Stripe.of(rows: [u8], start: Start, corner: Int) -> Stripe {
   rises = bits_where(rows.size, at => start is :corner or (start is :closed_end and rows[at] != 0))
-  var stripe = Stripe { size: rows.size, side: Side { rises }, corner }
+  var stripe = Stripe { size: rows.size, side: Border { rises }, corner }
   for bit, row in rows { stripe.by_byte[row] |= u64(1) << bit }
   for hole in 0..8 {
     stripe.by_hole[hole] = bits_where(rows.size, at => has_hole(rows[at], hole))
@@ -134,7 +134,7 @@ fn Stripe.rows_matching(self, slot: Slot) -> u64 {
 }
 
 // In each lane, turns a tile's top into its bottom, and its left side into its right.
-fn cross(tiles: [Tile], lead: Size, edit stripes: [Stripe], edit tops: [Side]) {
+fn cross(tiles: [Tile], lead: Size, edit stripes: [Stripe], edit tops: [Border]) {
   var work = Lanes {}
   for lane, stripe in stripes {
     tile = tiles[lead - lane]
@@ -155,8 +155,8 @@ fn cross(tiles: [Tile], lead: Size, edit stripes: [Stripe], edit tops: [Side]) {
 
   work.run()
   for lane, edit stripe in stripes {
-    stripe.side = Side { rises: work.rises[lane], falls: work.falls[lane] }
-    tops[lead - lane] = Side { rises: work.top_rises[lane], falls: work.top_falls[lane] }
+    stripe.side = Border { rises: work.rises[lane], falls: work.falls[lane] }
+    tops[lead - lane] = Border { rises: work.top_rises[lane], falls: work.top_falls[lane] }
   }
 }
 

@@ -60,13 +60,13 @@ pub spec fn skipping_faults(slot: Slot) -> Int {
 }
 
 // How far a fit has got: up to this slot and this row, with so many faults.
-pub spec data Point { slot: Int, row: Int, faults: Int }
-pub spec data Fit { points: List<Point> }
+pub spec data Progress { slot: Int, row: Int, faults: Int }
+pub spec data Fit { points: List<Progress> }
 
 pub spec fn Fit.faults(self) -> Int { @points.last()?.faults else 0 }
 
 // A step puts a row in a slot, adds a row, or skips a slot once the first row is down.
-pub spec fn is_step(slots: [Slot], rows: [u8], from: Point, to: Point) -> Bool {
+pub spec fn is_step(slots: [Slot], rows: [u8], from: Progress, to: Progress) -> Bool {
   faults = to.faults - from.faults
   if not (0 <= from.slot <= to.slot <= slots.size and 0 <= from.row <= to.row <= rows.size) {
     false
@@ -80,7 +80,7 @@ pub spec fn is_step(slots: [Slot], rows: [u8], from: Point, to: Point) -> Bool {
 }
 
 // The points start at any slot, and lay the first `row_count` rows.
-pub spec fn is_path(slots: [Slot], rows: [u8], points: [Point], row_count: Int) -> Bool {
+pub spec fn is_path(slots: [Slot], rows: [u8], points: [Progress], row_count: Int) -> Bool {
   points.size > 0
     and 0 <= points[0].slot <= slots.size
     and points[0].row == 0
@@ -154,7 +154,7 @@ pub proof fn two_copies_are_two_places(versions: [List<Slot>], rows: [u8], one: 
 
 spec fn straight(start: Int, row_count: Int) -> Fit {
   Fit {
-    points: range_list(0, row_count + 1).map(row => Point { slot: start + row, row, faults: 0 }),
+    points: range_list(0, row_count + 1).map(row => Progress { slot: start + row, row, faults: 0 }),
   }
 }
 

@@ -1,13 +1,13 @@
 // The recovery of one tape, in rounds. Each round asks for the stretches in doubt, so that it takes
 // one pass over the tape, and then counts the rereads that came back.
 import ./align
-import ./corridor { Point }
 import ./fit { fits_in_two_places }
 import ./joining
 import ./layout { Layout }
 import ./lineup { Lineup, votes_of }
 import ./piece { Piece }
 import ./placing { Placement }
+import ./point { Point }
 import ./realigning
 import ./slips
 import ./span { Span }
@@ -282,7 +282,7 @@ pub fn Inquiry.end_round(
           placement = slips.allow_for(versions[0], rows, part, place)
         }
 
-        outcome = count(edit @lineup, ids, request, rows, placement)
+        outcome = cast_reread(edit @lineup, ids, request, rows, placement)
         verdicts.push(Verdict { reading: request.reading, outcome })
         for column in request.stretch.doubts {
           has_voted = placement is :fits(_, place) and place.from <= column < place.to
@@ -301,7 +301,7 @@ pub fn Inquiry.end_round(
 }
 
 // Gives a reread its votes, if it has one place. `ids` are the columns that it was placed among.
-fn count(
+fn cast_reread(
   edit lineup: Lineup,
   ids: [Size],
   request: Request,

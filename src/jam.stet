@@ -4,7 +4,8 @@
 //
 // It may be the earlier readings that were cut short, so the two sides are treated alike.
 import ./changes
-import ./corridor { Point }
+import ./corridor
+import ./point { Point }
 import ./reach { Reach, most_worth, reaches, rows_per_fault }
 import ./vote { Column, holes_apart }
 

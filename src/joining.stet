@@ -1,9 +1,9 @@
 // Builds up a tape from its full readings and its pieces.
-import ./corridor { Point }
 import ./layout { OpenEnds }
 import ./lineup { Lineup }
 import ./locating { locate }
 import ./piece { Overlap, Piece }
+import ./point { Point }
 import ./realigning
 
 // The pieces are numbered after the full readings. Of those that aren't in the lineup, some are

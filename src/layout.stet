@@ -1,6 +1,6 @@
 // Where a reading's votes go.
 import ./align { Step }
-import ./corridor { Point }
+import ./point { Point }
 
 // The ends of the tape that no reading has reached.
 pub data OpenEnds { start: Bool = false, end: Bool = false }

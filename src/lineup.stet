@@ -2,8 +2,8 @@
 part proofs/lineup
 
 import ./align
-import ./corridor { Point }
 import ./layout { Layout, OpenEnds }
+import ./point { Point }
 import ./vote { Column, Lead, Mark, Parity, is_blank, is_lone, is_suspect }
 
 pub type Lineup {

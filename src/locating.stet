@@ -1,12 +1,12 @@
 // Decides where on the tape a piece belongs, by its contents alone. Unlike a reread, it may be
 // anywhere, or hang over an end, and any second place rules it out, even one that fits less well.
 import ./changes { Totals, enough }
-import ./corridor { Point }
 import ./edges
 import ./fit { Slot }
 import ./layout { OpenEnds }
 import ./piece { Overlap }
 import ./placing
+import ./point { Point }
 import ./reach { rows_per_fault }
 import ./vote { Column, holes_apart }
 
@@ -18,22 +18,22 @@ pub type Location = fits(Overlap) | ambiguous | no_fit
 
 pub fn locate(columns: [Column], open: OpenEnds, rows: [u8]) -> Location {
   search = Search.of(columns, open, rows)
-  var places = List<Place>()
+  var candidates = List<Candidate>()
 
   // The call's lead only says what to ask about, so it has no bearing on this.
   for slots in placing.versions_of(columns, 1) {
     tape = Tape.of(slots)
     for end in search.likely_ends(tape) {
-      place = search.place_ending(tape, end) else continue
-      if places.any(other => are_apart(columns, rows, other.overlap, place.overlap)) {
+      found = search.candidate_ending(tape, end) else continue
+      if candidates.any(other => are_apart(columns, rows, other.overlap, found.overlap)) {
         return :ambiguous
       }
 
-      places.push(place)
+      candidates.push(found)
     }
   }
 
-  best = places.min_by(place => (place.faults, -place.straight)) else return :no_fit
+  best = candidates.min_by(it => (it.faults, -it.straight)) else return :no_fit
   :fits(best.overlap)
 }
 
@@ -82,8 +82,9 @@ fn Tape.of(version: [Slot]) -> Tape {
 // that went for both, any overlap could be made longer than it is.
 data End { point: Point, faults: Size, is_cheapest: Bool }
 
-// `straight` is how many rows match with no slip, from its two ends inward.
-data Place { overlap: Overlap, faults: Size, straight: Int }
+// A place where the piece fits. `straight` is how many rows match with no slip, from its two ends
+// inward.
+data Candidate { overlap: Overlap, faults: Size, straight: Int }
 
 type Search {
   open: OpenEnds,
@@ -168,7 +169,7 @@ fn Search.start_for(self, tape: Tape, ending: End) -> Point? {
 
 // Where nearly all rows are blank, a piece differs little wherever it's put. So its changes have to
 // lie across from the tape's. A rough test of that comes first, since finding the start is slow.
-fn Search.place_ending(self, tape: Tape, ending: End) -> Place? {
+fn Search.candidate_ending(self, tape: Tape, ending: End) -> Candidate? {
   (end, faults) = (ending.point, ending.faults)
   (earliest, latest) = (end.offset() - faults - tape.optional, end.offset() + faults)
   if @totals.shared(tape.totals, end.row, earliest, latest, faults) < enough { return none }
@@ -181,7 +182,7 @@ fn Search.place_ending(self, tape: Tape, ending: End) -> Place? {
   // Rows that hang over this version may still lie along columns that it lacks.
   (first, last) = (tape.in_columns(start, :start), tape.in_columns(end, :end))
   earlier = min(first.column, first.row)
-  Place {
+  Candidate {
     overlap: Overlap {
       start: Point { column: first.column - earlier, row: first.row - earlier },
       end: last.straight_on(@voted.size, @rows.size),
@@ -191,27 +192,28 @@ fn Search.place_ending(self, tape: Tape, ending: End) -> Place? {
   }
 }
 
-type Side = start | end
+// One of an overlap's two ends.
+type Tip = start | end
 
-fn Tape.in_columns(self, point: Point, side: Side) -> Point {
-  is_after_slot = point.column == @slots.size or (side is :end and point.column > 0)
+fn Tape.in_columns(self, point: Point, tip: Tip) -> Point {
+  is_after_slot = point.column == @slots.size or (tip is :end and point.column > 0)
   column = if is_after_slot { @column_of[point.column - 1] + 1 } else { @column_of[point.column] }
   Point { column, row: point.row }
 }
 
 // Chooses among points where a fit starts, or ends, at the same cost. A row with one hole wrong
 // belongs where it lies, but a stutter mustn't be spread over rows that the piece never reached.
-fn Search.straightest(self, tape: Tape, points: [Point], side: Side) -> Point {
+fn Search.straightest(self, tape: Tape, points: [Point], tip: Tip) -> Point {
   points.max_by(point => {
-    straight = @straight_rows(tape.in_columns(point, side), side)
-    outward = (point.column + point.row) * (if side is :end { 1 } else { -1 })
+    straight = @straight_rows(tape.in_columns(point, tip), tip)
+    outward = (point.column + point.row) * (if tip is :end { 1 } else { -1 })
     (straight, if straight == 0 { outward } else { -outward })
   }) else panic("there's a point")
 }
 
-// How many rows match the tape as it's voted, give or take a hole, from this side of an overlap.
-fn Search.straight_rows(self, from: Point, side: Side) -> Int {
-  step = if side is :start { 1 } else { -1 }
+// How many rows match the tape as it's voted, give or take a hole, from this tip of an overlap.
+fn Search.straight_rows(self, from: Point, tip: Tip) -> Int {
+  step = if tip is :start { 1 } else { -1 }
   var column = from.column + min(step, 0), at = from.row + min(step, 0), count = 0
   while count < max_straight and @rows.get(at) is some(row) and @voted.get(column) is some(voted) {
     column += step

@@ -1,9 +1,9 @@
 // A reading of only part of a tape, and how it's laid along the columns once its place is known.
 import ./align { Step }
-import ./corridor { Point }
 import ./jam
 import ./layout { Layout, OpenEnds }
-import ./stutters { Row }
+import ./point { Point }
+import ./stutters { Pattern }
 import ./vote { Column }
 
 // A flag says that the piece reached that end of the tape.
@@ -56,7 +56,7 @@ fn Piece.without_stutters(
   open: OpenEnds,
   found: Overlap,
 ) -> (Overlap, List<Step>) {
-  (tape, rows) = (columns.map(column => Row.voted(column)), @rows.map(row => Row.seen(row)))
+  (tape, rows) = (columns.map(column => Pattern.voted(column)), @rows.map(row => Pattern.seen(row)))
   var overlap = found, steps = found.steps(columns, @rows)
   if open.end or not @to_end {
     overlap.end = stutters.overlap_end(tape, rows, steps, found.end, open.end)

@@ -3,7 +3,7 @@
 part proofs/placing
 
 import ./fit {
-  Fit, Guess, Point, Presence, Slot, fits_in_two_places, is_best, is_fit, is_path, is_pinned,
+  Fit, Guess, Presence, Progress, Slot, fits_in_two_places, is_best, is_fit, is_path, is_pinned,
   is_step, is_version, pairing_faults, skipping_faults, stands_for,
 }
 import ./layout { OpenEnds }

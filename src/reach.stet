@@ -1,6 +1,6 @@
 // Quick matching of two lists of rows, from their starts. A fault is a row that's changed, dropped
 // or added.
-import ./corridor { Point }
+import ./point { Point }
 
 pub const rows_per_fault = 8  // Faults that come closer than this aren't wear.
 

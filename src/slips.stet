@@ -2,9 +2,9 @@
 // shows nowhere else, and the best fit may well hide it: where lines are much alike, it's cheaper
 // to lay the rows beyond the slip along the wrong ones. So here a slip costs the same however long
 // it is.
-import ./corridor { Point }
 import ./fit { Slot }
 import ./placing { Placement, pairing_cost, skipping_cost }
+import ./point { Point }
 import ./span { Span }
 
 pub const max_slip = 150  // No slip of up to this many rows may go unnoticed.

@@ -5,7 +5,7 @@
 // At an open end it may be an earlier piece that stuttered, so the two sides are treated alike.
 import ./align { Step }
 import ./changes
-import ./corridor { Point }
+import ./point { Point }
 import ./span { Span }
 import ./vote { Column, holes_apart }
 
@@ -15,7 +15,7 @@ const min_tail = 512   // Among like lines, rows may agree with the wrong copy f
 const unreachable = 1 << 60
 
 // A row of the piece, or a column of the tape.
-pub type Row {
+pub type Pattern {
   holes: u8,
   unsure_holes: u8 = 0,
   is_confirmed: Bool = false,  // Two readings saw just these holes.
@@ -23,11 +23,11 @@ pub type Row {
   is_voted_out: Bool = false,
 }
 
-pub fn Row.seen(holes: u8) -> Row { Row { holes } }
+pub fn Pattern.seen(holes: u8) -> Pattern { Pattern { holes } }
 
-pub fn Row.voted(column: Column) -> Row {
+pub fn Pattern.voted(column: Column) -> Pattern {
   holes = column.punched_holes()
-  Row {
+  Pattern {
     holes,
     unsure_holes: column.tied_holes(),
     is_confirmed: column.marks.count(mark => mark.row == holes) > 1,
@@ -36,12 +36,18 @@ pub fn Row.voted(column: Column) -> Row {
   }
 }
 
-fn Row.is_like(self, other: Row) -> Bool {
+fn Pattern.is_like(self, other: Pattern) -> Bool {
   ((@holes ^ other.holes) & ~(@unsure_holes | other.unsure_holes)) == 0
 }
 
 // Where the overlap really ends, given the steps that lead to `end`.
-pub fn overlap_end(tape: [Row], piece: [Row], steps: [Step], end: Point, is_open: Bool) -> Point {
+pub fn overlap_end(
+  tape: [Pattern],
+  piece: [Pattern],
+  steps: [Step],
+  end: Point,
+  is_open: Bool,
+) -> Point {
   (tape_run, piece_run) = (last_run(tape), last_run(piece))
 
   // Go back to where the two surely agree. Disputed rows that the piece skips play no part.
@@ -67,9 +73,9 @@ pub fn overlap_end(tape: [Row], piece: [Row], steps: [Step], end: Point, is_open
     if not tape[at].is_voted_out { column_of.push(at) }
   }
 
-  var columns = Side.of(column_of.map(at => tape[at]), may_have_jammed: is_open)
+  var columns = Tail.of(column_of.map(at => tape[at]), may_have_jammed: is_open)
   if not is_open and end.column < tape.size { columns.may_run_out = false }
-  rows = Side.of(piece[from.row..], may_have_jammed: true)
+  rows = Tail.of(piece[from.row..], may_have_jammed: true)
   found = endings(columns, rows)
   best = found.min_by(it => (it.cost, it.point != so_far, -(it.point.column + it.point.row)))
     else return end
@@ -88,7 +94,7 @@ pub fn overlap_end(tape: [Row], piece: [Row], steps: [Step], end: Point, is_open
 
 // The run of like rows around each of these columns.
 pub fn runs_around(columns: [Column], places: [Int]) -> List<Span> {
-  rows = without_strays(columns.map(column => Row.voted(column)))
+  rows = without_strays(columns.map(column => Pattern.voted(column)))
   places.map(at => Span {
     from: last_run(rows[..at + 1]),
     to: rows[at..].find_where(row => not row.is_like(rows[at])).map(count => at + count)
@@ -97,44 +103,44 @@ pub fn runs_around(columns: [Column], places: [Int]) -> List<Span> {
 }
 
 // Where the run of like rows that these end with starts.
-fn last_run(rows: [Row]) -> Size {
+fn last_run(rows: [Pattern]) -> Size {
   rows.find_last_where(row => not row.is_like(rows[rows.size - 1])).map(at => at + 1) else 0
 }
 
 // The last rows of the tape or the piece, and what it costs if the other side lacks each one: as
-// the first of a slip, and after the row before. A long side is cut short, and then can only run
+// the first of a slip, and after the row before. A long tail is cut short, and then can only run
 // out if that was in its last run.
-data Side { rows: List<Row>, opening: List<Int>, going_on: List<Int>, may_run_out: Bool }
+data Tail { rows: List<Pattern>, opening: List<Int>, going_on: List<Int>, may_run_out: Bool }
 
-fn Side.of(all: [Row], may_have_jammed: Bool) -> Side {
+fn Tail.of(all: [Pattern], may_have_jammed: Bool) -> Tail {
   calm = without_strays(all)
   run = last_run(calm)
-  var side = Side {
+  var tail = Tail {
     rows: calm.first_items(2 * max_tail),
     opening: [],
     going_on: [],
     may_run_out: run < 2 * max_tail,
   }.steady()
 
-  for at in 1..side.rows.size {
+  for at in 1..tail.rows.size {
     if at > run and may_have_jammed {
-      (side.opening[at], side.going_on[at]) = (0, 0)
+      (tail.opening[at], tail.going_on[at]) = (0, 0)
     } else if calm[at].is_like(calm[at - 1]) {
-      side.going_on[at] = 1
+      tail.going_on[at] = 1
     }
   }
 
-  side
+  tail
 }
 
-// The same side, if the reader never stutters.
-fn Side.steady(self) -> Side {
+// The same tail, if the reader never stutters.
+fn Tail.steady(self) -> Tail {
   costs = List.filled(@rows.size, fault)
-  Side { ..self, opening: costs, going_on: costs }
+  Tail { ..self, opening: costs, going_on: costs }
 }
 
 // One odd hole in a long run is taken for wear, unless two readings saw it.
-fn without_strays(rows: [Row]) -> List<Row> {
+fn without_strays(rows: [Pattern]) -> List<Pattern> {
   var calm = copy rows
   for at, row in rows {
     if row.is_confirmed { continue }
@@ -146,7 +152,7 @@ fn without_strays(rows: [Row]) -> List<Row> {
         holes_apart(it.holes, row.holes) == 1 and near.count(other => other.holes == it.holes) >= 7
       }) else continue
 
-      calm[at] = Row { holes: usual.holes, unsure_holes: usual.holes ^ row.holes }
+      calm[at] = Pattern { holes: usual.holes, unsure_holes: usual.holes ^ row.holes }
     }
   }
 
@@ -156,7 +162,7 @@ fn without_strays(rows: [Row]) -> List<Row> {
 data Ending { point: Point, cost: Int }
 
 // The least cost of each way for one side to run out. This is Gotoh's algorithm.
-fn endings(tape: Side, piece: Side) -> List<Ending> {
+fn endings(tape: Tail, piece: Tail) -> List<Ending> {
   var best = List.filled(piece.rows.size + 1, unreachable), skipping = copy best
   var found = List<Ending>()
   for i in 0..=tape.rows.size {

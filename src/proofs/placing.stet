@@ -23,13 +23,13 @@ spec fn is_table(table: [List<u16>], slots: [Slot], rows: [u8]) -> Bool {
 }
 
 // A path that costs just what the table says. `slots` begins at `offset` on the tape.
-spec fn traced(slots: [Slot], rows: [u8], offset: Int, slot: Int, row: Int) -> [Point] {
+spec fn traced(slots: [Slot], rows: [u8], offset: Int, slot: Int, row: Int) -> [Progress] {
   require 0 <= slot <= slots.size, 0 <= row <= rows.size
   decreases slot + row
   claim result.size > 0
 
   faults = least(slots, rows, slot, row)
-  end = Point { slot: offset + slot, row, faults }
+  end = Progress { slot: offset + slot, row, faults }
   if row == 0 { return [end] }
   if faults == least(slots, rows, slot, row - 1) + 1 or slot == 0 {
     traced(slots, rows, offset, slot, row - 1) + [end]
@@ -60,7 +60,7 @@ proof fn table_is_reached(
   spec points = traced(window, rows, offset, slot, row)
   claim is_path(slots, rows, points, row)
   claim points[points.size - 1]
-    == Point { slot: offset + slot, row, faults: least(window, rows, slot, row) }
+    == Progress { slot: offset + slot, row, faults: least(window, rows, slot, row) }
 
   if row > 0 {
     table_is_reached(slots, window, rows, offset, slot, row - 1)
