@@ -1,4 +1,5 @@
 // Changes from one row to the next. They're what tells one place on a tape from another.
+import ./runs
 
 // It takes this many to place a piece.
 pub const enough = 32
@@ -12,37 +13,34 @@ pub fn count(rows: [u8]) -> Size {
   changes
 }
 
-// A stray is one odd row in a run.
+// Running counts of some rows' changes, and of their odd rows, which runs.stet defines.
 pub type Totals {
-  changes: List<Int> = [0],  // how many there are up to each row
-  strays: List<Int> = [0],   // likewise
-  firm: List<Size> = [],     // the rows that differ from the one before, where neither is a stray
+  changes: List<Int> = [0],   // how many there are up to each row
+  odd_rows: List<Int> = [0],  // likewise
+  firm: List<Size> = [],      // the rows that differ from the one before, where neither is odd
 }
 
 pub fn Totals.of(rows: [u8]) -> Totals {
-  var totals = Totals {}, follows_stray = false
+  var totals = Totals {}, follows_odd = false
   for at in 1..rows.size {
-    before = rows[at - 1]
-    is_change = rows[at] != before
-    is_stray = is_change
-      and rows.get(at + 1) == before
-      and rows[max(at - 4, 0)..].first_items(9).count(row => row == before) >= 6
+    is_change = rows[at] != rows[at - 1]
+    is_odd = runs.is_odd_row(rows, at)
     totals.changes.push(totals.changes[at - 1] + Int(is_change))
-    totals.strays.push(totals.strays[at - 1] + Int(is_stray))
-    if is_change and not is_stray and not follows_stray { totals.firm.push(at) }
-    follows_stray = is_stray
+    totals.odd_rows.push(totals.odd_rows[at - 1] + Int(is_odd))
+    if is_change and not is_odd and not follows_odd { totals.firm.push(at) }
+    follows_odd = is_odd
   }
 
   totals
 }
 
-// The changes among these rows that count for a fit with so many faults. Strays that may be those
+// The changes among these rows that count for a fit with so many faults. Odd rows that may be those
 // very faults don't, or a long worn leader would fit a long worn trailer. There are no changes
 // beyond the ends.
 pub fn Totals.between(self, from: Int, to: Int, faults: Int) -> Int {
   (first, last) = (max(from, 0), min(to, @changes.size) - 1)
   if last <= first { return 0 }
-  @changes[last] - @changes[first] - 2 * min(@strays[last] - @strays[first], faults)
+  @changes[last] - @changes[first] - 2 * min(@odd_rows[last] - @odd_rows[first], faults)
 }
 
 // The same for the first rows, less those that have no change of `other` across from them. That

@@ -7,6 +7,7 @@ import ./changes
 import ./corridor
 import ./point { Point }
 import ./reach { Reach, most_worth, reaches, rows_per_fault }
+import ./runs
 import ./vote { Column, holes_apart }
 
 const stride = 16      // How many faults to look past, before moving on.
@@ -69,8 +70,7 @@ pub fn piece_stop(draft: [u8], rows: [u8]) -> Point {
 fn past_run(rows: [u8], stop: Size) -> Size {
   to = min(stop + run_slack, rows.size)
   around = rows[max(stop - rows_per_fault, 0)..to]
-  is_worn_run = around.chunks_by(row => row).size <= 3 + around.size / 4
-  if is_worn_run { to } else { stop }
+  if runs.may_be_worn_run(around) { to } else { stop }
 }
 
 // Returns none unless one side was cut short.

@@ -3,7 +3,8 @@ import ./align { Step }
 import ./jam
 import ./layout { Layout, OpenEnds }
 import ./point { Point }
-import ./stutters { Pattern }
+import ./runs { Pattern }
+import ./stutters
 import ./vote { Column }
 
 // A flag says that the piece reached that end of the tape.

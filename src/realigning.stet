@@ -1,9 +1,9 @@
 // Readings are lined up one at a time, so a later one can show that an earlier one's votes are in
 // the wrong columns. This moves them.
 import ./lineup { Lineup, has_same_rows }
+import ./runs
 import ./slips { max_slip }
 import ./span { Span }
-import ./stutters
 
 // The readings from `first_reread` on are rereads.
 pub fn realign(edit lineup: Lineup, first_reread: Size) {
@@ -16,7 +16,7 @@ pub fn realign(edit lineup: Lineup, first_reread: Size) {
     )
     .filter_map(piece => lineup.columns.find_last_where(column => column.has_vote_of(piece)))
   if stops.is_empty() { return }
-  for run in stutters.runs_around(lineup.columns, stops.sorted()) {
+  for run in runs.around(lineup.columns, stops.sorted()) {
     keep_off_length(edit lineup, run, first_reread)
   }
 }

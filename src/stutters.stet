@@ -6,39 +6,12 @@
 import ./align { Step }
 import ./changes
 import ./point { Point }
-import ./span { Span }
-import ./vote { Column, holes_apart }
+import ./runs { Pattern }
 
 const fault = 150      // What a fault costs, where each further row of a stutter costs 1.
 const max_tail = 2048  // How far back to look, before the run that a side ends with.
 const min_tail = 512   // Among like lines, rows may agree with the wrong copy for a while.
 const unreachable = 1 << 60
-
-// A row of the piece, or a column of the tape.
-pub type Pattern {
-  holes: u8,
-  unsure_holes: u8 = 0,
-  is_confirmed: Bool = false,  // Two readings saw just these holes.
-  is_disputed: Bool = false,
-  is_voted_out: Bool = false,
-}
-
-pub fn Pattern.seen(holes: u8) -> Pattern { Pattern { holes } }
-
-pub fn Pattern.voted(column: Column) -> Pattern {
-  holes = column.punched_holes()
-  Pattern {
-    holes,
-    unsure_holes: column.tied_holes(),
-    is_confirmed: column.marks.count(mark => mark.row == holes) > 1,
-    is_disputed: not column.skipped_by.is_empty(),
-    is_voted_out: column.presence().is_lost(),
-  }
-}
-
-fn Pattern.is_like(self, other: Pattern) -> Bool {
-  ((@holes ^ other.holes) & ~(@unsure_holes | other.unsure_holes)) == 0
-}
 
 // Where the overlap really ends, given the steps that lead to `end`.
 pub fn overlap_end(
@@ -48,7 +21,7 @@ pub fn overlap_end(
   end: Point,
   is_open: Bool,
 ) -> Point {
-  (tape_run, piece_run) = (last_run(tape), last_run(piece))
+  (tape_run, piece_run) = (runs.start_of_last(tape), runs.start_of_last(piece))
 
   // Go back to where the two surely agree. Disputed rows that the piece skips play no part.
   var from = end, column_of = List<Size>(), agreed = 0, has_faults = false
@@ -92,29 +65,14 @@ pub fn overlap_end(
   }
 }
 
-// The run of like rows around each of these columns.
-pub fn runs_around(columns: [Column], places: [Int]) -> List<Span> {
-  rows = without_strays(columns.map(column => Pattern.voted(column)))
-  places.map(at => Span {
-    from: last_run(rows[..at + 1]),
-    to: rows[at..].find_where(row => not row.is_like(rows[at])).map(count => at + count)
-      else rows.size,
-  })
-}
-
-// Where the run of like rows that these end with starts.
-fn last_run(rows: [Pattern]) -> Size {
-  rows.find_last_where(row => not row.is_like(rows[rows.size - 1])).map(at => at + 1) else 0
-}
-
 // The last rows of the tape or the piece, and what it costs if the other side lacks each one: as
 // the first of a slip, and after the row before. A long tail is cut short, and then can only run
 // out if that was in its last run.
 data Tail { rows: List<Pattern>, opening: List<Int>, going_on: List<Int>, may_run_out: Bool }
 
 fn Tail.of(all: [Pattern], may_have_jammed: Bool) -> Tail {
-  calm = without_strays(all)
-  run = last_run(calm)
+  calm = runs.without_stray_holes(all)
+  run = runs.start_of_last(calm)
   var tail = Tail {
     rows: calm.first_items(2 * max_tail),
     opening: [],
@@ -137,26 +95,6 @@ fn Tail.of(all: [Pattern], may_have_jammed: Bool) -> Tail {
 fn Tail.steady(self) -> Tail {
   costs = List.filled(@rows.size, fault)
   Tail { ..self, opening: costs, going_on: costs }
-}
-
-// One odd hole in a long run is taken for wear, unless two readings saw it.
-fn without_strays(rows: [Pattern]) -> List<Pattern> {
-  var calm = copy rows
-  for at, row in rows {
-    if row.is_confirmed { continue }
-
-    // The run has to go on after it, if any rows do.
-    for ahead in [5, 9] {
-      near = rows.first_items(max(at + ahead, 9)).last_items(9)
-      usual = near.first_where(it => {
-        holes_apart(it.holes, row.holes) == 1 and near.count(other => other.holes == it.holes) >= 7
-      }) else continue
-
-      calm[at] = Pattern { holes: usual.holes, unsure_holes: usual.holes ^ row.holes }
-    }
-  }
-
-  calm
 }
 
 data Ending { point: Point, cost: Int }
