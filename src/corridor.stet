@@ -2,6 +2,7 @@
 // A passage is a landmark if it occurs as often in the columns as in the reading: usually once, but
 // a tape may be punched several times over. The corridor keeps close to the landmarks, and widens
 // where there are none.
+import ./drafts
 import ./point { Point }
 import ./span { Span }
 import ./vote { Column }
@@ -27,15 +28,9 @@ fn Landmark.worth(self) -> Int {
 // For each count of columns, from none to all, returns the counts of rows that are worth trying.
 // Neither end of these spans ever moves back, and they hold a path from corner to corner.
 pub fn find(columns: [Column], rows: [u8]) -> List<Span> {
-  var draft = List<u8>(), column_of = List<Size>()
-  for at, column in columns {
-    if column.presence().is_lost() { continue }
-    draft.push(column.punched_holes())
-    column_of.push(at)
-  }
-
-  var found = landmarks(draft, rows)
-  for edit landmark in found { landmark.point.column = column_of[landmark.point.column] }
+  draft = drafts.as_voted(columns)
+  var found = landmarks(draft.rows, rows)
+  for edit landmark in found { landmark.point = draft.start_in_columns(landmark.point) }
   route = best_route(found, Point { column: columns.size, row: rows.size })
   max_radius = max(cell_budget / (2 * (columns.size + rows.size + 1)), min_radius)
 

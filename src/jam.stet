@@ -5,6 +5,7 @@
 // It may be the earlier readings that were cut short, so the two sides are treated alike.
 import ./changes
 import ./corridor
+import ./drafts
 import ./point { Point }
 import ./reach { Reach, most_worth, reaches, rows_per_fault }
 import ./runs
@@ -22,21 +23,18 @@ const start = Point { column: 0, row: 0 }
 pub fn shared_part(columns: [Column], rows: [u8]) -> Point {
   if columns.is_empty() or rows.is_empty() { return start }
 
-  // Past the last row that won its vote, the losers may be the only readings that got so far.
-  last_kept = columns.find_last_where(column => not column.presence().is_lost()) else 0
-  var draft = List<u8>(), column_of = List<Size>()
-  for at, column in columns {
-    if at < last_kept and column.presence().is_lost() { continue }
-    draft.push(column.punched_holes())
-    column_of.push(at)
-  }
+  draft = drafts.with_last_losers(columns)
 
   // Where rows nearly repeat, a slip can pass for wear. Landmarks see through that, but are slow to
   // find, so they only give a second opinion.
   whole = Point { column: columns.size, row: rows.size }
-  if find_stop(draft, rows, start) is none { return whole }
-  stop = find_stop(draft, rows, corridor.last_sure_landmark(draft, rows)) else return whole
-  Point { column: column_of[past_run(draft, stop.column) - 1] + 1, row: past_run(rows, stop.row) }
+  if find_stop(draft.rows, rows, start) is none { return whole }
+  landmark = corridor.last_sure_landmark(draft.rows, rows)
+  stop = find_stop(draft.rows, rows, landmark) else return whole
+  draft.end_in_columns(Point {
+    column: past_run(draft.rows, stop.column),
+    row: past_run(rows, stop.row),
+  })
 }
 
 // How far a piece and the tape go on together, from an end that both reached. Unlike a full

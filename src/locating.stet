@@ -1,6 +1,7 @@
 // Decides where on the tape a piece belongs, by its contents alone. Unlike a reread, it may be
 // anywhere, or hang over an end, and any second place rules it out, even one that fits less well.
 import ./changes { Totals, enough }
+import ./drafts { Draft }
 import ./edges
 import ./fit { Slot }
 import ./layout { OpenEnds }
@@ -8,6 +9,7 @@ import ./piece { Overlap }
 import ./placing
 import ./point { Point }
 import ./reach { rows_per_fault }
+import ./span { Span }
 import ./vote { Column, holes_apart }
 
 const max_straight = 512  // A longer match says no more about where a fit ends.
@@ -56,24 +58,15 @@ fn columns_by_row(columns: [Column], rows: [u8], overlap: Overlap) -> List<Size?
 }
 
 // One version of the tape, without the rows that it lacks.
-data Tape {
-  slots: List<Slot>,
-  backward: List<Slot>,
-  column_of: List<Size>,
-  totals: Totals,
-  optional: Size,
-}
+data Tape { draft: Draft<Slot>, backward: List<Slot>, totals: Totals, optional: Size }
 
 fn Tape.of(version: [Slot]) -> Tape {
-  column_of =
-    List.filled_by(version.size, at => Size(at)).filter(at => version[at].presence is not :absent)
-  slots = column_of.map(at => version[at])
+  draft = drafts.of_version(version, Span { from: 0, to: version.size })
   Tape {
-    slots,
-    backward: slots.reversed(),
-    column_of,
-    totals: Totals.of(slots.map(slot => slot.holes)),
-    optional: slots.count(slot => slot.presence is :optional),
+    backward: draft.rows.reversed(),
+    totals: Totals.of(draft.rows.map(slot => slot.holes)),
+    optional: draft.rows.count(slot => slot.presence is :optional),
+    draft,
   }
 }
 
@@ -104,11 +97,12 @@ fn Search.of(columns: [Column], open: OpenEnds, rows: [u8]) -> Search {
 
 // The ends that pass a quick look, and have fewer faults than any neighbor that does.
 fn Search.likely_ends(self, tape: Tape) -> List<End> {
-  limit = min(tape.slots.size, @rows.size) / rows_per_fault
+  slots = tape.draft.rows[..]
+  limit = min(slots.size, @rows.size) / rows_per_fault
   start: edges.Start = if @open.start { :open_end } else { :closed_end }
-  all = edges.faults(tape.slots, @rows, start, @open.end, limit)
+  all = edges.faults(slots, @rows, start, @open.end, limit)
   costs = List.filled_by(all.size, number => {
-    end = edges.cell(number, tape.slots.size, @rows.size)
+    end = edges.cell(number, slots.size, @rows.size)
     if @may_end(tape, end, all[number]) { all[number] } else { limit + 1 }
   })
 
@@ -120,7 +114,7 @@ fn Search.likely_ends(self, tape: Tape) -> List<End> {
     if faults > limit or costs[before..after].min() != faults { continue }
 
     is_cheapest = all[before..after].min() == faults
-    points = List.filled_by(level.size, at => edges.cell(from + at, tape.slots.size, @rows.size))
+    points = List.filled_by(level.size, at => edges.cell(from + at, slots.size, @rows.size))
     ends.push(End { point: @straightest(tape, points, :end), faults, is_cheapest })
 
     // Where a few rows repeat over and over, ends that tie may belong to different places.
@@ -196,9 +190,10 @@ fn Search.candidate_ending(self, tape: Tape, ending: End) -> Candidate? {
 type Tip = start | end
 
 fn Tape.in_columns(self, point: Point, tip: Tip) -> Point {
-  is_after_slot = point.column == @slots.size or (tip is :end and point.column > 0)
-  column = if is_after_slot { @column_of[point.column - 1] + 1 } else { @column_of[point.column] }
-  Point { column, row: point.row }
+  match tip {
+    :start => @draft.start_in_columns(point)
+    :end => @draft.end_in_columns(point)
+  }
 }
 
 // Chooses among points where a fit starts, or ends, at the same cost. A row with one hole wrong

@@ -1,5 +1,6 @@
 // A reading of only part of a tape, and how it's laid along the columns once its place is known.
 import ./align { Step }
+import ./drafts
 import ./jam
 import ./layout { Layout, OpenEnds }
 import ./point { Point }
@@ -27,24 +28,15 @@ pub fn Piece.is_anchored(self, open: OpenEnds) -> Bool {
 
 // Follows the piece from the end that it's flagged for.
 pub fn Piece.anchored_overlap(self, columns: [Column]) -> Overlap {
-  // Beyond the rows that won their votes, the losers may be the only readings that got so far.
-  first_kept = columns.find_where(column => not column.presence().is_lost()) else 0
-  last_kept = columns.find_last_where(column => not column.presence().is_lost()) else 0
-  column_of = List
-    .filled_by(columns.size, at => Size(at))
-    .filter(at => not (first_kept < at < last_kept and columns[at].presence().is_lost()))
-  draft = column_of.map(at => columns[at].punched_holes())
-
+  draft = drafts.with_outer_losers(columns)
   if @from_start {
-    stop = jam.piece_stop(draft, @rows)
-    Overlap {
-      start: Point { column: 0, row: 0 },
-      end: Point { column: column_of[stop.column - 1] + 1, row: stop.row },
-    }
+    stop = jam.piece_stop(draft.rows, @rows)
+    Overlap { start: Point { column: 0, row: 0 }, end: draft.end_in_columns(stop) }
   } else {
-    stop = jam.piece_stop(draft.reversed(), @rows.reversed())
+    back = jam.piece_stop(draft.rows.reversed(), @rows.reversed())
+    stop = Point { column: draft.rows.size, row: @rows.size }.minus(back)
     Overlap {
-      start: Point { column: column_of[draft.size - stop.column], row: @rows.size - stop.row },
+      start: draft.start_in_columns(stop),
       end: Point { column: columns.size, row: @rows.size },
     }
   }

@@ -2,6 +2,7 @@
 // shows nowhere else, and the best fit may well hide it: where lines are much alike, it's cheaper
 // to lay the rows beyond the slip along the wrong ones. So here a slip costs the same however long
 // it is.
+import ./drafts
 import ./fit { Slot }
 import ./placing { Placement, pairing_cost, skipping_cost }
 import ./point { Point }
@@ -17,10 +18,8 @@ const min_leg = 32  // Fewer sure rows than this may be just a phrase that the t
 // so the reread either votes right across a slip, or leaves the rows beside it in doubt.
 pub fn allow_for(tape: [Slot], rows: [u8], part: Span, place: Span) -> Placement {
   near = placing.near_to(tape, place, rows.size - part.size() + max_slip)
-  column_of = List
-    .filled_by(near.size(), at => Size(near.from + at))
-    .filter(at => tape[at].presence is not :absent)
-  slots = column_of.map(at => tape[at])
+  draft = drafts.of_version(tape, near)
+  slots = draft.rows[..]
   legs = legs_of(slots, rows)
 
   // At an end of the tape, no reread could be surer.
@@ -34,7 +33,7 @@ pub fn allow_for(tape: [Slot], rows: [u8], part: Span, place: Span) -> Placement
     edge = sure.first() else return :ambiguous
     spare = rows_to_give_up(slots[..edge.column].reversed(), rows[..edge.row].reversed())
     first = sure.get(spare) else return :ambiguous
-    start = Point { column: column_of[first.column], row: first.row }
+    start = draft.start_in_columns(first)
   }
 
   var end = Point { column: place.to, row: part.to }
@@ -42,7 +41,7 @@ pub fn allow_for(tape: [Slot], rows: [u8], part: Span, place: Span) -> Placement
     edge = sure.last() else return :ambiguous
     spare = rows_to_give_up(slots[edge.column + 1..], rows[edge.row + 1..])
     last = sure.get(sure.size - 1 - spare) else return :ambiguous
-    end = Point { column: column_of[last.column] + 1, row: last.row + 1 }
+    end = draft.end_in_columns(last.plus(Point { column: 1, row: 1 }))
   }
 
   if start.column >= end.column or start.row >= end.row { return :ambiguous }

@@ -29,12 +29,12 @@ pub fn covering(columns: [Column], doubts: [Doubt]) -> List<Stretch> {
   claim every stretch in result { has_a_doubt(stretch, doubts) }
   claim every doubt in doubts { is_covered(doubt, result) }
 
-  draft = columns.map(column => column.punched_holes())
+  holes = columns.map(column => column.punched_holes())
   var stretches = List<Stretch>()
   for doubt in doubts {
     // The one reading that passed a row may have slipped there, so the context starts beyond that.
     clearance = if columns[doubt.column].has_one_voter() { max_slip } else { 0 }
-    around = with_context(draft, doubt, clearance)
+    around = with_context(holes, doubt, clearance)
     if edit stretches.last() is some(last)
         and around.from <= last.columns.to
         and doubt.column - last.doubts[0] < max_core {
@@ -54,7 +54,7 @@ pub fn covering(columns: [Column], doubts: [Doubt]) -> List<Stretch> {
 
 // Context is measured in changes from one row to the next, since only a reread that sees both ends
 // of a run can tell its length. Each miss doubles it, to get clear of a repeated passage.
-fn with_context(draft: [u8], doubt: Doubt, clearance: Size) -> Span {
+fn with_context(holes: [u8], doubt: Doubt, clearance: Size) -> Span {
   claim result.from <= doubt.column < result.to
 
   wanted = first_context << min(doubt.misses, 6)
@@ -62,13 +62,13 @@ fn with_context(draft: [u8], doubt: Doubt, clearance: Size) -> Span {
   var from = doubt.column, changes = 0
   while from > 0 and changes < wanted and doubt.column - from < max_context {
     from -= 1
-    if doubt.column - from > clearance and draft[from] != draft[from + 1] { changes += 1 }
+    if doubt.column - from > clearance and holes[from] != holes[from + 1] { changes += 1 }
   }
 
   var to = doubt.column + 1
   changes = 0
-  while to < draft.size and changes < wanted and to - doubt.column <= max_context {
-    if to - doubt.column > clearance and draft[to] != draft[to - 1] { changes += 1 }
+  while to < holes.size and changes < wanted and to - doubt.column <= max_context {
+    if to - doubt.column > clearance and holes[to] != holes[to - 1] { changes += 1 }
     to += 1
   }
 

@@ -5,6 +5,7 @@
 // At an open end it may be an earlier piece that stuttered, so the two sides are treated alike.
 import ./align { Step }
 import ./changes
+import ./drafts
 import ./point { Point }
 import ./runs { Pattern }
 
@@ -24,14 +25,14 @@ pub fn overlap_end(
   (tape_run, piece_run) = (runs.start_of_last(tape), runs.start_of_last(piece))
 
   // Go back to where the two surely agree. Disputed rows that the piece skips play no part.
-  var from = end, column_of = List<Size>(), agreed = 0, has_faults = false
+  var from = end, is_skipped = List<Bool>(), agreed = 0, has_faults = false
   for step in reverse steps {
     back = min(min(end.column, tape_run) - from.column, min(end.row, piece_run) - from.row)
     if (agreed >= changes.enough and back >= min_tail) or back >= max_tail { break }
     if step is not :extra { from.column -= 1 }
     if step is not :skipped { from.row -= 1 }
+    if step is not :extra { is_skipped.push(step is :skipped) }
     if step is :skipped and tape[from.column].is_disputed { continue }
-    if step is not :extra { column_of.push(from.column) }
     if step is :paired and tape[from.column].is_like(piece[from.row]) {
       agreed += Int(from.row > 0 and piece[from.row - 1] != piece[from.row])
     } else {
@@ -40,13 +41,10 @@ pub fn overlap_end(
   }
 
   if not has_faults { return end }
-  column_of.reverse()
-  so_far = Point { column: column_of.size, row: end.row - from.row }
-  for at in end.column..tape.size {
-    if not tape[at].is_voted_out { column_of.push(at) }
-  }
+  draft = drafts.along_overlap(tape, from.column, is_skipped.reversed())
+  so_far = Point { column: draft.rows_before(end.column), row: end.row - from.row }
 
-  var columns = Tail.of(column_of.map(at => tape[at]), may_have_jammed: is_open)
+  var columns = Tail.of(draft.rows, may_have_jammed: is_open)
   if not is_open and end.column < tape.size { columns.may_run_out = false }
   rows = Tail.of(piece[from.row..], may_have_jammed: true)
   found = endings(columns, rows)
@@ -55,14 +53,11 @@ pub fn overlap_end(
   if best.point == so_far { return end }
   if endings(columns.steady(), rows.steady()).any(it => it.cost <= best.cost) { return end }
 
-  Point {
-    column: match best.point.column {
-      0 => from.column
-      count if count == columns.rows.size => column_of[column_of.size - 1] + 1
-      count => column_of[count - 1] + 1
-    },
-    row: if best.point.row == rows.rows.size { piece.size } else { from.row + best.point.row },
-  }
+  // A tail that was cut short runs out at the very end of its side.
+  column = if best.point.column == columns.rows.size { draft.rows.size } else { best.point.column }
+  row = if best.point.row == rows.rows.size { piece.size } else { from.row + best.point.row }
+  if column == 0 { return Point { column: from.column, row } }
+  draft.end_in_columns(Point { column, row })
 }
 
 // The last rows of the tape or the piece, and what it costs if the other side lacks each one: as
