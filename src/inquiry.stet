@@ -173,10 +173,10 @@ pub fn Inquiry.requests(self) -> List<Request> {
 data Track { reading: Size, passed: Span, first_row: Size, columns: List<Size> }
 
 fn Track.of(lineup: Lineup, reading: Size) -> Track? {
-  first = try lineup.columns.find_where(column => column.voters().has(reading))
-  last = lineup.columns.find_last_where(column => column.voters().has(reading)) else first
+  first = try lineup.columns.find_where(column => column.has_vote_of(reading))
+  last = lineup.columns.find_last_where(column => column.has_vote_of(reading)) else first
   columns = lineup.columns_of(reading)
-  mark = try lineup.columns[try columns.first()].marks.first_where(it => it.reading == reading)
+  mark = try lineup.columns[try columns.first()].mark_of(reading)
   Track { reading, passed: Span { from: first, to: last + 1 }, first_row: mark.at, columns }
 }
 

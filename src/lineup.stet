@@ -145,7 +145,7 @@ pub fn Lineup.find(self, id: Size, was_at: Size) -> Size {
 pub fn Lineup.columns_of(self, reading: Size) -> List<Size> {
   var found = List<Size>()
   for at, column in @columns {
-    if column.marks.any(mark => mark.reading == reading) { found.push(at) }
+    if column.mark_of(reading) is not none { found.push(at) }
   }
 
   found

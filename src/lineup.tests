@@ -161,9 +161,7 @@ test "however many faultless readings are cut short, each row is in its true pla
 fn expect_near_true_places(readings: [List<Seen>]) {
   var origin = 0
   for column in Lineup.of(readings.map(rows => rows.map(seen => seen.row))).columns {
-    if column.marks.first_where(mark => mark.reading == 0) is some(mark) {
-      origin = readings[0][mark.at].origin
-    }
+    if column.mark_of(0) is some(mark) { origin = readings[0][mark.at].origin }
 
     for mark in column.marks {
       expect (readings[mark.reading][mark.at].origin - origin).abs() <= 8
