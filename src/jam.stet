@@ -9,7 +9,7 @@ import ./drafts
 import ./point { Point }
 import ./reach { Reach, most_worth, reaches, rows_per_fault }
 import ./runs
-import ./vote { Column, holes_apart }
+import ./vote { Column }
 
 const stride = 16      // How many faults to look past, before moving on.
 const last_faults = 4  // No rows follow a reading's last faults to make up for them, so these pass.
@@ -38,29 +38,12 @@ pub fn shared_part(columns: [Column], rows: [u8]) -> Point {
 }
 
 // How far a piece and the tape go on together, from an end that both reached. Unlike a full
-// reading, a piece is no likelier to stop at the tape's other end than anywhere else.
+// reading, a piece is no likelier to stop at the tape's other end than anywhere else. Its last rows
+// are laid straight on even if they don't match, so stutters.stet first sets any stutter aside.
 pub fn piece_stop(draft: [u8], rows: [u8]) -> Point {
-  require draft.size > 0, rows.size > 0
-
-  last = rows[rows.size - 1]
-  run_start = rows.find_last_where(row => row != last).map(at => at + 1) else 0
-  body = rows[..run_start + 1]
-  landmark = corridor.last_sure_landmark(draft, body)
-  followed = follow(draft, body, landmark, is_piece: true).map(found => found.0) else landmark
-  stop = followed.straight_on(draft.size, body.size)
-
-  // A reader may stutter as it jams, so the last row's repeats go only as far as the tape has them.
-  repeats = draft[stop.column..].first_items(rows.size - body.size)
-  var column = max(stop.column, 1), score = 0, best = 0
-  for at, row in repeats {
-    score += if holes_apart(row, last) <= 1 { 1 } else { -1 }
-    if score > best {
-      best = score
-      column = stop.column + at + 1
-    }
-  }
-
-  Point { column, row: if column == draft.size { stop.row + repeats.size } else { rows.size } }
+  landmark = corridor.last_sure_landmark(draft, rows)
+  followed = follow(draft, rows, landmark, is_piece: true).map(found => found.0) else landmark
+  followed.straight_on(draft.size, rows.size)
 }
 
 // Inside a run, the alignment is given some slack. It can then have this reading skip the same

@@ -2,7 +2,8 @@
 import ./layout { OpenEnds }
 import ./lineup { Lineup }
 import ./locating { locate }
-import ./piece { Overlap, Piece }
+import ./overlap { Overlap }
+import ./piece { Piece }
 import ./point { Point }
 import ./realigning
 

@@ -5,7 +5,7 @@ import ./drafts { Draft }
 import ./edges
 import ./fit { Slot }
 import ./layout { OpenEnds }
-import ./piece { Overlap }
+import ./overlap { Overlap }
 import ./placing
 import ./point { Point }
 import ./reach { rows_per_fault }
@@ -198,6 +198,7 @@ fn Tape.in_columns(self, point: Point, tip: Tip) -> Point {
 
 // Chooses among points where a fit starts, or ends, at the same cost. A row with one hole wrong
 // belongs where it lies, but a stutter mustn't be spread over rows that the piece never reached.
+// This only breaks ties, and stutters.stet says what has the last word.
 fn Search.straightest(self, tape: Tape, points: [Point], tip: Tip) -> Point {
   points.max_by(point => {
     straight = @straight_rows(tape.in_columns(point, tip), tip)

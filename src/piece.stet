@@ -1,10 +1,9 @@
 // A reading of only part of a tape, and how it's laid along the columns once its place is known.
 import ./align { Step }
 import ./drafts
-import ./jam
 import ./layout { Layout, OpenEnds }
+import ./overlap { Anchors, Overlap }
 import ./point { Point }
-import ./runs { Pattern }
 import ./stutters
 import ./vote { Column }
 
@@ -12,65 +11,28 @@ import ./vote { Column }
 pub data Piece { rows: List<u8>, from_start: Bool = false, to_end: Bool = false }
   where rows.size > 0
 
-// The columns and rows from `start` up to `end` are the same part of the tape.
-pub data Overlap { start: Point, end: Point }
-
-pub fn Overlap.row_count(self) -> Int { @end.row - @start.row }
-
-pub fn Overlap.steps(self, columns: [Column], rows: [u8]) -> List<Step> {
-  align.steps(columns[@start.column..@end.column], rows[@start.row..@end.row], may_stop: true)
+// The ends that it's flagged for, and that another reading has reached.
+fn Piece.anchors(self, open: OpenEnds) -> Anchors {
+  Anchors { start: @from_start and not open.start, end: @to_end and not open.end }
 }
 
-// It's flagged for an end that another reading has reached, so its contents needn't place it.
-pub fn Piece.is_anchored(self, open: OpenEnds) -> Bool {
-  (@from_start and not open.start) or (@to_end and not open.end)
-}
+// It lines up from an end, so its contents needn't place it.
+pub fn Piece.is_anchored(self, open: OpenEnds) -> Bool { @anchors(open) != Anchors {} }
 
 // Follows the piece from the end that it's flagged for.
 pub fn Piece.anchored_overlap(self, columns: [Column]) -> Overlap {
   draft = drafts.with_outer_losers(columns)
   if @from_start {
-    stop = jam.piece_stop(draft.rows, @rows)
+    stop = stutters.flagged_stop(draft.rows, @rows)
     Overlap { start: Point { column: 0, row: 0 }, end: draft.end_in_columns(stop) }
   } else {
-    back = jam.piece_stop(draft.rows.reversed(), @rows.reversed())
+    back = stutters.flagged_stop(draft.rows.reversed(), @rows.reversed())
     stop = Point { column: draft.rows.size, row: @rows.size }.minus(back)
     Overlap {
       start: draft.start_in_columns(stop),
       end: Point { column: columns.size, row: @rows.size },
     }
   }
-}
-
-// Takes back any end of the overlap that a stutter has carried too far. Also returns its steps.
-fn Piece.without_stutters(
-  self,
-  columns: [Column],
-  open: OpenEnds,
-  found: Overlap,
-) -> (Overlap, List<Step>) {
-  (tape, rows) = (columns.map(column => Pattern.voted(column)), @rows.map(row => Pattern.seen(row)))
-  var overlap = found, steps = found.steps(columns, @rows)
-  if open.end or not @to_end {
-    overlap.end = stutters.overlap_end(tape, rows, steps, found.end, open.end)
-    if overlap.end != found.end { steps = overlap.steps(columns, @rows) }
-  }
-
-  if open.start or not @from_start {
-    far = Point { column: columns.size, row: rows.size }
-    overlap.start = far.minus(
-      stutters.overlap_end(
-        tape.reversed(),
-        rows.reversed(),
-        steps.reversed(),
-        far.minus(found.start),
-        open.start,
-      )
-    )
-    if overlap.start != found.start { steps = overlap.steps(columns, @rows) }
-  }
-
-  (overlap, steps)
 }
 
 // A piece votes from its first row to its last, and out to an end that it's flagged for. Its rows
@@ -82,7 +44,7 @@ pub fn Piece.layout(self, columns: [Column], open: OpenEnds, found: Overlap) -> 
   claim @from_start or result.steps.first() is not some(:skipped)
   claim @to_end or result.steps.last() is not some(:skipped)
 
-  (overlap, steps) = @without_stutters(columns, open, found)
+  (overlap, steps) = stutters.take_back(found, columns, @rows, open, @anchors(open))
   var laid = Layout {
     start: Point { column: 0, row: 0 },
     steps: List.filled(overlap.start.row, Step.extra)

@@ -1,21 +1,92 @@
-// A reader may repeat a row many times as it jams. Counted as a fault each, those rows are no worse
-// laid along the tape that follows, where some match by chance. So the end of a piece's overlap is
-// looked at again, with a whole stutter as one fault.
+// A reader may repeat a row many times as it jams, which is a *stutter*. Counted as a fault each,
+// those rows are no worse laid along the tape that follows, where some match by chance. A piece
+// would then vote on rows that it never reached.
 //
-// At an open end it may be an earlier piece that stuttered, so the two sides are treated alike.
+// A piece's overlap is first found in one of two ways, and each has to allow for that:
+// - `flagged_stop` follows a piece from an end of the tape. It sets the piece's last run aside, and
+//   gives it only as many rows as the tape has of that run.
+// - `locating.locate` places a piece by its contents. Where several ends cost the same, its
+//   `Search.straightest` picks one that doesn't spread a stutter. It needs true ends at once, to
+//   tell one place from another, and to say which overlap is longest.
+//
+// Then `take_back` has the last word, as the piece is laid out. It looks at each end again, with a
+// whole stutter as one fault. That catches what the others can't: a stutter that has rows after it,
+// one that chance matches make cheaper to spread, and an earlier piece's stutter at an open end.
+// But it only moves an end if a stutter explains it better than wear does, so otherwise the first
+// answer stands.
 import ./align { Step }
 import ./changes
 import ./drafts
+import ./jam
+import ./layout { OpenEnds }
+import ./overlap { Anchors, Overlap }
 import ./point { Point }
 import ./runs { Pattern }
+import ./vote { Column, holes_apart }
 
 const fault = 150      // What a fault costs, where each further row of a stutter costs 1.
 const max_tail = 2048  // How far back to look, before the run that a side ends with.
 const min_tail = 512   // Among like lines, rows may agree with the wrong copy for a while.
 const unreachable = 1 << 60
 
-// Where the overlap really ends, given the steps that lead to `end`.
-pub fn overlap_end(
+// How far a piece and the tape go on together, from an end that both reached.
+pub fn flagged_stop(draft: [u8], rows: [u8]) -> Point {
+  require draft.size > 0, rows.size > 0
+
+  last = rows[rows.size - 1]
+  run_start = rows.find_last_where(row => row != last).map(at => at + 1) else 0
+  body = rows[..run_start + 1]
+  stop = jam.piece_stop(draft, body)
+
+  // The last row's repeats go only as far as the tape has them, give or take a hole.
+  repeats = draft[stop.column..].first_items(rows.size - body.size)
+  var column = max(stop.column, 1), score = 0, best = 0
+  for at, row in repeats {
+    score += if holes_apart(row, last) <= 1 { 1 } else { -1 }
+    if score > best {
+      best = score
+      column = stop.column + at + 1
+    }
+  }
+
+  Point { column, row: if column == draft.size { stop.row + repeats.size } else { rows.size } }
+}
+
+// Takes back any end of a piece's overlap that a stutter has carried too far. Also returns its
+// steps.
+pub fn take_back(
+  found: Overlap,
+  columns: [Column],
+  rows: [u8],
+  open: OpenEnds,
+  anchors: Anchors,
+) -> (Overlap, List<Step>) {
+  (tape, piece) = (columns.map(column => Pattern.voted(column)), rows.map(row => Pattern.seen(row)))
+  var overlap = found, steps = found.steps(columns, rows)
+  if not anchors.end {
+    overlap.end = overlap_end(tape, piece, steps, found.end, open.end)
+    if overlap.end != found.end { steps = overlap.steps(columns, rows) }
+  }
+
+  if not anchors.start {
+    far = Point { column: tape.size, row: piece.size }
+    back = overlap_end(
+      tape.reversed(),
+      piece.reversed(),
+      steps.reversed(),
+      far.minus(found.start),
+      open.start,
+    )
+    overlap.start = far.minus(back)
+    if overlap.start != found.start { steps = overlap.steps(columns, rows) }
+  }
+
+  (overlap, steps)
+}
+
+// Where the overlap really ends, given the steps that lead to `end`. At an open end it may be an
+// earlier piece that stuttered, so there the two sides are treated alike.
+fn overlap_end(
   tape: [Pattern],
   piece: [Pattern],
   steps: [Step],
