@@ -1,6 +1,7 @@
 import codec
 import random
 import ./report
+import ./separating
 import ./vote { Column }
 import ./worn {
   Seen, SmallReading, TapeKind, blank, numbered_lines, rows_of, tape_of, trace_worn, varied_tape,
@@ -164,7 +165,7 @@ test "worn pieces all join, and each votes on just the part that it reached" (se
 // back.
 fn is_inside_disputed_run(readings: [List<u8>], pieces: [Piece], reading: Size) -> Bool {
   var lineup = lay_out(readings, pieces).lineup
-  realigning.separate_slips(edit lineup)
+  separating.separate_slips(edit lineup)
   (columns, own) = (lineup.columns[..], lineup.columns_of(reading))
   rows = List.filled_by(columns.size, at => (columns[at].punched_holes(), loose_holes(columns, at)))
   rows.any(((model, loose)) => {

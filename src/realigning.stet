@@ -1,197 +1,13 @@
 // Readings are lined up one at a time, so a later one can show that an earlier one's votes are in
-// the wrong columns. This moves them.
+// the wrong columns. This moves them, once the pieces have joined and after each round.
 import ./lineup { Lineup, has_same_rows }
-import ./runs
-import ./slips { max_slip }
-import ./span { Span }
+import ./run_lengths
+import ./separating
 
 // The readings from `first_reread` on are rereads.
 pub fn realign(edit lineup: Lineup, first_reread: Size) {
   claim has_same_rows(old lineup, lineup)
 
-  separate_slips(edit lineup)
-  stops = lineup.readings.keys()
-    .filter(
-      reading => reading < first_reread and not lineup.has_passed(reading, lineup.columns.size)
-    )
-    .filter_map(piece => lineup.columns.find_last_where(column => column.has_vote_of(piece)))
-  if stops.is_empty() { return }
-  for run in runs.around(lineup.columns, stops.sorted()) {
-    keep_off_length(edit lineup, run, first_reread)
-  }
-}
-
-// A run's disputed rows are usually lined up first, where a piece that stops inside it passes them.
-// This puts them last. A reading that starts inside would then pass them, so it gives up the run.
-fn keep_off_length(edit lineup: Lineup, run: Span, first_reread: Size) {
-  claim has_same_rows(old lineup, lineup)
-
-  columns = lineup.columns[run.from..run.to]
-  entering = columns[0].voters()
-
-  // One that has read every row of the run keeps its votes.
-  short = Set.of(entering + columns[run.size() - 1].voters())
-    .keys()
-    .filter(reading => columns.any(column => column.mark_of(reading) is none))
-  starting = short.filter(reading => not lineup.has_passed(reading, run.from - 1))
-  stopping = short.filter(reading => not lineup.has_passed(reading, run.to))
-  pieces = (starting + stopping).filter(reading => reading < first_reread)
-  has_a_say = columns.any(column => {
-    not column.skipped_by.is_empty() and pieces.any(piece => column.has_vote_of(piece))
-  })
-
-  if not has_a_say { return }
-  for reading in starting {
-    for at in run.from..lineup.columns.size {
-      column = lineup.columns[at]
-      if column.mark_of(reading) is not none and (at >= run.to or column.marks.size == 1) { break }
-      lineup.withdraw(reading, at)
-    }
-  }
-
-  for reading in entering.filter(it => not starting.has(it)) { close_up(edit lineup, reading, run) }
-  for reading in stopping {
-    for at in reverse 0..run.to {
-      if lineup.columns[at].mark_of(reading) is not none { break }
-      lineup.withdraw(reading, at)
-    }
-  }
-}
-
-// Moves a reading's rows to the start of the run, so that it skips the last ones.
-fn close_up(edit lineup: Lineup, reading: Size, run: Span) {
-  claim has_same_rows(old lineup, lineup)
-
-  var next = run.from
-  for at in run.from..run.to {
-    if lineup.columns[at].mark_of(reading) is none { continue }
-    if lineup.columns[at].marks.size == 1 { next = at }  // No column may be left empty.
-    lineup.move_row(reading, at, next)
-    next += 1
-  }
-}
-
-// Readings that each slipped at a different row of one spot are lined up as if they had only
-// changed holes. They then outvote a reading that has the right number of rows, as if they'd all
-// made one slip.
-pub fn separate_slips(edit lineup: Lineup) {
-  claim has_same_rows(old lineup, lineup)
-
-  var at = 1
-  while at < lineup.columns.size {
-    // A narrower vote is listed as a doubt, whatever the lead.
-    column = lineup.columns[at]
-    starts_gap =
-      not column.skipped_by.is_empty() and column.skipped_by != lineup.columns[at - 1].skipped_by
-    if starts_gap and not column.is_presence_in_doubt(1) { separate_at(edit lineup, at) }
-    at += 1
-  }
-}
-
-fn separate_at(edit lineup: Lineup, was_at: Size) {
-  claim has_same_rows(old lineup, lineup)
-
-  column = copy lineup.columns[was_at]
-  disputes = if column.presence().is_lost() {
-    column.skipped_by.map(it => Dispute {
-      longer: column.marks[0].reading,
-      shorter: it,
-      slip: :drop,
-    })
-  } else {
-    column.marks.map(it => Dispute {
-      longer: it.reading,
-      shorter: column.skipped_by[0],
-      slip: :repeat,
-    })
-  }
-
-  for dispute in disputes {
-    at = lineup.find(column.id, was_at)
-    (earlier, later) = (dispute.best_slide(lineup, at, -1), dispute.best_slide(lineup, at, 1))
-    slide = if later.gain > earlier.gain { later } else { earlier }
-    if slide.gain > 0 { dispute.apply(slide, edit lineup) }
-  }
-}
-
-// One reading has rows that another skipped. The one that won the vote is suspected of the slip.
-data Dispute { longer: Size, shorter: Size, slip: Slip }
-
-type Slip = drop | repeat
-
-// A way to move a slip in the direction `step`. `line` is the longer reading's columns on the way,
-// of which the shorter skipped the first `gap`. Afterward, `gain` more rows agree with the votes.
-data Slide { step: Int, line: List<Size> = [], gap: Size = 0, gain: Int = 0 }
-
-fn Dispute.best_slide(self, lineup: Lineup, at: Size, step: Int) -> Slide {
-  columns = lineup.columns[..]
-  var best = Slide { step }, slide = Slide { step }, edge = Int(at)
-  while (edge - at).abs() <= max_slip and columns.get(edge)?.skipped_by.has(@shorter) == true {
-    edge -= step
-  }
-
-  if columns.get(edge)?.mark_of(@shorter) is none { return best }
-  for distance in 1..=2 * max_slip {
-    // The first and last rows of a piece or a reread stay where they are.
-    here = edge + step * distance
-    next = columns.get(here + step) else break
-    if not next.has_vote_of(@longer) or not next.has_vote_of(@shorter) { break }
-
-    (long, short) = (columns[here].mark_of(@longer), columns[here].mark_of(@shorter))
-    if long is none and short is none { continue }
-    long_mark = long else break
-    if @slip is :repeat and columns[here].marks.size == 1 { break }  // It would be left empty.
-    slide.line.push(here)
-    if short is none and slide.gap == slide.line.size - 1 {
-      slide.gap += 1
-      continue
-    }
-
-    short_mark = short else break
-    (voted, back) =
-      (columns[here].punched_holes(), columns[slide.line[slide.line.size - 1 - slide.gap]])
-    slide.gain += match @slip {
-      :drop => Int(short_mark.row == back.punched_holes()) - Int(short_mark.row == voted)
-      :repeat => Int(back.mark_of(@longer)?.row == voted) - Int(long_mark.row == voted)
-    }
-
-    if slide.gain < 0 { break }
-    if slide.gain > best.gain
-        and (@slip is :drop or slide.ends_in_repeat(lineup.readings[@longer], long_mark.at)) {
-      best = slide
-    }
-  }
-
-  best
-}
-
-// Whether the rows that would be left over, up to row `last`, are a copy of those beside them. If
-// not, a worn row in a run could pass for an added one.
-fn Slide.ends_in_repeat(self, rows: [u8], last: Size) -> Bool {
-  [-@gap, Int(@gap)].any(shift => {
-    @gap.all_below(n => rows.get(last - @step * n + shift) == rows[last - @step * n])
-  })
-}
-
-fn Dispute.apply(self, slide: Slide, edit lineup: Lineup) {
-  claim has_same_rows(old lineup, lineup)
-
-  (line, count) = (slide.line[..], slide.line.size - slide.gap)
-  if @slip is :drop {
-    for n in 0..count { lineup.move_row(@shorter, line[n + slide.gap], line[n]) }
-    return
-  }
-
-  // The repeated rows get columns of their own. Any that go in before the line move it along.
-  var moved = 0
-  last = line[line.size - 1]
-  for from in reverse line[count..] {
-    lineup.move_row(@longer, from + moved, last + moved)
-    lineup.set_apart(@longer, last + moved, is_later: slide.step > 0)
-    moved += Int(slide.step < 0)
-  }
-
-  for n in reverse 0..count {
-    lineup.move_row(@longer, line[n] + moved, line[n + slide.gap] + moved)
-  }
+  separating.separate_slips(edit lineup)
+  run_lengths.keep_pieces_off(edit lineup, first_reread)
 }
