@@ -1,4 +1,5 @@
-// What it means for a reread to fit the tape. placing.stet is proved against this.
+// What it means for a reread to fit the tape. matching.stet and placing.stet are proved against
+// this.
 //
 // A *fit* lays the reread along any stretch of the tape, with a fault for each row that's changed,
 // dropped or added. Whatever is in doubt is no fault either way, or the very thing that's being

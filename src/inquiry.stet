@@ -5,6 +5,7 @@ import ./fit { fits_in_two_places }
 import ./joining
 import ./layout { Layout }
 import ./lineup { Lineup, votes_of }
+import ./matching
 import ./piece { Piece }
 import ./placing { Placement }
 import ./point { Point }
@@ -215,7 +216,7 @@ pub fn Inquiry.end_round(
   claim every reading: Size {
     if answers.get(reading) is some(:reread(rows))
         and not (old @lineup).readings.has(reading)
-        and fits_in_two_places(placing.versions_of((old @lineup).columns, old @lead), rows) {
+        and fits_in_two_places(matching.versions_of((old @lineup).columns, old @lead), rows) {
       not @lineup.readings.has(reading)
         and every column in @lineup.columns { votes_of(column, reading) == 0 }
     }
@@ -238,7 +239,7 @@ pub fn Inquiry.end_round(
 
   // Every reread is placed on the tape as it stood when it was asked for. Columns move as rereads
   // add rows, so they're found again by their ids.
-  versions = placing.versions_of(@lineup.columns, @lead)
+  versions = matching.versions_of(@lineup.columns, @lead)
   ids = @lineup.columns.map(column => column.id)
   lone = @lineup.columns.map(column => column.has_one_voter())
   open = @lineup.open_ends()

@@ -342,7 +342,7 @@ test "a counted reread votes just where it was placed, however rows are added la
   var counted = List<Placed>()
   for _ in 0..3 {
     requests = inquiry.requests()
-    versions = placing.versions_of(inquiry.lineup.columns, 4)
+    versions = matching.versions_of(inquiry.lineup.columns, 4)
     var answers = Map<Size, Answer>()
     for request in requests {
       asked = request.stretch.columns

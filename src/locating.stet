@@ -5,8 +5,8 @@ import ./drafts { Draft }
 import ./edges
 import ./fit { Slot }
 import ./layout { OpenEnds }
+import ./matching
 import ./overlap { Overlap }
-import ./placing
 import ./point { Point }
 import ./reach { rows_per_fault }
 import ./span { Span }
@@ -23,7 +23,7 @@ pub fn locate(columns: [Column], open: OpenEnds, rows: [u8]) -> Location {
   var candidates = List<Candidate>()
 
   // The call's lead only says what to ask about, so it has no bearing on this.
-  for slots in placing.versions_of(columns, 1) {
+  for slots in matching.versions_of(columns, 1) {
     tape = Tape.of(slots)
     for end in search.likely_ends(tape) {
       found = search.candidate_ending(tape, end) else continue

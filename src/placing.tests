@@ -1,12 +1,9 @@
 import random
 import ./lineup { Lineup }
-import ./worn { read_worn, texts }
+import ./matching { versions_of }
+import ./worn { random_slots, read_worn, texts, versions_from }
 
 fn span(from: Size, to: Size) -> Span { Span { from, to } }
-
-fn versions_from(readings: [Str]) -> List<List<Slot>> {
-  versions_of(Lineup.of(texts(readings)).columns, 2)
-}
 
 // ---- Examples ----
 
@@ -60,23 +57,6 @@ test "the longest stretch is placed, unless it has an exact copy far away" {
   slots = tape.map(holes => Slot { holes, doubtful_holes: 0, presence: :required })
   expect place([slots], span(100, 1636), stretch)
     == if is_exact { :ambiguous } else { :fits(span(0, 1536), span(100, 1636)) }
-}
-
-// ---- Versions of the tape ----
-
-test "a reading that was cut short doesn't make the rest of the tape optional" {
-  tape = "abcdefghij".repeat(10)
-  versions = versions_from([tape, tape, "abc"])
-  expect versions[0].all(slot => slot.presence is :required)
-  expect versions.all(slots => slots.all(slot => slot.presence is not :optional))
-}
-
-test "a run of over 64 doubtful rows is either there or not, as a whole" {
-  extra = each(64, 65)
-  runs = versions_from(["<>", "<" + "0".repeat(extra) + ">"])
-    .map(slots => slots[1..extra + 1].map(slot => slot.presence))
-  expected: List<Presence> = if extra == 64 { [:optional] } else { [:required, :absent] }
-  expect runs == expected.map(presence => List.filled(extra, presence))
 }
 
 // ---- The slow models ----
@@ -242,20 +222,6 @@ fn long_model(slots: [Slot], asked: Span, rows: [u8]) -> Placement {
 
 // ---- Drawn tapes ----
 
-fn random_slots(count: Size, edit rng: random.Rng) -> List<Slot> {
-  List.filled_by(count, _ => Slot {
-    holes: u8(rng.below(4)),
-    doubtful_holes: if rng.chance(0.2) { 1 } else { 0 },
-    presence: if rng.chance(0.2) {
-      :optional
-    } else if rng.chance(0.1) {
-      :absent
-    } else {
-      :required
-    },
-  })
-}
-
 test "a reread is placed as a search of every layout would place it" (seed: Int) {
   var rng = random.new(seed)
   slots = random_slots(rng.between(5, 8), edit rng)
@@ -338,22 +304,4 @@ test "a reread that votes would vote the same way if the whole tape were near" (
     placement = place([slots], asked, rows)
     if placement is :fits(_, _) { expect placement == place([slots], span(1, 59), rows) }
   }
-}
-
-test "the quick search for a rival agrees with the whole table" (seed: Int) {
-  var rng = random.new(seed)
-  var slots = random_slots(40, edit rng)
-  rows = List.filled_by(rng.between(1, 8), _ => u8(rng.below(4)))
-  near = span(rng.between(0, 15), rng.between(25, 40))
-
-  // The table would count a fit that only skips this slot as a second one, which began outside.
-  if near.from > 0 { slots[near.from - 1].presence = :required }
-
-  cost = Fits.of(slots[near.from..near.to], rows).cost
-  if cost == rows.size { return }  // Such a reread fits nowhere, and isn't searched for.
-
-  all = Fits.of(slots, rows)
-  starts_before = near.from.any_below(slot => all.cost_from(slot, 0) <= cost)
-  ends_after = (40 - near.to).any_below(past => all.cost_to(40 - past, rows.size) <= cost)
-  expect has_rival(slots, near, rows, cost) == (starts_before or ends_after)
 }

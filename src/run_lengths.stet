@@ -51,7 +51,7 @@ fn keep_off_length(edit lineup: Lineup, run: Span, first_reread: Size) {
   short = short_readings(lineup, run)
   if not short.any(it => it.reading < first_reread and it.has_undue_say(lineup, run)) { return }
 
-  // Each step is done for all of them before the next, since it changes which rows are left alone
+  // Each step is done for all of them before the next, since it changes which rows are alone
   // in their columns.
   for it in short {
     if it.starts_inside { give_up(edit lineup, it.reading, run) }

@@ -4,7 +4,8 @@
 // it is.
 import ./drafts
 import ./fit { Slot }
-import ./placing { Placement, pairing_cost, skipping_cost }
+import ./matching { near_to, pairing_cost, skipping_cost }
+import ./placing { Placement }
 import ./point { Point }
 import ./span { Span }
 
@@ -17,7 +18,7 @@ const min_leg = 32  // Fewer sure rows than this may be just a phrase that the t
 // `part` of the reread fits at `place`. This moves each end of that to a row whose place is sure,
 // so the reread either votes right across a slip, or leaves the rows beside it in doubt.
 pub fn allow_for(tape: [Slot], rows: [u8], part: Span, place: Span) -> Placement {
-  near = placing.near_to(tape, place, rows.size - part.size() + max_slip)
+  near = near_to(tape, place, rows.size - part.size() + max_slip)
   draft = drafts.of_version(tape, near)
   slots = draft.rows[..]
   legs = legs_of(slots, rows)

@@ -3,7 +3,7 @@ import ./worn { blank, counting, numbered_lines, varied_tape }
 
 // The rows that a reread votes with and the columns that it votes in, beside just one reading.
 fn votes(reading: [u8], asked: (Int, Int), rows: [u8]) -> List<Int> {
-  versions = placing.versions_of(Lineup.of([copy reading]).columns, 2)
+  versions = matching.versions_of(Lineup.of([copy reading]).columns, 2)
   :fits(best_part, best_place) =
     placing.place(versions, Span { from: asked.0, to: asked.1 }, rows) else panic("it fits")
   :fits(part, place) = allow_for(versions[0], rows, best_part, best_place) else return []

@@ -1,6 +1,9 @@
 // What the tests share: made-up tapes, faulty readings of them, and short ways to write results.
 import random { Rng }
+import ./fit { Slot }
 import ./inquiry { Place }
+import ./lineup { Lineup }
+import ./matching { versions_of }
 import ./report { Source }
 import ./span { Span }
 import ./vote { Parity }
@@ -101,6 +104,24 @@ pub fn true_reread(tape: [u8], places: [Place], seen: [List<Int>]) -> List<u8> {
   if seen.is_empty() { return copy tape[places[0].from..places[0].to] }
   covered = places.flat_map(place => seen[place.reading][place.from..place.to]).sorted()
   copy tape[covered[0]..covered[covered.size - 1] + 1]
+}
+
+pub fn versions_from(readings: [Str]) -> List<List<Slot>> {
+  versions_of(Lineup.of(texts(readings)).columns, 2)
+}
+
+pub fn random_slots(count: Size, edit rng: Rng) -> List<Slot> {
+  List.filled_by(count, _ => Slot {
+    holes: u8(rng.below(4)),
+    doubtful_holes: if rng.chance(0.2) { 1 } else { 0 },
+    presence: if rng.chance(0.2) {
+      :optional
+    } else if rng.chance(0.1) {
+      :absent
+    } else {
+      :required
+    },
+  })
 }
 
 // Each source, as its reading and its position there.

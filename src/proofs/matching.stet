@@ -1,5 +1,5 @@
-// Lemmas for the claims in placing.stet.
-part of placing
+// Lemmas for the claims in matching.stet.
+part of matching
 
 // What a cell of `cost_table` holds.
 spec fn least(slots: [Slot], rows: [u8], slot: Int, row: Int) -> Int {
