@@ -123,8 +123,6 @@ pub data Agreement { pins: List<Size?>, reaches_from: Bool, reaches_to: Bool }
 
 pub type Misfit = has_rival | no_fit
 
-pub fn Agreement.slot(self, row: Size) -> Size { @pins[row] else panic("it's pinned") }
-
 pub fn agreement(
   versions: [List<Slot>],
   near: Span,

@@ -2,10 +2,12 @@
 import ./fit { Slot, fits_in_two_places, is_pinned }
 import ./layout { OpenEnds }
 import ./matching { agreement, near_to }
+import ./overlap { Anchors, Overlap }
+import ./point { Point }
 import ./span { Span }
 
 // The shortest end of a reread that's tried by itself.
-const min_anchor_rows = 4
+const min_end_rows = 4
 
 pub type Placement =
   | fits(part: Span, place: Span)  // This part of the reread votes, in those columns.
@@ -29,84 +31,131 @@ pub fn place(
         or (asked.to == versions[0].size and columns.to == asked.to))
   }
 
-  near = near_to(versions[0], asked, rows.size)
-  may_pass = OpenEnds {
-    start: open.start and near.from == 0,
-    end: open.end and near.to == versions[0].size,
-  }
-
-  agreed = agreement(versions, near, rows, may_pass) catch e {
+  reread = Reread.of(versions, asked, rows, open) catch e {
     return if e is :no_fit { :no_fit } else { :ambiguous }
   }
 
-  pins = agreed.pins
-  var first = pins.find_where(pin => pin is not none) else return :ambiguous
-  var last = pins.find_last_where(pin => pin is not none) else first
-  if has_strayed(versions, asked, rows, pins) { return :ambiguous }
-
-  // An end of the tape is as good as a pinned row, if the reread was to be read from or to there.
-  reaches_start = asked.from == 0 and agreed.reaches_from
-  reaches_end = asked.to == versions[0].size and agreed.reaches_to
-  start: Size? = if reaches_start and not open.start { 0 } else { none }
-  end: Size? = if reaches_end and not open.end { asked.to } else { none }
-
-  // A long doubtful run may be only partly there, which no version allows for. So an end of the
-  // reread could be pinned in a false copy of its passage, and has to have one place by itself.
-  if has_guesses(versions, start else agreed.slot(first), end else agreed.slot(last) + 1) {
-    if start is none {
-      first = first_anchor(versions, near, rows, pins) else return :ambiguous
-    }
-
-    if end is none {
-      last = last_anchor(versions, near, rows, pins) else return :ambiguous
-    }
-
-    if start is none and end is none and first > last { return :ambiguous }
-  }
-
-  // Nothing beyond an open end can pin the rows beside it, so they could never be put right. A
-  // reread is laid straight out to such an end, if it has the rows.
-  (from, to) = (agreed.slot(first), agreed.slot(last) + 1)
-  earlier = if reaches_start and can_fill(versions, 0, from, first) { from } else { 0 }
-  later = if reaches_end and can_fill(versions, to, asked.to, rows.size - last - 1) {
-    asked.to - to
-  } else {
-    0
-  }
-
+  pinned = reread.pinned_part() else return :ambiguous
+  if reread.has_strayed() { return :ambiguous }
+  sure = reread.clear_of_guesses(reread.out_to_closed_ends(pinned)) else return :ambiguous
+  voting = reread.out_to_open_ends(sure)
   :fits(
-    Span {
-      from: if start is none { first - earlier } else { 0 },
-      to: if end is none { last + 1 + later } else { rows.size },
-    },
-    Span { from: start else (from - earlier), to: end else (to + later) },
+    Span { from: voting.start.row, to: voting.end.row },
+    Span { from: voting.start.column, to: voting.end.column },
   )
 }
 
-// Whether the reread fits the stretch that was asked for, but in another place than its best fits.
-// It may well differ there, as that's where the tape is in doubt.
-fn has_strayed(versions: [List<Slot>], asked: Span, rows: [u8], pins: [Size?]) -> Bool {
-  required = versions[0][asked.from..asked.to].count(slot => slot.presence is :required)
-  home = near_to(versions[0], asked, max(rows.size - required, 0))
-  matching.fits_apart_from(pins, versions, home, rows)
+// A reread, with what its best fits come to. It `reaches` an end of the tape if it was asked to,
+// and one of those fits does.
+type Reread {
+  versions: [List<Slot>],
+  asked: Span,
+  rows: [u8],
+  open: OpenEnds,
+  near: Span,
+  pins: List<Size?>,
+  reaches_start: Bool,
+  reaches_end: Bool,
+}
+  claim every row, pin in @pins {
+    if pin is some(slot) { is_pinned(@versions, @rows, row, slot) }
+  }
+
+  claim if @reaches_start { @asked.from == 0 }
+  claim if @reaches_end { @versions.first() is some(slots) and @asked.to == slots.size }
+
+fn Reread.of(versions: [List<Slot>], asked: Span, rows: [u8], open: OpenEnds) -> Reread {
+  claim if succeeds {
+    result.versions == versions and result.asked == asked and result.rows == rows
+  }
+
+  (near, tape_size) = (near_to(versions[0], asked, rows.size), versions[0].size)
+  may_pass = OpenEnds {
+    start: open.start and near.from == 0,
+    end: open.end and near.to == tape_size,
+  }
+
+  agreed = agreement(versions, near, rows, may_pass)
+  Reread {
+    versions,
+    asked,
+    rows,
+    open,
+    near,
+    pins: agreed.pins,
+    reaches_start: asked.from == 0 and agreed.reaches_from,
+    reaches_end: asked.to == tape_size and agreed.reaches_to,
+  }
 }
 
-// Whether these slots are all surely there, and so many rows would fill them.
-fn can_fill(versions: [List<Slot>], from: Size, to: Size, row_count: Size) -> Bool {
-  to - from <= row_count
-    and versions.all(slots => slots[from..to].all(slot => slot.presence is :required))
+// Each end of this part is a pinned row, or else an end of the tape that was asked for.
+spec fn Reread.may_vote(self, part: Overlap) -> Bool {
+  (is_pinned(@versions, @rows, part.start.row, part.start.column)
+      or (@asked.from == 0 and part.start.column == 0))
+    and (is_pinned(@versions, @rows, part.end.row - 1, part.end.column - 1)
+      or (@versions.first() is some(slots)
+        and @asked.to == slots.size
+        and part.end.column == @asked.to))
 }
 
-// Whether some of these slots belong to a long doubtful run.
-fn has_guesses(versions: [List<Slot>], from: Size, to: Size) -> Bool {
-  versions.any(slots => slots[from..to] != versions[0][from..to])
+// Where a pinned row starts.
+fn Reread.start_of(self, row: Size) -> Point {
+  claim is_pinned(@versions, @rows, result.row, result.column)
+
+  Point { column: @pins[row] else panic("it's pinned"), row }
+}
+
+// From the first pinned row to the last.
+fn Reread.pinned_part(self) -> Overlap? {
+  claim if result is some(part) {
+    @may_vote(part) and is_pinned(@versions, @rows, part.start.row, part.start.column)
+  }
+
+  first = try @pins.find_where(pin => pin is not none)
+  last = @pins.find_last_where(pin => pin is not none) else first
+  Overlap { start: @start_of(first), end: @start_of(last).next() }
+}
+
+// Whether it fits the stretch that was asked for, but in another place than its best fits. It may
+// well differ there, as that's where the tape is in doubt.
+fn Reread.has_strayed(self) -> Bool {
+  required = @versions[0][@asked.from..@asked.to].count(slot => slot.presence is :required)
+  home = near_to(@versions[0], @asked, max(@rows.size - required, 0))
+  matching.fits_apart_from(@pins, @versions, home, @rows)
+}
+
+// An end of the tape that it reaches is as good as a pinned row, unless that end is open.
+fn Reread.anchors(self) -> Anchors {
+  Anchors { start: @reaches_start and not @open.start, end: @reaches_end and not @open.end }
+}
+
+fn Reread.out_to_closed_ends(self, part: Overlap) -> Overlap {
+  claim if @may_vote(part) { @may_vote(result) }
+
+  Overlap {
+    start: if @anchors().start { Point { column: 0, row: 0 } } else { part.start },
+    end: if @anchors().end { Point { column: @asked.to, row: @rows.size } } else { part.end },
+  }
+}
+
+// A long doubtful run may be only partly there, which no version allows for. So if the part has
+// such a run, an end of it could be pinned in a false copy of its passage. Each end is then moved
+// inward, until it has one place by itself.
+fn Reread.clear_of_guesses(self, part: Overlap) -> Overlap? {
+  claim if @may_vote(part) and result is some(sure) { @may_vote(sure) }
+
+  (from, to) = (part.start.column, part.end.column)
+  if @versions.all(slots => slots[from..to] == @versions[0][from..to]) { return part }
+  start = if @anchors().start { part.start } else { @start_of(try @first_sure_row()) }
+  end = if @anchors().end { part.end } else { @start_of(try @last_sure_row()).next() }
+  if start.row < end.row { Overlap { start, end } } else { none }
 }
 
 // An early row that the rows up to it would pin by themselves, just as the whole reread does.
-fn first_anchor(versions: [List<Slot>], near: Span, rows: [u8], pins: [Size?]) -> Size? {
-  var size = min_anchor_rows
-  while size < rows.size {
-    if pins_alone(versions, near, rows[..size], size - 1, pins[size - 1]) { return size - 1 }
+fn Reread.first_sure_row(self) -> Size? {
+  var size = min_end_rows
+  while size < @rows.size {
+    if @pins_alone(Span { from: 0, to: size }, size - 1) { return size - 1 }
     size += size / 2
   }
 
@@ -114,17 +163,42 @@ fn first_anchor(versions: [List<Slot>], near: Span, rows: [u8], pins: [Size?]) -
 }
 
 // The same for a late row, and the rows from there on.
-fn last_anchor(versions: [List<Slot>], near: Span, rows: [u8], pins: [Size?]) -> Size? {
-  var size = min_anchor_rows
-  while size < rows.size {
-    row = rows.size - size
-    if pins_alone(versions, near, rows[row..], 0, pins[row]) { return row }
+fn Reread.last_sure_row(self) -> Size? {
+  var size = min_end_rows
+  while size < @rows.size {
+    row = @rows.size - size
+    if @pins_alone(Span { from: row, to: @rows.size }, row) { return row }
     size += size / 2
   }
 
   none
 }
 
-fn pins_alone(versions: [List<Slot>], near: Span, piece: [u8], row: Size, pin: Size?) -> Bool {
-  pin is not none and (agreement(versions, near, piece) catch _ { return false }).pins[row] == pin
+fn Reread.pins_alone(self, part: Span, row: Size) -> Bool {
+  if @pins[row] is none { return false }
+  alone = agreement(@versions, @near, @rows[part.from..part.to]) catch _ { return false }
+  alone.pins[row - part.from] == @pins[row]
+}
+
+// Nothing beyond an open end can pin the rows beside it, so they could never be put right. A reread
+// that reaches such an end is laid straight out to it, if it has the rows.
+fn Reread.out_to_open_ends(self, part: Overlap) -> Overlap {
+  claim if @may_vote(part) { @may_vote(result) }
+
+  var start = part.start, end = part.end
+  if @reaches_start and @can_fill(0, start.column, start.row) {
+    start = Point { column: 0, row: start.row - start.column }
+  }
+
+  if @reaches_end and @can_fill(end.column, @asked.to, @rows.size - end.row) {
+    end = Point { column: @asked.to, row: end.row + @asked.to - end.column }
+  }
+
+  Overlap { start, end }
+}
+
+// Whether these slots are all surely there, and so many rows would fill them.
+fn Reread.can_fill(self, from: Size, to: Size, row_count: Size) -> Bool {
+  to - from <= row_count
+    and @versions.all(slots => slots[from..to].all(slot => slot.presence is :required))
 }

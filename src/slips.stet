@@ -42,7 +42,7 @@ pub fn allow_for(tape: [Slot], rows: [u8], part: Span, place: Span) -> Placement
     edge = sure.last() else return :ambiguous
     spare = rows_to_give_up(slots[edge.column + 1..], rows[edge.row + 1..])
     last = sure.get(sure.size - 1 - spare) else return :ambiguous
-    end = draft.end_in_columns(last.plus(Point { column: 1, row: 1 }))
+    end = draft.end_in_columns(last.next())
   }
 
   if start.column >= end.column or start.row >= end.row { return :ambiguous }
