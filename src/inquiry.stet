@@ -7,10 +7,9 @@ import ./layout { Layout }
 import ./lineup { Lineup, votes_of }
 import ./matching
 import ./piece { Piece }
-import ./placing { Placement }
+import ./placing { Placement, Snapshot }
 import ./point { Point }
 import ./realigning
-import ./slips
 import ./span { Span }
 import ./stretches { Doubt, Stretch }
 import ./vote { Lead, Parity }
@@ -239,10 +238,8 @@ pub fn Inquiry.end_round(
 
   // Every reread is placed on the tape as it stood when it was asked for. Columns move as rereads
   // add rows, so they're found again by their ids.
-  versions = matching.versions_of(@lineup.columns, @lead)
+  tape = Snapshot.of(@lineup, @lead)
   ids = @lineup.columns.map(column => column.id)
-  lone = @lineup.columns.map(column => column.has_one_voter())
-  open = @lineup.open_ends()
 
   // Working backward, few of the columns that are still to be found have moved.
   var verdicts = List<Verdict>()
@@ -255,7 +252,7 @@ pub fn Inquiry.end_round(
 
     // No reread with two places has joined the lineup.
     invariant every reading: Size {
-      if answers.get(reading) is some(:reread(rows)) and fits_in_two_places(versions, rows) {
+      if answers.get(reading) is some(:reread(rows)) and fits_in_two_places(tape.versions, rows) {
         @lineup.readings.has(reading) == (old @lineup).readings.has(reading)
       }
     }
@@ -278,17 +275,10 @@ pub fn Inquiry.end_round(
     match answers.get(request.reading) else continue {
       :declined => for column in request.stretch.doubts { @declined.add(ids[column]) }
       :reread(rows) => {
-        var placement = placing.place(versions, request.stretch.columns, rows, open)
-        if placement is :fits(part, place) and lone[place.from..place.to].has(true) {
-          placement = slips.allow_for(versions[0], rows, part, place)
-        }
-
+        placement = tape.judge(request.stretch.columns, rows)
         outcome = cast_reread(edit @lineup, ids, request, rows, placement)
         verdicts.push(Verdict { reading: request.reading, outcome })
-        for column in request.stretch.doubts {
-          has_voted = placement is :fits(_, place) and place.from <= column < place.to
-          if not has_voted { @misses.get_or_insert(ids[column], 0) += 1 }
-        }
+        count_misses(edit @misses, ids, request, placement)
       }
     }
   }
@@ -299,6 +289,14 @@ pub fn Inquiry.end_round(
 
   @next_reading += requests.size
   verdicts.reversed()
+}
+
+// Counts a miss for each of the request's doubts that its reread didn't get to vote on.
+fn count_misses(edit misses: Map<Size, Size>, ids: [Size], request: Request, placement: Placement) {
+  for column in request.stretch.doubts {
+    has_voted = placement is :fits(_, place) and place.from <= column < place.to
+    if not has_voted { misses.get_or_insert(ids[column], 0) += 1 }
+  }
 }
 
 // Gives a reread its votes, if it has one place. `ids` are the columns that it was placed among.

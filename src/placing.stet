@@ -1,10 +1,26 @@
-// Decides whether a reread gets a vote, and where.
+// Takes a reread to its verdict. A row of it is *pinned* if all its best fits put that row in the
+// same column. The steps are:
+// 1. Find its best fits near the stretch that was asked for. It's `no_fit` if over a quarter
+//    differs, and `ambiguous` if it fits as well anywhere else, or no row is pinned.
+// 2. It's `ambiguous` if it has strayed: it fits the very stretch too, but in another place.
+// 3. It votes from its first pinned row to its last, or out to a closed end that it reaches.
+// 4. If that takes in a long doubtful run, it votes only between rows that have one place by
+//    themselves.
+// 5. It's laid straight out to an open end that it reaches.
+// 6. If that takes in a row that only one reading passed, its ends are found again, allowing for a
+//    slip in that reading.
+//
+// It's `ambiguous` if step 4 or 6 leaves nothing, and otherwise `counted`. `place` takes the first
+// five steps, and `Snapshot.judge` adds the last.
 import ./fit { Slot, fits_in_two_places, is_pinned }
 import ./layout { OpenEnds }
-import ./matching { agreement, near_to }
+import ./lineup { Lineup }
+import ./matching { agreement, near_to, versions_of }
 import ./overlap { Anchors, Overlap }
 import ./point { Point }
+import ./slips
 import ./span { Span }
+import ./vote { Lead }
 
 // The shortest end of a reread that's tried by itself.
 const min_end_rows = 4
@@ -14,7 +30,32 @@ pub type Placement =
   | ambiguous                      // It, or an end of it, fits at least as well in another place.
   | no_fit                         // Over a quarter of it differs from the stretch asked for.
 
-// Places a reread of the columns `asked`. It votes only between the first and last rows that all of
+// The tape as it stood when a round's rereads were asked for.
+pub data Snapshot { versions: List<List<Slot>>, is_lone: List<Bool>, open: OpenEnds }
+
+pub fn Snapshot.of(lineup: Lineup, lead: Lead) -> Snapshot {
+  claim result.versions == versions_of(lineup.columns, lead)
+
+  Snapshot {
+    versions: versions_of(lineup.columns, lead),
+    is_lone: lineup.columns.map(column => column.has_one_voter()),
+    open: lineup.open_ends(),
+  }
+}
+
+// Decides where a reread of the columns `asked` votes, if anywhere.
+pub fn Snapshot.judge(self, asked: Span, rows: [u8]) -> Placement {
+  claim if fits_in_two_places(@versions, rows) { result is not :fits(_, _) }
+
+  placement = place(@versions, asked, rows, @open)
+  if placement is :fits(part, columns) and @is_lone[columns.from..columns.to].has(true) {
+    return slips.allow_for(@versions[0], rows, part, columns)
+  }
+
+  placement
+}
+
+// Places a reread by its best fits. It votes only between the first and last rows that all of
 // its best fits put in the same column. So one that stops inside a run of like rows has no say on
 // a length that's in doubt.
 pub fn place(
