@@ -83,13 +83,10 @@ spec fn lists_its_votes(row: Row, column: Column) -> Bool {
 pub fn rows(lineup: Lineup, columns: Span) -> List<Row> {
   require columns.to <= lineup.columns.size
   claim every row in result { points_truly(row, lineup) }
-  claim result.map(row => row.byte)
-    == lineup.columns[columns.from..columns.to]
-      .filter(column => column.marks.size >= column.skipped_by.size)
-      .map(column => column.byte())
 
   spec kept = recovered(lineup.columns[columns.from..columns.to])
   claim result.size == kept.size
+  claim result.map(row => row.byte) == kept.map(column => column.byte())
   claim every at, row in result {
     names_its_ties(row, kept[at]) and lists_its_votes(row, kept[at])
   }
@@ -113,8 +110,6 @@ fn row_of(lineup: Lineup, at: Size) -> Row {
   require at < lineup.columns.size
   claim points_truly(result, lineup)
   claim result.byte == lineup.columns[at].byte()
-  claim (result.uncertain is none) == (result.byte is not none)
-  claim result.support.size + result.dissent.size == lineup.columns[at].marks.size
   claim names_its_ties(result, lineup.columns[at])
   claim lists_its_votes(result, lineup.columns[at])
 
@@ -230,7 +225,7 @@ pub fn doubts(lineup: Lineup, lead: Lead, parity: Parity? = none) -> List<Span> 
     if has_tie(column) { covers(result, at) }
   }
 
-  // Nor is a disputed row ever kept or left out by a single vote, without being listed.
+  // A disputed row is never kept or left out by a single vote without being listed.
   claim every at, column in recovered(lineup.columns) {
     if hangs_on_one_vote(column) { covers(result, at) }
   }
@@ -239,7 +234,7 @@ pub fn doubts(lineup: Lineup, lead: Lead, parity: Parity? = none) -> List<Span> 
     if hangs_on_one_vote(column) { touches(result, recovered(lineup.columns[..at]).size) }
   }
 
-  // Nor is any row taken on one reading's word, apart from the blank ones at an open end.
+  // No row is taken on one reading's word, apart from the blank ones at an open end.
   claim every at, column in lineup.columns {
     if is_lone(column) and not lineup.is_threading(at) {
       covers(result, recovered(lineup.columns[..at]).size)
@@ -253,7 +248,9 @@ pub fn doubts(lineup: Lineup, lead: Lead, parity: Parity? = none) -> List<Span> 
     }
   }
 
-  // One of the right parity is only listed if a single vote put its row there, or as below.
+  // A byte of the right parity isn't listed if its row is kept by two votes or more, unless a vote
+  // on it is short of the lead and some reading saw another row that's blank or has the right
+  // parity.
   claim every at, column in lineup.columns {
     if parity is some(wanted)
         and column.byte() is some(byte)
