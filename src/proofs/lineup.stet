@@ -235,8 +235,6 @@ proof fn trading_keeps_positions(before: [Column], after: [Column], at: Size, re
   require positions_in(after[at], reading) + positions_in(after[at + 1], reading)
     == positions_in(before[at], reading) + positions_in(before[at + 1], reading)
   claim positions(after, reading) == positions(before, reading)
-
-  prove after == before[..at] + [after[at]] + [after[at + 1]] + before[at + 2..]
 }
 
 proof fn other_marks_are_kept(marks: [Mark], reading: Size, other: Size) {
